@@ -1,0 +1,99 @@
+// These tests run the real main on a simulated network, disk and clock.
+import server/scenarios { close, power_loss, start, write_bytes }
+
+with scenarios
+
+fn with_server(scenario: fn()) {
+  scenarios.run(main, settings: ["--listen", "127.0.0.1:8090"], scenario)
+}
+
+// Sends a request on the named connection, which stays open. Returns the reply, which is empty if
+// there wasn't one.
+fn send(connection: Str, request: Str) -> Text {
+  write_bytes(connection, "{request}\n", 10s).bytes().utf8_lossy().trim_end()
+}
+
+fn token(project: Int) -> Text { project.hex(32) }
+
+fn report_text(project: Int, build: Str, uses: [Str]) -> Text {
+  "BUILD {token(project)} {build}\n{uses.map(use => "USE {use}\n").join("")}END"
+}
+
+// Sends a report on a connection of its own, as a compiler would.
+fn report(project: Int, build: Str, uses: [Str]) -> Text {
+  reply = send("project-{project}", report_text(project, build, uses))
+  close("project-{project}")
+  reply
+}
+
+test "partial builds add up, and a complete one replaces them" {
+  with_server(() => {
+    expect report(1, "2.0.0 partial", ["goto", "goto"]) == "OK uses=1"
+    expect report(1, "2.0.0 partial", ["goto IN json", "octal"]) == "OK uses=3"
+    expect report(1, "2.0.0 partial", []) == "OK uses=3"
+    expect report(2, "2.0.0 complete", []) == "OK uses=0"
+
+    power_loss()
+    start([])
+    expect report(1, "2.0.0 partial", []) == "OK uses=3"
+    expect report(1, "2.0.0 complete", ["octal"]) == "OK uses=1"
+  })
+}
+
+test "a token is the same in capitals" {
+  with_server(() => {
+    expect send("a", "BUILD {"ab".repeat(16)} 2.0.0 partial\nUSE goto\nEND") == "OK uses=1"
+    expect send("a", "BUILD {"AB".repeat(16)} 2.0.0 partial\r\nUSE octal\r\nEND\r") == "OK uses=2"
+  })
+}
+
+test "a report that's cut off changes nothing" {
+  with_server(() => {
+    expect report(1, "2.0.0 complete", ["goto", "octal"]) == "OK uses=2"
+    whole = report_text(1, "2.0.0 complete", ["goto"])
+    for size in 1..=whole.size {
+      expect write_bytes("cut", whole[..size], 1s).bytes() == ""
+      close("cut")
+    }
+
+    expect report(1, "2.0.0 partial", []) == "OK uses=2"
+  })
+}
+
+test "a bad request is told why, changes nothing, and ends the connection" {
+  with_server(() => {
+    expect report(1, "2.0.0 complete", ["goto", "octal"]) == "OK uses=2"
+    for (request, reason) in [
+      ("HELLO", "bad_request"),
+      ("", "bad_request"),
+      ("END", "bad_request"),
+      ("BUILD abcd 2.0.0 complete\nEND", "bad_token"),
+      ("BUILD {"x".repeat(32)} 2.0.0 complete\nEND", "bad_token"),
+      (report_text(1, "2.0 complete", []), "bad_version"),
+      (report_text(1, "2.0.0 most", []), "bad_request"),
+      (report_text(1, "2.0.0 complete", ["goto IN"]), "bad_request"),
+      (report_text(1, "2.0.0 complete", ["a,b"]), "bad_name"),
+      (report_text(1, "2.0.0 complete", ["x".repeat(65)]), "bad_name"),
+      (report_text(1, "2.0.0 complete", ["goto IN \u{1b}[2J"]), "bad_name"),
+      (report_text(1, "2.0.0 complete", ["x".repeat(300)]), "too_long"),
+    ] {
+      reply = write_bytes("bad", "{request}\n{report_text(1, "2.0.0 complete", [])}\n", 5s)
+      expect reply.bytes() == "ERR {reason}\n"
+      expect reply.is_closed()
+      close("bad")
+    }
+
+    expect report(1, "2.0.0 partial", []) == "OK uses=2"
+  })
+}
+
+test "a project can't have too many uses, from one report or from several" {
+  with_server(() => {
+    uses = List.filled_by(2_001, i => "goto IN lib{i}")
+    expect report(1, "2.0.0 complete", uses.map(use => use[..])) == "ERR too_many_uses"
+    expect report(1, "2.0.0 complete", uses[1..].map(use => use[..])) == "OK uses=2000"
+    expect report(1, "2.0.0 partial", ["octal"]) == "ERR too_many_uses"
+    expect report(1, "2.0.0 partial", []) == "OK uses=2000"
+    expect report(1, "2.0.0 complete", ["octal"]) == "OK uses=1"
+  })
+}

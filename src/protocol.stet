@@ -1,0 +1,46 @@
+// Parses the lines that clients send. README.md describes them.
+import codec
+import ./names { Feature, Library }
+import ./projects { Build, Extent, Use }
+import ./refusal { Refusal }
+import ./state { ProjectId }
+
+const token_bytes = 16
+
+// A report's build has no uses yet. They follow on lines of their own.
+pub type Request = report(ProjectId, Build)
+
+pub type ReportLine = use(Use) | end
+
+pub fn parse_request(line: [u8]) -> Request {
+  match text_of(line).words().list() {
+    ["BUILD", token, version, extent] => :report(parse_token(token), Build {
+      compiler: names.parse_version(version) else fail Refusal.bad_version,
+      extent: Extent.from_name(extent) else fail Refusal.bad_request,
+      uses: Set(),
+    })
+    else => fail Refusal.bad_request
+  }
+}
+
+pub fn parse_report_line(line: [u8]) -> ReportLine {
+  match text_of(line).words().list() {
+    ["USE", feature] => :use(Use { feature: parse_feature(feature), source: :own })
+    ["USE", feature, "IN", library] =>
+      :use(Use { feature: parse_feature(feature), source: :library(parse_library(library)) })
+    ["END"] => :end
+    else => fail Refusal.bad_request
+  }
+}
+
+fn text_of(line: [u8]) -> Str { line.utf8() else fail Refusal.bad_request }
+
+// The digits are decoded first, so that capitals don't make a second project.
+fn parse_token(word: Str) -> ProjectId {
+  token = codec.from_hex(word) else fail Refusal.bad_token
+  if token.size != token_bytes { fail Refusal.bad_token }
+  state.project_id(token)
+}
+
+fn parse_feature(word: Str) -> Feature { Feature.of(word) else fail Refusal.bad_name }
+fn parse_library(word: Str) -> Library { Library.of(word) else fail Refusal.bad_name }

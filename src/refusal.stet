@@ -1,0 +1,7 @@
+// Why a request was refused. The client gets "ERR" and the case's name, and is disconnected.
+pub type Refusal =
+  | bad_request    // There's no such command, or it has the wrong words.
+  | bad_token      // A project's token isn't 32 hexadecimal digits.
+  | bad_version    // A version isn't three numbers.
+  | bad_name       // A feature's or a library's name isn't allowed.
+  | too_many_uses  // The report, or the project after it, would have too many uses.

@@ -1,0 +1,40 @@
+// The saved data: one row for each project.
+import sha256
+import server/saved_state
+import server/store
+import ./projects { Build, Project }
+import ./refusal { Refusal }
+
+// The hash of a project's token. The token itself isn't kept, so a copy of the data doesn't let
+// anyone report as that project.
+pub type ProjectId = [u8; 32]
+
+pub fn project_id(token: [u8]) -> ProjectId { sha256.sha256(token) }
+
+pub type State { pub readonly projects: store.Table<ProjectId, Project> = store.Table() }
+pub State is store.Tables
+
+pub const database = saved_state.Database<State>.new()
+
+pub State is saved_state.Stored {
+  fn rules(before: State, after: State, edit tx: saved_state.Tx) {
+    // A project that was forgotten, and came back with a partial build, would seem to have stopped
+    // using the features that the build didn't reach.
+    none_removed = after.projects.all_changes(before.projects, (_, _, row) => row is not none)
+    tx.guard_rule("a project is never forgotten", none_removed)
+  }
+}
+
+// Merges a build into its project, and returns the number of uses that the project now has.
+pub fn State.record(edit self, id: ProjectId, build: Build) -> Size {
+  project = if @projects.get(id) is some(known) {
+    known.after(build)
+  } else {
+    projects.first_seen(build)
+  }
+
+  if project.uses.size > projects.max_uses { fail Refusal.too_many_uses }
+
+  @projects.put(id, project)
+  project.uses.size
+}

@@ -1,0 +1,67 @@
+// Handles one connection. A report gets its reply only once it's safely on disk.
+import error
+import net
+import server/listener
+import server/rules
+import ./projects { Build, Use }
+import ./protocol
+import ./refusal { Refusal }
+import ./state { database, ProjectId }
+
+const max_line_size = 256
+
+pub const options: listener.Options = listener.Options {
+  request_read_timeout: 30s,
+  shutdown_timeout: 4s,
+  files_per_connection: 0,
+  memory_per_connection: 1 << 20,  // A report is held in memory until its last line.
+}
+
+// A refusal ends the connection, so that the rest of a report isn't taken for new requests.
+pub fn handle_connection(edit connection: listener.Connection) {
+  loop {
+    connection.mark_idle()  // A shutdown doesn't wait for a connection that is between requests.
+    reply = respond(edit connection) catch e {
+      match e {
+        listener.EndReason(reason) => fail reason
+        Refusal(reason) => return connection.send("ERR {reason.name}\n")
+        error.Error(failure) => {
+          Log.line("can't save a report: {failure}")
+          return connection.send("ERR try_later\n")
+        }
+      }
+    }
+
+    connection.send("{reply}\n")
+  }
+}
+
+fn respond(edit connection: listener.Connection) -> Text {
+  match protocol.parse_request(connection.read_line(max_line_size)) {
+    :report(id, build) => save_report(id, Build { ..build, uses: read_uses(edit connection) })
+  }
+}
+
+// Reads up to the report's END. Without it, a complete build that was cut off would seem to have
+// stopped using the rest of its features.
+fn read_uses(edit connection: listener.Connection) -> Set<Use> {
+  var uses = Set<Use>()
+  loop {
+    :use(use) = protocol.parse_report_line(connection.read_line(max_line_size)) else return uses
+    uses.add(use)
+    if uses.size > projects.max_uses { fail Refusal.too_many_uses }
+  }
+}
+
+fn save_report(id: ProjectId, build: Build) -> Text {
+  use_count = database.change(rules.no_caller(), (state, _) => state.record(id, build))
+  "OK uses={use_count}"
+}
+
+pub fn send_goodbye(socket: net.Conn, reason: listener.EndReason) {
+  match reason {
+    :full => _ = Net.write(socket, "ERR try_later\n")
+    :too_long => _ = Net.write(socket, "ERR too_long\n")
+    :draining | :idle | :stopped(_) | :closed | :aborted => {}
+  }
+}
