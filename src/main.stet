@@ -6,21 +6,24 @@ import system
 import tasks
 import server/listener
 import server/saved_state
+import ./catalog
 import ./state { database }
 import ./talk
 
 data Options is cli.Cli {
   listen: net.Address,  // where builds and maintainers connect
-  data: cli.File?,      // the folder that holds the reports (data by default)
+  // a JSON file of the outdated features, each with the first compiler to report it
+  features: cli.File,
+  data: cli.File?,  // the folder that holds the reports (data by default)
 }
 
-fn run_listener(address: net.Address) {
+fn run_listener(address: net.Address, config: talk.Config) {
   has_listened = listener.serve(
     address.host,
     address.port,
     talk.options,
     port => Console.line("listening on {address.line_with_port(port)}"),
-    connection => talk.handle_connection(edit connection),
+    connection => talk.handle_connection(edit connection, config),
     talk.send_goodbye,
   )
   if not has_listened { tasks.quit(1) }
@@ -31,8 +34,9 @@ fn run_listener(address: net.Address) {
 fn main() {
   system.private_file_modes()  // so that this machine's other users can't read what it saves
   options = cli.read<Options>("what-can-we-remove")
+  config = talk.Config { catalog: catalog.load(options.features.path()) }
   data: Path = options.data?.path() else "data"
   with saved_state.Store = database.open_in(data) {
-    database.upkeep().run(() => run_listener(options.listen))
+    database.upkeep().run(() => run_listener(options.listen, config))
   }
 }

@@ -3,8 +3,15 @@ import server/scenarios { close, power_loss, start, write_bytes }
 
 with scenarios
 
+const features = `{"goto": "1.0.0", "octal": "1.0.0", "tabs": "1.0.0", "with": "2.0.0"}`
+
 fn with_server(scenario: fn()) {
-  scenarios.run(main, settings: ["--listen", "127.0.0.1:8090"], scenario)
+  scenarios.run(
+    main,
+    settings: ["--listen", "127.0.0.1:8090", "--features", "features.json"],
+    files: [("features.json", features)],
+    scenario,
+  )
 }
 
 // Sends a request on the named connection, which stays open. Returns the reply, which is empty if
@@ -37,6 +44,23 @@ test "partial builds add up, and a complete one replaces them" {
     start([])
     expect report(1, "2.0.0 partial", []) == "OK uses=3"
     expect report(1, "2.0.0 complete", ["octal"]) == "OK uses=1"
+  })
+}
+
+test "a complete build only drops the features that its compiler can report" {
+  with_server(() => {
+    expect report(1, "10.0.0 complete", ["goto", "with"]) == "OK uses=2"
+    expect report(1, "1.9.0 complete", []) == "OK uses=1"
+    expect report(1, "2.0.0 complete", []) == "OK uses=0"
+  })
+}
+
+test "a feature that isn't listed is kept until the project's newest compiler rules it out" {
+  with_server(() => {
+    expect report(1, "3.0.0 partial", ["macros"]) == "OK uses=1"
+    expect report(1, "2.0.0 complete", []) == "OK uses=1"
+    expect report(1, "2.0.0 complete", []) == "OK uses=1"
+    expect report(1, "3.0.0 complete", []) == "OK uses=0"
   })
 }
 

@@ -2,6 +2,7 @@
 import sha256
 import server/saved_state
 import server/store
+import ./catalog { Catalog }
 import ./projects { Build, Project }
 import ./refusal { Refusal }
 
@@ -26,9 +27,9 @@ pub State is saved_state.Stored {
 }
 
 // Merges a build into its project, and returns the number of uses that the project now has.
-pub fn State.record(edit self, id: ProjectId, build: Build) -> Size {
+pub fn State.record(edit self, id: ProjectId, build: Build, catalog: Catalog) -> Size {
   project = if @projects.get(id) is some(known) {
-    known.after(build)
+    known.after(build, catalog)
   } else {
     projects.first_seen(build)
   }

@@ -3,12 +3,16 @@ import error
 import net
 import server/listener
 import server/rules
+import ./catalog { Catalog }
 import ./projects { Build, Use }
 import ./protocol
 import ./refusal { Refusal }
 import ./state { database, ProjectId }
 
 const max_line_size = 256
+
+// What the operator chose at startup.
+pub data Config { catalog: Catalog }
 
 pub const options: listener.Options = listener.Options {
   request_read_timeout: 30s,
@@ -18,10 +22,10 @@ pub const options: listener.Options = listener.Options {
 }
 
 // A refusal ends the connection, so that the rest of a report isn't taken for new requests.
-pub fn handle_connection(edit connection: listener.Connection) {
+pub fn handle_connection(edit connection: listener.Connection, config: Config) {
   loop {
     connection.mark_idle()  // A shutdown doesn't wait for a connection that is between requests.
-    reply = respond(edit connection) catch e {
+    reply = respond(edit connection, config) catch e {
       match e {
         listener.EndReason(reason) => fail reason
         Refusal(reason) => return connection.send("ERR {reason.name}\n")
@@ -36,9 +40,10 @@ pub fn handle_connection(edit connection: listener.Connection) {
   }
 }
 
-fn respond(edit connection: listener.Connection) -> Text {
+fn respond(edit connection: listener.Connection, config: Config) -> Text {
   match protocol.parse_request(connection.read_line(max_line_size)) {
-    :report(id, build) => save_report(id, Build { ..build, uses: read_uses(edit connection) })
+    :report(id, build) =>
+      save_report(id, Build { ..build, uses: read_uses(edit connection) }, config)
   }
 }
 
@@ -53,8 +58,9 @@ fn read_uses(edit connection: listener.Connection) -> Set<Use> {
   }
 }
 
-fn save_report(id: ProjectId, build: Build) -> Text {
-  use_count = database.change(rules.no_caller(), (state, _) => state.record(id, build))
+fn save_report(id: ProjectId, build: Build, config: Config) -> Text {
+  use_count =
+    database.change(rules.no_caller(), (state, _) => state.record(id, build, config.catalog))
   "OK uses={use_count}"
 }
 
