@@ -4,6 +4,7 @@ import cli
 import net
 import system
 import tasks
+import server/config { tokens_from_env }
 import server/listener
 import server/saved_state
 import ./catalog
@@ -34,7 +35,11 @@ fn run_listener(address: net.Address, config: talk.Config) {
 fn main() {
   system.private_file_modes()  // so that this machine's other users can't read what it saves
   options = cli.read<Options>("what-can-we-remove")
-  config = talk.Config { catalog: catalog.load(options.features.path()) }
+  config = talk.Config {
+    catalog: catalog.load(options.features.path()),
+    maintainers: tokens_from_env("MAINTAINERS"),
+  }
+
   data: Path = options.data?.path() else "data"
   with saved_state.Store = database.open_in(data) {
     database.upkeep().run(() => run_listener(options.listen, config))

@@ -3,12 +3,19 @@ import server/scenarios { close, power_loss, start, write_bytes }
 
 with scenarios
 
+const secret = "5d41402abc4b2a76b9719d911017c592"
 const features = `{"goto": "1.0.0", "octal": "1.0.0", "tabs": "1.0.0", "with": "2.0.0"}`
 
 fn with_server(scenario: fn()) {
   scenarios.run(
     main,
-    settings: ["--listen", "127.0.0.1:8090", "--features", "features.json"],
+    settings: [
+      "--listen",
+      "127.0.0.1:8090",
+      "--features",
+      "features.json",
+      "MAINTAINERS=ann:{secret}",
+    ],
     files: [("features.json", features)],
     scenario,
   )
@@ -31,6 +38,38 @@ fn report(project: Int, build: Str, uses: [Str]) -> Text {
   reply = send("project-{project}", report_text(project, build, uses))
   close("project-{project}")
   reply
+}
+
+// Logs in on a new connection, and returns the reply to a query.
+fn ask(query: Str) -> Text {
+  expect send("maintainer", "LOGIN {secret}") == "OK"
+  reply = send("maintainer", query)
+  close("maintainer")
+  reply
+}
+
+test "a project counts once, however often it builds" {
+  with_server(() => {
+    expect ask("SUMMARY") == "OK projects=0"
+    for build in ["1.0.0 partial", "2.0.0 complete", "2.0.0 complete"] {
+      expect report(1, build, ["goto"]) == "OK uses=1"
+    }
+
+    expect report(2, "2.0.0 complete", []) == "OK uses=0"
+    expect ask("SUMMARY") == "OK projects=2"
+  })
+}
+
+test "only a connection that has logged in can ask" {
+  with_server(() => {
+    expect send("ann", "LOGIN {secret}") == "OK"
+    for request in ["SUMMARY", "LOGIN {token(1)}\nSUMMARY"] {
+      reply = write_bytes("stranger", "{request}\n", 5s)
+      expect reply.bytes() == "ERR denied\n"
+      expect reply.is_closed()
+      close("stranger")
+    }
+  })
 }
 
 test "partial builds add up, and a complete one replaces them" {

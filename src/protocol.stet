@@ -8,7 +8,9 @@ import ./state { ProjectId }
 const token_bytes = 16
 
 // A report's build has no uses yet. They follow on lines of their own.
-pub type Request = report(ProjectId, Build)
+pub type Request = report(ProjectId, Build) | login(token: Text) | query(Query)
+
+pub type Query = summary
 
 pub type ReportLine = use(Use) | end
 
@@ -19,6 +21,8 @@ pub fn parse_request(line: [u8]) -> Request {
       extent: Extent.from_name(extent) else fail Refusal.bad_request,
       uses: Set(),
     })
+    ["LOGIN", token] => :login(token)
+    ["SUMMARY"] => :query(:summary)
     else => fail Refusal.bad_request
   }
 }

@@ -1,18 +1,22 @@
 // Handles one connection. A report gets its reply only once it's safely on disk.
+import cores
 import error
 import net
+import server/auth_throttle
+import server/config { Tokens }
 import server/listener
 import server/rules
 import ./catalog { Catalog }
 import ./projects { Build, Use }
-import ./protocol
+import ./protocol { Query }
+import ./queries
 import ./refusal { Refusal }
 import ./state { database, ProjectId }
 
 const max_line_size = 256
 
 // What the operator chose at startup.
-pub data Config { catalog: Catalog }
+pub data Config { catalog: Catalog, maintainers: Tokens }
 
 pub const options: listener.Options = listener.Options {
   request_read_timeout: 30s,
@@ -23,9 +27,10 @@ pub const options: listener.Options = listener.Options {
 
 // A refusal ends the connection, so that the rest of a report isn't taken for new requests.
 pub fn handle_connection(edit connection: listener.Connection, config: Config) {
+  var maintainer: Maintainer? = none
   loop {
     connection.mark_idle()  // A shutdown doesn't wait for a connection that is between requests.
-    reply = respond(edit connection, config) catch e {
+    reply = respond(edit connection, edit maintainer, config) catch e {
       match e {
         listener.EndReason(reason) => fail reason
         Refusal(reason) => return connection.send("ERR {reason.name}\n")
@@ -40,11 +45,41 @@ pub fn handle_connection(edit connection: listener.Connection, config: Config) {
   }
 }
 
-fn respond(edit connection: listener.Connection, config: Config) -> Text {
+fn respond(
+  edit connection: listener.Connection,
+  edit maintainer: Maintainer?,
+  config: Config,
+) -> Text {
   match protocol.parse_request(connection.read_line(max_line_size)) {
     :report(id, build) =>
       save_report(id, Build { ..build, uses: read_uses(edit connection) }, config)
+    :login(token) => {
+      maintainer = log_in(connection.socket, token, config)
+      "OK"
+    }
+    :query(query) => {
+      asker = maintainer else fail Refusal.denied
+      connection.flush()  // Earlier replies shouldn't wait for a long query.
+      answer(asker, query)
+    }
   }
+}
+
+// Only `log_in` makes one, and every query takes one.
+type Maintainer {}
+
+fn log_in(socket: net.Conn, token: Str, config: Config) -> Maintainer {
+  match auth_throttle.verify_token_text(socket, token, config.maintainers) {
+    :valid(_) => Maintainer {}
+    :invalid => fail Refusal.denied
+    :try_later => fail Refusal.try_later
+  }
+}
+
+// Reports are still taken while this works, and it sees the data as it was when it began.
+fn answer(_asker: Maintainer, query: Query) -> Text {
+  snapshot = database.state()
+  cores.compute(() => queries.answer(snapshot, query)) else fail Refusal.try_later
 }
 
 // Reads up to the report's END. Without it, a complete build that was cut off would seem to have
