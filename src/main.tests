@@ -1,5 +1,5 @@
 // These tests run the real main on a simulated network, disk and clock.
-import server/scenarios { close, power_loss, start, write_bytes }
+import server/scenarios { close, day, move_clock, power_loss, start, write_bytes }
 
 with scenarios
 
@@ -50,13 +50,46 @@ fn ask(query: Str) -> Text {
 
 test "a project counts once, however often it builds" {
   with_server(() => {
-    expect ask("SUMMARY") == "OK projects=0"
-    for build in ["1.0.0 partial", "2.0.0 complete", "2.0.0 complete"] {
+    expect ask("SUMMARY") == "OK active=0 repeating=0 dormant=0"
+    for build in ["1.0.0 partial manual", "2.0.0 complete manual", "2.0.0 complete manual"] {
       expect report(1, build, ["goto"]) == "OK uses=1"
     }
 
-    expect report(2, "2.0.0 complete", []) == "OK uses=0"
-    expect ask("SUMMARY") == "OK projects=2"
+    expect report(2, "2.0.0 complete manual", []) == "OK uses=0"
+    expect ask("SUMMARY") == "OK active=2 repeating=0 dormant=0"
+  })
+}
+
+test "a nightly job doesn't keep a project active, unless it finds something new" {
+  with_server(() => {
+    nightly = "2.0.0 complete automated"
+    for project in 1..=4 { expect report(project, nightly, ["goto"]) == "OK uses=1" }
+
+    move_clock(day * 89)
+    expect report(1, "2.0.0 partial manual", []) == "OK uses=1"
+    expect report(2, nightly, ["octal"]) == "OK uses=1"
+    expect report(3, nightly, ["goto"]) == "OK uses=1"
+    expect ask("SUMMARY") == "OK active=4 repeating=0 dormant=0"
+
+    move_clock(day)
+    expect ask("SUMMARY") == "OK active=2 repeating=1 dormant=1"
+
+    // A dormant project comes back with all the uses that it had.
+    move_clock(day * 1_000)
+    expect report(4, "2.0.0 partial manual", []) == "OK uses=1"
+    expect ask("SUMMARY") == "OK active=1 repeating=0 dormant=3"
+  })
+}
+
+test "a job that builds with an old and a new compiler in turn is repetition too" {
+  with_server(() => {
+    for _ in 0..4 {
+      expect report(1, "2.0.0 complete automated", ["goto", "with"]) == "OK uses=2"
+      expect report(1, "1.0.0 complete automated", ["goto"]) == "OK uses=2"
+      move_clock(day * 30)
+    }
+
+    expect ask("SUMMARY") == "OK active=0 repeating=1 dormant=0"
   })
 }
 
@@ -74,89 +107,91 @@ test "only a connection that has logged in can ask" {
 
 test "partial builds add up, and a complete one replaces them" {
   with_server(() => {
-    expect report(1, "2.0.0 partial", ["goto", "goto"]) == "OK uses=1"
-    expect report(1, "2.0.0 partial", ["goto IN json", "octal"]) == "OK uses=3"
-    expect report(1, "2.0.0 partial", []) == "OK uses=3"
-    expect report(2, "2.0.0 complete", []) == "OK uses=0"
+    expect report(1, "2.0.0 partial manual", ["goto", "goto"]) == "OK uses=1"
+    expect report(1, "2.0.0 partial manual", ["goto IN json", "octal"]) == "OK uses=3"
+    expect report(1, "2.0.0 partial manual", []) == "OK uses=3"
+    expect report(2, "2.0.0 complete manual", []) == "OK uses=0"
 
     power_loss()
     start([])
-    expect report(1, "2.0.0 partial", []) == "OK uses=3"
-    expect report(1, "2.0.0 complete", ["octal"]) == "OK uses=1"
+    expect report(1, "2.0.0 partial manual", []) == "OK uses=3"
+    expect report(1, "2.0.0 complete manual", ["octal"]) == "OK uses=1"
   })
 }
 
 test "a complete build only drops the features that its compiler can report" {
   with_server(() => {
-    expect report(1, "10.0.0 complete", ["goto", "with"]) == "OK uses=2"
-    expect report(1, "1.9.0 complete", []) == "OK uses=1"
-    expect report(1, "2.0.0 complete", []) == "OK uses=0"
+    expect report(1, "10.0.0 complete manual", ["goto", "with"]) == "OK uses=2"
+    expect report(1, "1.9.0 complete manual", []) == "OK uses=1"
+    expect report(1, "2.0.0 complete manual", []) == "OK uses=0"
   })
 }
 
 test "a feature that isn't listed is kept until the project's newest compiler rules it out" {
   with_server(() => {
-    expect report(1, "3.0.0 partial", ["macros"]) == "OK uses=1"
-    expect report(1, "2.0.0 complete", []) == "OK uses=1"
-    expect report(1, "2.0.0 complete", []) == "OK uses=1"
-    expect report(1, "3.0.0 complete", []) == "OK uses=0"
+    expect report(1, "3.0.0 partial manual", ["macros"]) == "OK uses=1"
+    expect report(1, "2.0.0 complete manual", []) == "OK uses=1"
+    expect report(1, "2.0.0 complete manual", []) == "OK uses=1"
+    expect report(1, "3.0.0 complete manual", []) == "OK uses=0"
   })
 }
 
 test "a token is the same in capitals" {
   with_server(() => {
-    expect send("a", "BUILD {"ab".repeat(16)} 2.0.0 partial\nUSE goto\nEND") == "OK uses=1"
-    expect send("a", "BUILD {"AB".repeat(16)} 2.0.0 partial\r\nUSE octal\r\nEND\r") == "OK uses=2"
+    expect send("a", "BUILD {"ab".repeat(16)} 2.0.0 partial manual\nUSE goto\nEND") == "OK uses=1"
+    expect send("a", "BUILD {"AB".repeat(16)} 2.0.0 partial manual\r\nUSE octal\r\nEND\r")
+      == "OK uses=2"
   })
 }
 
 test "a report that's cut off changes nothing" {
   with_server(() => {
-    expect report(1, "2.0.0 complete", ["goto", "octal"]) == "OK uses=2"
-    whole = report_text(1, "2.0.0 complete", ["goto"])
+    expect report(1, "2.0.0 complete manual", ["goto", "octal"]) == "OK uses=2"
+    whole = report_text(1, "2.0.0 complete manual", ["goto"])
     for size in 1..=whole.size {
       expect write_bytes("cut", whole[..size], 1s).bytes() == ""
       close("cut")
     }
 
-    expect report(1, "2.0.0 partial", []) == "OK uses=2"
+    expect report(1, "2.0.0 partial manual", []) == "OK uses=2"
   })
 }
 
 test "a bad request is told why, changes nothing, and ends the connection" {
   with_server(() => {
-    expect report(1, "2.0.0 complete", ["goto", "octal"]) == "OK uses=2"
+    expect report(1, "2.0.0 complete manual", ["goto", "octal"]) == "OK uses=2"
     for (request, reason) in [
       ("HELLO", "bad_request"),
       ("", "bad_request"),
       ("END", "bad_request"),
-      ("BUILD abcd 2.0.0 complete\nEND", "bad_token"),
-      ("BUILD {"x".repeat(32)} 2.0.0 complete\nEND", "bad_token"),
-      (report_text(1, "2.0 complete", []), "bad_version"),
-      (report_text(1, "2.0.0 most", []), "bad_request"),
-      (report_text(1, "2.0.0 complete", ["goto IN"]), "bad_request"),
-      (report_text(1, "2.0.0 complete", ["a,b"]), "bad_name"),
-      (report_text(1, "2.0.0 complete", ["x".repeat(65)]), "bad_name"),
-      (report_text(1, "2.0.0 complete", ["goto IN \u{1b}[2J"]), "bad_name"),
-      (report_text(1, "2.0.0 complete", ["x".repeat(300)]), "too_long"),
+      ("BUILD abcd 2.0.0 complete manual\nEND", "bad_token"),
+      ("BUILD {"x".repeat(32)} 2.0.0 complete manual\nEND", "bad_token"),
+      (report_text(1, "2.0 complete manual", []), "bad_version"),
+      (report_text(1, "2.0.0 complete robot", []), "bad_request"),
+      (report_text(1, "2.0.0 most manual", []), "bad_request"),
+      (report_text(1, "2.0.0 complete manual", ["goto IN"]), "bad_request"),
+      (report_text(1, "2.0.0 complete manual", ["a,b"]), "bad_name"),
+      (report_text(1, "2.0.0 complete manual", ["x".repeat(65)]), "bad_name"),
+      (report_text(1, "2.0.0 complete manual", ["goto IN \u{1b}[2J"]), "bad_name"),
+      (report_text(1, "2.0.0 complete manual", ["x".repeat(300)]), "too_long"),
     ] {
-      reply = write_bytes("bad", "{request}\n{report_text(1, "2.0.0 complete", [])}\n", 5s)
+      reply = write_bytes("bad", "{request}\n{report_text(1, "2.0.0 complete manual", [])}\n", 5s)
       expect reply.bytes() == "ERR {reason}\n"
       expect reply.is_closed()
       close("bad")
     }
 
-    expect report(1, "2.0.0 partial", []) == "OK uses=2"
+    expect report(1, "2.0.0 partial manual", []) == "OK uses=2"
   })
 }
 
 test "a project can't have too many uses, from one report or from several" {
   with_server(() => {
     uses = List.filled_by(2_001, i => "goto IN lib{i}")
-    expect report(1, "2.0.0 complete", uses.map(use => use[..])) == "ERR too_many_uses"
-    expect report(1, "2.0.0 complete", uses[1..].map(use => use[..])) == "OK uses=2000"
-    expect report(1, "2.0.0 partial", ["octal"]) == "ERR too_many_uses"
-    expect report(1, "2.0.0 partial", []) == "OK uses=2000"
-    expect report(1, "2.0.0 complete", ["octal"]) == "OK uses=1"
+    expect report(1, "2.0.0 complete manual", uses.map(use => use[..])) == "ERR too_many_uses"
+    expect report(1, "2.0.0 complete manual", uses[1..].map(use => use[..])) == "OK uses=2000"
+    expect report(1, "2.0.0 partial manual", ["octal"]) == "ERR too_many_uses"
+    expect report(1, "2.0.0 partial manual", []) == "OK uses=2000"
+    expect report(1, "2.0.0 complete manual", ["octal"]) == "OK uses=1"
   })
 }

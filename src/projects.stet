@@ -6,26 +6,47 @@ import ./names { Feature, Library, Version }
 // The most uses that a report may list, or a project may have.
 pub const max_uses = 2_000
 
+// How long a project stays active after its last sign of life.
+const active_days = 90
+
+// Days since 1970 in UTC. Nothing finer is saved, since a build's time could identify its project.
+pub type Day = i32
+
+pub fn day_of(moment: Moment) -> Day { Day(moment.seconds().floor_div(24 * 60 * 60)) }
+
 pub type Source = own | library(Library)
 pub data Use { feature: Feature, source: Source }
 
 // A complete build compiled the whole project and all of its libraries.
 pub type Extent = complete | partial
 
-pub data Build { compiler: Version, extent: Extent, uses: Set<Use> }
+// A manual build follows from something that a person did. An automated one would run anyway.
+pub type Trigger = manual | automated
 
-pub type Project { pub readonly uses: Set<Use>, pub readonly newest_compiler: Version }
+pub data Build { compiler: Version, extent: Extent, trigger: Trigger, uses: Set<Use> }
+
+pub type Project {
+  pub readonly uses: Set<Use>,
+  pub readonly newest_compiler: Version,
+  pub readonly last_built: Day,
+  pub readonly last_active: Day,  // The last day with a build that wasn't automated repetition.
+}
 
 pub Project is store.Row
 
 // Returns what's known after the first build of a project.
-pub fn first_seen(build: Build) -> Project {
-  claim result.uses == build.uses
+pub fn first_seen(build: Build, today: Day) -> Project {
+  claim result.uses == build.uses and result.standing(today) is :active
 
-  Project { uses: build.uses, newest_compiler: build.compiler }
+  Project {
+    uses: build.uses,
+    newest_compiler: build.compiler,
+    last_built: today,
+    last_active: today,
+  }
 }
 
-pub fn Project.after(self, build: Build, catalog: Catalog) -> Project {
+pub fn Project.after(self, build: Build, today: Day, catalog: Catalog) -> Project {
   // A project has the uses that the build reported, and those that the build couldn't rule out.
   claim every use: Use {
     result.uses.has(use)
@@ -53,8 +74,25 @@ pub fn Project.after(self, build: Build, catalog: Catalog) -> Project {
     }
   }
 
+  // Automated repetition never makes a project active, and any other build does.
+  claim if build.trigger is :automated and result.uses == @uses {
+    result.last_active == @last_active
+  } else {
+    result.standing(today) is :active
+  }
+
+  // No build makes a project look less alive, even if the clock has been set back.
+  claim result.last_active >= @last_active and result.last_built >= max(@last_built, today)
+
   kept = @uses.filter(use => not @would_report(build, use.feature, catalog))
-  Project { uses: kept.union(build.uses), newest_compiler: max(@newest_compiler, build.compiler) }
+  uses = kept.union(build.uses)
+  is_repetition = build.trigger is :automated and uses == @uses
+  Project {
+    uses,
+    newest_compiler: max(@newest_compiler, build.compiler),
+    last_built: max(@last_built, today),
+    last_active: if is_repetition { @last_active } else { max(@last_active, today) },
+  }
 }
 
 // Returns whether a build would have reported every use of a feature. One that isn't in the catalog
@@ -63,3 +101,15 @@ fn Project.would_report(self, build: Build, feature: Feature, catalog: Catalog) 
   build.extent is :complete
     and build.compiler >= (catalog.first_compiler(feature) else @newest_compiler)
 }
+
+pub type Standing =
+  | active     // It has shown a sign of life lately.
+  | repeating  // Its only recent builds were automated repetition.
+  | dormant    // It has no recent builds.
+
+pub fn Project.standing(self, today: Day) -> Standing {
+  if is_recent(@last_active, today) { return :active }
+  if is_recent(@last_built, today) { :repeating } else { :dormant }
+}
+
+fn is_recent(day: Day, today: Day) -> Bool { Int(today) - day < active_days }

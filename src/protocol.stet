@@ -1,7 +1,7 @@
 // Parses the lines that clients send. README.md describes them.
 import codec
 import ./names { Feature, Library }
-import ./projects { Build, Extent, Use }
+import ./projects { Build, Extent, Trigger, Use }
 import ./refusal { Refusal }
 import ./state { ProjectId }
 
@@ -16,9 +16,10 @@ pub type ReportLine = use(Use) | end
 
 pub fn parse_request(line: [u8]) -> Request {
   match text_of(line).words().list() {
-    ["BUILD", token, version, extent] => :report(parse_token(token), Build {
+    ["BUILD", token, version, extent, trigger] => :report(parse_token(token), Build {
       compiler: names.parse_version(version) else fail Refusal.bad_version,
       extent: Extent.from_name(extent) else fail Refusal.bad_request,
+      trigger: Trigger.from_name(trigger) else fail Refusal.bad_request,
       uses: Set(),
     })
     ["LOGIN", token] => :login(token)

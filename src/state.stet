@@ -3,7 +3,7 @@ import sha256
 import server/saved_state
 import server/store
 import ./catalog { Catalog }
-import ./projects { Build, Project }
+import ./projects { Build, Day, Project }
 import ./refusal { Refusal }
 
 // The hash of a project's token. The token itself isn't kept, so a copy of the data doesn't let
@@ -27,15 +27,17 @@ pub State is saved_state.Stored {
 }
 
 // Merges a build into its project, and returns the number of uses that the project now has.
-pub fn State.record(edit self, id: ProjectId, build: Build, catalog: Catalog) -> Size {
-  project = if @projects.get(id) is some(known) {
-    known.after(build, catalog)
+pub fn State.record(edit self, id: ProjectId, build: Build, today: Day, catalog: Catalog) -> Size {
+  known = @projects.get(id)
+  project = if known is some(before) {
+    before.after(build, today, catalog)
   } else {
-    projects.first_seen(build)
+    projects.first_seen(build, today)
   }
 
   if project.uses.size > projects.max_uses { fail Refusal.too_many_uses }
 
-  @projects.put(id, project)
+  // Most builds change nothing, and needn't be written to disk.
+  if known != project { @projects.put(id, project) }
   project.uses.size
 }

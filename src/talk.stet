@@ -79,7 +79,8 @@ fn log_in(socket: net.Conn, token: Str, config: Config) -> Maintainer {
 // Reports are still taken while this works, and it sees the data as it was when it began.
 fn answer(_asker: Maintainer, query: Query) -> Text {
   snapshot = database.state()
-  cores.compute(() => queries.answer(snapshot, query)) else fail Refusal.try_later
+  today = projects.day_of(Clock.now())
+  cores.compute(() => queries.answer(snapshot, query, today)) else fail Refusal.try_later
 }
 
 // Reads up to the report's END. Without it, a complete build that was cut off would seem to have
@@ -94,8 +95,10 @@ fn read_uses(edit connection: listener.Connection) -> Set<Use> {
 }
 
 fn save_report(id: ProjectId, build: Build, config: Config) -> Text {
-  use_count =
-    database.change(rules.no_caller(), (state, _) => state.record(id, build, config.catalog))
+  use_count = database.change(rules.no_caller(), (state, tx) => {
+    state.record(id, build, projects.day_of(tx.now), config.catalog)
+  })
+
   "OK uses={use_count}"
 }
 
