@@ -4,6 +4,9 @@ import ./names { Feature, Version }
 
 pub const max_features = 256
 
+// A feature's position in the catalog, which is in the order of their names.
+pub type FeatureId = u8
+
 // Each feature has the version of the first compiler that reports it.
 pub type Catalog { first_compilers: Map<Feature, Version> }
   where first_compilers.size <= max_features
@@ -42,3 +45,39 @@ pub fn parse(entries: Map<Text, Text>) -> Catalog {
 
 // Returns none for a feature that isn't listed.
 pub fn Catalog.first_compiler(self, feature: Feature) -> Version? { @first_compilers.get(feature) }
+
+// Returns none for a feature that isn't listed.
+pub fn Catalog.id_of(self, feature: Feature) -> FeatureId? {
+  claim if result is some(id) { @name_of(id) == feature } else { @first_compiler(feature) is none }
+
+  FeatureId(try @first_compilers.position(feature))
+}
+
+pub fn Catalog.name_of(self, id: FeatureId) -> read Feature { @first_compilers.key_at(id) }
+
+pub fn Catalog.ids(self) -> List<FeatureId> {
+  List.filled_by(@first_compilers.size, at => FeatureId(at))
+}
+
+// A set of features to remove.
+pub type Removals {
+  is_removed: [Bool; max_features],
+  first_compiler: Version?,  // The first that reports all of them.
+}
+
+pub fn Catalog.removals(self, ids: [FeatureId]) -> Removals {
+  claim every id: FeatureId { result.has(id) == ids.has(id) }
+
+  var is_removed = [false; max_features]
+  for id in ids { is_removed[id] = true }
+
+  Removals { is_removed, first_compiler: ids.map(id => @first_compilers.value_at(id)).max() }
+}
+
+pub fn Removals.has(self, id: FeatureId) -> Bool { @is_removed[id] }
+pub fn Removals.has_any(self, ids: [FeatureId]) -> Bool { ids.any(id => @has(id)) }
+
+pub fn Removals.are_reported_by(self, compiler: Version?) -> Bool {
+  needed = @first_compiler else return true
+  compiler is some(version) and version >= needed
+}

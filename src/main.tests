@@ -73,6 +73,7 @@ test "a nightly job doesn't keep a project active, unless it finds something new
 
     move_clock(day)
     expect ask("SUMMARY") == "OK active=2 repeating=1 dormant=1"
+    expect ask("BREAKS goto") == "OK broken=1 own=1 library_only=0 unsure=0 repeating=1"
 
     // A dormant project comes back with all the uses that it had.
     move_clock(day * 1_000)
@@ -96,7 +97,7 @@ test "a job that builds with an old and a new compiler in turn is repetition too
 test "only a connection that has logged in can ask" {
   with_server(() => {
     expect send("ann", "LOGIN {secret}") == "OK"
-    for request in ["SUMMARY", "LOGIN {token(1)}\nSUMMARY"] {
+    for request in ["SUMMARY", "FEATURES", "BREAKS goto", "LOGIN {token(1)}\nSUMMARY"] {
       reply = write_bytes("stranger", "{request}\n", 5s)
       expect reply.bytes() == "ERR denied\n"
       expect reply.is_closed()
@@ -193,5 +194,41 @@ test "a project can't have too many uses, from one report or from several" {
     expect report(1, "2.0.0 partial manual", ["octal"]) == "ERR too_many_uses"
     expect report(1, "2.0.0 partial manual", []) == "OK uses=2000"
     expect report(1, "2.0.0 complete manual", ["octal"]) == "OK uses=1"
+  })
+}
+
+test "a set of removals counts each project once, and tells its own uses from its libraries'" {
+  with_server(() => {
+    build = "2.0.0 complete manual"
+    expect report(1, build, ["goto", "goto IN json", "octal IN json", "octal IN xml"])
+      == "OK uses=4"
+    expect report(2, build, ["goto IN json", "tabs"]) == "OK uses=2"
+    expect report(3, build, ["macros"]) == "OK uses=1"
+
+    expect ask("BREAKS goto octal goto") == "OK broken=2 own=1 library_only=1 unsure=0 repeating=0"
+    expect ask("BREAKS") == "OK broken=2 own=2 library_only=0 unsure=0 repeating=0"
+    expect ask("BREAKS goto macros") == "ERR not_listed"
+    expect ask("FEATURES") == """
+      OK rows=4
+      feature=goto broken=2 own=1 library_only=1 unsure=0 repeating=0
+      feature=octal broken=1 own=0 library_only=1 unsure=0 repeating=0
+      feature=tabs broken=1 own=1 library_only=0 unsure=0 repeating=0
+      feature=with broken=0 own=0 library_only=0 unsure=0 repeating=0
+      """
+  })
+}
+
+test "a project is unsure until a compiler that reports the features has built all of it" {
+  with_server(() => {
+    expect report(1, "2.0.0 partial manual", []) == "OK uses=0"
+    expect ask("BREAKS goto") == "OK broken=0 own=0 library_only=0 unsure=1 repeating=0"
+
+    expect report(1, "1.0.0 complete manual", []) == "OK uses=0"
+    expect ask("BREAKS goto") == "OK broken=0 own=0 library_only=0 unsure=0 repeating=0"
+    expect ask("BREAKS goto with") == "OK broken=0 own=0 library_only=0 unsure=1 repeating=0"
+
+    expect report(1, "2.0.0 complete manual", []) == "OK uses=0"
+    expect report(1, "1.0.0 complete manual", []) == "OK uses=0"
+    expect ask("BREAKS goto with") == "OK broken=0 own=0 library_only=0 unsure=0 repeating=0"
   })
 }

@@ -25,9 +25,14 @@ pub type Trigger = manual | automated
 
 pub data Build { compiler: Version, extent: Extent, trigger: Trigger, uses: Set<Use> }
 
+fn Build.complete_compiler(self) -> Version? {
+  if @extent is :complete { @compiler } else { none }
+}
+
 pub type Project {
   pub readonly uses: Set<Use>,
   pub readonly newest_compiler: Version,
+  pub readonly newest_complete: Version?,  // The newest compiler to have made a complete build.
   pub readonly last_built: Day,
   pub readonly last_active: Day,  // The last day with a build that wasn't automated repetition.
 }
@@ -41,6 +46,7 @@ pub fn first_seen(build: Build, today: Day) -> Project {
   Project {
     uses: build.uses,
     newest_compiler: build.compiler,
+    newest_complete: build.complete_compiler(),
     last_built: today,
     last_active: today,
   }
@@ -90,10 +96,13 @@ pub fn Project.after(self, build: Build, today: Day, catalog: Catalog) -> Projec
   Project {
     uses,
     newest_compiler: max(@newest_compiler, build.compiler),
+    newest_complete: newer(@newest_complete, build.complete_compiler()),
     last_built: max(@last_built, today),
     last_active: if is_repetition { @last_active } else { max(@last_active, today) },
   }
 }
+
+fn newer(a: Version?, b: Version?) -> Version? { max(a else return b, b else return a) }
 
 // Returns whether a build would have reported every use of a feature. One that isn't in the catalog
 // may be listed later, so it takes a compiler as new as any that could have reported it here.

@@ -10,12 +10,13 @@ const token_bytes = 16
 // A report's build has no uses yet. They follow on lines of their own.
 pub type Request = report(ProjectId, Build) | login(token: Text) | query(Query)
 
-pub type Query = summary
+pub type Query = summary | features | breaks(List<Feature>)
 
 pub type ReportLine = use(Use) | end
 
 pub fn parse_request(line: [u8]) -> Request {
-  match text_of(line).words().list() {
+  words = text_of(line).words().list()
+  match words {
     ["BUILD", token, version, extent, trigger] => :report(parse_token(token), Build {
       compiler: names.parse_version(version) else fail Refusal.bad_version,
       extent: Extent.from_name(extent) else fail Refusal.bad_request,
@@ -24,6 +25,8 @@ pub fn parse_request(line: [u8]) -> Request {
     })
     ["LOGIN", token] => :login(token)
     ["SUMMARY"] => :query(:summary)
+    ["FEATURES"] => :query(:features)
+    ["BREAKS", ..] => :query(:breaks(parse_features(words[1..])))
     else => fail Refusal.bad_request
   }
 }
@@ -47,5 +50,6 @@ fn parse_token(word: Str) -> ProjectId {
   state.project_id(token)
 }
 
+fn parse_features(words: [Str]) -> List<Feature> { words.map(parse_feature) }
 fn parse_feature(word: Str) -> Feature { Feature.of(word) else fail Refusal.bad_name }
 fn parse_library(word: Str) -> Library { Library.of(word) else fail Refusal.bad_name }

@@ -1,12 +1,34 @@
 // Words the replies to maintainers' questions. Nothing here waits or changes the data.
+import ./catalog { Catalog, FeatureId }
+import ./names { Feature }
 import ./projects { Day }
 import ./protocol { Query }
+import ./refusal { Refusal }
 import ./state { State }
+import ./survey { Exposure, Impact }
 
-pub fn answer(state: State, query: Query, today: Day) -> Text {
+pub fn answer(state: State, query: Query, catalog: Catalog, today: Day) -> Text {
   match query {
     :summary => summary(state, today)
+    :features => each_feature(survey.of(state, catalog, today), catalog)
+    :breaks(features) => {
+      removals = catalog.removals(chosen(features, catalog))
+      "OK {describe(survey.impact(survey.of(state, catalog, today), removals))}"
+    }
   }
+}
+
+// A query that names no features is about all of them. An unlisted one is refused, since a
+// misspelled feature would seem safe to remove.
+fn chosen(features: [Feature], catalog: Catalog) -> List<FeatureId> {
+  if features.is_empty() { return catalog.ids() }
+
+  var ids = List<FeatureId>()
+  for feature in features {
+    ids.push_unique(catalog.id_of(feature) else fail Refusal.not_listed)
+  }
+
+  ids.sorted()
 }
 
 fn summary(state: State, today: Day) -> Text {
@@ -20,4 +42,21 @@ fn summary(state: State, today: Day) -> Text {
   }
 
   "OK active={active} repeating={repeating} dormant={dormant}"
+}
+
+fn each_feature(exposures: [Exposure], catalog: Catalog) -> Text {
+  listing(catalog.ids().map(id => {
+    "feature={catalog.name_of(id)} {describe(survey.impact(exposures, catalog.removals([id])))}"
+  }))
+}
+
+fn describe(impact: Impact) -> Text {
+  "broken={impact.broken()} own={impact.own} library_only={impact.library_only} "
+    + "unsure={impact.unsure} repeating={impact.repeating}"
+}
+
+fn listing(rows: [Text]) -> Text {
+  var reply = "OK rows={rows.size}"
+  for row in rows { reply.add("\n{row}") }
+  reply
 }

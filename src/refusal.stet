@@ -5,5 +5,6 @@ pub type Refusal =
   | bad_version    // A version isn't three numbers.
   | bad_name       // A feature's or a library's name isn't allowed.
   | too_many_uses  // The report, or the project after it, would have too many uses.
+  | not_listed     // A query names a feature that isn't in the catalog.
   | denied         // A login's token is wrong, or a query came without a login.
   | try_later      // The server is full, or couldn't finish. It's safe to send the request again.

@@ -13,7 +13,8 @@ import ./queries
 import ./refusal { Refusal }
 import ./state { database, ProjectId }
 
-const max_line_size = 256
+const max_report_line_size = 256
+const max_request_size = 32 << 10  // A query may name every feature in the catalog.
 
 // What the operator chose at startup.
 pub data Config { catalog: Catalog, maintainers: Tokens }
@@ -50,7 +51,7 @@ fn respond(
   edit maintainer: Maintainer?,
   config: Config,
 ) -> Text {
-  match protocol.parse_request(connection.read_line(max_line_size)) {
+  match protocol.parse_request(connection.read_line(max_request_size)) {
     :report(id, build) =>
       save_report(id, Build { ..build, uses: read_uses(edit connection) }, config)
     :login(token) => {
@@ -60,7 +61,7 @@ fn respond(
     :query(query) => {
       asker = maintainer else fail Refusal.denied
       connection.flush()  // Earlier replies shouldn't wait for a long query.
-      answer(asker, query)
+      answer(asker, query, config.catalog)
     }
   }
 }
@@ -77,10 +78,10 @@ fn log_in(socket: net.Conn, token: Str, config: Config) -> Maintainer {
 }
 
 // Reports are still taken while this works, and it sees the data as it was when it began.
-fn answer(_asker: Maintainer, query: Query) -> Text {
+fn answer(_asker: Maintainer, query: Query, catalog: Catalog) -> Text {
   snapshot = database.state()
   today = projects.day_of(Clock.now())
-  cores.compute(() => queries.answer(snapshot, query, today)) else fail Refusal.try_later
+  cores.compute(() => queries.answer(snapshot, query, catalog, today)) else fail Refusal.try_later
 }
 
 // Reads up to the report's END. Without it, a complete build that was cut off would seem to have
@@ -88,7 +89,8 @@ fn answer(_asker: Maintainer, query: Query) -> Text {
 fn read_uses(edit connection: listener.Connection) -> Set<Use> {
   var uses = Set<Use>()
   loop {
-    :use(use) = protocol.parse_report_line(connection.read_line(max_line_size)) else return uses
+    :use(use) =
+      protocol.parse_report_line(connection.read_line(max_report_line_size)) else return uses
     uses.add(use)
     if uses.size > projects.max_uses { fail Refusal.too_many_uses }
   }
