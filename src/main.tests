@@ -97,7 +97,7 @@ test "a job that builds with an old and a new compiler in turn is repetition too
 test "only a connection that has logged in can ask" {
   with_server(() => {
     expect send("ann", "LOGIN {secret}") == "OK"
-    for request in ["SUMMARY", "FEATURES", "BREAKS goto", "LOGIN {token(1)}\nSUMMARY"] {
+    for request in ["SUMMARY", "FEATURES", "BREAKS goto", "ORDER", "LOGIN {token(1)}\nSUMMARY"] {
       reply = write_bytes("stranger", "{request}\n", 5s)
       expect reply.bytes() == "ERR denied\n"
       expect reply.is_closed()
@@ -230,5 +230,30 @@ test "a project is unsure until a compiler that reports the features has built a
     expect report(1, "2.0.0 complete manual", []) == "OK uses=0"
     expect report(1, "1.0.0 complete manual", []) == "OK uses=0"
     expect ask("BREAKS goto with") == "OK broken=0 own=0 library_only=0 unsure=0 repeating=0"
+  })
+}
+
+// Two projects use both goto and octal, and one uses tabs through a library.
+fn report_a_small_world() {
+  for project in 1..=2 {
+    expect report(project, "2.0.0 complete manual", ["goto", "octal"]) == "OK uses=2"
+  }
+
+  expect report(3, "2.0.0 complete manual", ["tabs IN json"]) == "OK uses=1"
+}
+
+test "the removal order begins with what nobody uses, and keeps a running count" {
+  with_server(() => {
+    report_a_small_world()
+    expect ask("ORDER") == """
+      OK rows=3
+      remove=with broken=0 own=0 library_only=0 unsure=0 repeating=0
+      remove=tabs broken=1 own=0 library_only=1 unsure=0 repeating=0
+      remove=goto,octal broken=3 own=2 library_only=1 unsure=0 repeating=0
+      """
+    expect ask("ORDER octal octal") == """
+      OK rows=1
+      remove=octal broken=2 own=2 library_only=0 unsure=0 repeating=0
+      """
   })
 }

@@ -10,7 +10,7 @@ const token_bytes = 16
 // A report's build has no uses yet. They follow on lines of their own.
 pub type Request = report(ProjectId, Build) | login(token: Text) | query(Query)
 
-pub type Query = summary | features | breaks(List<Feature>)
+pub type Query = summary | features | breaks(List<Feature>) | order(List<Feature>)
 
 pub type ReportLine = use(Use) | end
 
@@ -27,6 +27,7 @@ pub fn parse_request(line: [u8]) -> Request {
     ["SUMMARY"] => :query(:summary)
     ["FEATURES"] => :query(:features)
     ["BREAKS", ..] => :query(:breaks(parse_features(words[1..])))
+    ["ORDER", ..] => :query(:order(parse_features(words[1..])))
     else => fail Refusal.bad_request
   }
 }

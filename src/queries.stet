@@ -4,6 +4,7 @@ import ./names { Feature }
 import ./projects { Day }
 import ./protocol { Query }
 import ./refusal { Refusal }
+import ./removal_order
 import ./state { State }
 import ./survey { Exposure, Impact }
 
@@ -14,6 +15,10 @@ pub fn answer(state: State, query: Query, catalog: Catalog, today: Day) -> Text 
     :breaks(features) => {
       removals = catalog.removals(chosen(features, catalog))
       "OK {describe(survey.impact(survey.of(state, catalog, today), removals))}"
+    }
+    :order(features) => {
+      candidates = chosen(features, catalog)
+      order(survey.of(state, catalog, today), candidates, catalog)
     }
   }
 }
@@ -48,6 +53,22 @@ fn each_feature(exposures: [Exposure], catalog: Catalog) -> Text {
   listing(catalog.ids().map(id => {
     "feature={catalog.name_of(id)} {describe(survey.impact(exposures, catalog.removals([id])))}"
   }))
+}
+
+// Each row counts the projects that are broken by its step and those before it.
+fn order(exposures: [Exposure], candidates: [FeatureId], catalog: Catalog) -> Text {
+  var removed = List<FeatureId>(), rows = List<Text>()
+  for step in removal_order.plan(exposures, candidates) {
+    removed.extend(step)
+    impact = survey.impact(exposures, catalog.removals(removed))
+    rows.push("remove={names_of(step, catalog)} {describe(impact)}")
+  }
+
+  listing(rows)
+}
+
+fn names_of(ids: [FeatureId], catalog: Catalog) -> Text {
+  ids.sorted().map(id => Text(catalog.name_of(id))).join(",")
 }
 
 fn describe(impact: Impact) -> Text {
