@@ -97,7 +97,14 @@ test "a job that builds with an old and a new compiler in turn is repetition too
 test "only a connection that has logged in can ask" {
   with_server(() => {
     expect send("ann", "LOGIN {secret}") == "OK"
-    for request in ["SUMMARY", "FEATURES", "BREAKS goto", "ORDER", "LOGIN {token(1)}\nSUMMARY"] {
+    for request in [
+      "SUMMARY",
+      "FEATURES",
+      "BREAKS goto",
+      "ORDER",
+      "BEST 1",
+      "LOGIN {token(1)}\nSUMMARY",
+    ] {
       reply = write_bytes("stranger", "{request}\n", 5s)
       expect reply.bytes() == "ERR denied\n"
       expect reply.is_closed()
@@ -255,5 +262,18 @@ test "the removal order begins with what nobody uses, and keeps a running count"
       OK rows=1
       remove=octal broken=2 own=2 library_only=0 unsure=0 repeating=0
       """
+  })
+}
+
+test "the best set of a size needn't be the start of the order" {
+  with_server(() => {
+    report_a_small_world()
+    expect ask("BEST 3")
+      == "OK remove=goto,octal,with broken=2 own=2 library_only=0 unsure=0 repeating=0 search=exact"
+    expect ask("BEST 1 goto tabs")
+      == "OK remove=tabs broken=1 own=0 library_only=1 unsure=0 repeating=0 search=exact"
+    for query in ["BEST 0", "BEST 5", "BEST -1", "BEST 2 goto goto", "BEST {"9".repeat(30)}"] {
+      expect ask(query) == "ERR bad_count"
+    }
   })
 }

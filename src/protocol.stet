@@ -10,7 +10,12 @@ const token_bytes = 16
 // A report's build has no uses yet. They follow on lines of their own.
 pub type Request = report(ProjectId, Build) | login(token: Text) | query(Query)
 
-pub type Query = summary | features | breaks(List<Feature>) | order(List<Feature>)
+pub type Query =
+  | summary
+  | features
+  | breaks(List<Feature>)
+  | order(List<Feature>)
+  | best(count: Size, among: List<Feature>)
 
 pub type ReportLine = use(Use) | end
 
@@ -28,6 +33,7 @@ pub fn parse_request(line: [u8]) -> Request {
     ["FEATURES"] => :query(:features)
     ["BREAKS", ..] => :query(:breaks(parse_features(words[1..])))
     ["ORDER", ..] => :query(:order(parse_features(words[1..])))
+    ["BEST", count, ..] => :query(:best(parse_count(count), parse_features(words[2..])))
     else => fail Refusal.bad_request
   }
 }
@@ -49,6 +55,11 @@ fn parse_token(word: Str) -> ProjectId {
   token = codec.from_hex(word) else fail Refusal.bad_token
   if token.size != token_bytes { fail Refusal.bad_token }
   state.project_id(token)
+}
+
+fn parse_count(word: Str) -> Size {
+  number = word.parse_digits(10) else fail Refusal.bad_count
+  Size.of(number) else fail Refusal.bad_count
 }
 
 fn parse_features(words: [Str]) -> List<Feature> { words.map(parse_feature) }

@@ -1,4 +1,5 @@
 // Words the replies to maintainers' questions. Nothing here waits or changes the data.
+import ./best_set
 import ./catalog { Catalog, FeatureId }
 import ./names { Feature }
 import ./projects { Day }
@@ -19,6 +20,11 @@ pub fn answer(state: State, query: Query, catalog: Catalog, today: Day) -> Text 
     :order(features) => {
       candidates = chosen(features, catalog)
       order(survey.of(state, catalog, today), candidates, catalog)
+    }
+    :best(count, features) => {
+      candidates = chosen(features, catalog)
+      if not (1 <= count <= candidates.size) { fail Refusal.bad_count }
+      best(survey.of(state, catalog, today), candidates, count, catalog)
     }
   }
 }
@@ -65,6 +71,13 @@ fn order(exposures: [Exposure], candidates: [FeatureId], catalog: Catalog) -> Te
   }
 
   listing(rows)
+}
+
+fn best(exposures: [Exposure], candidates: [FeatureId], count: Size, catalog: Catalog) -> Text {
+  choice = best_set.choose(exposures, candidates, count)
+  impact = survey.impact(exposures, catalog.removals(choice.features))
+  search = if choice.is_exact { "exact" } else { "approximate" }
+  "OK remove={names_of(choice.features, catalog)} {describe(impact)} search={search}"
 }
 
 fn names_of(ids: [FeatureId], catalog: Catalog) -> Text {

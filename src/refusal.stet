@@ -6,5 +6,6 @@ pub type Refusal =
   | bad_name       // A feature's or a library's name isn't allowed.
   | too_many_uses  // The report, or the project after it, would have too many uses.
   | not_listed     // A query names a feature that isn't in the catalog.
+  | bad_count      // BEST needs a number from 1 to the number of features to choose from.
   | denied         // A login's token is wrong, or a query came without a login.
   | try_later      // The server is full, or couldn't finish. It's safe to send the request again.
