@@ -103,6 +103,7 @@ test "only a connection that has logged in can ask" {
       "BREAKS goto",
       "ORDER",
       "BEST 1",
+      "FIXES",
       "LOGIN {token(1)}\nSUMMARY",
     ] {
       reply = write_bytes("stranger", "{request}\n", 5s)
@@ -275,5 +276,24 @@ test "the best set of a size needn't be the start of the order" {
     for query in ["BEST 0", "BEST 5", "BEST -1", "BEST 2 goto goto", "BEST {"9".repeat(30)}"] {
       expect ask(query) == "ERR bad_count"
     }
+  })
+}
+
+test "a library fix only frees an active project that has nothing else in its way" {
+  with_server(() => {
+    build = "2.0.0 complete manual"
+    expect report(9, build, ["goto IN old"]) == "OK uses=1"
+    move_clock(day * 90)
+
+    expect report(1, build, ["goto IN json", "octal IN json", "macros"]) == "OK uses=3"
+    expect report(2, build, ["goto IN json", "tabs"]) == "OK uses=2"
+    expect report(3, build, ["goto IN json", "octal IN xml"]) == "OK uses=2"
+    expect ask("FIXES") == """
+      OK rows=2
+      fix=json frees=1 still_waiting=1 features=goto,octal
+      fix=xml frees=1 still_waiting=0 features=octal
+      """
+    expect ask("FIXES goto") == "OK rows=1\nfix=json frees=3 still_waiting=0 features=goto"
+    expect ask("FIXES tabs") == "OK rows=0"
   })
 }

@@ -16,6 +16,7 @@ pub type Query =
   | breaks(List<Feature>)
   | order(List<Feature>)
   | best(count: Size, among: List<Feature>)
+  | fixes(List<Feature>)
 
 pub type ReportLine = use(Use) | end
 
@@ -34,6 +35,7 @@ pub fn parse_request(line: [u8]) -> Request {
     ["BREAKS", ..] => :query(:breaks(parse_features(words[1..])))
     ["ORDER", ..] => :query(:order(parse_features(words[1..])))
     ["BEST", count, ..] => :query(:best(parse_count(count), parse_features(words[2..])))
+    ["FIXES", ..] => :query(:fixes(parse_features(words[1..])))
     else => fail Refusal.bad_request
   }
 }

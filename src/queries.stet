@@ -1,6 +1,7 @@
 // Words the replies to maintainers' questions. Nothing here waits or changes the data.
 import ./best_set
 import ./catalog { Catalog, FeatureId }
+import ./library_fixes { Backlog }
 import ./names { Feature }
 import ./projects { Day }
 import ./protocol { Query }
@@ -8,6 +9,9 @@ import ./refusal { Refusal }
 import ./removal_order
 import ./state { State }
 import ./survey { Exposure, Impact }
+
+// The most rows in a reply whose length would otherwise be up to anonymous reports.
+const max_rows = 100
 
 pub fn answer(state: State, query: Query, catalog: Catalog, today: Day) -> Text {
   match query {
@@ -25,6 +29,10 @@ pub fn answer(state: State, query: Query, catalog: Catalog, today: Day) -> Text 
       candidates = chosen(features, catalog)
       if not (1 <= count <= candidates.size) { fail Refusal.bad_count }
       best(survey.of(state, catalog, today), candidates, count, catalog)
+    }
+    :fixes(features) => {
+      removals = catalog.removals(chosen(features, catalog))
+      fixes(library_fixes.backlog(state, catalog, removals, today))
     }
   }
 }
@@ -78,6 +86,20 @@ fn best(exposures: [Exposure], candidates: [FeatureId], count: Size, catalog: Ca
   impact = survey.impact(exposures, catalog.removals(choice.features))
   search = if choice.is_exact { "exact" } else { "approximate" }
   "OK remove={names_of(choice.features, catalog)} {describe(impact)} search={search}"
+}
+
+fn fixes(backlog: Backlog) -> Text {
+  var still_waiting = backlog.waiting.values().sum(), rows = List<Text>()
+  for fix in library_fixes.plan(copy backlog.waiting, max_rows) {
+    still_waiting -= fix.frees
+    features = Set.of(fix.libraries.flat_map(library => backlog.features[library].keys()))
+    rows.push(
+      "fix={fix.libraries.join(",")} frees={fix.frees} still_waiting={still_waiting} "
+        + "features={features.keys().sorted().join(",")}"
+    )
+  }
+
+  listing(rows)
 }
 
 fn names_of(ids: [FeatureId], catalog: Catalog) -> Text {
