@@ -1,5 +1,5 @@
 // These tests run the real main on a simulated network, disk and clock.
-import server/scenarios { close, day, move_clock, power_loss, start, write_bytes }
+import server/scenarios { close, day, move_clock, power_loss, send_sigterm, start, write_bytes }
 
 with scenarios
 
@@ -104,6 +104,7 @@ test "only a connection that has logged in can ask" {
       "ORDER",
       "BEST 1",
       "FIXES",
+      "UNLISTED",
       "LOGIN {token(1)}\nSUMMARY",
     ] {
       reply = write_bytes("stranger", "{request}\n", 5s)
@@ -295,5 +296,20 @@ test "a library fix only frees an active project that has nothing else in its wa
       """
     expect ask("FIXES goto") == "OK rows=1\nfix=json frees=3 still_waiting=0 features=goto"
     expect ask("FIXES tabs") == "OK rows=0"
+  })
+}
+
+test "a feature that isn't listed is shown apart, and counts once it's listed" {
+  with_server(() => {
+    build = "2.0.0 complete manual"
+    expect report(1, build, ["goto", "macros", "macros IN json", "eval"]) == "OK uses=4"
+    expect report(2, build, ["macros IN xml"]) == "OK uses=1"
+    expect ask("UNLISTED") == "OK rows=2\nfeature=macros projects=2\nfeature=eval projects=1"
+
+    send_sigterm()
+    scenarios.write_file("features.json", `{"goto": "1.0.0", "macros": "1.0.0"}`)
+    start([])
+    expect ask("UNLISTED") == "OK rows=1\nfeature=eval projects=1"
+    expect ask("BREAKS macros") == "OK broken=2 own=1 library_only=1 unsure=0 repeating=0"
   })
 }

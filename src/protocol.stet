@@ -13,6 +13,7 @@ pub type Request = report(ProjectId, Build) | login(token: Text) | query(Query)
 pub type Query =
   | summary
   | features
+  | unlisted
   | breaks(List<Feature>)
   | order(List<Feature>)
   | best(count: Size, among: List<Feature>)
@@ -32,6 +33,7 @@ pub fn parse_request(line: [u8]) -> Request {
     ["LOGIN", token] => :login(token)
     ["SUMMARY"] => :query(:summary)
     ["FEATURES"] => :query(:features)
+    ["UNLISTED"] => :query(:unlisted)
     ["BREAKS", ..] => :query(:breaks(parse_features(words[1..])))
     ["ORDER", ..] => :query(:order(parse_features(words[1..])))
     ["BEST", count, ..] => :query(:best(parse_count(count), parse_features(words[2..])))

@@ -17,6 +17,7 @@ pub fn answer(state: State, query: Query, catalog: Catalog, today: Day) -> Text 
   match query {
     :summary => summary(state, today)
     :features => each_feature(survey.of(state, catalog, today), catalog)
+    :unlisted => unlisted(state, catalog, today)
     :breaks(features) => {
       removals = catalog.removals(chosen(features, catalog))
       "OK {describe(survey.impact(survey.of(state, catalog, today), removals))}"
@@ -67,6 +68,21 @@ fn each_feature(exposures: [Exposure], catalog: Catalog) -> Text {
   listing(catalog.ids().map(id => {
     "feature={catalog.name_of(id)} {describe(survey.impact(exposures, catalog.removals([id])))}"
   }))
+}
+
+// A feature that's misspelled in the catalog looks unused. This is where its users show up.
+fn unlisted(state: State, catalog: Catalog, today: Day) -> Text {
+  var users = Map<Feature, Int>()
+  for row in state.projects.all() {
+    project = row.value()
+    if project.standing(today) is not :active { continue }
+    for feature in Set.of(project.uses.map(use => use.feature)) {
+      if catalog.id_of(feature) is none { users.increment(feature) }
+    }
+  }
+
+  ranked = users.entry_list().sorted_by(entry => (-entry.value, entry.key[..]))
+  listing(ranked.first_items(max_rows).map(entry => "feature={entry.key} projects={entry.value}"))
 }
 
 // Each row counts the projects that are broken by its step and those before it.
