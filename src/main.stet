@@ -15,7 +15,8 @@ data Options is cli.Cli {
   listen: net.Address,  // where builds and maintainers connect
   // a JSON file of the outdated features, each with the first compiler to report it
   features: cli.File,
-  data: cli.File?,  // the folder that holds the reports (data by default)
+  data: cli.File?,                    // the folder that holds the reports (data by default)
+  hourly_quota: talk.Quota = 20_000,  // how many projects and uses one address may add in an hour
 }
 
 fn run_listener(address: net.Address, config: talk.Config) {
@@ -38,6 +39,7 @@ fn main() {
   config = talk.Config {
     catalog: catalog.load(options.features.path()),
     maintainers: tokens_from_env("MAINTAINERS"),
+    hourly_quota: options.hourly_quota,
   }
 
   data: Path = options.data?.path() else "data"

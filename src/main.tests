@@ -1,5 +1,7 @@
 // These tests run the real main on a simulated network, disk and clock.
-import server/scenarios { close, day, move_clock, power_loss, send_sigterm, start, write_bytes }
+import server/scenarios {
+  close, day, move_clock, power_loss, send_sigterm, start, wait, write_bytes,
+}
 
 with scenarios
 
@@ -311,5 +313,23 @@ test "a feature that isn't listed is shown apart, and counts once it's listed" {
     start([])
     expect ask("UNLISTED") == "OK rows=1\nfeature=eval projects=1"
     expect ask("BREAKS macros") == "OK broken=2 own=1 library_only=1 unsure=0 repeating=0"
+  })
+}
+
+test "an address that has added too much can only report what's known, until an hour has passed" {
+  with_server(() => {
+    build = "2.0.0 complete manual"
+    uses = List.filled_by(1_999, i => "goto IN lib{i}")
+    for project in 1..=10 {
+      expect report(project, build, uses.map(use => use[..])) == "OK uses=1999"
+    }
+
+    expect report(11, build, []) == "ERR over_quota"
+    expect report(1, build, ["octal"]) == "ERR over_quota"
+    expect report(1, build, ["goto IN lib0"]) == "OK uses=1"
+    expect ask("SUMMARY") == "OK active=10 repeating=0 dormant=0"
+
+    wait(70m, jumps: 5)
+    expect report(11, build, []) == "OK uses=0"
   })
 }

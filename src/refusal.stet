@@ -5,6 +5,7 @@ pub type Refusal =
   | bad_version    // A version isn't three numbers.
   | bad_name       // A feature's or a library's name isn't allowed.
   | too_many_uses  // The report, or the project after it, would have too many uses.
+  | over_quota     // The client's address has added too much in the last hour.
   | not_listed     // A query names a feature that isn't in the catalog.
   | bad_count      // BEST needs a number from 1 to the number of features to choose from.
   | denied         // A login's token is wrong, or a query came without a login.

@@ -26,6 +26,12 @@ pub State is saved_state.Stored {
   }
 }
 
+// Returns how many things a build would add to the data: its project, and each use, if they're new.
+pub fn State.additions(self, id: ProjectId, build: Build) -> Size {
+  known = @projects.get(id) else return 1 + build.uses.size
+  build.uses.count(use => not known.uses.has(use))
+}
+
 // Merges a build into its project, and returns the number of uses that the project now has.
 pub fn State.record(edit self, id: ProjectId, build: Build, today: Day, catalog: Catalog) -> Size {
   known = @projects.get(id)

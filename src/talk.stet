@@ -5,6 +5,7 @@ import net
 import server/auth_throttle
 import server/config { Tokens }
 import server/listener
+import server/rate
 import server/rules
 import ./catalog { Catalog }
 import ./projects { Build, Use }
@@ -16,8 +17,11 @@ import ./state { database, ProjectId }
 const max_report_line_size = 256
 const max_request_size = 32 << 10  // A query may name every feature in the catalog.
 
+// How many projects and uses one address may add in an hour. The largest report has to fit.
+pub type Quota = Int where projects.max_uses < it <= 1_000_000_000
+
 // What the operator chose at startup.
-pub data Config { catalog: Catalog, maintainers: Tokens }
+pub data Config { catalog: Catalog, maintainers: Tokens, hourly_quota: Quota }
 
 pub const options: listener.Options = listener.Options {
   request_read_timeout: 30s,
@@ -52,8 +56,11 @@ fn respond(
   config: Config,
 ) -> Text {
   match protocol.parse_request(connection.read_line(max_request_size)) {
-    :report(id, build) =>
-      save_report(id, Build { ..build, uses: read_uses(edit connection) }, config)
+    :report(id, header) => {
+      build = Build { ..header, uses: read_uses(edit connection) }
+      charge(connection.source(), database.state().additions(id, build), config.hourly_quota)
+      save_report(id, build, config.catalog)
+    }
     :login(token) => {
       maintainer = log_in(connection.socket, token, config)
       "OK"
@@ -96,9 +103,17 @@ fn read_uses(edit connection: listener.Connection) -> Set<Use> {
   }
 }
 
-fn save_report(id: ProjectId, build: Build, config: Config) -> Text {
+// Anyone can make up tokens, so this slows down one address that would fill the disk or sway the
+// counts. Addresses are only kept in memory, and never with a project.
+fn charge(source: u64, additions: Size, quota: Quota) {
+  if additions == 0 { return }
+  limit = rate.Rate { name: "additions", n: quota, per: 1h }
+  if not rate.spend(limit, "{source}", additions) { fail Refusal.over_quota }
+}
+
+fn save_report(id: ProjectId, build: Build, catalog: Catalog) -> Text {
   use_count = database.change(rules.no_caller(), (state, tx) => {
-    state.record(id, build, projects.day_of(tx.now), config.catalog)
+    state.record(id, build, projects.day_of(tx.now), catalog)
   })
 
   "OK uses={use_count}"
