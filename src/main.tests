@@ -1,6 +1,9 @@
 // These tests run the real main on a simulated network, disk and clock.
+import codec
+import tasks
 import server/scenarios {
-  close, day, move_clock, power_loss, send_sigterm, start, wait, write_bytes,
+  count_files_containing, set_disk_fault, close, day, move_clock, power_loss, send_sigterm, start,
+  wait, write_bytes,
 }
 
 with scenarios
@@ -331,5 +334,73 @@ test "an address that has added too much can only report what's known, until an 
 
     wait(70m, jumps: 5)
     expect report(11, build, []) == "OK uses=0"
+  })
+}
+
+test "partial builds that arrive at once are all merged into one project" {
+  with_server(() => {
+    replies = simulate(only: [], () => tasks.map(["goto", "octal", "tabs"], feature => {
+      send(feature, report_text(1, "2.0.0 partial automated", [feature]))
+    }))
+
+    expect replies.sorted() == ["OK uses=1", "OK uses=2", "OK uses=3"]
+    expect ask("SUMMARY") == "OK active=1 repeating=0 dormant=0"
+  })
+}
+
+test "a query beside a report sees the project either before it or after it" {
+  with_server(() => {
+    expect report(1, "2.0.0 complete manual", ["goto"]) == "OK uses=1"
+    expect send("ann", "LOGIN {secret}") == "OK"
+    (_, answer) = simulate(
+      only: [],
+      () => tasks.all(
+        () => report(1, "2.0.0 complete manual", ["octal"]),
+        () => send("ann", "BREAKS goto octal"),
+      ),
+    )
+    expect answer == "OK broken=1 own=1 library_only=0 unsure=0 repeating=0"
+  })
+}
+
+// This runs many times, each with a different fault inside `simulate`: a crash, a power loss, a
+// full disk or a failed sync.
+test "whatever fails, a report is saved whole or not at all, and an acknowledged one is kept" {
+  with_server(() => {
+    expect report(1, "2.0.0 complete manual", ["goto"]) == "OK uses=1"
+    reply = simulate(() => report(1, "2.0.0 complete manual", ["octal", "tabs"]))
+
+    held = report(1, "2.0.0 partial manual", [])
+    expect held == "OK uses=2" or (held == "OK uses=1" and reply != "OK uses=2")
+
+    // A repeat writes nothing if the first try seems to have been saved, so it had better be.
+    expect report(1, "2.0.0 complete manual", ["octal", "tabs"]) == "OK uses=2"
+    power_loss()
+    start([])
+    expect ask("BREAKS goto") == "OK broken=0 own=0 library_only=0 unsure=0 repeating=0"
+    expect ask("BREAKS tabs") == "OK broken=1 own=1 library_only=0 unsure=0 repeating=0"
+  })
+}
+
+test "a full disk refuses reports, and queries go on" {
+  with_server(() => {
+    set_disk_fault(:full)
+    expect report(1, "2.0.0 complete manual", ["goto"]) == "ERR try_later"
+    expect ask("SUMMARY") == "OK active=0 repeating=0 dormant=0"
+
+    set_disk_fault(:ok)
+    expect report(1, "2.0.0 complete manual", ["goto"]) == "OK uses=1"
+  })
+}
+
+test "a project's token is never written to disk" {
+  with_server(() => {
+    token_bytes = "sixteen letters!"
+    digits = codec.hex(token_bytes)
+    expect send("a", "BUILD {digits} 2.0.0 partial manual\nUSE goto IN left-pad\nEND")
+      == "OK uses=1"
+    send_sigterm()
+    expect count_files_containing("left-pad") > 0
+    expect count_files_containing(each(digits[..], token_bytes[..])) == 0
   })
 }

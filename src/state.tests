@@ -1,0 +1,15 @@
+// This breaks the rule in `State.rules` on purpose, which reports never do.
+import ./names { Version }
+
+test "a change that forgets a project is refused" {
+  id = project_id("a token")
+  compiler = Version { major: 1, minor: 0, patch: 0 }
+  build = Build { compiler, extent: :complete, trigger: :manual, uses: Set() }
+  var before = State {}
+  _ = before.record(id, build, 0, catalog.parse(Map()))
+
+  var after = copy before, tx = saved_state.fake_tx("", Moment.epoch())
+  after.projects.remove(id)
+  saved_state.run_rules(before, after, edit tx)
+  expect tx.broken_rule is not none
+}
