@@ -15,6 +15,8 @@ pub fn project_id(token: [u8]) -> ProjectId { sha256.sha256(token) }
 pub type State { pub readonly projects: store.Table<ProjectId, Project> = store.Table() }
 pub State is store.Tables
 
+pub fn State.new() -> State { State {} }
+
 pub const database = saved_state.Database<State>.new()
 
 pub State is saved_state.Stored {
