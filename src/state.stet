@@ -36,6 +36,23 @@ pub fn State.additions(self, id: ProjectId, build: Build) -> Size {
 
 // Merges a build into its project, and returns the number of uses that the project now has.
 pub fn State.record(edit self, id: ProjectId, build: Build, today: Day, catalog: Catalog) -> Size {
+  // A project has one row however often it builds, and its builds touch no other project.
+  claim if succeeds {
+    @projects.has(id)
+      and @projects.size() == old @projects.size() + Int(not (old @projects).has(id))
+  }
+
+  claim @projects.differs_only_at(old @projects, id)
+
+  // What's saved has all that the build reported, and after a partial build, all that it had.
+  claim if succeeds {
+    @projects.row(id) is some(saved) and saved.uses.has_all(build.uses)
+  }
+
+  claim if build.extent is :partial and (old @projects).row(id) is some(earlier) {
+    @projects.row(id) is some(saved) and saved.uses.has_all(earlier.uses)
+  }
+
   known = @projects.get(id)
   project = if known is some(before) {
     before.after(build, today, catalog)

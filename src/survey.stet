@@ -89,3 +89,11 @@ pub fn impact(survey: [Exposure], removals: Removals) -> Impact {
 
   total
 }
+
+// Removing two sets together never looks safer than either alone, or worse than both added up.
+pub proof fn removals_combine(survey: [Exposure], a: Removals, b: Removals, both: Removals) {
+  require every id: FeatureId { both.has(id) == (a.has(id) or b.has(id)) }
+
+  claim impact(survey, both).broken() >= max(impact(survey, a).broken(), impact(survey, b).broken())
+  claim impact(survey, both).broken() <= impact(survey, a).broken() + impact(survey, b).broken()
+}
