@@ -1,6 +1,6 @@
 // Finds the libraries whose fixes would free the most projects. To fix a library is to release a
 // version that uses none of the features that are being removed.
-import ./catalog { Catalog, Removals }
+import ./catalog { Catalog, FeatureId, Removals }
 import ./names { Feature, Library }
 import ./projects { Day, Project }
 import ./state { State }
@@ -10,8 +10,8 @@ pub type Group = List<Library>
 
 // What stands in the way of the active projects that only their libraries would break.
 pub data Backlog {
-  waiting: Map<Group, Size> = Map(),             // How many projects wait for exactly each group.
-  features: Map<Library, Set<Feature>> = Map(),  // What each library has to stop using.
+  waiting: Map<Group, Size> = Map(),  // How many projects wait for exactly each group.
+  features: Map<Library, List<FeatureId>> = Map(),  // What each library has to stop using.
 }
 
 pub fn backlog(state: State, catalog: Catalog, removals: Removals, today: Day) -> Backlog {
@@ -24,8 +24,9 @@ pub fn backlog(state: State, catalog: Catalog, removals: Removals, today: Day) -
 
     found.waiting.get_or_insert(libraries.into_list().sorted(), 0) += 1
     for use in project.uses {
-      if use.source is :library(library) and is_removed(use.feature, catalog, removals) {
-        found.features.get_or_insert(library, Set()).add(use.feature)
+      id = catalog.id_of(use.feature) else continue
+      if use.source is :library(library) and removals.has(id) {
+        found.features.get_or_insert(library, []).push_unique(id)
       }
     }
   }
@@ -73,59 +74,78 @@ fn blockers(project: Project, catalog: Catalog, removals: Removals) -> Set<Libra
 // `frees` counts the projects that build again after this fix, given the fixes before it.
 pub data Fix { libraries: Group, frees: Size }
 
+// The search goes over every group at each step, so it has numbers in place of names. They're in
+// the same order as the names.
+type Numbered = List<Size>
+data Candidate { group: Numbered, frees: Size }
+
 // Each step fixes the group that seems to free the most projects for each library in it. Trying one
 // library at a time would miss two that free nobody alone, but many together.
-pub fn plan(take waiting: Map<Group, Size>, max_steps: Size) -> List<Fix> {
+pub fn plan(waiting_by_name: Map<Group, Size>, max_steps: Size) -> List<Fix> {
+  libraries = libraries_in(waiting_by_name)
+  var waiting = Map<Numbered, Size>()
+  for group, count in waiting_by_name {
+    numbered: Numbered =
+      group.map(library => libraries.position(library) else panic("it's in a group"))
+    waiting[numbered] = count
+  }
+
   var fixes = List<Fix>()
-  while fixes.size < max_steps and most_promising(waiting) is some(libraries) {
-    frees = apply(edit waiting, Set.of(libraries))
-    fixes.push(Fix { libraries, frees })
+  while fixes.size < max_steps and most_promising(waiting, libraries.size) is some(group) {
+    frees = apply(edit waiting, group, libraries.size)
+    fixes.push(Fix { libraries: group.map(number => Library(libraries.key_at(number))), frees })
   }
 
   fixes
 }
 
+// Returns them in the order of their names.
+fn libraries_in(waiting: Map<Group, Size>) -> Set<Library> {
+  var libraries = Set<Library>()
+  for group, _ in waiting { libraries.extend(group) }
+  Set.of(libraries.into_list().sorted())
+}
+
 // A group is credited with the projects that wait for all of it, or for just one of its libraries.
-// That's exact for a group of one or two, and may be too low for a larger one. A tie goes to the
-// smaller group, and then to the first by name.
-fn most_promising(waiting: Map<Group, Size>) -> Group? {
-  var waiting_alone = Map<Library, Size>()
+// That's exact for a group of one or two, and may be too low for a larger one.
+fn most_promising(waiting: Map<Numbered, Size>, library_count: Size) -> Numbered? {
+  var waiting_alone = List.filled(library_count, 0)
   for group, count in waiting {
     if group is [library] { waiting_alone[library] = count }
   }
 
-  var best: Fix? = none
+  var best: Candidate? = none
   for group, count in waiting {
     frees = if group.size == 1 {
       count
     } else {
-      count + group.sum(library => waiting_alone.get(library) else 0)
+      count + group.sum(library => waiting_alone[library])
     }
 
     if best is some(rival) and not beats(group, frees, rival) { continue }
-    best = Fix { libraries: group, frees }
+    best = Candidate { group, frees }
   }
 
-  best?.libraries
+  best?.group
 }
 
-fn beats(group: Group, frees: Size, rival: Fix) -> Bool {
-  lead = frees * rival.libraries.size - rival.frees * group.size
+// A tie goes to the smaller group, and then to the first by name.
+fn beats(group: Numbered, frees: Size, rival: Candidate) -> Bool {
+  lead = frees * rival.group.size - rival.frees * group.size
   if lead != 0 { return lead > 0 }
-  if group.size != rival.libraries.size {
-    group.size < rival.libraries.size
-  } else {
-    group < rival.libraries
-  }
+  if group.size != rival.group.size { group.size < rival.group.size } else { group < rival.group }
 }
 
 // Takes the fixed libraries out of every group, and returns the number of projects that are freed.
-fn apply(edit waiting: Map<Group, Size>, fixed: Set<Library>) -> Size {
-  touched = waiting.filter((group, _) => group.any(library => fixed.has(library)))
+fn apply(edit waiting: Map<Numbered, Size>, fixed: Numbered, library_count: Size) -> Size {
+  var is_fixed = List.filled(library_count, false)
+  for library in fixed { is_fixed[library] = true }
+
+  touched = waiting.filter((group, _) => group.any(library => is_fixed[library]))
   var freed = 0
   for group, count in touched {
     _ = waiting.swap_remove(group)
-    rest = group.filter(library => not fixed.has(library))
+    rest = group.filter(library => not is_fixed[library])
     if rest.is_empty() { freed += count } else { waiting.get_or_insert(rest, 0) += count }
   }
 

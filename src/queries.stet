@@ -33,7 +33,7 @@ pub fn answer(state: State, query: Query, catalog: Catalog, today: Day) -> Text 
     }
     :fixes(features) => {
       removals = catalog.removals(chosen(features, catalog))
-      fixes(library_fixes.backlog(state, catalog, removals, today))
+      fixes(library_fixes.backlog(state, catalog, removals, today), catalog)
     }
   }
 }
@@ -104,14 +104,14 @@ fn best(exposures: [Exposure], candidates: [FeatureId], count: Size, catalog: Ca
   "OK remove={names_of(choice.features, catalog)} {describe(impact)} search={search}"
 }
 
-fn fixes(backlog: Backlog) -> Text {
+fn fixes(backlog: Backlog, catalog: Catalog) -> Text {
   var still_waiting = backlog.waiting.values().sum(), rows = List<Text>()
-  for fix in library_fixes.plan(copy backlog.waiting, max_rows) {
+  for fix in library_fixes.plan(backlog.waiting, max_rows) {
     still_waiting -= fix.frees
-    features = Set.of(fix.libraries.flat_map(library => backlog.features[library].keys()))
+    features = Set.of(fix.libraries.flat_map(library => backlog.features[library]))
     rows.push(
       "fix={fix.libraries.join(",")} frees={fix.frees} still_waiting={still_waiting} "
-        + "features={features.keys().sorted().join(",")}"
+        + "features={names_of(features.keys(), catalog)}"
     )
   }
 
