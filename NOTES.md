@@ -14,3 +14,16 @@
 5. A library fix is only said to free my project if nothing else in it would still break.
 6. A report that was acknowledged is never lost, and one that was cut off changes nothing.
 7. Nobody can get my project's token from the server, and only maintainers can read the results.
+
+## Other rules
+- Reports take effect in the order that they're saved, and not the order that their builds began.
+- A day is a UTC day by the server's clock. A project is active on the day of its last sign of life and the 89 after it.
+- A newer compiler isn't a sign of life by itself, but a use that it's the first to report is.
+- A project is never deleted. If a dormant one builds again, it still has its old uses.
+- Uses of unlisted features are saved, and count as soon as the feature is listed. Until then, one is only dropped by a complete build whose compiler is as new as any that the project has used.
+- A question that names an unlisted feature is refused, and a feature that's named twice counts once.
+- A report that would take a project past its limit of uses is refused whole. It still counts against the quota.
+- A report that adds no project and no use is taken even from an address that's over its quota. A restart resets the quotas.
+- Libraries are told apart by name alone, and names are case-sensitive. Tokens aren't.
+- In `ORDER`, a tie goes to the first feature by name. In `FIXES`, it goes to fewer libraries, and then by name.
+- A request has 30 seconds to arrive, and a connection that's silent for a minute is closed.

@@ -1,3 +1,92 @@
 # What Can We Remove
 
 A TCP server that collects volunteered compiler reports, and shows which outdated features can be retired together while breaking the fewest active projects.
+
+## Running it
+Build it with `stet build`. List your outdated features, each with the first compiler version that reports it, and give each maintainer a token:
+
+    echo '{"goto": "1.0.0", "octal": "1.0.0", "with": "2.0.0"}' > features.json
+    TOKEN=$(od -An -N16 -tx1 /dev/urandom | tr -d ' ')
+    MAINTAINERS=ann:$TOKEN tmp/main --listen 127.0.0.1:7400 --features features.json &
+
+It saves reports in `data`, or in the folder that `--data` names. Restart it after you change the features. Once it's listening, this bash session sends a report and asks two questions:
+
+    exec 3<>/dev/tcp/127.0.0.1/7400
+    cat >&3 <<EOF
+    BUILD 0123456789abcdef0123456789abcdef 2.1.0 complete manual
+    USE goto IN json
+    USE octal IN json
+    END
+    LOGIN $TOKEN
+    ORDER
+    FIXES
+    EOF
+    head -n 7 <&3
+
+The replies are:
+
+    OK uses=2
+    OK
+    OK rows=2
+    remove=with broken=0 own=0 library_only=0 unsure=0 repeating=0
+    remove=goto,octal broken=1 own=0 library_only=1 unsure=0 repeating=0
+    OK rows=1
+    fix=json frees=1 still_waiting=0 features=goto,octal
+
+## Reports
+    BUILD token version complete|partial manual|automated
+    USE feature               one line for each feature that the project's own code uses
+    USE feature IN library    and one for each use inside a library
+    END
+
+Every line ends with a newline. The reply comes once the report is on disk, and gives the number of uses that the project now has.
+- The **token** is 16 random bytes in hexadecimal, made once when the project consents. All of its checkouts should send the same one.
+- The **version** is three numbers. A prerelease should send the last release whose warnings it has all of.
+- A **complete** build compiled all of the project and its libraries. It replaces what was known about the features that its compiler can report. A **partial** one, such as an incremental or a failed build, only adds uses.
+- A **manual** build follows from something that a person did, including a CI run for their commit. An **automated** one, such as a nightly job, would have run anyway. A project is *active* for 90 days after its first build, a manual one, or an automated one that changes its uses.
+- A **name** is made of letters, digits and `_-./:@+`, up to 64 bytes for a feature and 128 for a library.
+
+## Questions
+Send `LOGIN token` first. Where a question takes features and you name none, it's about all that are listed. `OK rows=n` is followed by n lines.
+
+| Question | Answer |
+|-|-|
+| `SUMMARY` | How many projects are active, only `repeating`, or `dormant`. |
+| `FEATURES` | The counts for removing each feature alone. |
+| `BREAKS features…` | The counts for removing these together. |
+| `ORDER features…` | A removal order, with running counts. Each step removes the feature that breaks the fewest more projects, and all that then come free. |
+| `BEST n features…` | The n of these that break the fewest projects together. Among 20 or fewer, it tries every set and says `search=exact`. Among more, it says `search=approximate`, and is never worse than the start of `ORDER`. |
+| `FIXES features…` | Up to 100 steps, each with libraries that should stop using these features, and how many more projects that frees. Libraries that only help together share a step. No library or pair would free more for each library fixed. |
+| `UNLISTED` | The 100 most used features that are reported but not listed. Look here for a misspelling. |
+
+| Count | Projects |
+|-|-|
+| `broken` | Active ones that would break. It's `own` plus `library_only`. |
+| `own` | Those whose own code would break. |
+| `library_only` | Those that would break only inside their libraries. |
+| `unsure` | Other active ones, which have had no complete build by a compiler that reports all of these features. A newly outdated feature looks unused, so read this before you trust a low `broken`. |
+| `repeating` | Ones that would break, but whose builds in the last 90 days were all automated repetition. |
+
+A refusal is `ERR reason`, and closes the connection. src/refusal.stet explains the reasons, apart from `too_long`, which is for a line. After `ERR try_later` or no reply, a report may or may not have been saved, and can be sent again.
+
+## Limits
+- The list can have 256 features, and a project 2,000 uses. One address may add 20,000 projects and uses an hour, which `--hourly-quota` changes.
+- Reports are anonymous, so they can't be verified. Someone who makes up tokens can sway the counts, and someone who has a project's token can report as that project.
+- There's no TLS. Behind a proxy that adds it, all clients share the proxy's quota.
+- All projects are held in memory. In one run, 500,000 small ones took 560 MB, came in at 18,000 a second, and the slowest question took about 4 s. Reports are still taken during a question.
+
+## What's proved
+- Recording a build gives its project one row, and touches no other project.
+- A build's uses are all kept. A use is never dropped by a partial build, or by a compiler older than the first that's listed for its feature. A complete build by a new enough compiler drops the listed features' uses that it doesn't report.
+- An automated build that changes no use doesn't extend a project's time as active, and any other build makes it active.
+- `broken` counts each active project that uses any of the features exactly once, and `own` counts just those of them whose own code does. Removing two sets together breaks at least as many as either, and at most their sum.
+- The libraries that a project is said to wait for are exactly those in which it uses the features. It's left out as beyond their help exactly when its own code uses one.
+
+These are about the functions that merge and count, and assume that the store's tables work as documented. The store also checks on every change that no project is forgotten.
+
+The rest is only tested: parsing, the wording of replies, that each question calls the right function, the 90 days, `unsure` and `repeating`, the choices of `ORDER`, `BEST` and `FIXES`, the counts in `FIXES`, logins, the quota, that tokens aren't saved, and that acknowledged reports survive crashes and races. The tests compare the answers with plain models, and test/run.py runs the built server with the largest list, reports and questions.
+
+## How it's built
+- **main** reads the settings, **talk** handles a connection, and **protocol** parses its lines, using **names**.
+- **projects** merges a build into a project, **state** saves it, and **catalog** has the listed features.
+- **survey** counts. **removal_order**, **best_set** and **library_fixes** search, and **queries** words the replies.
