@@ -22,7 +22,7 @@
 - A project is never deleted. If a dormant one builds again, it still has its old uses.
 - Uses of unlisted features are saved, and count as soon as the feature is listed. Until then, one is only dropped by a complete build whose compiler is as new as any that the project has used.
 - A question that names an unlisted feature is refused, and a feature that's named twice counts once.
-- A report that would take a project past its limit of uses is refused whole. It still counts against the quota.
+- A report that would take a project past its limit of uses is refused whole. It may still count against the quota.
 - A report that adds no project and no use is taken even from an address that's over its quota. A restart resets the quotas.
 - Libraries are told apart by name alone, and names are case-sensitive. Tokens aren't.
 - In `ORDER`, a tie goes to the first feature by name. In `FIXES`, it goes to fewer libraries, and then by name.
