@@ -1,9 +1,11 @@
 // These tests run the real main on a simulated network, disk and clock.
 import codec
+import file_details
+import io
 import tasks
 import server/scenarios {
-  count_files_containing, set_disk_fault, close, day, move_clock, power_loss, send_sigterm, start,
-  wait, write_bytes,
+  checkpoint, count_files_containing, count_writes_containing, set_disk_fault, close, day,
+  move_clock, power_loss, send_sigterm, start, wait, write_bytes,
 }
 
 with scenarios
@@ -402,5 +404,67 @@ test "a project's token is never written to disk" {
     send_sigterm()
     expect count_files_containing("left-pad") > 0
     expect count_files_containing(each(digits[..], token_bytes[..])) == 0
+  })
+}
+
+test "no part of a token reaches the log, the disk or a reply, however its request ends" {
+  with_server(() => {
+    since = checkpoint()
+    token_bytes = "Zq7#kW2!vX9@mR4%"
+    digits = codec.hex(token_bytes)
+    header = "BUILD {digits} 2.0.0 partial manual"
+    var replies = ""
+    for request in [
+      "{header}\nUSE goto IN left-pad\nUSE macros\nEND",
+      "{header}\nUSE goto",
+      "{header}\n{header}",
+      "{header}\nUSE {digits},",
+      "{header} {"x".repeat(40_000)}",
+      "BUILD {digits}00 2.0.0 partial manual",
+      "BUILD {digits} 2.0 partial manual",
+      "BUILD {digits}",
+      "LOGIN {digits}",
+      "LOGIN {secret}0",
+      "LOGIN {secret} {secret}",
+      "LOGIN {secret}\nBREAKS {digits}",
+      "LOGIN {secret}\nSUMMARY\nFEATURES\nBREAKS\nORDER\nBEST 1\nFIXES\nUNLISTED",
+      "GET /{digits} HTTP/1.1\r\nAuthorization: Bearer {secret}\r\n\r",
+    ] {
+      replies += send("client", request)
+      close("client")
+    }
+
+    set_disk_fault(:full)
+    expect send("client", "{header}\nUSE octal\nEND") == "ERR try_later"
+    set_disk_fault(:ok)
+    send_sigterm()
+
+    // The searches do find what's meant to be there.
+    expect since.was_logged("can't save a report")
+    expect count_writes_containing("left-pad") > 0 and replies.contains("fix=left-pad")
+
+    for whole in [digits[..], token_bytes, secret] {
+      for at in 0..=whole.size - 8 {
+        piece = whole[at..at + 8]
+        expect since.places_reached(piece) == []
+        expect count_writes_containing(piece) == 0
+        expect not replies.contains(piece)
+      }
+    }
+  })
+}
+
+fn main_then_export() -> u8 {
+  _ = main()  // It's given no settings, so it stops early.
+  io.make_folders("data") catch _ { return 1 }
+  io.save("data/export.txt", "left-pad") catch _ { return 1 }
+  0
+}
+
+// The store makes its own files private in any case, so this saves one in another way.
+test "any file that the server's process saves is private to its user" {
+  scenarios.run(main_then_export, autostart: false, () => {
+    expect scenarios.run_command("").exit_code == 0
+    expect file_details.metadata("data/export.txt", follow: true)?.mode == 0o600
   })
 }

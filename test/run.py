@@ -6,6 +6,7 @@ PROGRAM is the server and PORT is a free port. Set PROJECTS to time a larger pop
 import concurrent.futures
 import json
 import os
+import pathlib
 import random
 import socket
 import subprocess
@@ -50,6 +51,7 @@ def start():
          "--hourly-quota", "1000000000"],
         env={**os.environ, "MAINTAINERS": f"ann:{SECRET}"},
         stdout=subprocess.PIPE,
+        umask=0,  # so that the server has to make its files private by itself
     )
     assert server.stdout.readline().startswith(b"listening"), "the server didn't start"
     return server
@@ -116,6 +118,14 @@ def check_queries(projects):
     assert sum(int(fix["frees"]) for fix in fixes) == all_broken - broken(projects, FEATURES, fixed)
 
 
+def check_data_is_private():
+    folder = pathlib.Path("data")
+    paths = [folder, *folder.rglob("*")]
+    assert any(path.is_file() for path in paths), "nothing was saved"
+    for path in paths:
+        assert path.stat().st_mode & 0o077 == 0, f"other users have access to {path}"
+
+
 def main():
     with open("features.json", "w") as catalog:
         json.dump({feature: "1.0.0" for feature in FEATURES}, catalog)
@@ -137,6 +147,7 @@ def main():
 
         server.terminate()
         assert server.wait(30) == 0, "the server didn't stop cleanly"
+        check_data_is_private()
     finally:
         server.kill()
 
