@@ -161,6 +161,18 @@ test "a token is the same in capitals" {
   })
 }
 
+test "tokens that differ in any one digit are different projects" {
+  with_server(() => {
+    expect report(0, "2.0.0 complete manual", ["goto"]) == "OK uses=1"
+    for at in 0..32 {
+      digits = "{"0".repeat(at)}1{"0".repeat(31 - at)}"
+      expect send("a", "BUILD {digits} 2.0.0 complete manual\nUSE goto\nEND") == "OK uses=1"
+    }
+
+    expect ask("BREAKS goto") == "OK broken=33 own=33 library_only=0 unsure=0 repeating=0"
+  })
+}
+
 test "a report that's cut off changes nothing" {
   with_server(() => {
     expect report(1, "2.0.0 complete manual", ["goto", "octal"]) == "OK uses=2"

@@ -56,6 +56,12 @@ fn text_of(line: [u8]) -> Str { line.utf8() else fail Refusal.bad_request }
 
 // The digits are decoded first, so that capitals don't make a second project.
 fn parse_token(word: Str) -> ProjectId {
+  claim if codec.from_hex(word) is some(bytes) and word.size == 32 {
+    succeeds and result == state.project_id(bytes)
+  } else {
+    fails
+  }
+
   token = codec.from_hex(word) else fail Refusal.bad_token
   if token.size != token_bytes { fail Refusal.bad_token }
   state.project_id(token)

@@ -10,7 +10,12 @@ import ./refusal { Refusal }
 // anyone report as that project.
 pub type ProjectId = [u8; 32]
 
-pub fn project_id(token: [u8]) -> ProjectId { sha256.sha256(token) }
+pub fn project_id(token: [u8]) -> ProjectId {
+  // With any other hash, a project that's already saved would get a second row.
+  claim result == sha256.sha256(token)
+
+  sha256.sha256(token)
+}
 
 pub type State { pub readonly projects: store.Table<ProjectId, Project> = store.Table() }
 pub State is store.Tables
