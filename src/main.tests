@@ -2,6 +2,7 @@
 import codec
 import file_details
 import io
+import net
 import tasks
 import server/scenarios {
   checkpoint, count_files_containing, count_writes_containing, set_disk_fault, close, day,
@@ -348,6 +349,56 @@ test "an address that has added too much can only report what's known, until an 
 
     wait(70m, jumps: 5)
     expect report(11, build, []) == "OK uses=0"
+  })
+}
+
+// Restarts the server where other machines can reach it, and has "flooder" spend all of its quota
+// but `left`.
+fn start_with_a_flood(left: Int) {
+  start(["--listen", "0.0.0.0:8090", "--features", "features.json", "--hourly-quota", "2001"])
+  uses = List.filled_by(2_000 - left, i => "goto IN lib{i}")
+  expect report_from("flooder", 1, uses.map(use => use[..])) == "OK uses={uses.size}"
+}
+
+// Sends a report from the simulated machine with this name, which has an address of its own.
+fn report_from(machine: Str, project: Int, uses: [Str]) -> Text {
+  scenarios.host(machine).run_function(() => {
+    :ok(socket) = Net.connect("10.0.0.1", 8090) else panic("the server isn't listening")
+    expect Net.write(socket, "{report_text(project, "2.0.0 partial manual", uses)}\n") is :sent
+
+    var reply = List<u8>()
+    while not reply.ends_with("\n") { expect Net.read(socket, edit reply, 100) is :ok(_) }
+    Text(reply.utf8_lossy().trim_end())
+  })
+}
+
+test "an address that has spent its quota doesn't lock out another" {
+  with_server(() => {
+    start_with_a_flood(left: 0)
+    expect report_from("flooder", 2, []) == "ERR over_quota"
+    expect report_from("neighbor", 2, ["goto"]) == "OK uses=1"
+    expect report_from("flooder", 2, ["octal"]) == "ERR over_quota"
+  })
+}
+
+test "a quota stays spent for most of an hour, unless the server restarts" {
+  with_server(() => {
+    start_with_a_flood(left: 0)
+    wait(59m, jumps: 5)
+    expect report_from("flooder", 2, []) == "ERR over_quota"
+
+    start([])
+    expect report_from("flooder", 2, []) == "OK uses=0"
+  })
+}
+
+test "reports that arrive at once can't overspend a quota" {
+  with_server(() => {
+    start_with_a_flood(left: 2)
+    replies =
+      simulate(only: [], () => tasks.map([2, 3, 4], project => report_from("flooder", project, [])))
+    expect replies.sorted() == ["ERR over_quota", "OK uses=0", "OK uses=0"]
+    expect ask("SUMMARY") == "OK active=3 repeating=0 dormant=0"
   })
 }
 
