@@ -128,3 +128,79 @@ test "BREAKS and FIXES agree with the whole history of reports" (samples: List<S
     expect model_broken(histories, features, unfixed, today) == beyond_fixing
   }
 }
+
+// ## Ties, limits and projects that aren't active
+
+fn goto_and_octal() -> Catalog {
+  catalog.parse(Map.of_pairs([("octal", "1.0.0"), ("goto", "1.0.0")]))
+}
+
+fn own(feature: Str) -> Use { Use { feature, source: :own } }
+fn goto_in(library: Str) -> Use { Use { feature: "goto", source: :library(library) } }
+
+fn record_nightly(edit saved: State, project: Int, day: Day, uses: [Use]) {
+  compiler = names.Version { major: 1, minor: 0, patch: 0 }
+  build = Build { compiler, extent: :complete, trigger: :automated, uses: Set.of(uses) }
+  _ = saved.record(state.project_id("{project}"), build, day, goto_and_octal())
+}
+
+test "UNLISTED leaves out dormant and repeating projects" {
+  var saved = State.new()
+  record_nightly(edit saved, project: 1, day: 0, uses: [own("macros"), own("eval")])
+  record_nightly(edit saved, project: 2, day: 0, uses: [own("macros")])
+  record_nightly(edit saved, project: 2, day: 90, uses: [own("macros")])
+  record_nightly(edit saved, project: 3, day: 90, uses: [own("macros")])
+
+  expect answer(saved, :summary, goto_and_octal(), 90) == "OK active=1 repeating=1 dormant=1"
+  expect answer(saved, :unlisted, goto_and_octal(), 90) == "OK rows=1\nfeature=macros projects=1"
+}
+
+test "UNLISTED gives the 100 most used features, and a tie goes to the first by name" {
+  var saved = State.new()
+  uses = List.filled_by(102, i => own("f{i.zero_pad(3)}"))
+  record_nightly(edit saved, project: 1, day: 0, uses: uses.reversed())
+  record_nightly(edit saved, project: 2, day: 0, uses: [own("f101")])
+
+  tied = List.filled_by(99, i => "\nfeature=f{i.zero_pad(3)} projects=1").join("")
+  expect answer(saved, :unlisted, goto_and_octal(), 0)
+    == "OK rows=100\nfeature=f101 projects=2{tied}"
+}
+
+test "FIXES stops after 100 steps, and still counts the projects that are left" {
+  var saved = State.new()
+  for project in 0..102 {
+    record_nightly(edit saved, project, day: 0, uses: [goto_in("lib{project.zero_pad(3)}")])
+  }
+
+  rows = List.filled_by(
+    100,
+    i => "\nfix=lib{i.zero_pad(3)} frees=1 still_waiting={101 - i} features=goto",
+  )
+  expect answer(saved, :fixes([]), goto_and_octal(), 0) == "OK rows=100{rows.join("")}"
+}
+
+test "a tie in FIXES goes to fewer libraries, and then to the first by name" {
+  // Each of these frees one project for each library.
+  var needs: List<Text> = ["xml", "log", "b c", "b c", "d a", "d a"]
+  if each(false, true) { needs.reverse() }
+
+  var saved = State.new()
+  for project, libraries in needs {
+    record_nightly(edit saved, project, day: 0, uses: libraries.words().map(goto_in))
+  }
+
+  reply = answer(saved, :fixes([]), goto_and_octal(), 0)
+  expect reply.lines()[1..].map(row => field(row, "fix")) == ["log", "xml", "a,d", "b,c"]
+}
+
+test "a tie in ORDER goes to the first by name, however the features are listed or asked for" {
+  var saved = State.new()
+  record_nightly(edit saved, project: 1, day: 0, uses: [own("octal")])
+  record_nightly(edit saved, project: 2, day: 0, uses: [own("goto")])
+
+  questions: List<Query> = [:order([]), :order(["octal", "goto"])]
+  for question in questions {
+    reply = answer(saved, question, goto_and_octal(), 0)
+    expect reply.lines()[1..].map(row => field(row, "remove")) == ["goto", "octal"]
+  }
+}
