@@ -49,6 +49,18 @@ pub fn State.record(edit self, id: ProjectId, build: Build, today: Day, catalog:
 
   claim @projects.differs_only_at(old @projects, id)
 
+  // A report is taken unless it would leave its project with over 2,000 uses, and the row is then
+  // the merged one. A refused report changes nothing.
+  claim if (old @projects).row(id) is some(earlier) {
+    merged = earlier.after(build, today, catalog)
+    if merged.uses.size <= 2_000 { succeeds and @projects.row(id) == merged } else { fails }
+  } else {
+    first = projects.first_seen(build, today)
+    if build.uses.size <= 2_000 { succeeds and @projects.row(id) == first } else { fails }
+  }
+
+  claim if succeeds { @projects.row(id)?.uses.size == result } else { identical(self, old self) }
+
   // What's saved has all that the build reported, and after a partial build, all that it had.
   claim if succeeds {
     @projects.row(id) is some(saved) and saved.uses.has_all(build.uses)
@@ -56,6 +68,29 @@ pub fn State.record(edit self, id: ProjectId, build: Build, today: Day, catalog:
 
   claim if build.extent is :partial and (old @projects).row(id) is some(earlier) {
     @projects.row(id) is some(saved) and saved.uses.has_all(earlier.uses)
+  }
+
+  // A listed feature's use that the build didn't report is dropped exactly when the build is
+  // complete, and its compiler is new enough to have reported it.
+  claim if succeeds
+      and (old @projects).row(id) is some(earlier)
+      and @projects.row(id) is some(saved) {
+    every use in earlier.uses {
+      if not build.uses.has(use) and catalog.first_compiler(use.feature) is some(first) {
+        saved.uses.has(use) == (build.extent is :partial or build.compiler < first)
+      }
+    }
+  }
+
+  // Automated repetition doesn't keep a saved project active, and any other build does.
+  claim if succeeds and @projects.row(id) is some(saved) {
+    if build.trigger is :automated
+        and (old @projects).row(id) is some(earlier)
+        and saved.uses == earlier.uses {
+      saved.last_active == earlier.last_active
+    } else {
+      saved.standing(today) is :active
+    }
   }
 
   known = @projects.get(id)
