@@ -67,6 +67,12 @@ pub type Removals {
 
 pub fn Catalog.removals(self, ids: [FeatureId]) -> Removals {
   claim every id: FeatureId { result.has(id) == ids.has(id) }
+  claim every compiler: Version {
+    result.are_reported_by(compiler)
+      == every id in ids { compiler >= @first_compilers.value_at(id) }
+  }
+
+  claim result.are_reported_by(none) == ids.is_empty()
 
   var is_removed = [false; max_features]
   for id in ids { is_removed[id] = true }

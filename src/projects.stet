@@ -42,6 +42,7 @@ pub Project is store.Row
 // Returns what's known after the first build of a project.
 pub fn first_seen(build: Build, today: Day) -> Project {
   claim result.uses == build.uses and result.standing(today) is :active
+  claim result.last_active == today and result.last_built == today
 
   Project {
     uses: build.uses,
@@ -90,6 +91,10 @@ pub fn Project.after(self, build: Build, today: Day, catalog: Catalog) -> Projec
   // No build makes a project look less alive, even if the clock has been set back.
   claim result.last_active >= @last_active and result.last_built >= max(@last_built, today)
 
+  // Nor does any make it look alive after today.
+  claim result.last_active <= max(@last_active, today)
+  claim result.last_built <= max(@last_built, today)
+
   kept = @uses.filter(use => not @would_report(build, use.feature, catalog))
   uses = kept.union(build.uses)
   is_repetition = build.trigger is :automated and uses == @uses
@@ -99,6 +104,22 @@ pub fn Project.after(self, build: Build, today: Day, catalog: Catalog) -> Projec
     newest_complete: newer(@newest_complete, build.complete_compiler()),
     last_built: max(@last_built, today),
     last_active: if is_repetition { @last_active } else { max(@last_active, today) },
+  }
+}
+
+// Whatever was known before, a job's second run of the same build is no sign of life.
+pub proof fn a_rerun_is_repetition(
+  project: Project,
+  build: Build,
+  day: Day,
+  later: Day,
+  catalog: Catalog,
+) {
+  require build.trigger is :automated
+
+  claim first_seen(build, day).after(build, later, catalog).last_active == day
+  claim if project.after(build, day, catalog) returns once {
+    once.after(build, later, catalog).last_active == once.last_active
   }
 }
 
@@ -117,6 +138,10 @@ pub type Standing =
   | dormant    // It has no recent builds.
 
 pub fn Project.standing(self, today: Day) -> Standing {
+  // A project is active on the day of its last sign of life, and the 89 after it.
+  claim (result is :active) == (today <= @last_active + 89)
+  claim (result is :dormant) == (today > max(@last_active, @last_built) + 89)
+
   if is_recent(@last_active, today) { return :active }
   if is_recent(@last_built, today) { :repeating } else { :dormant }
 }

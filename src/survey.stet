@@ -74,6 +74,15 @@ pub fn impact(survey: [Exposure], removals: Removals) -> Impact {
     exposure => breaks(exposure, removals) and any id in exposure.own { removals.has(id) }
   )
   claim result.broken() + result.unsure <= survey.count(exposure => exposure.standing is :active)
+  claim result.unsure == survey.count(exposure => {
+    exposure.standing is :active
+      and not breaks(exposure, removals)
+      and not removals.are_reported_by(exposure.newest_complete)
+  })
+
+  claim result.repeating == survey.count(
+    exposure => exposure.standing is :repeating and any id in exposure.used { removals.has(id) }
+  )
 
   var total = Impact {}
   for exposure in survey {
