@@ -14,24 +14,105 @@ pub data Backlog {
   features: Map<Library, List<FeatureId>> = Map(),  // What each library has to stop using.
 }
 
-pub fn backlog(state: State, catalog: Catalog, removals: Removals, today: Day) -> Backlog {
-  var found = Backlog {}
-  for row in state.projects.all() {
-    project = row.value()
-    if project.standing(today) is not :active { continue }
-    libraries = blockers(project, catalog, removals) else continue
-    if libraries.is_empty() { continue }
+// Whether the removals would break a project, even with these libraries fixed.
+spec fn breaks(
+  project: Project,
+  catalog: Catalog,
+  removals: Removals,
+  fixed: SpecSet<Library>,
+) -> Bool {
+  any use in project.uses {
+    is_removed(use.feature, catalog, removals)
+      and not (use.source is :library(library) and fixed.has(library))
+  }
+}
 
-    found.waiting.get_or_insert(libraries.into_list().sorted(), 0) += 1
-    for use in project.uses {
-      id = catalog.id_of(use.feature) else continue
-      if use.source is :library(library) and removals.has(id) {
-        found.features.get_or_insert(library, []).push_unique(id)
-      }
+spec fn own_code_breaks(project: Project, catalog: Catalog, removals: Removals) -> Bool {
+  any use in project.uses {
+    use.source is :own and is_removed(use.feature, catalog, removals)
+  }
+}
+
+spec fn waits(
+  project: Project,
+  catalog: Catalog,
+  removals: Removals,
+  today: Day,
+  fixed: SpecSet<Library>,
+) -> Bool {
+  project.standing(today) is :active
+    and breaks(project, catalog, removals, fixed)
+    and not own_code_breaks(project, catalog, removals)
+}
+
+// How many projects are in groups that still have a library to fix.
+spec fn left_waiting<L: Key>(waiting: Map<List<L>, Size>, fixed: SpecSet<L>) -> Int {
+  waiting.entry_list().sum(entry => if is_done(entry.key, fixed) { 0 } else { entry.value })
+}
+
+spec fn is_done<L: Key>(group: [L], fixed: SpecSet<L>) -> Bool {
+  every library in group { fixed.has(library) }
+}
+
+pub fn backlog(state: State, catalog: Catalog, removals: Removals, today: Day) -> Backlog {
+  // Whichever libraries get fixed, the groups say how many projects still wait.
+  claim every fixed: SpecSet<Library> {
+    left_waiting(result.waiting, fixed)
+      == state.projects.entries().count(row => waits(row.1, catalog, removals, today, fixed))
+  }
+
+  var found = Backlog {}
+  for at, id in state.projects.all().keys() {
+    invariant every fixed: SpecSet<Library> {
+      left_waiting(found.waiting, fixed) == state.projects.entries()[..at]
+        .count(row => waits(row.1, catalog, removals, today, fixed))
     }
+
+    project = state.projects.get(id) else panic("the key came from this table")
+    prove identical(project, state.projects.entries()[at].1)
+    found.add(project, catalog, removals, today)
   }
 
   found
+}
+
+fn Backlog.add(edit self, project: Project, catalog: Catalog, removals: Removals, today: Day) {
+  claim every fixed: SpecSet<Library> {
+    left_waiting(@waiting, fixed)
+      == left_waiting(old @waiting, fixed) + Int(waits(project, catalog, removals, today, fixed))
+  }
+
+  if project.standing(today) is not :active { return }
+  libraries = blockers(project, catalog, removals) else return
+  if libraries.is_empty() { return }
+
+  spec needed = libraries
+  group = libraries.into_list().sorted()
+  prove every library: Library { group.has(library) == needed.has(library) }
+  prove every fixed: SpecSet<Library> {
+    is_done(group, fixed) == not waits(project, catalog, removals, today, fixed)
+  }
+
+  add_waiting(edit @waiting, group, 1)
+  for use in project.uses {
+    id = catalog.id_of(use.feature) else continue
+    if use.source is :library(library) and removals.has(id) {
+      @features.get_or_insert(library, []).push_unique(id)
+    }
+  }
+}
+
+fn add_waiting<L: Key + Copy + Owned>(
+  edit waiting: Map<List<L>, Size>,
+  group: List<L>,
+  count: Size,
+) {
+  claim every fixed: SpecSet<L> {
+    left_waiting(waiting, fixed)
+      == left_waiting(old waiting, fixed) + (if is_done(group, fixed) { 0 } else { count })
+  }
+
+  waiting.get_or_insert(group, 0) += count
 }
 
 fn is_removed(feature: Feature, catalog: Catalog, removals: Removals) -> Bool {
