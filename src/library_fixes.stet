@@ -61,6 +61,8 @@ pub fn backlog(state: State, catalog: Catalog, removals: Removals, today: Day) -
       == state.projects.entries().count(row => waits(row.1, catalog, removals, today, fixed))
   }
 
+  claim not result.waiting.has([])
+
   var found = Backlog {}
   for at, id in state.projects.all().keys() {
     invariant every fixed: SpecSet<Library> {
@@ -81,6 +83,8 @@ fn Backlog.add(edit self, project: Project, catalog: Catalog, removals: Removals
     left_waiting(@waiting, fixed)
       == left_waiting(old @waiting, fixed) + Int(waits(project, catalog, removals, today, fixed))
   }
+
+  claim @waiting.has([]) == (old @waiting).has([])
 
   if project.standing(today) is not :active { return }
   libraries = blockers(project, catalog, removals) else return
@@ -111,6 +115,8 @@ fn add_waiting<L: Key + Copy + Owned>(
     left_waiting(waiting, fixed)
       == left_waiting(old waiting, fixed) + (if is_done(group, fixed) { 0 } else { count })
   }
+
+  claim every key: List<L> { waiting.has(key) == (key == group or (old waiting).has(key)) }
 
   waiting.get_or_insert(group, 0) += count
 }
@@ -153,7 +159,12 @@ fn blockers(project: Project, catalog: Catalog, removals: Removals) -> Set<Libra
 }
 
 // `frees` counts the projects that build again after this fix, given the fixes before it.
-pub data Fix { libraries: Group, frees: Size }
+pub data Fix { libraries: Group, frees: Size, still_waiting: Size }
+
+spec fn fixed_by(fixes: [Fix]) -> SpecSet<Library> {
+  last = fixes.last() else return SpecSet<Library>()
+  fixed_by(fixes[..fixes.size - 1]).union(SpecSet.of(last.libraries))
+}
 
 // The search goes over every group at each step, so it has numbers in place of names. They're in
 // the same order as the names.
@@ -163,21 +174,137 @@ data Candidate { group: Numbered, frees: Size }
 // Each step fixes the group that seems to free the most projects for each library in it. Trying one
 // library at a time would miss two that free nobody alone, but many together.
 pub fn plan(waiting_by_name: Map<Group, Size>, max_steps: Size) -> List<Fix> {
-  libraries = libraries_in(waiting_by_name)
-  var waiting = Map<Numbered, Size>()
-  for group, count in waiting_by_name {
-    numbered: Numbered =
-      group.map(library => libraries.position(library) else panic("it's in a group"))
-    waiting[numbered] = count
+  proved require not waiting_by_name.has([])
+
+  claim every at, fix in result {
+    fix.still_waiting == left_waiting(waiting_by_name, fixed_by(result[..at + 1]))
+      and fix.frees == left_waiting(waiting_by_name, fixed_by(result[..at])) - fix.still_waiting
   }
 
-  var fixes = List<Fix>()
+  // It only stops early if nobody is left waiting.
+  claim result.size == max_steps
+    or (result.size < max_steps and left_waiting(waiting_by_name, fixed_by(result)) == 0)
+
+  libraries = libraries_in(waiting_by_name)
+  var waiting = by_number(waiting_by_name, libraries)
+  var fixes = List<Fix>(), still_waiting = total(waiting_by_name)
+  spec at_first = waiting
+  spec var done = SpecSet<Size>()
   while fixes.size < max_steps and most_promising(waiting, libraries.size) is some(group) {
+    invariant is_numbered_below(waiting, libraries.size)
+    invariant are_the_same(done, fixed_by(fixes), libraries)
+    invariant every later: SpecSet<Size> {
+      left_waiting(waiting, later) == left_waiting(at_first, later.union(done))
+    }
+
+    invariant still_waiting == left_waiting(waiting, SpecSet<Size>())
+    invariant still_waiting == left_waiting(waiting_by_name, fixed_by(fixes))
+    invariant every at, fix in fixes {
+      fix.still_waiting == left_waiting(waiting_by_name, fixed_by(fixes[..at + 1]))
+        and fix.frees == left_waiting(waiting_by_name, fixed_by(fixes[..at])) - fix.still_waiting
+    }
+
     frees = apply(edit waiting, group, libraries.size)
-    fixes.push(Fix { libraries: group.map(number => Library(libraries.key_at(number))), frees })
+    still_waiting -= frees
+    fixes.push(Fix { libraries: by_name(group, libraries), frees, still_waiting })
+    spec before = done
+    spec done = SpecSet.of(group).union(done)
+    prove are_the_same(done, fixed_by(fixes), libraries)
+    prove every later: SpecSet<Size> {
+      left_waiting(waiting, later) == left_waiting(at_first, later.union(done))
+    } by {
+      same_left(at_first, later.union(SpecSet.of(group)).union(before), later.union(done))
+    }
+
+    prove are_the_same(SpecSet<Size>().union(done), fixed_by(fixes), libraries)
+    prove still_waiting == left_waiting(waiting_by_name, fixed_by(fixes))
   }
 
   fixes
+}
+
+fn total(waiting: Map<Group, Size>) -> Int {
+  proved require not waiting.has([])
+
+  claim result == left_waiting(waiting, SpecSet<Library>())
+
+  prove every entry in waiting.entry_list() {
+    entry.key.size > 0 and not SpecSet<Library>().has(entry.key[0])
+  }
+
+  prove every entry in waiting.entry_list() { not is_done(entry.key, SpecSet<Library>()) }
+  waiting.values().sum()
+}
+
+proof fn same_left<L: Key>(waiting: Map<List<L>, Size>, a: SpecSet<L>, b: SpecSet<L>) {
+  require every group, _ in waiting { is_done(group, a) == is_done(group, b) }
+
+  claim left_waiting(waiting, a) == left_waiting(waiting, b)
+}
+
+spec fn is_numbered_below(waiting: Map<Numbered, Size>, count: Int) -> Bool {
+  every group: Numbered {
+    if waiting.has(group) {
+      every library in group { library < count }
+    }
+  }
+}
+
+// Whether these numbers stand for these names, among `libraries`.
+spec fn are_the_same(
+  numbers: SpecSet<Size>,
+  named: SpecSet<Library>,
+  libraries: Set<Library>,
+) -> Bool {
+  every number in 0..libraries.size { numbers.has(number) == named.has(libraries.key_at(number)) }
+}
+
+fn by_number(waiting: Map<Group, Size>, libraries: Set<Library>) -> Map<Numbered, Size> {
+  claim every numbers: SpecSet<Size> {
+    every named: SpecSet<Library> {
+      if are_the_same(numbers, named, libraries) {
+        left_waiting(result, numbers) == left_waiting(waiting, named)
+      }
+    }
+  }
+
+  claim is_numbered_below(result, libraries.size)
+
+  var found = Map<Numbered, Size>()
+  for at in 0..waiting.size {
+    invariant is_numbered_below(found, libraries.size)
+    invariant every numbers: SpecSet<Size> {
+      every named: SpecSet<Library> {
+        if are_the_same(numbers, named, libraries) {
+          left_waiting(found, numbers)
+            == waiting.entry_list()[..at]
+              .sum(entry => if is_done(entry.key, named) { 0 } else { entry.value })
+        }
+      }
+    }
+
+    group = waiting.key_at(at)
+    count = waiting.value_at(at)
+    numbered: Numbered =
+      group.map(library => libraries.position(library) else panic("it's in a group"))
+    prove every numbers: SpecSet<Size> {
+      every named: SpecSet<Library> {
+        if are_the_same(numbers, named, libraries) {
+          is_done(numbered, numbers) == is_done(group, named)
+        }
+      }
+    }
+
+    add_waiting(edit found, numbered, count)
+  }
+
+  found
+}
+
+fn by_name(group: Numbered, libraries: Set<Library>) -> Group {
+  claim are_the_same(SpecSet.of(group), SpecSet.of(result), libraries)
+
+  group.map(number => Library(libraries.key_at(number)))
 }
 
 // Returns them in the order of their names.
@@ -190,6 +317,8 @@ fn libraries_in(waiting: Map<Group, Size>) -> Set<Library> {
 // A group is credited with the projects that wait for all of it, or for just one of its libraries.
 // That's exact for a group of one or two, and may be too low for a larger one.
 fn most_promising(waiting: Map<Numbered, Size>, library_count: Size) -> Numbered? {
+  claim (result is none) == waiting.is_empty()
+
   var waiting_alone = List.filled(library_count, 0)
   for group, count in waiting {
     if group is [library] { waiting_alone[library] = count }
@@ -219,16 +348,82 @@ fn beats(group: Numbered, frees: Size, rival: Candidate) -> Bool {
 
 // Takes the fixed libraries out of every group, and returns the number of projects that are freed.
 fn apply(edit waiting: Map<Numbered, Size>, fixed: Numbered, library_count: Size) -> Size {
+  proved require is_numbered_below(waiting, library_count)
+
+  claim is_numbered_below(waiting, library_count)
+  claim every later: SpecSet<Size> {
+    left_waiting(waiting, later) == left_waiting(old waiting, later.union(SpecSet.of(fixed)))
+  }
+
+  claim result
+    == left_waiting(old waiting, SpecSet<Size>()) - left_waiting(waiting, SpecSet<Size>())
+
   var is_fixed = List.filled(library_count, false)
   for library in fixed { is_fixed[library] = true }
+  prove every library in 0..library_count { is_fixed[library] == fixed.has(library) }
 
   touched = waiting.filter((group, _) => group.any(library => is_fixed[library]))
+  prove every key: Numbered {
+    touched.get(key) == if overlap(key, fixed) { waiting.get(key) } else { none }
+  }
+
   var freed = 0
   for group, count in touched {
-    _ = waiting.swap_remove(group)
+    invariant is_numbered_below(waiting, library_count)
+    invariant every key: Numbered {
+      if overlap(key, fixed) {
+        waiting.get(key) == if _rest.has(key) { touched.get(key) } else { none }
+      }
+    }
+
+    invariant every later: SpecSet<Size> {
+      if is_done(fixed, later) {
+        left_waiting(waiting, later) == left_waiting(old waiting, later)
+      }
+    }
+
+    invariant freed
+      == left_waiting(old waiting, SpecSet<Size>()) - left_waiting(waiting, SpecSet<Size>())
+
+    prove overlap(group, fixed) and waiting.get(group) == count
+    remove_waiting(edit waiting, group)
     rest = group.filter(library => not is_fixed[library])
-    if rest.is_empty() { freed += count } else { waiting.get_or_insert(rest, 0) += count }
+    prove every library: Size {
+      rest.has(library) == (group.has(library) and not fixed.has(library))
+    }
+
+    prove not overlap(rest, fixed)
+    prove every later: SpecSet<Size> {
+      if is_done(fixed, later) { is_done(rest, later) == is_done(group, later) }
+    }
+
+    prove not is_done(group, SpecSet<Size>()) and is_done(rest, SpecSet<Size>()) == rest.is_empty()
+    if rest.is_empty() { freed += count } else { add_waiting(edit waiting, rest, count) }
+  }
+
+  prove every later: SpecSet<Size> {
+    left_waiting(waiting, later) == left_waiting(waiting, later.union(SpecSet.of(fixed)))
+  } by {
+    same_left(waiting, later, later.union(SpecSet.of(fixed)))
   }
 
   freed
+}
+
+spec fn overlap(a: Numbered, b: Numbered) -> Bool {
+  any library in a { b.has(library) }
+}
+
+fn remove_waiting(edit waiting: Map<Numbered, Size>, group: Numbered) {
+  claim every fixed: SpecSet<Size> {
+    left_waiting(waiting, fixed)
+      == left_waiting(old waiting, fixed)
+        - (if is_done(group, fixed) { 0 } else { (old waiting).get(group) else 0 })
+  }
+
+  claim every key: Numbered {
+    waiting.get(key) == if key == group { none } else { (old waiting).get(key) }
+  }
+
+  _ = waiting.swap_remove(group)
 }

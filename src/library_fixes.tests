@@ -15,9 +15,9 @@ expect plan(Map(), 9).is_empty()
 test "two libraries that only help together come before one that helps a little" {
   waiting = Map<Group, Size>.of_pairs([(["log"], 2), (["http", "json"], 9), (["json", "xml"], 1)])
   expect plan(waiting, 9) == [
-    Fix { libraries: ["http", "json"], frees: 9 },
-    Fix { libraries: ["log"], frees: 2 },
-    Fix { libraries: ["xml"], frees: 1 },
+    Fix { libraries: ["http", "json"], frees: 9, still_waiting: 3 },
+    Fix { libraries: ["log"], frees: 2, still_waiting: 1 },
+    Fix { libraries: ["xml"], frees: 1, still_waiting: 0 },
   ]
   expect plan(waiting, 1).size == 1
 }

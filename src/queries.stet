@@ -105,12 +105,13 @@ fn best(exposures: [Exposure], candidates: [FeatureId], count: Size, catalog: Ca
 }
 
 fn fixes(backlog: Backlog, catalog: Catalog) -> Text {
-  var still_waiting = backlog.waiting.values().sum(), rows = List<Text>()
+  proved require not backlog.waiting.has([])
+
+  var rows = List<Text>()
   for fix in library_fixes.plan(backlog.waiting, max_rows) {
-    still_waiting -= fix.frees
     features = Set.of(fix.libraries.flat_map(library => backlog.features[library]))
     rows.push(
-      "fix={fix.libraries.join(",")} frees={fix.frees} still_waiting={still_waiting} "
+      "fix={fix.libraries.join(",")} frees={fix.frees} still_waiting={fix.still_waiting} "
         + "features={names_of(features.keys(), catalog)}"
     )
   }
