@@ -166,6 +166,32 @@ spec fn fixed_by(fixes: [Fix]) -> SpecSet<Library> {
   fixed_by(fixes[..fixes.size - 1]).union(SpecSet.of(last.libraries))
 }
 
+// A fix is only said to free a project if nothing else in it would still break. Each counts once,
+// at the step that frees it, and is counted as still waiting until then.
+pub proof fn fixes_free_what_they_say(
+  state: State,
+  catalog: Catalog,
+  removals: Removals,
+  today: Day,
+  max_steps: Size,
+  fixes: List<Fix>,
+  at: Size,
+) {
+  require fixes == plan(backlog(state, catalog, removals, today).waiting, max_steps)
+  require at < fixes.size
+
+  claim fixes[at].frees == state.projects.entries().count(row => {
+    row.1.standing(today) is :active
+      and breaks(row.1, catalog, removals, fixed_by(fixes[..at]))
+      and not breaks(row.1, catalog, removals, fixed_by(fixes[..at + 1]))
+  })
+
+  claim fixes[at].still_waiting == state.projects.entries()
+    .count(row => waits(row.1, catalog, removals, today, fixed_by(fixes[..at + 1])))
+
+  prove fixed_by(fixes[..at + 1]).has_all(fixed_by(fixes[..at]))
+}
+
 // The search goes over every group at each step, so it has numbers in place of names. They're in
 // the same order as the names.
 type Numbered = List<Size>
