@@ -8,8 +8,14 @@ import server/config { tokens_from_env }
 import server/listener
 import server/saved_state
 import ./catalog
+import ./queries
 import ./state { database }
 import ./talk
+
+// These keep new code from going around the claims in talk.stet.
+claim never uses queries.answer except [talk.handle_connection]
+claim never uses talk.save_report except [talk.respond]
+claim never uses state.State.record except [talk.save_report]
 
 data Options is cli.Cli {
   listen: net.Address,  // where builds and maintainers connect

@@ -7,6 +7,7 @@ import server/config { Tokens }
 import server/listener
 import server/rate
 import server/rules
+import server/saved_state
 import ./catalog { Catalog }
 import ./projects { Build, Use }
 import ./protocol { Query }
@@ -32,8 +33,13 @@ pub const options: listener.Options = listener.Options {
 
 // A refusal ends the connection, so that the rest of a report isn't taken for new requests.
 pub fn handle_connection(edit connection: listener.Connection, config: Config) {
+  // No question is answered until this connection has given a maintainer's token.
+  claim before queries.answer(_, _, _, _) { auth_throttle.verify_token_text returned :valid(_) }
+
   var maintainer: Maintainer? = none
   loop {
+    invariant maintainer is none or auth_throttle.verify_token_text returned :valid(_)
+
     connection.mark_idle()  // A shutdown doesn't wait for a connection that is between requests.
     reply = respond(edit connection, edit maintainer, config) catch e {
       match e {
@@ -55,6 +61,24 @@ fn respond(
   edit maintainer: Maintainer?,
   config: Config,
 ) -> Text {
+  // What's saved is the report that was sent, and only once all of it has been read.
+  claim before save_report(id, build, _) {
+    any protocol.parse_request(_) returned request {
+      request is :report(sender, header)
+        and id == sender
+        and Build { ..build, uses: header.uses } == header
+    }
+  }
+
+  claim before save_report(_, build, _) {
+    last read_uses returned uses and identical(uses, build.uses)
+  }
+
+  // No report is acknowledged without being saved.
+  claim if succeeds {
+    after protocol.parse_request(_) returned :report(_, _) { save_report returned _ }
+  }
+
   match protocol.parse_request(connection.read_line(max_request_size)) {
     :report(id, header) => {
       build = Build { ..header, uses: read_uses(edit connection) }
@@ -94,6 +118,13 @@ fn answer(_asker: Maintainer, query: Query, catalog: Catalog) -> Text {
 // Reads up to the report's END. Without it, a complete build that was cut off would seem to have
 // stopped using the rest of its features.
 fn read_uses(edit connection: listener.Connection) -> Set<Use> {
+  claim if succeeds { last protocol.parse_report_line returned :end }
+  claim if succeeds {
+    every use: Use {
+      result.has(use) == any protocol.parse_report_line(_) returned line { line == :use(use) }
+    }
+  }
+
   var uses = Set<Use>()
   loop {
     :use(use) =
@@ -112,6 +143,8 @@ fn charge(source: u64, additions: Size, quota: Quota) {
 }
 
 fn save_report(id: ProjectId, build: Build, catalog: Catalog) -> Text {
+  claim if succeeds { saved_state.Database.change returned _ }
+
   use_count = database.change(rules.no_caller(), (state, tx) => {
     state.record(id, build, projects.day_of(tx.now), catalog)
   })
