@@ -123,6 +123,33 @@ test "only a connection that has logged in can ask" {
   })
 }
 
+// Returns all that's said to someone without a maintainer's token, who reports as a new project.
+fn replies_to_stranger(project: Int) -> List<Text> {
+  requests = [
+    report_text(project, "2.0.0 partial manual", ["goto", "tabs IN json", "macros"]),
+    report_text(project, "2.0.0 complete automated", ["octal"]),
+    report_text(project, "2.0.0 complete manual", ["tabs IN json,"]),
+    "SUMMARY",
+    "BREAKS macros",
+    "LOGIN {token(1)}",
+  ]
+  requests.map(request => {
+    reply = send("stranger", request)
+    close("stranger")
+    reply
+  })
+}
+
+test "a stranger can't tell whether any other project has reported" {
+  with_server(() => {
+    when_empty = replies_to_stranger(8)
+    expect when_empty[0] == "OK uses=3"
+
+    report_a_small_world()
+    expect replies_to_stranger(9) == when_empty
+  })
+}
+
 test "partial builds add up, and a complete one replaces them" {
   with_server(() => {
     expect report(1, "2.0.0 partial manual", ["goto", "goto"]) == "OK uses=1"

@@ -106,3 +106,30 @@ pub fn State.record(edit self, id: ProjectId, build: Build, today: Day, catalog:
   if known != project { @projects.put(id, project) }
   project.uses.size
 }
+
+// What the sender of a report can learn from the data.
+type Outcome = saved(additions: Size, uses: Size) | refused(additions: Size, reason: Refusal)
+
+fn State.outcome(self, id: ProjectId, build: Build, today: Day, catalog: Catalog) -> Outcome {
+  additions = @additions(id, build)
+  var draft = copy self
+
+  // allow(lost-edit): Only the reply matters here.
+  uses = draft.record(id, build, today, catalog) catch reason { return :refused(additions, reason) }
+  :saved(additions, uses)
+}
+
+// Anyone may send a report, so its reply, its refusal and its cost in quota mustn't depend on any
+// other project.
+pub proof fn other_projects_are_hidden(
+  a: State,
+  b: State,
+  id: ProjectId,
+  build: Build,
+  today: Day,
+  catalog: Catalog,
+) {
+  require identical(a.projects.row(id), b.projects.row(id))
+
+  claim a.outcome(id, build, today, catalog) == b.outcome(id, build, today, catalog)
+}
