@@ -84,6 +84,19 @@ fn model_broken(histories: [List<Dated>], features: [Old], unfixed: [Place], tod
   histories.count(history => is_active(history, today) and uses_any(history, features, unfixed))
 }
 
+// Returns the features that these libraries use, in active projects whose own code wouldn't break.
+fn model_in_the_way(
+  histories: [List<Dated>],
+  features: [Old],
+  libraries: [Place],
+  today: Int,
+) -> List<Old> {
+  helped = histories.filter(
+    history => is_active(history, today) and not uses_any(history, features, [:own])
+  )
+  features.filter(feature => helped.any(history => uses_any(history, [feature], libraries)))
+}
+
 // ## The comparison
 
 fn build_of(sample: Sample) -> Build {
@@ -100,7 +113,16 @@ fn field(row: Str, name: Str) -> Str {
   row.words().filter_map(word => word.strip_prefix("{name}=")).first() else panic("no such field")
 }
 
-test "BREAKS and FIXES agree with the whole history of reports" (samples: List<Sample>) {
+fn features_in(row: Str, name: Str) -> List<Old> {
+  field(row, name).split(',').map(word => Old.from_name(word) else panic("no such feature"))
+}
+
+fn counts_in(row: Str) -> Text {
+  counts = ["broken", "own", "library_only", "unsure", "repeating"]
+  "OK {counts.map(name => "{name}={field(row, name)}").join(" ")}"
+}
+
+test "the counts in each answer agree with the whole history of reports" (samples: List<Sample>) {
   listed =
     catalog.parse(Map.of(Old.all, feature => (Text(feature.name), "{first_major(feature)}.0.0")))
   var saved = State.new(), histories = List.filled(Who.all.size, List<Dated>()), today: Day = 0
@@ -110,10 +132,26 @@ test "BREAKS and FIXES agree with the whole history of reports" (samples: List<S
     histories[Int(sample.who)].push(Dated { day: today, sample })
   }
 
+  for row in answer(saved, :features, listed, today).lines()[1..] {
+    expect counts_in(row) == model_breaks(histories, features_in(row, "feature"), today)
+  }
+
   removals: List<List<Old>> = [[:goto], [:tabs], [:goto, :octal], [:goto, :octal, :tabs]]
   for features in removals {
     named = features.map(feature => Feature(feature.name))
     expect answer(saved, :breaks(named), listed, today) == model_breaks(histories, features, today)
+
+    var removed = List<Old>()
+    for row in answer(saved, :order(named), listed, today).lines()[1..] {
+      removed += features_in(row, "remove")
+      expect counts_in(row) == model_breaks(histories, removed, today)
+    }
+
+    expect removed.sorted_by(feature => feature.name) == features
+    for count in 1..=features.size {
+      row = answer(saved, :best(count, named), listed, today)
+      expect counts_in(row) == model_breaks(histories, features_in(row, "remove"), today)
+    }
 
     var unfixed = copy Place.all[..]
     beyond_fixing = model_broken(histories, features, [:own], today)
@@ -123,13 +161,16 @@ test "BREAKS and FIXES agree with the whole history of reports" (samples: List<S
       after = model_broken(histories, features, unfixed, today)
       expect field(row, "frees") == "{before - after}"
       expect field(row, "still_waiting") == "{after - beyond_fixing}"
+
+      libraries = Place.all.filter(place => field(row, "fix").split(',').has(place.name))
+      expect features_in(row, "features") == model_in_the_way(histories, features, libraries, today)
     }
 
     expect model_broken(histories, features, unfixed, today) == beyond_fixing
   }
 }
 
-// ## Ties, limits and projects that aren't active
+// ## Cases that the samples seldom reach
 
 fn goto_and_octal() -> Catalog {
   catalog.parse(Map.of_pairs([("octal", "1.0.0"), ("goto", "1.0.0")]))
@@ -177,6 +218,14 @@ test "FIXES stops after 100 steps, and still counts the projects that are left" 
     i => "\nfix=lib{i.zero_pad(3)} frees=1 still_waiting={101 - i} features=goto",
   )
   expect answer(saved, :fixes([]), goto_and_octal(), 0) == "OK rows=100{rows.join("")}"
+}
+
+test "a step of FIXES with two libraries names the features of both" {
+  var saved = State.new()
+  octal_in_xml = Use { feature: "octal", source: :library("xml") }
+  record_nightly(edit saved, project: 1, day: 0, uses: [goto_in("json"), octal_in_xml])
+  expect answer(saved, :fixes([]), goto_and_octal(), 0)
+    == "OK rows=1\nfix=json,xml frees=1 still_waiting=0 features=goto,octal"
 }
 
 test "a tie in FIXES goes to fewer libraries, and then to the first by name" {
