@@ -214,6 +214,52 @@ test "a report that's cut off changes nothing" {
   })
 }
 
+test "a report has 30 seconds to arrive, however steadily its lines come" {
+  with_server(() => {
+    (seconds, is_in_time) = each((25, true), (35, false))
+    _ = write_bytes("slow", "BUILD {token(1)} 2.0.0 complete manual\n", 5s)
+    var is_closed = false
+    for _ in 1..seconds / 5 {
+      is_closed = is_closed or write_bytes("slow", "USE goto\n", 5s).is_closed()
+    }
+
+    expect is_closed == not is_in_time
+    if is_in_time { expect send("slow", "END") == "OK uses=1" }
+    expect ask("SUMMARY") == "OK active={Int(is_in_time)} repeating=0 dormant=0"
+  })
+}
+
+test "a connection that's silent for a minute is closed" {
+  with_server(() => {
+    expect send("ann", "LOGIN {secret}") == "OK"
+    expect not write_bytes("ann", "", 58s).is_closed()
+    expect write_bytes("ann", "", 4s).is_closed()
+  })
+}
+
+test "reports are kept in the folder that --data names" {
+  with_server(() => {
+    expect report(1, "2.0.0 complete manual", []) == "OK uses=0"
+    for (folder, active) in [("elsewhere", 0), ("data", 1)] {
+      start(["--listen", "127.0.0.1:8090", "--features", "features.json", "--data", folder])
+      expect ask("SUMMARY") == "OK active={active} repeating=0 dormant=0"
+    }
+  })
+}
+
+test "a server that can't start says why by its exit code" {
+  with_server(() => {
+    scenarios.write_file("bad.json", `{"goto": "1.0"}`)
+    for (arguments, exit_code) in [
+      ("--listen 127.0.0.1:8090 --features features.json --data other", 1),
+      ("--listen 127.0.0.1:9000 --features bad.json --data other", 2),
+      ("--listen 127.0.0.1:9000 --features features.json", 3),
+    ] {
+      expect scenarios.run_command(arguments).exit_code == exit_code
+    }
+  })
+}
+
 test "a bad request is told why, changes nothing, and ends the connection" {
   with_server(() => {
     expect report(1, "2.0.0 complete manual", ["goto", "octal"]) == "OK uses=2"

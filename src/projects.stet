@@ -14,6 +14,8 @@ pub type Day = i32
 
 pub fn day_of(moment: Moment) -> Day { Day(moment.seconds().floor_div(24 * 60 * 60)) }
 
+expect day_of(Moment.from_seconds(86_399)) == 0 and day_of(Moment.from_seconds(86_400)) == 1
+
 pub type Source = own | library(Library)
 pub data Use { feature: Feature, source: Source }
 

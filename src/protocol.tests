@@ -1,0 +1,26 @@
+test "a name is made of letters, digits and seven marks" {
+  for byte in 0..=255 {
+    c = u8(byte)
+    is_allowed = c.is_letter() or c.is_digit() or "_-./:@+".bytes.has(c)
+    for prefix in ["USE a", "USE goto IN a"] {
+      line = concat([prefix, [c], "z"])
+      if is_allowed {
+        expect parse_report_line(line) is :use(_)
+      } else {
+        expect parse_report_line(line) fails _
+      }
+    }
+  }
+}
+
+test "a feature's name may have 64 bytes, and a library's 128" {
+  expect parse_report_line("USE {"f".repeat(64)} IN {"l".repeat(128)}") is :use(_)
+  expect parse_report_line("USE {"f".repeat(65)} IN json") fails :bad_name
+  expect parse_report_line("USE goto IN {"l".repeat(129)}") fails :bad_name
+}
+
+expect parse_report_line("USE GoTo IN JSON")
+  == :use(Use { feature: "GoTo", source: :library("JSON") })
+
+expect parse_request([0xff]) fails :bad_request
+expect parse_request("BEST {Int.max_value()}") fails :bad_count
