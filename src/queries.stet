@@ -41,6 +41,15 @@ pub fn answer(state: State, query: Query, catalog: Catalog, today: Day) -> Text 
 // A query that names no features is about all of them. An unlisted one is refused, since a
 // misspelled feature would seem safe to remove.
 fn chosen(features: [Feature], catalog: Catalog) -> List<FeatureId> {
+  claim fails == any feature in features { catalog.first_compiler(feature) is none }
+  claim if succeeds {
+    every feature: Feature {
+      if catalog.id_of(feature) is some(id) {
+        result.has(id) == (features.is_empty() or features.has(feature))
+      }
+    }
+  }
+
   if features.is_empty() { return catalog.ids() }
 
   var ids = List<FeatureId>()
