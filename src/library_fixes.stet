@@ -71,7 +71,6 @@ pub fn backlog(state: State, catalog: Catalog, removals: Removals, today: Day) -
     }
 
     project = state.projects.get(id) else panic("the key came from this table")
-    prove identical(project, state.projects.entries()[at].1)
     found.add(project, catalog, removals, today)
   }
 
@@ -93,9 +92,6 @@ fn Backlog.add(edit self, project: Project, catalog: Catalog, removals: Removals
   spec needed = libraries
   group = libraries.into_list().sorted()
   prove every library: Library { group.has(library) == needed.has(library) }
-  prove every fixed: SpecSet<Library> {
-    is_done(group, fixed) == not waits(project, catalog, removals, today, fixed)
-  }
 
   add_waiting(edit @waiting, group, 1)
   for use in project.uses {
@@ -219,6 +215,8 @@ pub fn plan(waiting_by_name: Map<Group, Size>, max_steps: Size) -> List<Fix> {
   while fixes.size < max_steps and most_promising(waiting, libraries.size) is some(group) {
     invariant is_numbered_below(waiting, libraries.size)
     invariant are_the_same(done, fixed_by(fixes), libraries)
+
+    // `waiting` counts as the first groups would, with the libraries in `done` fixed.
     invariant every later: SpecSet<Size> {
       left_waiting(waiting, later) == left_waiting(at_first, later.union(done))
     }
@@ -258,7 +256,6 @@ fn total(waiting: Map<Group, Size>) -> Int {
     entry.key.size > 0 and not SpecSet<Library>().has(entry.key[0])
   }
 
-  prove every entry in waiting.entry_list() { not is_done(entry.key, SpecSet<Library>()) }
   waiting.values().sum()
 }
 
@@ -298,7 +295,6 @@ fn by_number(waiting: Map<Group, Size>, libraries: Set<Library>) -> Map<Numbered
 
   var found = Map<Numbered, Size>()
   for at in 0..waiting.size {
-    invariant is_numbered_below(found, libraries.size)
     invariant every numbers: SpecSet<Size> {
       every named: SpecSet<Library> {
         if are_the_same(numbers, named, libraries) {
@@ -313,13 +309,6 @@ fn by_number(waiting: Map<Group, Size>, libraries: Set<Library>) -> Map<Numbered
     count = waiting.value_at(at)
     numbered: Numbered =
       group.map(library => libraries.position(library) else panic("it's in a group"))
-    prove every numbers: SpecSet<Size> {
-      every named: SpecSet<Library> {
-        if are_the_same(numbers, named, libraries) {
-          is_done(numbered, numbers) == is_done(group, named)
-        }
-      }
-    }
 
     add_waiting(edit found, numbered, count)
   }
@@ -395,34 +384,24 @@ fn apply(edit waiting: Map<Numbered, Size>, fixed: Numbered, library_count: Size
 
   var freed = 0
   for group, count in touched {
-    invariant is_numbered_below(waiting, library_count)
+    // Only the groups that are still to come hold a fixed library.
     invariant every key: Numbered {
       if overlap(key, fixed) {
         waiting.get(key) == if _rest.has(key) { touched.get(key) } else { none }
       }
     }
 
+    // Once these libraries are fixed, a group waits for the same things as the rest of it does.
     invariant every later: SpecSet<Size> {
       if is_done(fixed, later) {
         left_waiting(waiting, later) == left_waiting(old waiting, later)
       }
     }
 
-    invariant freed
-      == left_waiting(old waiting, SpecSet<Size>()) - left_waiting(waiting, SpecSet<Size>())
-
     prove overlap(group, fixed) and waiting.get(group) == count
     remove_waiting(edit waiting, group)
     rest = group.filter(library => not is_fixed[library])
-    prove every library: Size {
-      rest.has(library) == (group.has(library) and not fixed.has(library))
-    }
-
     prove not overlap(rest, fixed)
-    prove every later: SpecSet<Size> {
-      if is_done(fixed, later) { is_done(rest, later) == is_done(group, later) }
-    }
-
     prove not is_done(group, SpecSet<Size>()) and is_done(rest, SpecSet<Size>()) == rest.is_empty()
     if rest.is_empty() { freed += count } else { add_waiting(edit waiting, rest, count) }
   }

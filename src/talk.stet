@@ -38,6 +38,7 @@ pub fn handle_connection(edit connection: listener.Connection, config: Config) {
 
   var maintainer: Maintainer? = none
   loop {
+    // A login lasts from one request to the next only through this variable.
     invariant maintainer is none or auth_throttle.verify_token_text returned :valid(_)
 
     connection.mark_idle()  // A shutdown doesn't wait for a connection that is between requests.
