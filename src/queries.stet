@@ -1,7 +1,8 @@
 // Words the replies to maintainers' questions. Nothing here waits or changes the data.
+import ./backlogs { Backlog }
 import ./best_set
 import ./catalog { Catalog, FeatureId }
-import ./library_fixes { Backlog }
+import ./library_fixes
 import ./names { Feature }
 import ./projects { Day }
 import ./protocol { Query }
@@ -33,7 +34,7 @@ pub fn answer(state: State, query: Query, catalog: Catalog, today: Day) -> Text 
     }
     :fixes(features) => {
       removals = catalog.removals(chosen(features, catalog))
-      fixes(library_fixes.backlog(state, catalog, removals, today), catalog)
+      fixes(backlogs.of(state, catalog, removals, today), catalog)
     }
   }
 }

@@ -1,0 +1,156 @@
+// Groups the active projects by the libraries that they wait for, before a set of removals.
+import ./catalog { Catalog, FeatureId, Removals }
+import ./names { Feature, Library }
+import ./projects { Day, Project }
+import ./state { State }
+
+// Libraries that all have to be fixed before a project builds again, in the order of their names.
+pub type Group = List<Library>
+
+// What stands in the way of the active projects that only their libraries would break.
+pub data Backlog {
+  waiting: Map<Group, Size> = Map(),  // How many projects wait for exactly each group.
+  features: Map<Library, List<FeatureId>> = Map(),  // What each library has to stop using.
+}
+
+// Whether the removals would break a project, even with these libraries fixed.
+pub spec fn breaks(
+  project: Project,
+  catalog: Catalog,
+  removals: Removals,
+  fixed: SpecSet<Library>,
+) -> Bool {
+  any use in project.uses {
+    is_removed(use.feature, catalog, removals)
+      and not (use.source is :library(library) and fixed.has(library))
+  }
+}
+
+spec fn own_code_breaks(project: Project, catalog: Catalog, removals: Removals) -> Bool {
+  any use in project.uses {
+    use.source is :own and is_removed(use.feature, catalog, removals)
+  }
+}
+
+// Whether a project is active, and would break only in libraries that haven't been fixed.
+pub spec fn waits(
+  project: Project,
+  catalog: Catalog,
+  removals: Removals,
+  today: Day,
+  fixed: SpecSet<Library>,
+) -> Bool {
+  project.standing(today) is :active
+    and breaks(project, catalog, removals, fixed)
+    and not own_code_breaks(project, catalog, removals)
+}
+
+// How many projects are in groups that still have a library to fix.
+pub spec fn left_waiting<L: Key>(waiting: Map<List<L>, Size>, fixed: SpecSet<L>) -> Int {
+  waiting.entry_list().sum(entry => if is_done(entry.key, fixed) { 0 } else { entry.value })
+}
+
+pub spec fn is_done<L: Key>(group: [L], fixed: SpecSet<L>) -> Bool {
+  every library in group { fixed.has(library) }
+}
+
+pub fn of(state: State, catalog: Catalog, removals: Removals, today: Day) -> Backlog {
+  // Whichever libraries get fixed, the groups say how many projects still wait.
+  claim every fixed: SpecSet<Library> {
+    left_waiting(result.waiting, fixed)
+      == state.projects.entries().count(row => waits(row.1, catalog, removals, today, fixed))
+  }
+
+  claim not result.waiting.has([])
+
+  // This goes by key, so that the proof can tell which rows are done.
+  var found = Backlog {}
+  for at, id in state.projects.all().keys() {
+    invariant every fixed: SpecSet<Library> {
+      left_waiting(found.waiting, fixed) == state.projects.entries()[..at]
+        .count(row => waits(row.1, catalog, removals, today, fixed))
+    }
+
+    project = state.projects.get(id) else panic("the key came from this table")
+    found.add(project, catalog, removals, today)
+  }
+
+  found
+}
+
+fn Backlog.add(edit self, project: Project, catalog: Catalog, removals: Removals, today: Day) {
+  claim every fixed: SpecSet<Library> {
+    left_waiting(@waiting, fixed)
+      == left_waiting(old @waiting, fixed) + Int(waits(project, catalog, removals, today, fixed))
+  }
+
+  claim @waiting.has([]) == (old @waiting).has([])
+
+  if project.standing(today) is not :active { return }
+  libraries = blockers(project, catalog, removals) else return
+  if libraries.is_empty() { return }
+
+  spec needed = libraries
+  group = libraries.into_list().sorted()
+  prove every library: Library { group.has(library) == needed.has(library) }
+
+  add_waiting(edit @waiting, group, 1)
+  for use in project.uses {
+    id = catalog.id_of(use.feature) else continue
+    if use.source is :library(library) and removals.has(id) {
+      @features.get_or_insert(library, []).push_unique(id)
+    }
+  }
+}
+
+pub fn add_waiting<L: Key + Copy + Owned>(
+  edit waiting: Map<List<L>, Size>,
+  group: List<L>,
+  count: Size,
+) {
+  claim every fixed: SpecSet<L> {
+    left_waiting(waiting, fixed)
+      == left_waiting(old waiting, fixed) + (if is_done(group, fixed) { 0 } else { count })
+  }
+
+  claim every key: List<L> { waiting.has(key) == (key == group or (old waiting).has(key)) }
+
+  waiting.get_or_insert(group, 0) += count
+}
+
+fn is_removed(feature: Feature, catalog: Catalog, removals: Removals) -> Bool {
+  catalog.id_of(feature) is some(id) and removals.has(id)
+}
+
+// Returns the libraries that a project waits for, or none if its own code would break anyway.
+fn blockers(project: Project, catalog: Catalog, removals: Removals) -> Set<Library>? {
+  claim (result is none) == any use in project.uses {
+    use.source is :own and is_removed(use.feature, catalog, removals)
+  }
+
+  // Once these are fixed, nothing in the project breaks, and it needs every one of them.
+  claim if result is some(libraries) {
+    every use in project.uses {
+      if is_removed(use.feature, catalog, removals) {
+        use.source is :library(library) and libraries.has(library)
+      }
+    }
+  }
+
+  claim if result is some(libraries) {
+    every library in libraries {
+      any use in project.uses {
+        use.source == :library(library) and is_removed(use.feature, catalog, removals)
+      }
+    }
+  }
+
+  var needed = Set<Library>()
+  for use in project.uses {
+    if not is_removed(use.feature, catalog, removals) { continue }
+    :library(library) = use.source else return none
+    needed.add(library)
+  }
+
+  needed
+}
