@@ -2,7 +2,7 @@
 import ./catalog { Catalog, FeatureId, Removals }
 import ./names { Feature, Library }
 import ./projects { Day, Project }
-import ./state { State }
+import ./state { ProjectId, State }
 
 // Libraries that all have to be fixed before a project builds again, in the order of their names.
 pub type Group = List<Library>
@@ -63,19 +63,60 @@ pub fn of(state: State, catalog: Catalog, removals: Removals, today: Day) -> Bac
 
   claim not result.waiting.has([])
 
-  // This goes by key, so that the proof can tell which rows are done.
   var found = Backlog {}
-  for at, id in state.projects.all().keys() {
-    invariant every fixed: SpecSet<Library> {
-      left_waiting(found.waiting, fixed) == state.projects.entries()[..at]
-        .count(row => waits(row.1, catalog, removals, today, fixed))
+  spec var seen = SpecSet<ProjectId>()
+  for next in state.projects.all() {
+    invariant every id: ProjectId {
+      _rest.rows_left().has(id) == (state.projects.row(id) is not none and not seen.has(id))
     }
 
-    project = state.projects.get(id) else panic("the key came from this table")
+    invariant every fixed: SpecSet<Library> {
+      left_waiting(found.waiting, fixed) == state.projects.entries()
+        .count(row => seen.has(row.0) and waits(row.1, catalog, removals, today, fixed))
+    }
+
+    project = next.value()
+    spec id = next.key()
+    prove not seen.has(id) and identical(state.projects.row(id), some(project))
+    prove every fixed: SpecSet<Library> {
+      state.projects.entries().count(
+        row => seen.with_key(id).has(row.0) and waits(row.1, catalog, removals, today, fixed)
+      ) == left_waiting(found.waiting, fixed) + Int(waits(project, catalog, removals, today, fixed))
+    } by {
+      count_one_more(state, seen, id, project, it => waits(it, catalog, removals, today, fixed))
+    }
+
+    spec seen = seen.with_key(id)
     found.add(project, catalog, removals, today)
   }
 
+  prove every row in state.projects.entries() { seen.has(row.0) }
   found
+}
+
+proof fn count_one_more(
+  state: State,
+  seen: SpecSet<ProjectId>,
+  id: ProjectId,
+  project: Project,
+  counts: fn(Project) -> Bool,
+) {
+  require not seen.has(id) and identical(state.projects.row(id), some(project))
+
+  claim state.projects.entries().count(row => seen.with_key(id).has(row.0) and counts(row.1))
+    == state.projects.entries().count(row => seen.has(row.0) and counts(row.1))
+      + Int(counts(project))
+
+  rows = state.projects.entries()
+  if rows.find_where(row => row.0 == id) is some(at) {
+    prove every i, row in rows { i == at or row.0 != id }
+    count_differs_at(
+      rows,
+      at,
+      row => seen.with_key(id).has(row.0) and counts(row.1),
+      row => seen.has(row.0) and counts(row.1),
+    )
+  }
 }
 
 fn Backlog.add(edit self, project: Project, catalog: Catalog, removals: Removals, today: Day) {
