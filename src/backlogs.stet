@@ -110,12 +110,6 @@ proof fn count_one_more(
   rows = state.projects.entries()
   if rows.find_where(row => row.0 == id) is some(at) {
     prove every i, row in rows { i == at or row.0 != id }
-    count_differs_at(
-      rows,
-      at,
-      row => seen.with_key(id).has(row.0) and counts(row.1),
-      row => seen.has(row.0) and counts(row.1),
-    )
   }
 }
 
