@@ -145,6 +145,10 @@ fn charge(source: u64, additions: Size, quota: Quota) {
 
 fn save_report(id: ProjectId, build: Build, catalog: Catalog) -> Text {
   claim if succeeds { saved_state.Database.change returned _ }
+  claim if succeeds { state.State.record returned _ }
+  claim before state.State.record(_, project, recorded, _, listed) {
+    project == id and identical(recorded, build) and identical(listed, catalog)
+  }
 
   use_count = database.change(rules.no_caller(), (state, tx) => {
     state.record(id, build, projects.day_of(tx.now), catalog)
