@@ -1,6 +1,8 @@
 # Notes
 
 ## Open questions about the spec
+- **What if one project's complete builds disagree, as on Linux and on Windows?** Here, each replaces the other's uses, so only the latest is counted. Each is also a change, so two such nightly jobs keep an abandoned project active, against the aim of rule 4. Sending them as partial builds avoids both. To tell them apart, a report would have to name its configuration.
+- **Should `FIXES` count a project that has had no complete build by a compiler that reports the features?** Here it does, by the uses that are known. So rule 5 holds only as far as the reports go, and `FIXES` has no `unsure` to show that.
 - **What does discounting automated repetition mean, beyond counting a project once?** Here, an automated build that changes none of a project's uses doesn't keep the project active. So an abandoned project with a nightly job drops out of the counts, but so does a live one that only ever sends such builds. Those projects are shown beside the counts, as `repeating`.
 - **How long is a project active?** Here, for 90 days.
 - **Can every complete build show that a feature is no longer used?** Here, not one whose compiler is too old to report that feature, since its silence says nothing.

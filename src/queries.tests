@@ -253,3 +253,32 @@ test "a tie in ORDER goes to the first by name, however the features are listed 
     expect reply.lines()[1..].map(row => field(row, "remove")) == ["goto", "octal"]
   }
 }
+
+// ## Today's answers to two open questions in NOTES.md
+
+test "two nightly jobs whose complete builds disagree keep their project active" {
+  var saved = State.new()
+  for day in 0..=90 {
+    record_nightly(edit saved, project: 1, day: Day(day), uses: [own("goto")])
+    record_nightly(edit saved, project: 1, day: Day(day), uses: [own("octal")])
+  }
+
+  expect answer(saved, :summary, goto_and_octal(), 90) == "OK active=1 repeating=0 dormant=0"
+  expect field(answer(saved, :breaks(["goto"]), goto_and_octal(), 90), "broken") == "0"
+}
+
+test "FIXES judges a project that has had no complete build by the uses that are known" {
+  var saved = State.new()
+  build = build_of(Sample {
+    who: :ann,
+    gap: :same_day,
+    major: 1,
+    extent: :partial,
+    trigger: :manual,
+    uses: [(:goto, :json)],
+  })
+
+  _ = saved.record(state.project_id("ann"), build, 0, goto_and_octal())
+  expect answer(saved, :fixes([]), goto_and_octal(), 0)
+    == "OK rows=1\nfix=json frees=1 still_waiting=0 features=goto"
+}
