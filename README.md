@@ -76,17 +76,38 @@ A refusal is `ERR reason`, and closes the connection. src/refusal.stet explains 
 - All projects are held in memory. In one run, 500,000 small ones took 560 MB, came in at 18,000 a second, and the slowest question took about 4 s. Reports are still taken during a question.
 
 ## What's proved
-- Recording a build gives its project one row, and touches no other project.
-- A build's uses are all kept. A use is never dropped by a partial build, or by a compiler older than the first that's listed for its feature. A complete build by a new enough compiler drops the listed features' uses that it doesn't report.
-- An automated build that changes no use doesn't extend a project's time as active, and any other build makes it active.
+The proofs take the store's word for how its tables and changes work. They don't rule out a panic, such as from running out of memory.
+
+**Reports**
+- A project's id is the SHA-256 hash of its whole token. Recording a build gives that id one row, and touches no other.
+- A report is only saved once its `END` has been read, with just the uses that its lines gave, and it's only acknowledged once the store has taken it. Parsing each line, and that the store survives a crash, are only tested.
+- Recording succeeds unless the project would have over 2,000 uses, and then it changes nothing. A report can also be refused before that, for its size or the quota, or by a failing disk. That a valid one gets past those is only tested.
+- The saved row has all of the build's uses. A use is never dropped by a partial build, or by a compiler older than the first that's listed for its feature. A complete build by a new enough compiler drops the listed features' uses that it doesn't report. When a complete build drops an unlisted feature is only tested.
+- An automated build that changes no use doesn't extend a project's time as active, and any other build makes it active for 90 days. An automated build that's the same as the one just before it never extends that time. Reading the day from the clock is only tested.
+
+**Answers**
+- A question's names select just those features, or all if there are none. They're refused exactly when one is unlisted.
 - `broken` counts each active project that uses any of the features exactly once, and `own` counts just those of them whose own code does. Removing two sets together breaks at least as many as either, and at most their sum.
-- The libraries that a project is said to wait for are exactly those in which it uses the features. It's left out as beyond their help exactly when its own code uses one.
+- `repeating` and `unsure` count just the projects that the table above describes. For `unsure`, keeping track of a project's newest complete build is only tested.
+- At each step of `FIXES`, `frees` is exactly the number of active projects that would break before that step, and in which no saved use would break after it. `still_waiting` is exactly the number that would then still break, but only inside their libraries. The list only ends before its limit if nobody is left waiting.
 
-These are about the functions that merge and count, and assume that the store's tables work as documented. The store also checks on every change that no project is forgotten.
+These stop at the functions that count. That each question passes them the right values, and puts each number in the right field, is only tested.
 
-The rest is only tested: parsing, the wording of replies, that each question calls the right function, the 90 days, `unsure` and `repeating`, the choices of `ORDER`, `BEST` and `FIXES`, the counts in `FIXES`, logins, the quota, that tokens aren't saved, and that acknowledged reports survive crashes and races. The tests compare the answers with plain models, and test/run.py runs the built server with the largest list, reports and questions.
+**Privacy**
+- No question is answered until a token has passed the login check on that connection. That only maintainers' tokens pass it is only tested.
+- The count in a report's reply, its refusal for too many uses and its cost in quota don't depend on any other project. This says nothing of timing, or of a quota that's shared by one address.
+
+## What's only checked or tested
+The store checks on every change that no project is forgotten.
+
+These are only tested:
+- The choices of `ORDER`, `BEST` and `FIXES`, the ties in `ORDER` and `FIXES`, the `features` of a fix, `SUMMARY`, `UNLISTED` and the limits of 100 rows.
+- That no token reaches the log, the disk or a reply, and that saved files are private to the server's user.
+- Each address's quota, the timeouts, the settings, and that acknowledged reports survive crashes and races.
+
+The tests compare the answers with plain models, and test/run.py runs the built server with the largest list, reports and questions.
 
 ## How it's built
 - **main** reads the settings, **talk** handles a connection, and **protocol** parses its lines, using **names**.
 - **projects** merges a build into a project, **state** saves it, and **catalog** has the listed features.
-- **survey** counts. **removal_order**, **best_set** and **library_fixes** search, and **queries** words the replies.
+- **survey** counts, and **backlogs** groups projects by the libraries that they wait for. **removal_order**, **best_set** and **library_fixes** search, and **queries** words the replies.
