@@ -87,7 +87,7 @@ pub fn Project.after(self, build: Build, today: Day, catalog: Catalog) -> Projec
   claim if build.trigger is :automated and result.uses == @uses {
     result.last_active == @last_active
   } else {
-    result.standing(today) is :active
+    result.standing(today) is :active and result.last_active >= today
   }
 
   // No build makes a project look less alive, even if the clock has been set back.
