@@ -102,6 +102,20 @@ test "a job that builds with an old and a new compiler in turn is repetition too
   })
 }
 
+test "nightly jobs that disagree, as on Linux and on Windows, are repetition too" {
+  with_server(() => {
+    windows_build = each("2.0.0 complete automated", "2.0.0 partial automated")
+    for _ in 0..3 {
+      expect report(1, "2.0.0 complete automated", ["goto"]) == "OK uses=1"
+      expect report(1, windows_build, ["goto", "octal IN winapi"]) == "OK uses=2"
+      move_clock(day * 30)
+      start([])
+    }
+
+    expect ask("SUMMARY") == "OK active=0 repeating=1 dormant=0"
+  })
+}
+
 test "only a connection that has logged in can ask" {
   with_server(() => {
     expect send("ann", "LOGIN {secret}") == "OK"

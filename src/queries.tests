@@ -256,15 +256,12 @@ test "a tie in ORDER goes to the first by name, however the features are listed 
 
 // ## Today's answers to two open questions in NOTES.md
 
-test "two nightly jobs whose complete builds disagree keep their project active" {
+test "of two complete builds that disagree, only the later is counted" {
   var saved = State.new()
-  for day in 0..=90 {
-    record_nightly(edit saved, project: 1, day: Day(day), uses: [own("goto")])
-    record_nightly(edit saved, project: 1, day: Day(day), uses: [own("octal")])
-  }
-
-  expect answer(saved, :summary, goto_and_octal(), 90) == "OK active=1 repeating=0 dormant=0"
-  expect field(answer(saved, :breaks(["goto"]), goto_and_octal(), 90), "broken") == "0"
+  record_nightly(edit saved, project: 1, day: 0, uses: [own("goto")])
+  record_nightly(edit saved, project: 1, day: 0, uses: [own("octal")])
+  expect field(answer(saved, :breaks(["goto"]), goto_and_octal(), 0), "broken") == "0"
+  expect field(answer(saved, :breaks(["octal"]), goto_and_octal(), 0), "broken") == "1"
 }
 
 test "FIXES judges a project that has had no complete build by the uses that are known" {
