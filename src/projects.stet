@@ -125,6 +125,35 @@ pub proof fn a_rerun_is_repetition(
   }
 }
 
+// However many jobs take turns, within the limit, and whatever they undo of each other's changes,
+// an automated build that was a sign of life isn't one again.
+pub proof fn a_job_counts_once(
+  project: Project,
+  job: Build,
+  day: Day,
+  between: [(Build, Day)],
+  later: Day,
+  catalog: Catalog,
+) {
+  require job.trigger is :automated and between.size < 256
+
+  claim if first_seen(job, day).after_all(between, catalog) returns since {
+    since.after(job, later, catalog).last_active == since.last_active
+  }
+
+  claim if project.after(job, day, catalog) returns once
+      and once.last_active != project.last_active
+      and once.after_all(between, catalog) returns since {
+    since.after(job, later, catalog).last_active == since.last_active
+  }
+}
+
+fn Project.after_all(self, builds: [(Build, Day)], catalog: Catalog) -> Project {
+  var project = copy self
+  for (build, day) in builds { project = project.after(build, day, catalog) }
+  project
+}
+
 fn newer(a: Version?, b: Version?) -> Version? { max(a else return b, b else return a) }
 
 // Returns whether a build would have reported every use of a feature. One that isn't in the catalog

@@ -99,6 +99,10 @@ fn model_in_the_way(
 
 // ## The comparison
 
+fn old_features() -> Catalog {
+  catalog.parse(Map.of(Old.all, feature => (Text(feature.name), "{first_major(feature)}.0.0")))
+}
+
 fn build_of(sample: Sample) -> Build {
   uses = sample.uses.map(((feature, place)) => Use {
     feature: feature.name,
@@ -123,8 +127,7 @@ fn counts_in(row: Str) -> Text {
 }
 
 test "the counts in each answer agree with the whole history of reports" (samples: List<Sample>) {
-  listed =
-    catalog.parse(Map.of(Old.all, feature => (Text(feature.name), "{first_major(feature)}.0.0")))
+  listed = old_features()
   var saved = State.new(), histories = List.filled(Who.all.size, List<Dated>()), today: Day = 0
   for sample in samples {
     today += Day(sample.gap.days)
@@ -168,6 +171,21 @@ test "the counts in each answer agree with the whole history of reports" (sample
 
     expect model_broken(histories, features, unfixed, today) == beyond_fixing
   }
+}
+
+// The first night can change what the jobs find on the second, and after that nothing is new.
+test "no set of nightly jobs keeps a project active" (earlier: List<Sample>, jobs: List<Sample>) {
+  listed = old_features()
+  id = state.project_id("abandoned")
+  var saved = State.new()
+  for sample in earlier { _ = saved.record(id, build_of(sample), 0, listed) }
+  for night in [0, 1, 2, 3, 91] {
+    for job in jobs {
+      _ = saved.record(id, Build { ..build_of(job), trigger: :automated }, Day(night), listed)
+    }
+  }
+
+  expect field(answer(saved, :summary, listed, 91), "active") == "0"
 }
 
 // ## Cases that the samples seldom reach
