@@ -1,9 +1,9 @@
 # Notes
 
 ## Open questions about the spec
-- **What if one project's complete builds disagree, as on Linux and on Windows?** Here, each replaces the other's uses, so only the latest is counted. Each is also a change, so two such nightly jobs keep an abandoned project active, against the aim of rule 4. Sending them as partial builds avoids both. To tell them apart, a report would have to name its configuration.
+- **What if one project's complete builds disagree, as on Linux and on Windows?** Here, each replaces the other's uses, so only the latest is counted, and `broken` can miss the project with no `unsure` to show it. Sending them all as partial builds avoids that, but then no use is ever dropped. To tell them apart, a report would have to name its configuration.
 - **Should `FIXES` count a project that has had no complete build by a compiler that reports the features?** Here it does, by the uses that are known. So rule 5 holds only as far as the reports go, and `FIXES` has no `unsure` to show that.
-- **What does discounting automated repetition mean, beyond counting a project once?** Here, an automated build that changes none of a project's uses doesn't keep the project active. So an abandoned project with a nightly job drops out of the counts, but so does a live one that only ever sends such builds. Those projects are shown beside the counts, as `repeating`.
+- **What does discounting automated repetition mean, beyond counting a project once?** Here, an automated build doesn't keep a project active if it changes none of its uses, or if the same one has already been a sign of life. So an abandoned project with a nightly job drops out of the counts, but so does a live one that only ever sends such builds. Those projects are shown beside the counts, as `repeating`.
 - **How long is a project active?** Here, for 90 days.
 - **Can every complete build show that a feature is no longer used?** Here, not one whose compiler is too old to report that feature, since its silence says nothing.
 - **Who may read the results?** Here, only maintainers who have a token, since a private library's name could identify a project.
@@ -21,6 +21,7 @@
 - Reports take effect in the order that they're saved, and not the order that their builds began.
 - A day is a UTC day by the server's clock. A project is active on the day of its last sign of life and the 89 after it.
 - A newer compiler isn't a sign of life by itself, but a use that it's the first to report is.
+- Two automated builds are the same if they report the same uses. A project remembers the last 256 that were signs of life, so an automated build that only goes back to one of those isn't one.
 - A project is never deleted. If a dormant one builds again, it still has its old uses.
 - Uses of unlisted features are saved, and count as soon as the feature is listed. Until then, one is only dropped by a complete build whose compiler is as new as any that the project has used.
 - A question that names an unlisted feature is refused, and a feature that's named twice counts once.

@@ -43,7 +43,7 @@ Every line ends with a newline. The reply comes once the report is on disk, and 
 - The **token** is 16 random bytes in hexadecimal, made once when the project consents. All of its checkouts should send the same one.
 - The **version** is three numbers. A prerelease should send the last release whose warnings it has all of.
 - A **complete** build compiled all of the project and its libraries. It replaces what was known about the features that its compiler can report. A **partial** one, such as an incremental or a failed build, only adds uses.
-- A **manual** build follows from something that a person did, including a CI run for their commit. An **automated** one, such as a nightly job, would have run anyway. A project is *active* for 90 days after its first build, a manual one, or an automated one that changes its uses.
+- A **manual** build follows from something that a person did, including a CI run for their commit. An **automated** one, such as a nightly job, would have run anyway. A project is *active* for 90 days after its first build, a manual one, or an automated one that changes its uses. The same automated build only does that once, so jobs that undo each other's changes don't keep a project active.
 - A **name** is made of letters, digits and `_-./:@+`, up to 64 bytes for a feature and 128 for a library.
 
 ## Questions
@@ -83,7 +83,7 @@ The proofs take the store's word for how its tables and changes work. They don't
 - A report is only saved once its `END` has been read, with just the uses that its lines gave, and it's only acknowledged once the store has taken it. Parsing each line, and that the store survives a crash, are only tested.
 - Recording succeeds unless the project would have over 2,000 uses, in which case no row changes. A report can also be refused before that, for its size or the quota, or by a failing disk. That a valid one gets past those is only tested.
 - The saved row has all of the build's uses. A use is never dropped by a partial build, or by a compiler older than the first that's listed for its feature. A complete build by a new enough compiler drops the listed features' uses that it doesn't report. When a complete build drops an unlisted feature is only tested.
-- An automated build that changes no use doesn't extend a project's time as active, and any other build makes it active for 90 days. An automated build that's the same as the one just before it never extends that time. Reading the day from the clock is only tested.
+- An automated build doesn't extend a project's time as active if it changes no use, or if the same build has done so before, with fewer than 256 builds in between. A manual build makes the project active for 90 days, and so does a new automated one that changes its uses. Which builds count as the same, and reading the day from the clock, are only tested.
 
 **Answers**
 - A question's names select just those features, or all if there are none. They're refused exactly when one is unlisted.

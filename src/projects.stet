@@ -1,4 +1,5 @@
 // What's known about one project, and how a build changes that.
+import sha256
 import server/store
 import ./catalog { Catalog }
 import ./names { Feature, Library, Version }
@@ -8,6 +9,9 @@ pub const max_uses = 2_000
 
 // How long a project stays active after its last sign of life.
 const active_days = 90
+
+// How many of a project's automated builds are remembered, so that it may have this many jobs.
+const max_jobs = 256
 
 // Days since 1970 in UTC. Nothing finer is saved, since a build's time could identify its project.
 pub type Day = i32
@@ -31,12 +35,29 @@ fn Build.complete_compiler(self) -> Version? {
   if @extent is :complete { @compiler } else { none }
 }
 
+// Stands for the uses that a build reported, in whatever order. It leaves out the compiler, since
+// a job that's moved to a newer one is still the same job.
+pub type Digest = [u8; 32]
+
+pub fn Build.digest(self) -> Digest {
+  lines = @uses.map(use => match use.source {
+    :own => "{use.feature}\n"
+    :library(library) => "{use.feature} {library}\n"
+  })
+
+  sha256.sha256(lines.sorted().join(""))
+}
+
 pub type Project {
   pub readonly uses: Set<Use>,
   pub readonly newest_compiler: Version,
   pub readonly newest_complete: Version?,  // The newest compiler to have made a complete build.
   pub readonly last_built: Day,
   pub readonly last_active: Day,  // The last day with a build that wasn't automated repetition.
+
+  // The automated builds that have been signs of life, latest first. Jobs that disagree, as on
+  // Linux and on Windows, change the uses every night, so a change alone doesn't show life.
+  pub readonly counted_jobs: List<Digest> = [],
 }
 
 pub Project is store.Row
@@ -45,6 +66,9 @@ pub Project is store.Row
 pub fn first_seen(build: Build, today: Day) -> Project {
   claim result.uses == build.uses and result.standing(today) is :active
   claim result.last_active == today and result.last_built == today
+  claim every digest: Digest {
+    result.counted_jobs.has(digest) == (build.trigger is :automated and digest == build.digest())
+  }
 
   Project {
     uses: build.uses,
@@ -52,6 +76,7 @@ pub fn first_seen(build: Build, today: Day) -> Project {
     newest_complete: build.complete_compiler(),
     last_built: today,
     last_active: today,
+    counted_jobs: if build.trigger is :automated { [build.digest()] } else { [] },
   }
 }
 
@@ -84,10 +109,16 @@ pub fn Project.after(self, build: Build, today: Day, catalog: Catalog) -> Projec
   }
 
   // Automated repetition never makes a project active, and any other build does.
-  claim if build.trigger is :automated and result.uses == @uses {
-    result.last_active == @last_active
+  claim if build.trigger is :automated
+      and (result.uses == @uses or @counted_jobs.has(build.digest())) {
+    result.last_active == @last_active and result.counted_jobs == @counted_jobs
   } else {
     result.standing(today) is :active and result.last_active >= today
+  }
+
+  // Only an automated build that has really been counted can make a later one repetition.
+  claim every digest in result.counted_jobs {
+    @counted_jobs.has(digest) or (build.trigger is :automated and digest == build.digest())
   }
 
   // No build makes a project look less alive, even if the clock has been set back.
@@ -99,13 +130,21 @@ pub fn Project.after(self, build: Build, today: Day, catalog: Catalog) -> Projec
 
   kept = @uses.filter(use => not @would_report(build, use.feature, catalog))
   uses = kept.union(build.uses)
-  is_repetition = build.trigger is :automated and uses == @uses
+  is_repetition =
+    build.trigger is :automated and (uses == @uses or @counted_jobs.has(build.digest()))
+  var counted_jobs = copy @counted_jobs
+  if build.trigger is :automated and not is_repetition {
+    counted_jobs.truncate(max_jobs - 1)
+    counted_jobs.insert(0, build.digest())
+  }
+
   Project {
     uses,
     newest_compiler: max(@newest_compiler, build.compiler),
     newest_complete: newer(@newest_complete, build.complete_compiler()),
     last_built: max(@last_built, today),
     last_active: if is_repetition { @last_active } else { max(@last_active, today) },
+    counted_jobs,
   }
 }
 
@@ -149,8 +188,24 @@ pub proof fn a_job_counts_once(
 }
 
 fn Project.after_all(self, builds: [(Build, Day)], catalog: Catalog) -> Project {
+  claim if builds.size < 256 and @counted_jobs.first() is some(latest) {
+    result.counted_jobs.has(latest)
+  }
+
   var project = copy self
-  for (build, day) in builds { project = project.after(build, day, catalog) }
+  spec var place = 0
+  for at, (build, day) in builds {
+    // Each build moves a remembered job back by one place at most.
+    invariant 0 <= place <= at
+    invariant if builds.size < 256 and @counted_jobs.first() is some(latest) {
+      project.counted_jobs.get(place) == latest
+    }
+
+    spec before = project.counted_jobs
+    project = project.after(build, day, catalog)
+    spec place += Int(project.counted_jobs != before)
+  }
+
   project
 }
 

@@ -47,12 +47,23 @@ fn uses_any(history: [Dated], features: [Old], places: [Place]) -> Bool {
   features.any(feature => places.any(place => is_used(history, feature, place)))
 }
 
+fn is_news(history: [Dated], at: Int) -> Bool {
+  at == 0 or Old.all.any(feature => Place.all.any(place => {
+    is_used(history[..at], feature, place) != is_used(history[..at + 1], feature, place)
+  }))
+}
+
+fn is_same_job(a: Sample, b: Sample) -> Bool {
+  a.trigger is :automated and b.trigger is :automated and Set.of(a.uses) == Set.of(b.uses)
+}
+
 fn is_sign_of_life(history: [Dated], at: Int) -> Bool {
-  at == 0
-    or history[at].sample.trigger is :manual
-    or Old.all.any(feature => Place.all.any(place => {
-      is_used(history[..at], feature, place) != is_used(history[..at + 1], feature, place)
-    }))
+  sample = history[at].sample
+  was_counted = any earlier in 0..at {
+    is_same_job(history[earlier].sample, sample) and is_news(history, earlier)
+  }
+
+  sample.trigger is :manual or (is_news(history, at) and not was_counted)
 }
 
 fn is_active(history: [Dated], today: Int) -> Bool {
