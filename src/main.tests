@@ -489,6 +489,35 @@ test "reports that arrive at once can't overspend a quota" {
   })
 }
 
+// Sends each report while the ones before it are still waiting for the disk, and returns the
+// replies.
+fn send_overlapping(reports: [Text]) -> List<Text> {
+  set_disk_fault(:slow(2s))
+  for at, text in reports { _ = write_bytes("overlap-{at}", "{text}\n", 0s) }
+  wait(20s)
+  set_disk_fault(:ok)
+  List.filled_by(reports.size, at => {
+    Text(write_bytes("overlap-{at}", "", 1s).bytes().utf8_lossy().trim_end())
+  })
+}
+
+// Restarts the server with the smallest quota, and spends it all. Project 1 then has these uses.
+fn start_with_no_quota_left(uses: [Str]) {
+  start(["--listen", "127.0.0.1:8090", "--features", "features.json", "--hourly-quota", "2001"])
+  expect report(1, "2.0.0 complete manual", uses) == "OK uses={uses.size}"
+  rest = List.filled_by(1_999 - uses.size, i => "goto IN lib{i}")
+  expect report(2, "2.0.0 complete manual", rest.map(use => use[..])) == "OK uses={rest.size}"
+}
+
+test "a use can't be added for free while the report that drops it is being saved" {
+  with_server(() => {
+    start_with_no_quota_left(["goto"])
+    dropping = report_text(1, "2.0.0 complete manual", [])
+    adding = report_text(1, "2.0.0 partial manual", ["goto"])
+    expect send_overlapping([dropping, adding]) == ["OK uses=0", "ERR over_quota"]
+  })
+}
+
 test "partial builds that arrive at once are all merged into one project" {
   with_server(() => {
     replies = simulate(only: [], () => tasks.map(["goto", "octal", "tabs"], feature => {
