@@ -518,6 +518,27 @@ test "a use can't be added for free while the report that drops it is being save
   })
 }
 
+type Old = goto | octal | tabs
+data Overlap { is_complete: Bool, uses: Set<Old> }
+
+test "overlapping reports get the replies that they would one at a time, with no quota left" (
+  overlaps: [Overlap; 4],
+) {
+  with_server(() => {
+    start_with_no_quota_left(Old.all.map(feature => feature.name))
+    var held = Set.of(Old.all), reports = List<Text>(), expected = List<Text>()
+    for overlap in overlaps {
+      build = if overlap.is_complete { "2.0.0 complete manual" } else { "2.0.0 partial manual" }
+      reports.push(report_text(1, build, overlap.uses.map(feature => feature.name)))
+      adds_nothing = held.has_all(overlap.uses)
+      if adds_nothing and overlap.is_complete { held = overlap.uses }
+      expected.push(if adds_nothing { "OK uses={held.size}" } else { "ERR over_quota" })
+    }
+
+    expect send_overlapping(reports) == expected
+  })
+}
+
 test "partial builds that arrive at once are all merged into one project" {
   with_server(() => {
     replies = simulate(only: [], () => tasks.map(["goto", "octal", "tabs"], feature => {
