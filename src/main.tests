@@ -501,20 +501,30 @@ fn send_overlapping(reports: [Text]) -> List<Text> {
   })
 }
 
-// Restarts the server with the smallest quota, and spends it all. Project 1 then has these uses.
-fn start_with_no_quota_left(uses: [Str]) {
+// Restarts the server, and spends all of the quota but `left`. Project 1 then has these uses.
+fn start_with_quota_left(left: Int, uses: [Str]) {
   start(["--listen", "127.0.0.1:8090", "--features", "features.json", "--hourly-quota", "2001"])
   expect report(1, "2.0.0 complete manual", uses) == "OK uses={uses.size}"
-  rest = List.filled_by(1_999 - uses.size, i => "goto IN lib{i}")
+  rest = List.filled_by(1_999 - uses.size - left, i => "goto IN lib{i}")
   expect report(2, "2.0.0 complete manual", rest.map(use => use[..])) == "OK uses={rest.size}"
 }
 
 test "a use can't be added for free while the report that drops it is being saved" {
   with_server(() => {
-    start_with_no_quota_left(["goto"])
+    start_with_quota_left(0, ["goto"])
     dropping = report_text(1, "2.0.0 complete manual", [])
     adding = report_text(1, "2.0.0 partial manual", ["goto"])
     expect send_overlapping([dropping, adding]) == ["OK uses=0", "ERR over_quota"]
+  })
+}
+
+test "a report that turns out to add a use pays for it, and is taken" {
+  with_server(() => {
+    start_with_quota_left(1, ["goto"])
+    dropping = report_text(1, "2.0.0 complete manual", [])
+    adding = report_text(1, "2.0.0 partial manual", ["goto"])
+    expect send_overlapping([dropping, adding]) == ["OK uses=0", "OK uses=1"]
+    expect report(3, "2.0.0 complete manual", []) == "ERR over_quota"
   })
 }
 
@@ -525,7 +535,7 @@ test "overlapping reports get the replies that they would one at a time, with no
   overlaps: [Overlap; 4],
 ) {
   with_server(() => {
-    start_with_no_quota_left(Old.all.map(feature => feature.name))
+    start_with_quota_left(0, Old.all.map(feature => feature.name))
     var held = Set.of(Old.all), reports = List<Text>(), expected = List<Text>()
     for overlap in overlaps {
       build = if overlap.is_complete { "2.0.0 complete manual" } else { "2.0.0 partial manual" }

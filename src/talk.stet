@@ -63,7 +63,7 @@ fn respond(
   config: Config,
 ) -> Text {
   // What's saved is the report that was sent, and only once all of it has been read.
-  claim before save_report(id, build, _) {
+  claim before save_report(id, build, _, _) {
     any protocol.parse_request(_) returned request {
       request is :report(sender, header)
         and id == sender
@@ -71,7 +71,7 @@ fn respond(
     }
   }
 
-  claim before save_report(_, build, _) {
+  claim before save_report(_, build, _, _) {
     last read_uses returned uses and identical(uses, build.uses)
   }
 
@@ -83,8 +83,7 @@ fn respond(
   match protocol.parse_request(connection.read_line(max_request_size)) {
     :report(id, header) => {
       build = Build { ..header, uses: read_uses(edit connection) }
-      charge(connection.source(), database.state().additions(id, build), config.hourly_quota)
-      save_report(id, build, config.catalog)
+      pay_and_save(connection.source(), id, build, config)
     }
     :login(token) => {
       maintainer = log_in(connection.socket, token, config)
@@ -135,6 +134,23 @@ fn read_uses(edit connection: listener.Connection) -> Set<Use> {
   }
 }
 
+// A report's whole cost, when less than that has been paid.
+type Underpaid { cost: Size }
+
+// The quota can't be spent inside a change, and other reports may be saved before this one's turn.
+// So this pays what the report seems to cost, and then any more that it turns out to.
+fn pay_and_save(source: u64, id: ProjectId, build: Build, config: Config) -> Text {
+  var paid: Size = database.state().additions(id, build)
+  charge(source, paid, config.hourly_quota)
+  loop {
+    return save_report(id, build, config.catalog, paid) catch Underpaid { cost } {
+      charge(source, cost - paid, config.hourly_quota)
+      paid = cost
+      continue
+    }
+  }
+}
+
 // Anyone can make up tokens, so this slows down one address that would fill the disk or sway the
 // counts. Addresses are only kept in memory, and never with a project.
 fn charge(source: u64, additions: Size, quota: Quota) {
@@ -143,14 +159,19 @@ fn charge(source: u64, additions: Size, quota: Quota) {
   if not rate.spend(limit, "{source}", additions) { fail Refusal.over_quota }
 }
 
-fn save_report(id: ProjectId, build: Build, catalog: Catalog) -> Text {
+fn save_report(id: ProjectId, build: Build, catalog: Catalog, paid: Size) -> Text {
   claim if succeeds { saved_state.Database.change returned _ }
   claim if succeeds { state.State.record returned _ }
   claim before state.State.record(_, project, recorded, _, listed) {
     project == id and identical(recorded, build) and identical(listed, catalog)
   }
 
+  // A report has been paid for, at its cost in the very state that it changes.
+  claim before state.State.record(saved, _, _, _, _) { saved.additions(id, build) <= paid }
+
   use_count = database.change(rules.no_caller(), (state, tx) => {
+    cost = state.additions(id, build)
+    if cost > paid { fail Underpaid { cost } }
     state.record(id, build, projects.day_of(tx.now), catalog)
   })
 
