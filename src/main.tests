@@ -528,6 +528,15 @@ test "a report that turns out to add a use pays for it, and is taken" {
   })
 }
 
+test "an address with no quota left can't keep the disk busy by raising its compiler's version" {
+  with_server(() => {
+    start_with_quota_left(0, ["goto IN left-pad"])
+    writes = count_writes_containing("left-pad")
+    for patch in 1..=20 { _ = report(1, "2.0.{patch} partial automated", []) }
+    expect count_writes_containing("left-pad") == writes
+  })
+}
+
 type Old = goto | octal | tabs
 data Overlap { is_complete: Bool, uses: Set<Old> }
 
