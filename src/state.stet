@@ -133,3 +133,24 @@ pub proof fn other_projects_are_hidden(
 
   claim a.outcome(id, build, today, catalog) == b.outcome(id, build, today, catalog)
 }
+
+// Any change rewrites a project's whole row, so a stranger mustn't be able to repeat one for free.
+// A free one moves a date forward, which it can do once a day, or drops a use that was paid for.
+pub proof fn free_writes_run_out(
+  project: Project,
+  state: State,
+  id: ProjectId,
+  build: Build,
+  today: Day,
+  catalog: Catalog,
+) {
+  require identical(state.projects.row(id), some(project))
+  require state.additions(id, build) == 0
+
+  claim if project.after(build, today, catalog) returns merged and merged != project {
+    project.uses.has_all(merged.uses)
+      and (merged.uses != project.uses
+        or merged.last_built > project.last_built
+        or merged.last_active > project.last_active)
+  }
+}
