@@ -537,6 +537,20 @@ test "an address with no quota left can't keep the disk busy by raising its comp
   })
 }
 
+test "a newer compiler is free on a project's first build of the day, and then costs one" {
+  with_server(() => {
+    start_with_quota_left(1, ["goto"])
+    move_clock(day)
+    expect report(1, "3.0.0 partial manual", []) == "OK uses=1"
+    expect report(1, "4.0.0 partial manual", []) == "OK uses=1"
+    expect report(1, "5.0.0 partial manual", []) == "ERR over_quota"
+    expect report(1, "3.0.0 complete manual", ["goto"]) == "ERR over_quota"
+
+    expect report(1, "4.0.0 partial manual", []) == "OK uses=1"
+    expect report(1, "2.0.0 complete manual", []) == "OK uses=0"
+  })
+}
+
 type Old = goto | octal | tabs
 data Overlap { is_complete: Bool, uses: Set<Old> }
 

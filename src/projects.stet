@@ -209,6 +209,12 @@ fn Project.after_all(self, builds: [(Build, Day)], catalog: Catalog) -> Project 
   project
 }
 
+// Returns whether a build would raise `newest_compiler` or `newest_complete`.
+pub fn Project.has_older_compiler_than(self, build: Build) -> Bool {
+  @newest_compiler < build.compiler
+    or newer(@newest_complete, build.complete_compiler()) != @newest_complete
+}
+
 fn newer(a: Version?, b: Version?) -> Version? { max(a else return b, b else return a) }
 
 // Returns whether a build would have reported every use of a feature. One that isn't in the catalog

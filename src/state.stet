@@ -33,10 +33,13 @@ pub State is saved_state.Stored {
   }
 }
 
-// Returns how many things a build would add to the data: its project, and each use, if they're new.
-pub fn State.additions(self, id: ProjectId, build: Build) -> Size {
+// Returns a build's cost in quota, which is one for its project and one for each use, if they're
+// new. A newer compiler alone costs one too, except on the day's first build, which is written
+// anyway.
+pub fn State.cost(self, id: ProjectId, build: Build, today: Day) -> Size {
   known = @projects.get(id) else return 1 + build.uses.size
-  build.uses.count(use => not known.uses.has(use))
+  new_uses = build.uses.count(use => not known.uses.has(use))
+  max(new_uses, Int(known.last_built >= today and known.has_older_compiler_than(build)))
 }
 
 // Merges a build into its project, and returns the number of uses that the project now has.
@@ -108,15 +111,15 @@ pub fn State.record(edit self, id: ProjectId, build: Build, today: Day, catalog:
 }
 
 // What the sender of a report can learn from the data.
-type Outcome = saved(additions: Size, uses: Size) | refused(additions: Size, reason: Refusal)
+type Outcome = saved(cost: Size, uses: Size) | refused(cost: Size, reason: Refusal)
 
 fn State.outcome(self, id: ProjectId, build: Build, today: Day, catalog: Catalog) -> Outcome {
-  additions = @additions(id, build)
+  cost = @cost(id, build, today)
   var draft = copy self
 
   // allow(lost-edit): Only the reply matters here.
-  uses = draft.record(id, build, today, catalog) catch reason { return :refused(additions, reason) }
-  :saved(additions, uses)
+  uses = draft.record(id, build, today, catalog) catch reason { return :refused(cost, reason) }
+  :saved(cost, uses)
 }
 
 // Anyone may send a report, so its reply, its refusal and its cost in quota mustn't depend on any
@@ -145,7 +148,7 @@ pub proof fn free_writes_run_out(
   catalog: Catalog,
 ) {
   require identical(state.projects.row(id), some(project))
-  require state.additions(id, build) == 0
+  require state.cost(id, build, today) == 0
 
   claim if project.after(build, today, catalog) returns merged and merged != project {
     project.uses.has_all(merged.uses)

@@ -140,7 +140,7 @@ type Underpaid { cost: Size }
 // The quota can't be spent inside a change, and other reports may be saved before this one's turn.
 // So this pays what the report seems to cost, and then any more that it turns out to.
 fn pay_and_save(source: u64, id: ProjectId, build: Build, config: Config) -> Text {
-  var paid: Size = database.state().additions(id, build)
+  var paid: Size = database.state().cost(id, build, projects.day_of(Clock.now()))
   charge(source, paid, config.hourly_quota)
   loop {
     return save_report(id, build, config.catalog, paid) catch Underpaid { cost } {
@@ -153,10 +153,10 @@ fn pay_and_save(source: u64, id: ProjectId, build: Build, config: Config) -> Tex
 
 // Anyone can make up tokens, so this slows down one address that would fill the disk or sway the
 // counts. Addresses are only kept in memory, and never with a project.
-fn charge(source: u64, additions: Size, quota: Quota) {
-  if additions == 0 { return }
+fn charge(source: u64, cost: Size, quota: Quota) {
+  if cost == 0 { return }
   limit = rate.Rate { name: "additions", n: quota, per: 1h }
-  if not rate.spend(limit, "{source}", additions) { fail Refusal.over_quota }
+  if not rate.spend(limit, "{source}", cost) { fail Refusal.over_quota }
 }
 
 fn save_report(id: ProjectId, build: Build, catalog: Catalog, paid: Size) -> Text {
@@ -167,12 +167,13 @@ fn save_report(id: ProjectId, build: Build, catalog: Catalog, paid: Size) -> Tex
   }
 
   // A report has been paid for, at its cost in the very state that it changes.
-  claim before state.State.record(saved, _, _, _, _) { saved.additions(id, build) <= paid }
+  claim before state.State.record(saved, _, _, day, _) { saved.cost(id, build, day) <= paid }
 
   use_count = database.change(rules.no_caller(), (state, tx) => {
-    cost = state.additions(id, build)
+    today = projects.day_of(tx.now)
+    cost = state.cost(id, build, today)
     if cost > paid { fail Underpaid { cost } }
-    state.record(id, build, projects.day_of(tx.now), catalog)
+    state.record(id, build, today, catalog)
   })
 
   "OK uses={use_count}"
