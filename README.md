@@ -82,6 +82,7 @@ The proofs take the store's word for how its tables and changes work. They don't
 - A project's id is the SHA-256 hash of its whole token. Recording a build gives that id one row, and touches no other.
 - A report is only saved once its `END` has been read, with just the uses that its lines gave, and it's only acknowledged once the store has taken it. Parsing each line, and that the store survives a crash, are only tested.
 - Recording succeeds unless the project would have over 2,000 uses, in which case no row changes. A report can also be refused before that, for its size or the quota, or by a failing disk. That a valid one gets past those is only tested.
+- A report that costs no quota can only change its project by dropping a use or moving a date forward, and its cost is checked in the change that saves it. That the cost is then taken from the quota, and that an unchanged project isn't written again, are only tested.
 - The saved row has all of the build's uses. A use is never dropped by a partial build, or by a compiler older than the first that's listed for its feature. A complete build by a new enough compiler drops the listed features' uses that it doesn't report. When a complete build drops an unlisted feature is only tested.
 - An automated build doesn't extend a project's time as active if it changes no use, or if the same build has done so before, with fewer than 256 builds in between. A manual build makes the project active for 90 days, and so does a new automated one that changes its uses. Which builds count as the same, and reading the day from the clock, are only tested.
 
