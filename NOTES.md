@@ -2,7 +2,9 @@
 
 ## Open questions about the spec
 - **What if one project's complete builds disagree, as on Linux and on Windows?** Here, each replaces the other's uses, so only the latest is counted, and `broken` can miss the project with no `unsure` to show it. Sending them all as partial builds avoids that, but then no use is ever dropped. To tell them apart, a report would have to name its configuration.
-- **Should `FIXES` count a project that has had no complete build by a compiler that reports the features?** Here it does, by the uses that are known. So rule 5 holds only as far as the reports go, and `FIXES` has no `unsure` to show that.
+- **Should `FIXES` count a project that has had no complete build by a compiler that reports the features?** Here it does, by the uses that are known. So rule 5 holds only as far as the reports go, and `FIXES` has no `unsure` to show that. Such a project is also counted as `library_only`, though its own code may not have been compiled. The alternative is to leave it out of `frees`, and count it apart.
+- **Should a project with over 2,000 uses be counted?** Here its reports are refused, and maintainers aren't told. So a new one is in no count, not even `unsure`, and a known one keeps its old uses and goes dormant. The alternative is to keep its features without their libraries, or to count such refusals in `SUMMARY`.
+- **What should give way when memory is full?** Here, reports are taken until there's no room left to answer most questions, and nothing is ever deleted, so only more memory helps. The alternatives are to refuse reports sooner, and answer from data that's incomplete, or to delete long-dormant projects.
 - **What does discounting automated repetition mean, beyond counting a project once?** Here, an automated build doesn't keep a project active if it changes none of its uses, or if the same one has already been a sign of life. So an abandoned project with a nightly job drops out of the counts, but so does a live one that only ever sends such builds. Those projects are shown beside the counts, as `repeating`.
 - **How long is a project active?** Here, for 90 days.
 - **Can every complete build show that a feature is no longer used?** Here, not one whose compiler is too old to report that feature, since its silence says nothing.

@@ -73,7 +73,8 @@ A refusal is `ERR reason`, and closes the connection. src/refusal.stet explains 
 - The list can have 256 features, and a project 2,000 uses. One address may add 20,000 projects and uses an hour, which `--hourly-quota` changes.
 - Reports are anonymous, so they can't be verified. Someone who makes up tokens can sway the counts, and someone who has a project's token can report as that project.
 - There's no TLS. Behind a proxy that adds it, all clients share the proxy's quota.
-- All projects are held in memory. In one run, 500,000 small ones took 560 MB, came in at 18,000 a second, and the slowest question took about 4 s. Reports are still taken during a question.
+- All projects are held in memory. In one run, 500,000 small ones took 560 MB, came in at 18,000 a second, and the slowest question took about 4 s. Reports are still taken during a question. With 300,000 projects of about 100 uses each, it took 3.4 GB, and `FIXES` took 32 s and 1.8 GB more.
+- Set `STET_MEMORY`, or the container's limit, to three times what the projects take. The log warns when they take half of it. At three quarters, reports that add data get `ERR try_later`, and most questions have their connection reset with no reply.
 
 ## What's proved
 The proofs take the store's word for how its tables and changes work. They don't rule out a panic, such as from running out of memory.
