@@ -3,12 +3,6 @@
 ## Open questions about the spec
 - **What if one project's complete builds disagree, as on Linux and on Windows?** Here, each replaces the other's uses, so only the latest is counted, and `broken` can miss the project with no `unsure` to show it. Sending them all as partial builds avoids that, but then no use is ever dropped. To tell them apart, a report would have to name its configuration.
 - **Should `FIXES` count a project that has had no complete build by a compiler that reports the features?** Here it does, by the uses that are known. So rule 5 holds only as far as the reports go, and `FIXES` has no `unsure` to show that. Such a project is also counted as `library_only`, though its own code may not have been compiled. The alternative is to leave it out of `frees`, and count it apart.
-- **Should a project with over 2,000 uses be counted?** Here its reports are refused, and maintainers aren't told. So a new one is in no count, not even `unsure`, and a known one keeps its old uses and goes dormant. The alternative is to keep its features without their libraries, or to count such refusals in `SUMMARY`.
-- **What should give way when memory is full?** Here, reports are taken until there's no room left to answer most questions, and nothing is ever deleted, so only more memory helps. The alternatives are to refuse reports sooner, and answer from data that's incomplete, or to delete long-dormant projects.
-- **What does discounting automated repetition mean, beyond counting a project once?** Here, an automated build doesn't keep a project active if it changes none of its uses, or if the same one has already been a sign of life. So an abandoned project with a nightly job drops out of the counts, but so does a live one that only ever sends such builds. Those projects are shown beside the counts, as `repeating`.
-- **How long is a project active?** Here, for 90 days.
-- **Can every complete build show that a feature is no longer used?** Here, not one whose compiler is too old to report that feature, since its silence says nothing.
-- **Who may read the results?** Here, only maintainers who have a token, since a private library's name could identify a project.
 
 ## Rules that must always hold
 1. My project counts once, however often it builds.
@@ -24,7 +18,8 @@
 - A day is a UTC day by the server's clock. A project is active on the day of its last sign of life and the 89 after it.
 - A newer compiler isn't a sign of life by itself, but a use that it's the first to report is.
 - Two automated builds are the same if they report the same uses. A project remembers the last 256 that were signs of life, so an automated build that only goes back to one of those isn't one.
-- A project is never deleted. If a dormant one builds again, it still has its old uses.
+- A project is never deleted, even when memory is full. If a dormant one builds again, it still has its old uses.
+- Reports aren't refused early to keep memory free for questions, so only more memory helps a full server.
 - Uses of unlisted features are saved, and count as soon as the feature is listed. Until then, one is only dropped by a complete build whose compiler is as new as any that the project has used.
 - A question that names an unlisted feature is refused, and a feature that's named twice counts once.
 - A report that would take a project past its limit of uses is refused whole. It may still count against the quota.
