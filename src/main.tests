@@ -195,6 +195,30 @@ test "a feature that isn't listed is kept until the project's newest compiler ru
   })
 }
 
+// Sends a complete, manual build of project 1 under this name.
+fn report_as(configuration: Str, uses: [Str]) -> Text {
+  report(1, "2.1.0 complete manual {configuration}", uses)
+}
+
+test "one configuration's build doesn't erase another's uses" {
+  with_server(() => {
+    expect report_as("windows", ["goto", "octal"]) == "OK uses=2"
+    expect report_as("linux", ["goto"]) == "OK uses=2"
+    if each(false, true) {
+      power_loss()
+      start([])
+    }
+
+    for query in ["BREAKS octal", "BREAKS goto octal"] {
+      expect ask(query) == "OK broken=1 own=1 library_only=0 unsure=0 repeating=0"
+    }
+
+    expect report(1, "2.1.0 partial manual windows", []) == "OK uses=2"
+    expect report_as("windows", []) == "OK uses=1"
+    expect ask("BREAKS octal") == "OK broken=0 own=0 library_only=0 unsure=0 repeating=0"
+  })
+}
+
 test "a token is the same in capitals" {
   with_server(() => {
     expect send("a", "BUILD {"ab".repeat(16)} 2.0.0 partial manual\nUSE goto\nEND") == "OK uses=1"
