@@ -2,6 +2,7 @@
 
 pub type Feature = Text where is_name(it, 64)
 pub type Library = Text where is_name(it, 128)
+pub type ConfigurationName = Text where is_name(it, 64)
 
 // Replies separate names with spaces, commas and `=`, so a name can't hold those.
 fn is_name(text: Str, max_size: Int) -> Bool {

@@ -1,8 +1,9 @@
 // What's known about one project, and how a build changes that.
+import arrays
 import sha256
 import server/store
 import ./catalog { Catalog }
-import ./names { Feature, Library, Version }
+import ./names { ConfigurationName, Feature, Library, Version }
 
 // The most uses that a report may list, or a project may have.
 pub const max_uses = 2_000
@@ -29,7 +30,23 @@ pub type Extent = complete | partial
 // A manual build follows from something that a person did. An automated one would run anyway.
 pub type Trigger = manual | automated
 
-pub data Build { compiler: Version, extent: Extent, trigger: Trigger, uses: Set<Use> }
+// One of the ways in which a project is built, such as for Windows.
+pub type Configuration = unnamed | named([u8; 16])
+
+// A configuration is saved beside each of its uses, and its name is never shown. So a short hash
+// stands for the name, which keeps rows small.
+pub fn configuration_named(name: ConfigurationName) -> Configuration {
+  hash = sha256.sha256(name)
+  :named(arrays.filled_by(at => hash[at]))
+}
+
+pub data Build {
+  compiler: Version,
+  extent: Extent,
+  trigger: Trigger,
+  configuration: Configuration = :unnamed,
+  uses: Set<Use>,
+}
 
 fn Build.complete_compiler(self) -> Version? {
   if @extent is :complete { @compiler } else { none }

@@ -1,7 +1,7 @@
 // Parses the lines that clients send. README.md describes them.
 import codec
-import ./names { Feature, Library }
-import ./projects { Build, Extent, Trigger, Use }
+import ./names { ConfigurationName, Feature, Library }
+import ./projects { Build, Configuration, Extent, Trigger, Use }
 import ./refusal { Refusal }
 import ./state { ProjectId }
 
@@ -24,12 +24,16 @@ pub type ReportLine = use(Use) | end
 pub fn parse_request(line: [u8]) -> Request {
   words = text_of(line).words().list()
   match words {
-    ["BUILD", token, version, extent, trigger] => :report(parse_token(token), Build {
-      compiler: names.parse_version(version) else fail Refusal.bad_version,
-      extent: Extent.from_name(extent) else fail Refusal.bad_request,
-      trigger: Trigger.from_name(trigger) else fail Refusal.bad_request,
-      uses: Set(),
-    })
+    ["BUILD", token, version, extent, trigger, ..] if words.size <= 6 => :report(
+      parse_token(token),
+      Build {
+        compiler: names.parse_version(version) else fail Refusal.bad_version,
+        extent: Extent.from_name(extent) else fail Refusal.bad_request,
+        trigger: Trigger.from_name(trigger) else fail Refusal.bad_request,
+        configuration: parse_configuration(words.get(5)),
+        uses: Set(),
+      },
+    )
     ["LOGIN", token] => :login(token)
     ["SUMMARY"] => :query(:summary)
     ["FEATURES"] => :query(:features)
@@ -65,6 +69,11 @@ fn parse_token(word: Str) -> ProjectId {
   token = codec.from_hex(word) else fail Refusal.bad_token
   if token.size != token_bytes { fail Refusal.bad_token }
   state.project_id(token)
+}
+
+fn parse_configuration(word: Str?) -> Configuration {
+  name = word else return :unnamed
+  projects.configuration_named(ConfigurationName.of(name) else fail Refusal.bad_name)
 }
 
 fn parse_count(word: Str) -> Size {

@@ -19,6 +19,22 @@ test "a feature's name may have 64 bytes, and a library's 128" {
   expect parse_report_line("USE goto IN {"l".repeat(129)}") fails :bad_name
 }
 
+fn configuration_of(name: Str) -> Configuration {
+  request = parse_request("BUILD {"0".repeat(32)} 2.1.0 complete manual {name}")
+  :report(_, build) = request else panic("it's a report")
+  build.configuration
+}
+
+test "a configuration's name is optional, and follows the rules for a feature's" {
+  expect configuration_of("") == :unnamed
+  expect configuration_of("unnamed") is :named(_)
+  expect configuration_of("linux") != configuration_of("Linux")
+  expect configuration_of("{"c".repeat(63)}1") != configuration_of("{"c".repeat(63)}2")
+  expect configuration_of("c".repeat(65)) fails :bad_name
+  expect configuration_of("a,b") fails :bad_name
+  expect configuration_of("a b") fails :bad_request
+}
+
 expect parse_report_line("USE GoTo IN JSON")
   == :use(Use { feature: "GoTo", source: :library("JSON") })
 
