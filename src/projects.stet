@@ -204,6 +204,23 @@ pub proof fn a_job_counts_once(
   }
 }
 
+// A use that was reported under a name outlasts any builds but a complete one with that name.
+pub proof fn a_named_use_stays(
+  project: Project,
+  build: Build,
+  day: Day,
+  later: [(Build, Day)],
+  catalog: Catalog,
+) {
+  require build.configuration is :named(_)
+  require every other in later {
+    other.0.extent is :partial or other.0.configuration != build.configuration
+  }
+
+  claim first_seen(build, day).after_all(later, catalog).uses.has_all(build.uses)
+  claim project.after(build, day, catalog).after_all(later, catalog).uses.has_all(build.uses)
+}
+
 fn Project.after_all(self, builds: [(Build, Day)], catalog: Catalog) -> Project {
   claim if builds.size < 256 and @counted_jobs.first() is some(latest) {
     result.counted_jobs.has(latest)

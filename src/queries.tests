@@ -1,9 +1,10 @@
 // Compares the replies with a model that keeps every report, and works each answer out from them.
-import ./projects { Build, Extent, Trigger, Use }
+import ./projects { Build, Configuration, Extent, Trigger, Use }
 
 type Who = ann | bo | cy
 type Old = goto | octal | tabs
 type Place = own | json | xml
+type Target = unnamed | linux | windows
 type Major = u8 where 1 <= it <= 3
 
 table Gap  | days: Int {
@@ -19,6 +20,7 @@ data Sample {
   major: Major,
   extent: Extent,
   trigger: Trigger,
+  target: Target,
   uses: List<(Old, Place)>,
 }
 
@@ -35,12 +37,19 @@ fn rules_out(sample: Sample, feature: Old) -> Bool {
   sample.extent is :complete and sample.major >= first_major(feature)
 }
 
-// The latest report that says anything about a use decides.
-fn is_used(history: [Dated], feature: Old, place: Place) -> Bool {
-  latest = history.last_where(
-    it => it.sample.uses.has((feature, place)) or rules_out(it.sample, feature)
-  ) else return false
+// The latest report that says anything about a configuration's use decides.
+fn is_used_on(history: [Dated], target: Target, feature: Old, place: Place) -> Bool {
+  latest = history.last_where(it => if it.sample.uses.has((feature, place)) {
+    it.sample.target == target
+  } else {
+    rules_out(it.sample, feature) and (it.sample.target == target or target is :unnamed)
+  }) else return false
+
   latest.sample.uses.has((feature, place))
+}
+
+fn is_used(history: [Dated], feature: Old, place: Place) -> Bool {
+  Target.all.any(target => is_used_on(history, target, feature, place))
 }
 
 fn uses_any(history: [Dated], features: [Old], places: [Place]) -> Bool {
@@ -121,7 +130,19 @@ fn build_of(sample: Sample) -> Build {
   })
 
   compiler = names.Version { major: sample.major, minor: 0, patch: 0 }
-  Build { compiler, extent: sample.extent, trigger: sample.trigger, uses: Set.of(uses) }
+  configuration: Configuration = if sample.target is :unnamed {
+    :unnamed
+  } else {
+    projects.configuration_named(sample.target.name)
+  }
+
+  Build {
+    compiler,
+    extent: sample.extent,
+    trigger: sample.trigger,
+    configuration,
+    uses: Set.of(uses),
+  }
 }
 
 fn field(row: Str, name: Str) -> Str {
@@ -142,8 +163,11 @@ test "the counts in each answer agree with the whole history of reports" (sample
   var saved = State.new(), histories = List.filled(Who.all.size, List<Dated>()), today: Day = 0
   for sample in samples {
     today += Day(sample.gap.days)
-    _ = saved.record(state.project_id(sample.who.name), build_of(sample), today, listed)
-    histories[Int(sample.who)].push(Dated { day: today, sample })
+    use_count = saved.record(state.project_id(sample.who.name), build_of(sample), today, listed)
+    edit history = histories[Int(sample.who)]
+    history.push(Dated { day: today, sample })
+    expect use_count
+      == Old.all.sum(feature => Place.all.count(place => is_used(history, feature, place)))
   }
 
   for row in answer(saved, :features, listed, today).lines()[1..] {
@@ -301,6 +325,7 @@ test "FIXES judges a project that has had no complete build by the uses that are
     major: 1,
     extent: :partial,
     trigger: :manual,
+    target: :unnamed,
     uses: [(:goto, :json)],
   })
 
