@@ -34,7 +34,7 @@ The replies are:
     fix=json frees=1 still_waiting=0 features=goto,octal
 
 ## Reports
-    BUILD token version complete|partial manual|automated
+    BUILD token version complete|partial manual|automated [configuration]
     USE feature               one line for each feature that the project's own code uses
     USE feature IN library    and one for each use inside a library
     END
@@ -42,9 +42,10 @@ The replies are:
 Every line ends with a newline. The reply comes once the report is on disk, and gives the number of uses that the project now has.
 - The **token** is 16 random bytes in hexadecimal, made once when the project consents. All of its checkouts should send the same one.
 - The **version** is three numbers. A prerelease should send the last release whose warnings it has all of.
-- A **complete** build compiled all of the project and its libraries. It replaces what was known about the features that its compiler can report. A **partial** one, such as an incremental or a failed build, only adds uses.
+- A **complete** build compiled all of the project and its libraries. It replaces what was known about the features that its compiler can report, in its own configuration. It also drops their unreported uses from the unnamed one, so a project that starts to give names isn't left with stale uses. A **partial** one, such as an incremental or a failed build, only adds uses.
+- A **configuration** tells apart builds that use different things, such as `linux` and `windows`. Its name is case-sensitive, and should stay the same from run to run, as a target's does. Reports with no name belong to the project's unnamed configuration, as does data saved before there were names. A project's uses are those of all its configurations together, each counted once.
 - A **manual** build follows from something that a person did, including a CI run for their commit. An **automated** one, such as a nightly job, would have run anyway. A project is *active* for 90 days after its first build, a manual one, or an automated one that changes its uses. The same automated build only does that once, so jobs that undo each other's changes don't keep a project active.
-- A **name** is made of letters, digits and `_-./:@+`, up to 64 bytes for a feature and 128 for a library.
+- A **name** is made of letters, digits and `_-./:@+`, up to 64 bytes for a feature or a configuration, and 128 for a library.
 
 ## Questions
 Send `LOGIN token` first. Where a question takes features and you name none, it's about all that are listed. `OK rows=n` is followed by n lines.
@@ -70,7 +71,9 @@ Send `LOGIN token` first. Where a question takes features and you name none, it'
 A refusal is `ERR reason`, and closes the connection. src/refusal.stet explains the reasons, apart from `too_long`, which is for a line. After `ERR try_later` or no reply, a report may or may not have been saved, and can be sent again.
 
 ## Limits
-- The list can have 256 features, and a project 2,000 uses. One address may add 20,000 projects and uses an hour, which `--hourly-quota` changes.
+- The list can have 256 features, and a project 2,000 uses. One address may add 20,000 projects and uses an hour, which `--hourly-quota` changes. A use counts against that in each configuration that it's new to.
+- Configurations don't expire. Retire one by a complete build of that name with no uses, from the project's newest compiler.
+- For `unsure`, a complete build in any configuration is enough, even if the others have only had partial builds.
 - A report that has over 2,000 uses, or would leave its project with that many, gets `ERR too_many_uses`. Maintainers aren't told: such a project is missing from every count, even `unsure`, or keeps its old uses until it goes dormant. If it's yours, report your smaller libraries under one shared name to get it counted.
 - Reports are anonymous, so they can't be verified. Someone who makes up tokens can sway the counts, and someone who has a project's token can report as that project.
 - There's no TLS. Behind a proxy that adds it, all clients share the proxy's quota.

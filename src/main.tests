@@ -219,6 +219,53 @@ test "one configuration's build doesn't erase another's uses" {
   })
 }
 
+test "a named build drops unnamed uses, but an unnamed build drops no named ones" {
+  with_server(() => {
+    expect report(1, "2.1.0 complete manual", ["goto", "octal"]) == "OK uses=2"
+    expect report_as("linux", ["goto"]) == "OK uses=1"
+    expect report(1, "2.1.0 complete manual", []) == "OK uses=1"
+    expect report_as("linux", []) == "OK uses=0"
+  })
+}
+
+test "a named use is only dropped by the very same name, and a compiler that can report it" {
+  with_server(() => {
+    expect report_as("linux", ["goto", "with"]) == "OK uses=2"
+    expect report_as("Linux", []) == "OK uses=2"
+    expect report(1, "1.0.0 complete manual linux", []) == "OK uses=1"
+    expect report_as("a,b", []) == "ERR bad_name"
+    expect report_as("c".repeat(65), []) == "ERR bad_name"
+    expect ask("BREAKS with") == "OK broken=1 own=1 library_only=0 unsure=0 repeating=0"
+  })
+}
+
+test "an automated build under a new name is still repetition" {
+  with_server(() => {
+    expect report_as("run0", ["goto"]) == "OK uses=1"
+    move_clock(day * 50)
+    expect report(1, "2.1.0 complete automated run50", ["goto"]) == "OK uses=1"
+    move_clock(day * 40)
+    expect ask("SUMMARY") == "OK active=0 repeating=1 dormant=0"
+  })
+}
+
+test "a complete build in any configuration is enough for a project not to be unsure" {
+  with_server(() => {
+    expect report(1, "2.1.0 partial manual windows", ["goto"]) == "OK uses=1"
+    expect ask("BREAKS octal") == "OK broken=0 own=0 library_only=0 unsure=1 repeating=0"
+    expect report_as("linux", []) == "OK uses=1"
+    expect ask("BREAKS octal") == "OK broken=0 own=0 library_only=0 unsure=0 repeating=0"
+  })
+}
+
+test "a project waits for the libraries of all its configurations" {
+  with_server(() => {
+    expect report_as("linux", ["goto IN json"]) == "OK uses=1"
+    expect report_as("windows", ["goto IN winapi"]) == "OK uses=2"
+    expect ask("FIXES goto") == "OK rows=1\nfix=json,winapi frees=1 still_waiting=0 features=goto"
+  })
+}
+
 test "a token is the same in capitals" {
   with_server(() => {
     expect send("a", "BUILD {"ab".repeat(16)} 2.0.0 partial manual\nUSE goto\nEND") == "OK uses=1"
@@ -585,6 +632,30 @@ test "a newer compiler is free on a project's first build of the day, and then c
   })
 }
 
+test "a use costs quota once in each configuration" {
+  with_server(() => {
+    start_with_quota_left(3, ["goto"])
+    for _ in 0..2 { expect report_as("linux", ["goto", "octal"]) == "OK uses=2" }
+    expect report_as("windows", ["goto"]) == "OK uses=2"
+    expect report_as("mac", ["goto"]) == "ERR over_quota"
+    expect report(1, "2.1.0 partial manual", ["octal"]) == "ERR over_quota"
+
+    expect report(1, "2.1.0 partial manual", ["goto"]) == "OK uses=2"
+    expect report_as("linux", []) == "OK uses=1"
+    expect report_as("linux", ["goto"]) == "ERR over_quota"
+  })
+}
+
+test "configurations that take turns, or have no uses, write nothing" {
+  with_server(() => {
+    for name in ["linux", "windows"] { expect report_as(name, ["goto IN left-pad"]) == "OK uses=1" }
+    writes = count_writes_containing("left-pad")
+    for name in ["linux", "windows"] { expect report_as(name, ["goto IN left-pad"]) == "OK uses=1" }
+    expect report_as("mac", []) == "OK uses=1"
+    expect writes > 0 and count_writes_containing("left-pad") == writes
+  })
+}
+
 type Old = goto | octal | tabs
 data Overlap { is_complete: Bool, uses: Set<Old> }
 
@@ -614,6 +685,17 @@ test "partial builds that arrive at once are all merged into one project" {
 
     expect replies.sorted() == ["OK uses=1", "OK uses=2", "OK uses=3"]
     expect ask("SUMMARY") == "OK active=1 repeating=0 dormant=0"
+  })
+}
+
+test "complete builds of several configurations that arrive at once are all kept" {
+  with_server(() => {
+    replies = simulate(only: [], () => tasks.map(["linux", "mac", "windows"], name => {
+      send(name, report_text(1, "2.0.0 complete manual {name}", ["goto", "octal IN {name}"]))
+    }))
+
+    expect replies.sorted() == ["OK uses=2", "OK uses=3", "OK uses=4"]
+    expect ask("BREAKS") == "OK broken=1 own=1 library_only=0 unsure=0 repeating=0"
   })
 }
 

@@ -66,18 +66,58 @@ pub fn Build.digest(self) -> Digest {
 }
 
 pub type Project {
-  pub readonly uses: Set<Use>,
+  pub readonly uses: Set<Use>,  // Those of all its configurations together.
   pub readonly newest_compiler: Version,
   pub readonly newest_complete: Version?,  // The newest compiler to have made a complete build.
   pub readonly last_built: Day,
   pub readonly last_active: Day,  // The last day with a build that wasn't automated repetition.
 
-  // The automated builds that have been signs of life, latest first. Jobs that disagree, as on
-  // Linux and on Windows, change the uses every night, so a change alone doesn't show life.
+  // The automated builds that have been signs of life, latest first. Jobs that disagree within one
+  // configuration change the uses every night, so a change alone doesn't show life.
   pub readonly counted_jobs: List<Digest> = [],
+
+  // The configurations that have each use. It leaves out the uses that only the unnamed one has, so
+  // it's empty for a project that gives no names.
+  holders: Map<Use, List<Configuration>> = Map(),
 }
+  claim every use, held in @holders {
+    @uses.has(use) and not held.is_empty() and held != [:unnamed]
+  }
 
 pub Project is store.Row
+
+// Returns the configurations that have a use.
+pub fn Project.holders_of(self, use: Use) -> List<Configuration> {
+  // A project's uses are just those that some configuration has.
+  claim result.is_empty() == not @uses.has(use)
+
+  if @holders.get(use) is some(held) { return held }
+  if @uses.has(use) { [:unnamed] } else { [] }
+}
+
+fn Project.set_holders(edit self, use: Use, take held: List<Configuration>) {
+  claim every other: Use {
+    @holders_of(other) == if other == use { old held } else { (old self).holders_of(other) }
+  }
+
+  claim identical(self, Project { ..old self, uses: @uses, holders: @holders })
+
+  if held.is_empty() { @uses.swap_remove(use) } else { @uses.add(use) }
+  if held is [] | [:unnamed] { @holders.swap_remove(use) } else { @holders[use] = held }
+}
+
+pub spec fn Project.has_under_another_name(self, use: Use, configuration: Configuration) -> Bool {
+  any holder in @holders_of(use) { holder is :named(_) and holder != configuration }
+}
+
+// Whether each configuration has all the uses that it has in `other`.
+pub spec fn Project.has_all_uses_of(self, other: Project) -> Bool {
+  every use: Use {
+    every configuration: Configuration {
+      if other.holders_of(use).has(configuration) { @holders_of(use).has(configuration) }
+    }
+  }
+}
 
 // Returns what's known after the first build of a project.
 pub fn first_seen(build: Build, today: Day) -> Project {
@@ -87,7 +127,9 @@ pub fn first_seen(build: Build, today: Day) -> Project {
     result.counted_jobs.has(digest) == (build.trigger is :automated and digest == build.digest())
   }
 
-  Project {
+  claim every use in build.uses { result.holders_of(use) == [build.configuration] }
+
+  var project = Project {
     uses: build.uses,
     newest_compiler: build.compiler,
     newest_complete: build.complete_compiler(),
@@ -95,14 +137,23 @@ pub fn first_seen(build: Build, today: Day) -> Project {
     last_active: today,
     counted_jobs: if build.trigger is :automated { [build.digest()] } else { [] },
   }
+
+  for use in build.uses { project.set_holders(use, [build.configuration]) }
+  project
 }
 
 pub fn Project.after(self, build: Build, today: Day, catalog: Catalog) -> Project {
-  // A project has the uses that the build reported, and those that the build couldn't rule out.
+  claim result.is_merge_of(self, build, catalog)
+
+  // A project has the uses that the build reported, those that the build couldn't rule out, and
+  // those that it has under another name.
   claim every use: Use {
     result.uses.has(use)
       == (build.uses.has(use)
-        or (@uses.has(use) and not @would_report(build, use.feature, catalog)))
+        or (@uses.has(use) and not @would_report(build, use.feature, catalog))
+        or @has_under_another_name(use, build.configuration))
+  } by {
+    uses_of_merge(result, self, build, catalog, use)
   }
 
   // Nothing is dropped by a partial build, or by a compiler that's too old to report it.
@@ -116,13 +167,20 @@ pub fn Project.after(self, build: Build, today: Day, catalog: Catalog) -> Projec
     }
   }
 
-  // An up-to-date complete build leaves nothing stale.
+  // An up-to-date complete build leaves nothing stale in its configuration, or in the unnamed one.
   claim every use in result.uses {
     if build.extent is :complete
         and catalog.first_compiler(use.feature) is some(first)
-        and build.compiler >= first {
+        and build.compiler >= first
+        and (result.holders_of(use).has(build.configuration)
+          or result.holders_of(use).has(:unnamed)) {
       build.uses.has(use)
     }
+  }
+
+  // A build that adds no use to its configuration can only change what's saved by dropping one.
+  claim if every use in build.uses { @holders_of(use).has(build.configuration) } {
+    (result.uses == @uses and result.holders == @holders) or not result.has_all_uses_of(self)
   }
 
   // Automated repetition never makes a project active, and any other build does.
@@ -145,40 +203,127 @@ pub fn Project.after(self, build: Build, today: Day, catalog: Catalog) -> Projec
   claim result.last_active <= max(@last_active, today)
   claim result.last_built <= max(@last_built, today)
 
-  kept = @uses.filter(use => not @would_report(build, use.feature, catalog))
-  uses = kept.union(build.uses)
-  is_repetition =
-    build.trigger is :automated and (uses == @uses or @counted_jobs.has(build.digest()))
-  var counted_jobs = copy @counted_jobs
-  if build.trigger is :automated and not is_repetition {
-    counted_jobs.truncate(max_jobs - 1)
-    counted_jobs.insert(0, build.digest())
-  }
-
-  Project {
-    uses,
+  var merged = Project {
+    ..copy self,
     newest_compiler: max(@newest_compiler, build.compiler),
     newest_complete: newer(@newest_complete, build.complete_compiler()),
     last_built: max(@last_built, today),
-    last_active: if is_repetition { @last_active } else { max(@last_active, today) },
-    counted_jobs,
+  }
+
+  merged.merge_uses(build, catalog)
+  if build.trigger is :automated {
+    if merged.uses == @uses or @counted_jobs.has(build.digest()) { return merged }
+    merged.counted_jobs.truncate(max_jobs - 1)
+    merged.counted_jobs.insert(0, build.digest())
+  }
+
+  merged.last_active = max(@last_active, today)
+  merged
+}
+
+// Whether each configuration has the uses that its own build reported, and those that the build
+// couldn't rule out. A build only speaks for its own configuration and the unnamed one.
+pub spec fn Project.is_merge_of(self, before: Project, build: Build, catalog: Catalog) -> Bool {
+  every use: Use { @is_merged_at(use, before, build, catalog) }
+}
+
+spec fn Project.is_merged_at(
+  self,
+  use: Use,
+  before: Project,
+  build: Build,
+  catalog: Catalog,
+) -> Bool {
+  every holder: Configuration {
+    @holders_of(use).has(holder)
+      == if build.uses.has(use) {
+        holder == build.configuration or before.holders_of(use).has(holder)
+      } else {
+        before.holders_of(use).has(holder)
+          and not (before.would_report(build, use.feature, catalog)
+            and (holder == build.configuration or holder is :unnamed))
+      }
   }
 }
 
-// Whatever was known before, a job's second run of the same build is no sign of life.
+proof fn uses_of_merge(merged: Project, before: Project, build: Build, catalog: Catalog, use: Use) {
+  require merged.is_merged_at(use, before, build, catalog)
+
+  claim merged.uses.has(use)
+    == (build.uses.has(use)
+      or (before.uses.has(use) and not before.would_report(build, use.feature, catalog))
+      or before.has_under_another_name(use, build.configuration))
+
+  prove if build.uses.has(use) { merged.holders_of(use).has(build.configuration) }
+
+  if merged.holders_of(use).first() is some(holder) { prove merged.holders_of(use).has(holder) }
+  if before.holders_of(use).first() is some(holder) { prove before.holders_of(use).has(holder) }
+  prove every holder in before.holders_of(use) { before.holders_of(use).has(holder) }
+}
+
+fn Project.merge_uses(edit self, build: Build, catalog: Catalog) {
+  claim @is_merge_of(old self, build, catalog)
+  claim if every use in build.uses { (old self).holders_of(use).has(build.configuration) } {
+    identical(self, old self) or not @has_all_uses_of(old self)
+  }
+
+  touched = @uses.filter(use => @would_report(build, use.feature, catalog)).union(build.uses)
+  for use in touched {
+    invariant every other: Use {
+      if touched.has(other) and not _rest.has(other) {
+        @is_merged_at(other, old self, build, catalog)
+      } else {
+        @holders_of(other) == (old self).holders_of(other)
+      }
+    }
+
+    invariant if every other in build.uses {
+      (old self).holders_of(other).has(build.configuration)
+    } {
+      identical(self, old self) or not @has_all_uses_of(old self)
+    }
+
+    held = @holders_of(use)
+    if build.uses.has(use) {
+      if not held.has(build.configuration) { @set_holders(use, held + [build.configuration]) }
+    } else if held.has(build.configuration) or held.has(:unnamed) {
+      // Unless the unnamed one loses it too, a project that starts to give names keeps stale uses.
+      @set_holders(use, held.filter(it => it != build.configuration and it is not :unnamed))
+    }
+  }
+}
+
+// Whatever was known before, an automated rerun of a build is no sign of life, whether it has the
+// same name or a new one.
 pub proof fn a_rerun_is_repetition(
   project: Project,
   build: Build,
   day: Day,
+  once: Project,
+  rerun: Build,
   later: Day,
   catalog: Catalog,
 ) {
-  require build.trigger is :automated
+  require identical(once, first_seen(build, day))
+    or identical(once, project.after(build, day, catalog))
+  require identical(rerun, Build {
+    ..build,
+    trigger: :automated,
+    configuration: rerun.configuration,
+  })
 
-  claim first_seen(build, day).after(build, later, catalog).last_active == day
-  claim if project.after(build, day, catalog) returns once {
-    once.after(build, later, catalog).last_active == once.last_active
+  require rerun.configuration == build.configuration
+    or every use in once.uses { not once.holders_of(use).has(rerun.configuration) }
+
+  claim once.after(rerun, later, catalog).last_active == once.last_active
+
+  prove every use in once.uses {
+    build.uses.has(use)
+      or not once.would_report(rerun, use.feature, catalog)
+      or once.has_under_another_name(use, rerun.configuration)
   }
+
+  prove if once.after(rerun, later, catalog) returns twice { twice.uses == once.uses }
 }
 
 // However many jobs take turns, within the limit, and whatever they undo of each other's changes,
@@ -213,9 +358,7 @@ pub proof fn a_named_use_stays(
   catalog: Catalog,
 ) {
   require build.configuration is :named(_)
-  require every other in later {
-    other.0.extent is :partial or other.0.configuration != build.configuration
-  }
+  require not has_complete_build(build.configuration, later)
 
   claim first_seen(build, day).after_all(later, catalog).uses.has_all(build.uses)
   claim project.after(build, day, catalog).after_all(later, catalog).uses.has_all(build.uses)
@@ -226,6 +369,8 @@ fn Project.after_all(self, builds: [(Build, Day)], catalog: Catalog) -> Project 
     result.counted_jobs.has(latest)
   }
 
+  claim keeps_named_uses(self, result, builds)
+
   var project = copy self
   spec var place = 0
   for at, (build, day) in builds {
@@ -235,12 +380,33 @@ fn Project.after_all(self, builds: [(Build, Day)], catalog: Catalog) -> Project 
       project.counted_jobs.get(place) == latest
     }
 
+    invariant keeps_named_uses(self, project, builds)
+
     spec before = project.counted_jobs
     project = project.after(build, day, catalog)
     spec place += Int(project.counted_jobs != before)
   }
 
   project
+}
+
+// Whether each named configuration that has no complete build among these still has its uses.
+spec fn keeps_named_uses(before: Project, after: Project, builds: [(Build, Day)]) -> Bool {
+  every use: Use {
+    every configuration: Configuration {
+      if configuration is :named(_)
+          and before.holders_of(use).has(configuration)
+          and not has_complete_build(configuration, builds) {
+        after.holders_of(use).has(configuration)
+      }
+    }
+  }
+}
+
+spec fn has_complete_build(configuration: Configuration, builds: [(Build, Day)]) -> Bool {
+  any dated in builds {
+    dated.0.extent is :complete and dated.0.configuration == configuration
+  }
 }
 
 // Returns whether a build would raise `newest_compiler` or `newest_complete`.

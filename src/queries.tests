@@ -307,15 +307,15 @@ test "a tie in ORDER goes to the first by name, however the features are listed 
   }
 }
 
-// ## Today's answers to two open questions in NOTES.md
-
-test "of two complete builds that disagree, only the later is counted" {
+test "of two complete builds that disagree and give no names, only the later is counted" {
   var saved = State.new()
   record_nightly(edit saved, project: 1, day: 0, uses: [own("goto")])
   record_nightly(edit saved, project: 1, day: 0, uses: [own("octal")])
   expect field(answer(saved, :breaks(["goto"]), goto_and_octal(), 0), "broken") == "0"
   expect field(answer(saved, :breaks(["octal"]), goto_and_octal(), 0), "broken") == "1"
 }
+
+// ## Today's answer to an open question in NOTES.md
 
 test "FIXES judges a project that has had no complete build by the uses that are known" {
   var saved = State.new()

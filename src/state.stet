@@ -33,12 +33,12 @@ pub State is saved_state.Stored {
   }
 }
 
-// Returns a build's cost in quota, which is one for its project and one for each use, if they're
-// new. A newer compiler alone costs one too, except on the day's first build, which is written
-// anyway.
+// Returns a build's cost in quota, which is one for a new project and one for each use that's new
+// to its configuration. A newer compiler alone costs one too, except on the day's first build,
+// which is written anyway.
 pub fn State.cost(self, id: ProjectId, build: Build, today: Day) -> Size {
   known = @projects.get(id) else return 1 + build.uses.size
-  new_uses = build.uses.count(use => not known.uses.has(use))
+  new_uses = build.uses.count(use => not known.holders_of(use).has(build.configuration))
   max(new_uses, Int(known.last_built >= today and known.has_older_compiler_than(build)))
 }
 
@@ -74,13 +74,16 @@ pub fn State.record(edit self, id: ProjectId, build: Build, today: Day, catalog:
   }
 
   // A listed feature's use that the build didn't report is dropped exactly when the build is
-  // complete, and its compiler is new enough to have reported it.
+  // complete, its compiler is new enough to have reported it, and no other name has it.
   claim if succeeds
       and (old @projects).row(id) is some(earlier)
       and @projects.row(id) is some(saved) {
     every use in earlier.uses {
       if not build.uses.has(use) and catalog.first_compiler(use.feature) is some(first) {
-        saved.uses.has(use) == (build.extent is :partial or build.compiler < first)
+        saved.uses.has(use)
+          == (build.extent is :partial
+            or build.compiler < first
+            or earlier.holders_of(use).any(it => it is :named(_) and it != build.configuration))
       }
     }
   }
@@ -151,8 +154,8 @@ pub proof fn free_writes_run_out(
   require state.cost(id, build, today) == 0
 
   claim if project.after(build, today, catalog) returns merged and merged != project {
-    project.uses.has_all(merged.uses)
-      and (merged.uses != project.uses
+    project.has_all_uses_of(merged)
+      and (not merged.has_all_uses_of(project)
         or merged.last_built > project.last_built
         or merged.last_active > project.last_active)
   }
