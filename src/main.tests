@@ -228,6 +228,21 @@ test "a named build drops unnamed uses, but an unnamed build drops no named ones
   })
 }
 
+// A data folder from the last release without configurations, less its padding. In it, project 1
+// uses goto and octal.
+const before_configurations = embed "before_configurations/"
+
+test "uses that were saved before there were configurations belong to the unnamed one" {
+  with_server(() => {
+    for (name, contents) in before_configurations { scenarios.write_file("old/{name}", contents) }
+    start(["--listen", "127.0.0.1:8090", "--features", "features.json", "--data", "old"])
+    expect report(1, "2.1.0 partial manual", []) == "OK uses=2"
+    expect report_as("linux", ["goto"]) == "OK uses=1"
+    expect report(1, "2.1.0 complete manual", []) == "OK uses=1"
+    expect report_as("linux", []) == "OK uses=0"
+  })
+}
+
 test "a named use is only dropped by the very same name, and a compiler that can report it" {
   with_server(() => {
     expect report_as("linux", ["goto", "with"]) == "OK uses=2"
