@@ -72,6 +72,7 @@ A refusal is `ERR reason`, and closes the connection. src/refusal.stet explains 
 
 ## Limits
 - The list can have 256 features, and a project 2,000 uses. One address may add 20,000 projects and uses an hour, which `--hourly-quota` changes. A use counts against that in each configuration that it's new to.
+- A project may have uses in 16 named configurations, and one that has no uses takes no room. A report that would leave it with more is refused whole, with `ERR too_many_configurations`, or `ERR too_many_uses` if it breaks both limits.
 - Configurations don't expire. Retire one by a complete build of that name with no uses, from the project's newest compiler.
 - For `unsure`, a complete build in any configuration is enough, even if the others have only had partial builds.
 - A report that has over 2,000 uses, or would leave its project with that many, gets `ERR too_many_uses`. Maintainers aren't told: such a project is missing from every count, even `unsure`, or keeps its old uses until it goes dormant. If it's yours, report your smaller libraries under one shared name to get it counted.

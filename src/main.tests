@@ -399,6 +399,36 @@ test "a project can't have too many uses, from one report or from several" {
   })
 }
 
+test "a project can have uses in 16 named configurations, and one with no uses takes no room" {
+  with_server(() => {
+    for number in 1..=16 { expect report_as("c{number}", ["goto"]) == "OK uses=1" }
+    expect report_as("c17", ["octal"]) == "ERR too_many_configurations"
+    expect report_as("c17", []) == "OK uses=1"
+    expect report(1, "2.1.0 complete manual", ["with"]) == "OK uses=2"
+    expect report_as("c1", []) == "OK uses=1"
+    expect report_as("c17", ["octal"]) == "OK uses=2"
+  })
+}
+
+test "the limit of uses is on all configurations together, and comes before the limit of those" {
+  with_server(() => {
+    uses = List.filled_by(1_999, i => "goto IN lib{i}")
+    for number in 1..=15 { expect report_as("c{number}", ["goto"]) == "OK uses=1" }
+    expect report_as("c16", uses.map(use => use[..])) == "OK uses=2000"
+    expect report_as("c1", ["octal"]) == "ERR too_many_uses"
+    expect report_as("c17", ["octal"]) == "ERR too_many_uses"
+    expect report_as("c17", ["goto"]) == "ERR too_many_configurations"
+  })
+}
+
+test "of two new configurations that arrive at once, only one gets the last place" {
+  with_server(() => {
+    for number in 1..=15 { expect report_as("c{number}", ["goto"]) == "OK uses=1" }
+    reports = ["c16", "c17"].map(name => report_text(1, "2.1.0 complete manual {name}", ["goto"]))
+    expect send_overlapping(reports) == ["OK uses=1", "ERR too_many_configurations"]
+  })
+}
+
 test "a set of removals counts each project once, and tells its own uses from its libraries'" {
   with_server(() => {
     build = "2.0.0 complete manual"

@@ -8,6 +8,9 @@ import ./names { ConfigurationName, Feature, Library, Version }
 // The most uses that a report may list, or a project may have.
 pub const max_uses = 2_000
 
+// The most named configurations that a project may have uses in.
+pub const max_configurations = 16
+
 // How long a project stays active after its last sign of life.
 const active_days = 90
 
@@ -93,6 +96,19 @@ pub fn Project.holders_of(self, use: Use) -> List<Configuration> {
 
   if @holders.get(use) is some(held) { return held }
   if @uses.has(use) { [:unnamed] } else { [] }
+}
+
+// Returns the named configurations that have any uses.
+pub fn Project.named_configurations(self) -> Set<Configuration> {
+  claim every configuration: Configuration {
+    result.has(configuration)
+      == (configuration is :named(_) and any use in @uses { @holders_of(use).has(configuration) })
+  }
+
+  var found = Set<Configuration>()
+  for _, held in @holders { found.extend(held) }
+  found.swap_remove(:unnamed)
+  found
 }
 
 fn Project.set_holders(edit self, use: Use, take held: List<Configuration>) {

@@ -52,14 +52,20 @@ pub fn State.record(edit self, id: ProjectId, build: Build, today: Day, catalog:
 
   claim @projects.differs_only_at(old @projects, id)
 
-  // A report is taken unless it would leave its project with over 2,000 uses, and the row is then
-  // the merged one. A refused report changes nothing.
-  claim if (old @projects).row(id) is some(earlier) {
-    merged = earlier.after(build, today, catalog)
-    if merged.uses.size <= 2_000 { succeeds and @projects.row(id) == merged } else { fails }
+  // A report is taken unless it would leave its project with over 2,000 uses, or else with over 16
+  // named configurations, and the row is then the merged one. A refused report changes nothing.
+  spec merged = if (old @projects).row(id) is some(earlier) {
+    earlier.after(build, today, catalog)
   } else {
-    first = projects.first_seen(build, today)
-    if build.uses.size <= 2_000 { succeeds and @projects.row(id) == first } else { fails }
+    projects.first_seen(build, today)
+  }
+
+  claim if merged.uses.size > 2_000 {
+    fails :too_many_uses
+  } else if merged.named_configurations().size > 16 {
+    fails :too_many_configurations
+  } else {
+    succeeds and @projects.row(id) == merged
   }
 
   claim if succeeds { @projects.row(id)?.uses.size == result } else { identical(self, old self) }
@@ -107,6 +113,9 @@ pub fn State.record(edit self, id: ProjectId, build: Build, today: Day, catalog:
   }
 
   if project.uses.size > projects.max_uses { fail Refusal.too_many_uses }
+  if project.named_configurations().size > projects.max_configurations {
+    fail Refusal.too_many_configurations
+  }
 
   // Most builds change nothing, and needn't be written to disk.
   if known != project { @projects.put(id, project) }

@@ -17,6 +17,7 @@ PROJECTS = int(os.environ.get("PROJECTS", 10_000))
 CLIENTS = 64
 SECRET = os.urandom(16).hex()
 FEATURES = [f"feature-{i:03}".ljust(64, "x") for i in range(256)]
+CONFIGURATIONS = [f"target-{i:02}".ljust(64, "x") for i in range(16)]
 
 
 class Client:
@@ -71,13 +72,20 @@ def population():
     return [largest] * 10 + [{use() for _ in range(skewed(20))} for _ in range(PROJECTS - 10)]
 
 
+def report(client, number, uses, configuration=""):
+    lines = [f"BUILD {number:032x} 2.0.0 complete manual {configuration}"]
+    for feature, library in uses:
+        lines.append(f"USE {feature} IN {library}" if library else f"USE {feature}")
+    assert client.send("\n".join(lines + ["END"])) == [{"uses": str(len(uses))}]
+
+
 def report_share(projects, share):
     client = Client()
     for number in range(share, len(projects), CLIENTS):
-        lines = [f"BUILD {number:032x} 2.0.0 complete manual"]
-        for feature, library in projects[number]:
-            lines.append(f"USE {feature} IN {library}" if library else f"USE {feature}")
-        assert client.send("\n".join(lines + ["END"])) == [{"uses": str(len(projects[number]))}]
+        report(client, number, projects[number])
+        if len(projects[number]) == 2_000:
+            for configuration in CONFIGURATIONS:
+                report(client, number, projects[number], configuration)
 
 
 def report_all(projects):
