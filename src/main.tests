@@ -522,6 +522,35 @@ test "a library fix only frees an active project that has nothing else in its wa
   })
 }
 
+test "a fix only may free a project that no compiler reporting the features has built whole" {
+  with_server(() => {
+    expect report(1, "2.1.0 partial manual", ["goto IN json"]) == "OK uses=1"
+    expect ask("FIXES goto")
+      == "OK rows=1\nfix=json frees=0 may_free=1 still_waiting=0 features=goto"
+
+    expect report(2, "1.0.0 complete manual", ["goto IN json"]) == "OK uses=1"
+    expect report(3, "2.1.0 complete manual", ["goto IN json"]) == "OK uses=1"
+    expect ask("FIXES goto")
+      == "OK rows=1\nfix=json frees=2 may_free=1 still_waiting=0 features=goto"
+    expect ask("FIXES") == "OK rows=1\nfix=json frees=1 may_free=2 still_waiting=0 features=goto"
+  })
+}
+
+test "fixes are ordered by the projects that they free and may free together" {
+  with_server(() => {
+    for project in 1..=2 {
+      expect report(project, "2.1.0 partial manual", ["goto IN xml"]) == "OK uses=1"
+    }
+
+    expect report(3, "2.1.0 complete manual", ["goto IN json"]) == "OK uses=1"
+    expect ask("FIXES goto") == """
+      OK rows=2
+      fix=xml frees=0 may_free=2 still_waiting=1 features=goto
+      fix=json frees=1 may_free=0 still_waiting=0 features=goto
+      """
+  })
+}
+
 test "a feature that isn't listed is shown apart, and counts once it's listed" {
   with_server(() => {
     build = "2.0.0 complete manual"
