@@ -30,6 +30,7 @@ pub proof fn fixes_free_what_they_say(
 
   claim fixes[at].frees == state.projects.entries().count(row => {
     row.1.standing(today) is :active
+      and row.1.was_seen_whole(removals)
       and breaks(row.1, catalog, removals, fixed_by(fixes[..at]))
       and not breaks(row.1, catalog, removals, fixed_by(fixes[..at + 1]))
   })

@@ -2,7 +2,7 @@
 import arrays
 import sha256
 import server/store
-import ./catalog { Catalog }
+import ./catalog { Catalog, Removals }
 import ./names { ConfigurationName, Feature, Library, Version }
 
 // The most uses that a report may list, or a project may have.
@@ -144,6 +144,12 @@ pub fn first_seen(build: Build, today: Day) -> Project {
   }
 
   claim every use in build.uses { result.holders_of(use) == [build.configuration] }
+  claim every removals: Removals {
+    if not removals.are_reported_by(none) {  // This leaves out only the empty set.
+      result.was_seen_whole(removals)
+        == (build.extent is :complete and removals.are_reported_by(build.compiler))
+    }
+  }
 
   var project = Project {
     uses: build.uses,
@@ -197,6 +203,13 @@ pub fn Project.after(self, build: Build, today: Day, catalog: Catalog) -> Projec
   // A build that adds no use to its configuration can only change what's saved by dropping one.
   claim if every use in build.uses { @holders_of(use).has(build.configuration) } {
     (result.uses == @uses and result.holders == @holders) or not result.has_all_uses_of(self)
+  }
+
+  // Only a complete build by a compiler that reports the features shows all of a project's uses.
+  claim every removals: Removals {
+    result.was_seen_whole(removals)
+      == (@was_seen_whole(removals)
+        or (build.extent is :complete and removals.are_reported_by(build.compiler)))
   }
 
   // Automated repetition never makes a project active, and any other build does.
@@ -429,6 +442,11 @@ spec fn has_complete_build(configuration: Configuration, builds: [(Build, Day)])
 pub fn Project.has_older_compiler_than(self, build: Build) -> Bool {
   @newest_compiler < build.compiler
     or newer(@newest_complete, build.complete_compiler()) != @newest_complete
+}
+
+// Returns whether it has had a complete build by a compiler that reports all of these features.
+pub fn Project.was_seen_whole(self, removals: Removals) -> Bool {
+  removals.are_reported_by(@newest_complete)
 }
 
 fn newer(a: Version?, b: Version?) -> Version? { max(a else return b, b else return a) }

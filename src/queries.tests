@@ -81,6 +81,10 @@ fn is_active(history: [Dated], today: Int) -> Bool {
   }
 }
 
+fn is_seen_whole(history: [Dated], features: [Old]) -> Bool {
+  history.any(it => features.all(feature => rules_out(it.sample, feature)))
+}
+
 fn model_breaks(histories: [List<Dated>], features: [Old], today: Int) -> Text {
   active = histories.filter(history => is_active(history, today))
   broken = active.count(history => uses_any(history, features, Place.all))
@@ -193,11 +197,14 @@ test "the counts in each answer agree with the whole history of reports" (sample
 
     var unfixed = copy Place.all[..]
     beyond_fixing = model_broken(histories, features, [:own], today)
+    seen_whole = histories.filter(history => is_seen_whole(history, features))
     for row in answer(saved, :fixes(named), listed, today).lines()[1..] {
       before = model_broken(histories, features, unfixed, today)
+      whole_before = model_broken(seen_whole, features, unfixed, today)
       unfixed.retain(place => not field(row, "fix").split(',').has(place.name))
       after = model_broken(histories, features, unfixed, today)
-      expect field(row, "frees") == "{before - after}"
+      frees = whole_before - model_broken(seen_whole, features, unfixed, today)
+      expect field(row, "frees") == "{frees}"
       expect field(row, "still_waiting") == "{after - beyond_fixing}"
 
       libraries = Place.all.filter(place => field(row, "fix").split(',').has(place.name))
