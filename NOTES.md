@@ -1,14 +1,11 @@
 # Notes
 
-## Open questions about the spec
-- **Should `FIXES` count a project that has had no complete build by a compiler that reports the features?** Here it does, by the uses that are known. So rule 5 holds only as far as the reports go, and `FIXES` has no `unsure` to show that. Such a project is also counted as `library_only`, though its own code may not have been compiled. The alternative is to leave it out of `frees`, and count it apart.
-
 ## Rules that must always hold
 1. My project counts once, however often it builds, and however many configurations it has.
 2. Only a complete build can show that my project has stopped using a feature.
 3. The number broken by a set of removals counts each affected project exactly once.
 4. A job that repeats the same build doesn't make a project look alive, even under a new configuration's name.
-5. A library fix is only said to free my project if nothing else in it would still break.
+5. A library fix is only said to free my project if nothing else in it would still break, and it has had a complete build by a compiler that reports all of the question's features.
 6. A report that was acknowledged is never lost, and one that was cut off changes nothing.
 7. Nobody can get my project's token from the server, and only maintainers can read the results.
 8. A use that I reported under a configuration's name is only ever dropped by a complete build with that name.

@@ -31,7 +31,7 @@ The replies are:
     remove=with broken=0 own=0 library_only=0 unsure=0 repeating=0
     remove=goto,octal broken=1 own=0 library_only=1 unsure=0 repeating=0
     OK rows=1
-    fix=json frees=1 still_waiting=0 features=goto,octal
+    fix=json frees=1 may_free=0 still_waiting=0 features=goto,octal
 
 ## Reports
     BUILD token version complete|partial manual|automated [configuration]
@@ -57,16 +57,19 @@ Send `LOGIN token` first. Where a question takes features and you name none, it'
 | `BREAKS features…` | The counts for removing these together. |
 | `ORDER features…` | A removal order, with running counts. Each step removes the feature that breaks the fewest more projects, and all that then come free. |
 | `BEST n features…` | The n of these that break the fewest projects together. Among 20 or fewer, it tries every set and says `search=exact`. Among more, it says `search=approximate`, and is never worse than the start of `ORDER`. |
-| `FIXES features…` | Up to 100 steps, each with libraries that should stop using these features, and how many more projects that frees. Libraries that only help together share a step. No library or pair would free more for each library fixed. |
+| `FIXES features…` | Up to 100 steps, each with libraries that should stop using these features, and how many more projects that `frees` or `may_free`. Libraries that only help together share a step. The steps go by the sum of the two, and no library or pair would have a larger sum for each library fixed. |
 | `UNLISTED` | The 100 most used features that are reported but not listed. Look here for a misspelling. |
 
 | Count | Projects |
 |-|-|
 | `broken` | Active ones that would break. It's `own` plus `library_only`. |
 | `own` | Those whose own code would break. |
-| `library_only` | Those that would break only inside their libraries. |
+| `library_only` | Those that would break only inside their libraries. It goes by the uses reported so far, so a project's own code may not have been compiled yet. |
 | `unsure` | Other active ones, which have had no complete build by a compiler that reports all of these features. A newly outdated feature looks unused, so read this before you trust a low `broken`. |
 | `repeating` | Ones that would break, but whose builds in the last 90 days were all automated repetition. |
+| `frees` | Active ones that this step of `FIXES` leaves with no use that would break, and that have had a complete build by a compiler that reports all of the question's features. |
+| `may_free` | The same, but with no such build, so they may have uses that nobody has reported. |
+| `still_waiting` | Active ones of either kind that would still break after this step, but only inside their libraries. |
 
 A refusal is `ERR reason`, and closes the connection. src/refusal.stet explains the reasons, apart from `too_long`, which is for a line. After `ERR try_later` or no reply, a report may or may not have been saved, and can be sent again.
 
@@ -74,7 +77,7 @@ A refusal is `ERR reason`, and closes the connection. src/refusal.stet explains 
 - The list can have 256 features, and a project 2,000 uses. One address may add 20,000 projects and uses an hour, which `--hourly-quota` changes. A use counts against that in each configuration that it's new to.
 - A project may have uses in 16 named configurations, and one that has no uses takes no room. A report that would leave it with more is refused whole, with `ERR too_many_configurations`, or `ERR too_many_uses` if it breaks both limits.
 - Configurations don't expire. Retire one by a complete build of that name with no uses, from the project's newest compiler.
-- For `unsure`, a complete build in any configuration is enough, even if the others have only had partial builds.
+- For `unsure` and `frees`, a complete build in any configuration is enough, even if the others have only had partial builds.
 - A report that has over 2,000 uses, or would leave its project with that many, gets `ERR too_many_uses`. Maintainers aren't told: such a project is missing from every count, even `unsure`, or keeps its old uses until it goes dormant. If it's yours, report your smaller libraries under one shared name to get it counted.
 - Reports are anonymous, so they can't be verified. Someone who makes up tokens can sway the counts, and someone who has a project's token can report as that project.
 - There's no TLS. Behind a proxy that adds it, all clients share the proxy's quota.
@@ -95,8 +98,8 @@ The proofs take the store's word for how its tables and changes work. They don't
 **Answers**
 - A question's names select just those features, or all if there are none. They're refused exactly when one is unlisted.
 - `broken` counts each active project that uses any of the features exactly once, and `own` counts just those of them whose own code does. Removing two sets together breaks at least as many as either, and at most their sum.
-- `repeating` and `unsure` count just the projects that the table above describes. For `unsure`, keeping track of a project's newest complete build is only tested.
-- At each step of `FIXES`, `frees` is exactly the number of active projects that would break before that step, and in which no saved use would break after it. `still_waiting` is exactly the number that would then still break, but only inside their libraries. The list only ends before its limit if nobody is left waiting.
+- `repeating` and `unsure` count just the projects that the table above describes.
+- At each step of `FIXES`, `frees` and `may_free` together are exactly the active projects that would break before that step, and in which no saved use would break after it. `frees` is just those that have had a complete build by a compiler that reports all of the features. `still_waiting` is exactly the number that would then still break, but only inside their libraries. The list only ends before its limit if nobody is left waiting.
 
 These stop at the functions that count. That each question passes them the right values, and puts each number in the right field, is only tested.
 

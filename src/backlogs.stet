@@ -7,9 +7,23 @@ import ./state { ProjectId, State }
 // Libraries that all have to be fixed before a project builds again, in the order of their names.
 pub type Group = List<Library>
 
+// A number of projects. The sure ones have been seen whole, and the rest may have unreported uses.
+pub data Tally { sure: Size = 0, unsure: Size = 0 }
+
+pub fn Tally.total(self) -> Size { @sure + @unsure }
+
+pub fn Tally.add(edit self, other: Tally) {
+  @sure += other.sure
+  @unsure += other.unsure
+}
+
+pub spec fn Tally.part(self, is_sure: Bool) -> Size {
+  if is_sure { @sure } else { @unsure }
+}
+
 // What stands in the way of the active projects that only their libraries would break.
 pub data Backlog {
-  waiting: Map<Group, Size> = Map(),  // How many projects wait for exactly each group.
+  waiting: Map<Group, Tally> = Map(),  // How many projects wait for exactly each group.
   features: Map<Library, List<FeatureId>> = Map(),  // What each library has to stop using.
 }
 
@@ -45,9 +59,26 @@ pub spec fn waits(
     and not own_code_breaks(project, catalog, removals)
 }
 
-// How many projects are in groups that still have a library to fix.
-pub spec fn left_waiting<L: Key>(waiting: Map<List<L>, Size>, fixed: SpecSet<L>) -> Int {
-  waiting.entry_list().sum(entry => if is_done(entry.key, fixed) { 0 } else { entry.value })
+// The same, for just the sure projects or just the unsure ones.
+pub spec fn waits_as(
+  project: Project,
+  catalog: Catalog,
+  removals: Removals,
+  today: Day,
+  fixed: SpecSet<Library>,
+  is_sure: Bool,
+) -> Bool {
+  waits(project, catalog, removals, today, fixed) and project.was_seen_whole(removals) == is_sure
+}
+
+// How many sure projects, or unsure ones, are in groups that still have a library to fix.
+pub spec fn left_waiting<L: Key>(
+  waiting: Map<List<L>, Tally>,
+  fixed: SpecSet<L>,
+  is_sure: Bool,
+) -> Int {
+  waiting.entry_list()
+    .sum(entry => if is_done(entry.key, fixed) { 0 } else { entry.value.part(is_sure) })
 }
 
 pub spec fn is_done<L: Key>(group: [L], fixed: SpecSet<L>) -> Bool {
@@ -56,9 +87,11 @@ pub spec fn is_done<L: Key>(group: [L], fixed: SpecSet<L>) -> Bool {
 
 pub fn of(state: State, catalog: Catalog, removals: Removals, today: Day) -> Backlog {
   // Whichever libraries get fixed, the groups say how many projects still wait.
-  claim every fixed: SpecSet<Library> {
-    left_waiting(result.waiting, fixed)
-      == state.projects.entries().count(row => waits(row.1, catalog, removals, today, fixed))
+  claim every is_sure: Bool {
+    every fixed: SpecSet<Library> {
+      left_waiting(result.waiting, fixed, is_sure) == state.projects.entries()
+        .count(row => waits_as(row.1, catalog, removals, today, fixed, is_sure))
+    }
   }
 
   claim not result.waiting.has([])
@@ -70,20 +103,34 @@ pub fn of(state: State, catalog: Catalog, removals: Removals, today: Day) -> Bac
       _rest.rows_left().has(id) == (state.projects.row(id) is not none and not seen.has(id))
     }
 
-    invariant every fixed: SpecSet<Library> {
-      left_waiting(found.waiting, fixed) == state.projects.entries()
-        .count(row => seen.has(row.0) and waits(row.1, catalog, removals, today, fixed))
+    invariant every is_sure: Bool {
+      every fixed: SpecSet<Library> {
+        left_waiting(found.waiting, fixed, is_sure) == state.projects.entries().count(
+          row => seen.has(row.0) and waits_as(row.1, catalog, removals, today, fixed, is_sure)
+        )
+      }
     }
 
     project = next.value()
     spec id = next.key()
     prove not seen.has(id) and identical(state.projects.row(id), some(project))
-    prove every fixed: SpecSet<Library> {
-      state.projects.entries().count(
-        row => seen.with_key(id).has(row.0) and waits(row.1, catalog, removals, today, fixed)
-      ) == left_waiting(found.waiting, fixed) + Int(waits(project, catalog, removals, today, fixed))
+    prove every is_sure: Bool {
+      every fixed: SpecSet<Library> {
+        state.projects.entries().count(
+          row => seen.with_key(id).has(row.0)
+            and waits_as(row.1, catalog, removals, today, fixed, is_sure)
+        )
+          == left_waiting(found.waiting, fixed, is_sure)
+            + Int(waits_as(project, catalog, removals, today, fixed, is_sure))
+      }
     } by {
-      count_one_more(state, seen, id, project, it => waits(it, catalog, removals, today, fixed))
+      count_one_more(
+        state,
+        seen,
+        id,
+        project,
+        it => waits_as(it, catalog, removals, today, fixed, is_sure),
+      )
     }
 
     spec seen = seen.with_key(id)
@@ -114,9 +161,12 @@ proof fn count_one_more(
 }
 
 fn Backlog.add(edit self, project: Project, catalog: Catalog, removals: Removals, today: Day) {
-  claim every fixed: SpecSet<Library> {
-    left_waiting(@waiting, fixed)
-      == left_waiting(old @waiting, fixed) + Int(waits(project, catalog, removals, today, fixed))
+  claim every is_sure: Bool {
+    every fixed: SpecSet<Library> {
+      left_waiting(@waiting, fixed, is_sure)
+        == left_waiting(old @waiting, fixed, is_sure)
+          + Int(waits_as(project, catalog, removals, today, fixed, is_sure))
+    }
   }
 
   claim @waiting.has([]) == (old @waiting).has([])
@@ -129,7 +179,8 @@ fn Backlog.add(edit self, project: Project, catalog: Catalog, removals: Removals
   group = libraries.into_list().sorted()
   prove every library: Library { group.has(library) == needed.has(library) }
 
-  add_waiting(edit @waiting, group, 1)
+  one = if project.was_seen_whole(removals) { Tally { sure: 1 } } else { Tally { unsure: 1 } }
+  add_waiting(edit @waiting, group, one)
   for use in project.uses {
     id = catalog.id_of(use.feature) else continue
     if use.source is :library(library) and removals.has(id) {
@@ -139,18 +190,21 @@ fn Backlog.add(edit self, project: Project, catalog: Catalog, removals: Removals
 }
 
 pub fn add_waiting<L: Key + Copy + Owned>(
-  edit waiting: Map<List<L>, Size>,
+  edit waiting: Map<List<L>, Tally>,
   group: List<L>,
-  count: Size,
+  count: Tally,
 ) {
-  claim every fixed: SpecSet<L> {
-    left_waiting(waiting, fixed)
-      == left_waiting(old waiting, fixed) + (if is_done(group, fixed) { 0 } else { count })
+  claim every is_sure: Bool {
+    every fixed: SpecSet<L> {
+      left_waiting(waiting, fixed, is_sure)
+        == left_waiting(old waiting, fixed, is_sure)
+          + (if is_done(group, fixed) { 0 } else { count.part(is_sure) })
+    }
   }
 
   claim every key: List<L> { waiting.has(key) == (key == group or (old waiting).has(key)) }
 
-  waiting.get_or_insert(group, 0) += count
+  waiting.get_or_insert(group, Tally {}).add(count)
 }
 
 fn is_removed(feature: Feature, catalog: Catalog, removals: Removals) -> Bool {

@@ -1,13 +1,14 @@
 // Finds the libraries whose fixes would free the most projects. To fix a library is to release a
 // version that uses none of the features that are being removed.
-import ./backlogs { add_waiting, breaks, is_done, left_waiting, waits, Group }
+import ./backlogs { add_waiting, breaks, is_done, left_waiting, waits, waits_as, Group, Tally }
 import ./catalog { Catalog, Removals }
 import ./names { Feature, Library }
 import ./projects { Day }
 import ./state { State }
 
-// `frees` counts the projects that build again after this fix, given the fixes before it.
-pub data Fix { libraries: Group, frees: Size, still_waiting: Size }
+// `freed` counts the projects in which no known use breaks after this fix, given the fixes before
+// it.
+pub data Fix { libraries: Group, freed: Tally, still_waiting: Size }
 
 spec fn fixed_by(fixes: [Fix]) -> SpecSet<Library> {
   last = fixes.last() else return SpecSet<Library>()
@@ -28,9 +29,16 @@ pub proof fn fixes_free_what_they_say(
   require fixes == plan(backlogs.of(state, catalog, removals, today).waiting, max_steps)
   require at < fixes.size
 
-  claim fixes[at].frees == state.projects.entries().count(row => {
+  claim fixes[at].freed.sure == state.projects.entries().count(row => {
     row.1.standing(today) is :active
       and row.1.was_seen_whole(removals)
+      and breaks(row.1, catalog, removals, fixed_by(fixes[..at]))
+      and not breaks(row.1, catalog, removals, fixed_by(fixes[..at + 1]))
+  })
+
+  claim fixes[at].freed.unsure == state.projects.entries().count(row => {
+    row.1.standing(today) is :active
+      and not row.1.was_seen_whole(removals)
       and breaks(row.1, catalog, removals, fixed_by(fixes[..at]))
       and not breaks(row.1, catalog, removals, fixed_by(fixes[..at + 1]))
   })
@@ -38,7 +46,48 @@ pub proof fn fixes_free_what_they_say(
   claim fixes[at].still_waiting == state.projects.entries()
     .count(row => waits(row.1, catalog, removals, today, fixed_by(fixes[..at + 1])))
 
-  prove fixed_by(fixes[..at + 1]).has_all(fixed_by(fixes[..at]))
+  before = fixed_by(fixes[..at])
+  after = fixed_by(fixes[..at + 1])
+  prove after.has_all(before)
+  count_freed(state, catalog, removals, today, before, after, true)
+  count_freed(state, catalog, removals, today, before, after, false)
+  count_both_kinds(state, catalog, removals, today, after)
+}
+
+// The projects that stop waiting are those that stop breaking.
+proof fn count_freed(
+  state: State,
+  catalog: Catalog,
+  removals: Removals,
+  today: Day,
+  before: SpecSet<Library>,
+  after: SpecSet<Library>,
+  is_sure: Bool,
+) {
+  require after.has_all(before)
+
+  spec rows = state.projects.entries()
+  claim rows.count(row => waits_as(row.1, catalog, removals, today, before, is_sure))
+      - rows.count(row => waits_as(row.1, catalog, removals, today, after, is_sure))
+    == rows.count(row => {
+      row.1.standing(today) is :active
+        and row.1.was_seen_whole(removals) == is_sure
+        and breaks(row.1, catalog, removals, before)
+        and not breaks(row.1, catalog, removals, after)
+    })
+}
+
+proof fn count_both_kinds(
+  state: State,
+  catalog: Catalog,
+  removals: Removals,
+  today: Day,
+  fixed: SpecSet<Library>,
+) {
+  spec rows = state.projects.entries()
+  claim rows.count(row => waits(row.1, catalog, removals, today, fixed))
+    == rows.count(row => waits_as(row.1, catalog, removals, today, fixed, true))
+      + rows.count(row => waits_as(row.1, catalog, removals, today, fixed, false))
 }
 
 // The search goes over every group at each step, so it has numbers in place of names. They're in
@@ -48,17 +97,16 @@ data Candidate { group: Numbered, frees: Size }
 
 // Each step fixes the group that seems to free the most projects for each library in it. Trying one
 // library at a time would miss two that free nobody alone, but many together.
-pub fn plan(waiting_by_name: Map<Group, Size>, max_steps: Size) -> List<Fix> {
+pub fn plan(waiting_by_name: Map<Group, Tally>, max_steps: Size) -> List<Fix> {
   proved require not waiting_by_name.has([])
 
   claim every at, fix in result {
-    fix.still_waiting == left_waiting(waiting_by_name, fixed_by(result[..at + 1]))
-      and fix.frees == left_waiting(waiting_by_name, fixed_by(result[..at])) - fix.still_waiting
+    counts_right(fix, waiting_by_name, fixed_by(result[..at]), fixed_by(result[..at + 1]))
   }
 
   // It only stops early if nobody is left waiting.
   claim result.size == max_steps
-    or (result.size < max_steps and left_waiting(waiting_by_name, fixed_by(result)) == 0)
+    or (result.size < max_steps and all_left(waiting_by_name, fixed_by(result)) == 0)
 
   libraries = libraries_in(waiting_by_name)
   var waiting = by_number(waiting_by_name, libraries)
@@ -70,55 +118,84 @@ pub fn plan(waiting_by_name: Map<Group, Size>, max_steps: Size) -> List<Fix> {
     invariant are_the_same(done, fixed_by(fixes), libraries)
 
     // `waiting` counts as the first groups would, with the libraries in `done` fixed.
-    invariant every later: SpecSet<Size> {
-      left_waiting(waiting, later) == left_waiting(at_first, later.union(done))
+    invariant every is_sure: Bool {
+      every later: SpecSet<Size> {
+        left_waiting(waiting, later, is_sure) == left_waiting(at_first, later.union(done), is_sure)
+      }
     }
 
-    invariant still_waiting == left_waiting(waiting, SpecSet<Size>())
-    invariant still_waiting == left_waiting(waiting_by_name, fixed_by(fixes))
+    invariant every is_sure: Bool {
+      left_waiting(waiting, SpecSet<Size>(), is_sure)
+        == left_waiting(waiting_by_name, fixed_by(fixes), is_sure)
+    }
+
+    invariant still_waiting == all_left(waiting_by_name, fixed_by(fixes))
     invariant every at, fix in fixes {
-      fix.still_waiting == left_waiting(waiting_by_name, fixed_by(fixes[..at + 1]))
-        and fix.frees == left_waiting(waiting_by_name, fixed_by(fixes[..at])) - fix.still_waiting
+      counts_right(fix, waiting_by_name, fixed_by(fixes[..at]), fixed_by(fixes[..at + 1]))
     }
 
-    frees = apply(edit waiting, group, libraries.size)
-    still_waiting -= frees
-    fixes.push(Fix { libraries: by_name(group, libraries), frees, still_waiting })
+    freed = apply(edit waiting, group, libraries.size)
+    still_waiting -= freed.total()
+    fixes.push(Fix { libraries: by_name(group, libraries), freed, still_waiting })
     spec before = done
     spec done = SpecSet.of(group).union(done)
     prove are_the_same(done, fixed_by(fixes), libraries)
-    prove every later: SpecSet<Size> {
-      left_waiting(waiting, later) == left_waiting(at_first, later.union(done))
+    prove every is_sure: Bool {
+      every later: SpecSet<Size> {
+        left_waiting(waiting, later, is_sure) == left_waiting(at_first, later.union(done), is_sure)
+      }
     } by {
       same_left(at_first, later.union(SpecSet.of(group)).union(before), later.union(done))
     }
 
     prove are_the_same(SpecSet<Size>().union(done), fixed_by(fixes), libraries)
-    prove still_waiting == left_waiting(waiting_by_name, fixed_by(fixes))
+    prove every is_sure: Bool {
+      left_waiting(waiting, SpecSet<Size>(), is_sure)
+        == left_waiting(waiting_by_name, fixed_by(fixes), is_sure)
+    }
   }
 
   fixes
 }
 
-fn total(waiting: Map<Group, Size>) -> Int {
+// Whether a fix has the counts for a step from one set of fixed libraries to another.
+spec fn counts_right(
+  fix: Fix,
+  waiting: Map<Group, Tally>,
+  before: SpecSet<Library>,
+  after: SpecSet<Library>,
+) -> Bool {
+  fix.still_waiting == all_left(waiting, after)
+    and fix.freed.sure == left_waiting(waiting, before, true) - left_waiting(waiting, after, true)
+    and fix.freed.unsure
+      == left_waiting(waiting, before, false) - left_waiting(waiting, after, false)
+}
+
+spec fn all_left(waiting: Map<Group, Tally>, fixed: SpecSet<Library>) -> Int {
+  left_waiting(waiting, fixed, true) + left_waiting(waiting, fixed, false)
+}
+
+fn total(waiting: Map<Group, Tally>) -> Int {
   proved require not waiting.has([])
 
-  claim result == left_waiting(waiting, SpecSet<Library>())
+  claim result == all_left(waiting, SpecSet<Library>())
 
   prove every entry in waiting.entry_list() {
     entry.key.size > 0 and not SpecSet<Library>().has(entry.key[0])
   }
 
-  waiting.values().sum()
+  waiting.values().sum(count => count.total())
 }
 
-proof fn same_left<L: Key>(waiting: Map<List<L>, Size>, a: SpecSet<L>, b: SpecSet<L>) {
+proof fn same_left<L: Key>(waiting: Map<List<L>, Tally>, a: SpecSet<L>, b: SpecSet<L>) {
   require every group, _ in waiting { is_done(group, a) == is_done(group, b) }
 
-  claim left_waiting(waiting, a) == left_waiting(waiting, b)
+  claim every is_sure: Bool {
+    left_waiting(waiting, a, is_sure) == left_waiting(waiting, b, is_sure)
+  }
 }
 
-spec fn is_numbered_below(waiting: Map<Numbered, Size>, count: Int) -> Bool {
+spec fn is_numbered_below(waiting: Map<Numbered, Tally>, count: Int) -> Bool {
   every group: Numbered {
     if waiting.has(group) {
       every library in group { library < count }
@@ -135,25 +212,29 @@ spec fn are_the_same(
   every number in 0..libraries.size { numbers.has(number) == named.has(libraries.key_at(number)) }
 }
 
-fn by_number(waiting: Map<Group, Size>, libraries: Set<Library>) -> Map<Numbered, Size> {
-  claim every numbers: SpecSet<Size> {
-    every named: SpecSet<Library> {
-      if are_the_same(numbers, named, libraries) {
-        left_waiting(result, numbers) == left_waiting(waiting, named)
+fn by_number(waiting: Map<Group, Tally>, libraries: Set<Library>) -> Map<Numbered, Tally> {
+  claim every is_sure: Bool {
+    every numbers: SpecSet<Size> {
+      every named: SpecSet<Library> {
+        if are_the_same(numbers, named, libraries) {
+          left_waiting(result, numbers, is_sure) == left_waiting(waiting, named, is_sure)
+        }
       }
     }
   }
 
   claim is_numbered_below(result, libraries.size)
 
-  var found = Map<Numbered, Size>()
+  var found = Map<Numbered, Tally>()
   for at in 0..waiting.size {
-    invariant every numbers: SpecSet<Size> {
-      every named: SpecSet<Library> {
-        if are_the_same(numbers, named, libraries) {
-          left_waiting(found, numbers)
-            == waiting.entry_list()[..at]
-              .sum(entry => if is_done(entry.key, named) { 0 } else { entry.value })
+    invariant every is_sure: Bool {
+      every numbers: SpecSet<Size> {
+        every named: SpecSet<Library> {
+          if are_the_same(numbers, named, libraries) {
+            left_waiting(found, numbers, is_sure)
+              == waiting.entry_list()[..at]
+                .sum(entry => if is_done(entry.key, named) { 0 } else { entry.value.part(is_sure) })
+          }
         }
       }
     }
@@ -176,7 +257,7 @@ fn by_name(group: Numbered, libraries: Set<Library>) -> Group {
 }
 
 // Returns them in the order of their names.
-fn libraries_in(waiting: Map<Group, Size>) -> Set<Library> {
+fn libraries_in(waiting: Map<Group, Tally>) -> Set<Library> {
   var libraries = Set<Library>()
   for group, _ in waiting { libraries.extend(group) }
   Set.of(libraries.into_list().sorted())
@@ -184,20 +265,20 @@ fn libraries_in(waiting: Map<Group, Size>) -> Set<Library> {
 
 // A group is credited with the projects that wait for all of it, or for just one of its libraries.
 // That's exact for a group of one or two, and may be too low for a larger one.
-fn most_promising(waiting: Map<Numbered, Size>, library_count: Size) -> Numbered? {
+fn most_promising(waiting: Map<Numbered, Tally>, library_count: Size) -> Numbered? {
   claim (result is none) == waiting.is_empty()
 
   var waiting_alone = List.filled(library_count, 0)
   for group, count in waiting {
-    if group is [library] { waiting_alone[library] = count }
+    if group is [library] { waiting_alone[library] = count.total() }
   }
 
   var best: Candidate? = none
   for group, count in waiting {
     frees = if group.size == 1 {
-      count
+      count.total()
     } else {
-      count + group.sum(library => waiting_alone[library])
+      count.total() + group.sum(library => waiting_alone[library])
     }
 
     if best is some(rival) and not beats(group, frees, rival) { continue }
@@ -215,16 +296,22 @@ fn beats(group: Numbered, frees: Size, rival: Candidate) -> Bool {
 }
 
 // Takes the fixed libraries out of every group, and returns the number of projects that are freed.
-fn apply(edit waiting: Map<Numbered, Size>, fixed: Numbered, library_count: Size) -> Size {
+fn apply(edit waiting: Map<Numbered, Tally>, fixed: Numbered, library_count: Size) -> Tally {
   proved require is_numbered_below(waiting, library_count)
 
   claim is_numbered_below(waiting, library_count)
-  claim every later: SpecSet<Size> {
-    left_waiting(waiting, later) == left_waiting(old waiting, later.union(SpecSet.of(fixed)))
+  claim every is_sure: Bool {
+    every later: SpecSet<Size> {
+      left_waiting(waiting, later, is_sure)
+        == left_waiting(old waiting, later.union(SpecSet.of(fixed)), is_sure)
+    }
   }
 
-  claim result
-    == left_waiting(old waiting, SpecSet<Size>()) - left_waiting(waiting, SpecSet<Size>())
+  claim every is_sure: Bool {
+    result.part(is_sure)
+      == left_waiting(old waiting, SpecSet<Size>(), is_sure)
+        - left_waiting(waiting, SpecSet<Size>(), is_sure)
+  }
 
   var is_fixed = List.filled(library_count, false)
   for library in fixed { is_fixed[library] = true }
@@ -235,7 +322,7 @@ fn apply(edit waiting: Map<Numbered, Size>, fixed: Numbered, library_count: Size
     touched.get(key) == if overlap(key, fixed) { waiting.get(key) } else { none }
   }
 
-  var freed = 0
+  var freed = Tally {}
   for group, count in touched {
     // Only the groups that are still to come hold a fixed library.
     invariant every key: Numbered {
@@ -245,10 +332,18 @@ fn apply(edit waiting: Map<Numbered, Size>, fixed: Numbered, library_count: Size
     }
 
     // Once these libraries are fixed, a group waits for the same things as the rest of it does.
-    invariant every later: SpecSet<Size> {
-      if is_done(fixed, later) {
-        left_waiting(waiting, later) == left_waiting(old waiting, later)
+    invariant every is_sure: Bool {
+      every later: SpecSet<Size> {
+        if is_done(fixed, later) {
+          left_waiting(waiting, later, is_sure) == left_waiting(old waiting, later, is_sure)
+        }
       }
+    }
+
+    invariant every is_sure: Bool {
+      freed.part(is_sure)
+        == left_waiting(old waiting, SpecSet<Size>(), is_sure)
+          - left_waiting(waiting, SpecSet<Size>(), is_sure)
     }
 
     prove overlap(group, fixed) and waiting.get(group) == count
@@ -256,11 +351,14 @@ fn apply(edit waiting: Map<Numbered, Size>, fixed: Numbered, library_count: Size
     rest = group.filter(library => not is_fixed[library])
     prove not overlap(rest, fixed)
     prove not is_done(group, SpecSet<Size>()) and is_done(rest, SpecSet<Size>()) == rest.is_empty()
-    if rest.is_empty() { freed += count } else { add_waiting(edit waiting, rest, count) }
+    if rest.is_empty() { freed.add(count) } else { add_waiting(edit waiting, rest, count) }
   }
 
-  prove every later: SpecSet<Size> {
-    left_waiting(waiting, later) == left_waiting(waiting, later.union(SpecSet.of(fixed)))
+  prove every is_sure: Bool {
+    every later: SpecSet<Size> {
+      left_waiting(waiting, later, is_sure)
+        == left_waiting(waiting, later.union(SpecSet.of(fixed)), is_sure)
+    }
   } by {
     same_left(waiting, later, later.union(SpecSet.of(fixed)))
   }
@@ -272,11 +370,13 @@ spec fn overlap(a: Numbered, b: Numbered) -> Bool {
   any library in a { b.has(library) }
 }
 
-fn remove_waiting(edit waiting: Map<Numbered, Size>, group: Numbered) {
-  claim every fixed: SpecSet<Size> {
-    left_waiting(waiting, fixed)
-      == left_waiting(old waiting, fixed)
-        - (if is_done(group, fixed) { 0 } else { (old waiting).get(group) else 0 })
+fn remove_waiting(edit waiting: Map<Numbered, Tally>, group: Numbered) {
+  claim every is_sure: Bool {
+    every fixed: SpecSet<Size> {
+      left_waiting(waiting, fixed, is_sure)
+        == left_waiting(old waiting, fixed, is_sure)
+          - (if is_done(group, fixed) { 0 } else { (old waiting).get(group)?.part(is_sure) else 0 })
+    }
   }
 
   claim every key: Numbered {

@@ -1,9 +1,16 @@
 type Sample = csv | http | json | log | xml
 
-fn waiting_for(groups: [Group]) -> Map<Group, Size> {
-  var waiting = Map<Group, Size>()
-  for group in groups { waiting.get_or_insert(group, 0) += 1 }
+fn waiting_for(sure: [Group], unsure: [Group]) -> Map<Group, Tally> {
+  var waiting = Map<Group, Tally>()
+  for group in sure { waiting.get_or_insert(group, Tally {}).sure += 1 }
+  for group in unsure { waiting.get_or_insert(group, Tally {}).unsure += 1 }
   waiting
+}
+
+fn groups_of(needs: [Set<Sample>]) -> List<Group> {
+  needs
+    .filter(need => not need.is_empty())
+    .map(need => need.map(sample => Library(sample.name)).sorted())
 }
 
 fn freed_by(groups: [Group], fixed: [Library]) -> Int {
@@ -13,30 +20,39 @@ fn freed_by(groups: [Group], fixed: [Library]) -> Int {
 expect plan(Map(), 9).is_empty()
 
 test "two libraries that only help together come before one that helps a little" {
-  waiting = Map<Group, Size>.of_pairs([(["log"], 2), (["http", "json"], 9), (["json", "xml"], 1)])
+  waiting = Map<Group, Tally>.of_pairs([
+    (["log"], Tally { sure: 2 }),
+    (["http", "json"], Tally { sure: 9 }),
+    (["json", "xml"], Tally { sure: 1 }),
+  ])
   expect plan(waiting, 9) == [
-    Fix { libraries: ["http", "json"], frees: 9, still_waiting: 3 },
-    Fix { libraries: ["log"], frees: 2, still_waiting: 1 },
-    Fix { libraries: ["xml"], frees: 1, still_waiting: 0 },
+    Fix { libraries: ["http", "json"], freed: Tally { sure: 9 }, still_waiting: 3 },
+    Fix { libraries: ["log"], freed: Tally { sure: 2 }, still_waiting: 1 },
+    Fix { libraries: ["xml"], freed: Tally { sure: 1 }, still_waiting: 0 },
   ]
   expect plan(waiting, 1).size == 1
 }
 
-test "each fix frees what it says, and no library or pair does better" (needs: List<Set<Sample>>) {
-  groups: List<Group> = needs
-    .filter(need => not need.is_empty())
-    .map(need => need.map(sample => Library(sample.name)).sorted())
+test "each fix frees what it says, and no library or pair does better" (
+  sure_needs: List<Set<Sample>>,
+  unsure_needs: List<Set<Sample>>,
+) {
+  sure = groups_of(sure_needs)
+  unsure = groups_of(unsure_needs)
+  groups = sure + unsure
+  fixes = plan(waiting_for(sure, unsure), 9)
   libraries = Sample.all.map(sample => Library(sample.name))
   var fixed = List<Library>()
-  for fix in plan(waiting_for(groups), 9) {
+  for fix in fixes {
     before = freed_by(groups, fixed)
-    expect fix.frees == freed_by(groups, fixed + fix.libraries) - before
-    expect fix.frees > 0 and not fix.libraries.any(library => fixed.has(library))
+    expect fix.freed.total() == freed_by(groups, fixed + fix.libraries) - before
+    expect fix.freed.sure == freed_by(sure, fixed + fix.libraries) - freed_by(sure, fixed)
+    expect fix.freed.total() > 0 and not fix.libraries.any(library => fixed.has(library))
     for a in libraries {
       for b in libraries {
         rival_size = if a == b { 1 } else { 2 }
         rival_frees = freed_by(groups, fixed + [a, b]) - before
-        expect fix.frees * rival_size >= rival_frees * fix.libraries.size
+        expect fix.freed.total() * rival_size >= rival_frees * fix.libraries.size
       }
     }
 
@@ -44,5 +60,9 @@ test "each fix frees what it says, and no library or pair does better" (needs: L
   }
 
   expect freed_by(groups, fixed) == groups.size
-  expect plan(waiting_for(groups.reversed()), 9) == plan(waiting_for(groups), 9)
+  expect plan(waiting_for(sure.reversed(), unsure.reversed()), 9) == fixes
+
+  // The steps don't depend on which projects are sure.
+  expect plan(waiting_for(groups, []), 9).map(fix => fix.libraries)
+    == fixes.map(fix => fix.libraries)
 }

@@ -277,7 +277,8 @@ test "a project waits for the libraries of all its configurations" {
   with_server(() => {
     expect report_as("linux", ["goto IN json"]) == "OK uses=1"
     expect report_as("windows", ["goto IN winapi"]) == "OK uses=2"
-    expect ask("FIXES goto") == "OK rows=1\nfix=json,winapi frees=1 still_waiting=0 features=goto"
+    expect ask("FIXES goto")
+      == "OK rows=1\nfix=json,winapi frees=1 may_free=0 still_waiting=0 features=goto"
   })
 }
 
@@ -514,10 +515,11 @@ test "a library fix only frees an active project that has nothing else in its wa
     expect report(3, build, ["goto IN json", "octal IN xml"]) == "OK uses=2"
     expect ask("FIXES") == """
       OK rows=2
-      fix=json frees=1 still_waiting=1 features=goto,octal
-      fix=xml frees=1 still_waiting=0 features=octal
+      fix=json frees=1 may_free=0 still_waiting=1 features=goto,octal
+      fix=xml frees=1 may_free=0 still_waiting=0 features=octal
       """
-    expect ask("FIXES goto") == "OK rows=1\nfix=json frees=3 still_waiting=0 features=goto"
+    expect ask("FIXES goto")
+      == "OK rows=1\nfix=json frees=3 may_free=0 still_waiting=0 features=goto"
     expect ask("FIXES tabs") == "OK rows=0"
   })
 }

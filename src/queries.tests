@@ -205,6 +205,7 @@ test "the counts in each answer agree with the whole history of reports" (sample
       after = model_broken(histories, features, unfixed, today)
       frees = whole_before - model_broken(seen_whole, features, unfixed, today)
       expect field(row, "frees") == "{frees}"
+      expect field(row, "may_free") == "{before - after - frees}"
       expect field(row, "still_waiting") == "{after - beyond_fixing}"
 
       libraries = Place.all.filter(place => field(row, "fix").split(',').has(place.name))
@@ -275,7 +276,7 @@ test "FIXES stops after 100 steps, and still counts the projects that are left" 
 
   rows = List.filled_by(
     100,
-    i => "\nfix=lib{i.zero_pad(3)} frees=1 still_waiting={101 - i} features=goto",
+    i => "\nfix=lib{i.zero_pad(3)} frees=1 may_free=0 still_waiting={101 - i} features=goto",
   )
   expect answer(saved, :fixes([]), goto_and_octal(), 0) == "OK rows=100{rows.join("")}"
 }
@@ -285,7 +286,7 @@ test "a step of FIXES with two libraries names the features of both" {
   octal_in_xml = Use { feature: "octal", source: :library("xml") }
   record_nightly(edit saved, project: 1, day: 0, uses: [goto_in("json"), octal_in_xml])
   expect answer(saved, :fixes([]), goto_and_octal(), 0)
-    == "OK rows=1\nfix=json,xml frees=1 still_waiting=0 features=goto,octal"
+    == "OK rows=1\nfix=json,xml frees=1 may_free=0 still_waiting=0 features=goto,octal"
 }
 
 test "a tie in FIXES goes to fewer libraries, and then to the first by name" {
@@ -320,23 +321,4 @@ test "of two complete builds that disagree and give no names, only the later is 
   record_nightly(edit saved, project: 1, day: 0, uses: [own("octal")])
   expect field(answer(saved, :breaks(["goto"]), goto_and_octal(), 0), "broken") == "0"
   expect field(answer(saved, :breaks(["octal"]), goto_and_octal(), 0), "broken") == "1"
-}
-
-// ## Today's answer to an open question in NOTES.md
-
-test "FIXES judges a project that has had no complete build by the uses that are known" {
-  var saved = State.new()
-  build = build_of(Sample {
-    who: :ann,
-    gap: :same_day,
-    major: 1,
-    extent: :partial,
-    trigger: :manual,
-    target: :unnamed,
-    uses: [(:goto, :json)],
-  })
-
-  _ = saved.record(state.project_id("ann"), build, 0, goto_and_octal())
-  expect answer(saved, :fixes([]), goto_and_octal(), 0)
-    == "OK rows=1\nfix=json frees=1 still_waiting=0 features=goto"
 }

@@ -73,7 +73,8 @@ def population():
 
 
 def report(client, number, uses, configuration=""):
-    lines = [f"BUILD {number:032x} 2.0.0 complete manual {configuration}"]
+    extent = "partial" if number % 2 else "complete"
+    lines = [f"BUILD {number:032x} 2.0.0 {extent} manual {configuration}"]
     for feature, library in uses:
         lines.append(f"USE {feature} IN {library}" if library else f"USE {feature}")
     assert client.send("\n".join(lines + ["END"])) == [{"uses": str(len(uses))}]
@@ -123,7 +124,9 @@ def check_queries(projects):
     fixes = maintainer.ask("FIXES")
     fixed = {library for fix in fixes for library in fix["fix"].split(",")}
     assert len(fixes) == 100
-    assert sum(int(fix["frees"]) for fix in fixes) == all_broken - broken(projects, FEATURES, fixed)
+    for count, among in [("frees", projects[::2]), ("may_free", projects[1::2])]:
+        freed = broken(among, FEATURES) - broken(among, FEATURES, fixed)
+        assert sum(int(fix[count]) for fix in fixes) == freed
 
 
 def check_data_is_private():
