@@ -90,10 +90,11 @@ The proofs take the store's word for how its tables and changes work. They don't
 **Reports**
 - A project's id is the SHA-256 hash of its whole token. Recording a build gives that id one row, and touches no other.
 - A report is only saved once its `END` has been read, with just the uses that its lines gave, and it's only acknowledged once the store has taken it. Parsing each line, and that the store survives a crash, are only tested.
-- Recording succeeds unless the project would have over 2,000 uses, in which case no row changes. A report can also be refused before that, for its size or the quota, or by a failing disk. That a valid one gets past those is only tested.
-- A report that costs no quota can only change its project by dropping a use or moving a date forward, and its cost is checked in the change that saves it. That the cost is then taken from the quota, and that an unchanged project isn't written again, are only tested.
-- The saved row has all of the build's uses. A use is never dropped by a partial build, or by a compiler older than the first that's listed for its feature. A complete build by a new enough compiler drops the listed features' uses that it doesn't report. When a complete build drops an unlisted feature is only tested.
-- An automated build doesn't extend a project's time as active if it changes no use, or if the same build has done so before, with fewer than 256 builds in between. A manual build makes the project active for 90 days, and so does a new automated one that changes its uses. Which builds count as the same, and reading the day from the clock, are only tested.
+- Recording succeeds unless the project would have over 2,000 uses, or uses in over 16 named configurations, in which case no row changes. A report can also be refused before that, for its size or the quota, or by a failing disk. That a valid one gets past those is only tested.
+- A report that costs no quota can only change its project by dropping a use from a configuration or moving a date forward, and its cost is checked in the change that saves it. That the cost is then taken from the quota, and that an unchanged project isn't written again, are only tested.
+- The saved row has all of the build's uses. A use is never dropped by a partial build, or by a compiler older than the first that's listed for its feature. A complete build by a new enough compiler drops the listed features' uses that it doesn't report, from its own configuration and the unnamed one. When a complete build drops an unlisted feature is only tested.
+- A project's uses are just those that some configuration has. A use that was reported in a named configuration stays until a complete build of that same one. Configurations are told apart by 128 bits of their names' SHA-256 hashes, and getting from a name to its hash is only tested.
+- An automated build doesn't extend a project's time as active if it changes no use, or if the same build has done so before, with fewer than 256 builds in between. Nor does one that repeats the project's last build, under the same name or a new one. A manual build makes the project active for 90 days, and so does a new automated one that changes its uses. Which builds count as the same, and reading the day from the clock, are only tested.
 
 **Answers**
 - A question's names select just those features, or all if there are none. They're refused exactly when one is unlisted.
@@ -105,7 +106,7 @@ These stop at the functions that count. That each question passes them the right
 
 **Privacy**
 - No question is answered until a token has passed the login check on that connection. That only maintainers' tokens pass it is only tested.
-- The count in a report's reply, its refusal for too many uses and its cost in quota don't depend on any other project. This says nothing of timing, or of a quota that's shared by one address.
+- The count in a report's reply, its refusal for too many uses or configurations and its cost in quota don't depend on any other project. This says nothing of timing, or of a quota that's shared by one address.
 
 ## What's only checked or tested
 The store checks on every change that no project is forgotten.
