@@ -283,11 +283,7 @@ proof fn uses_of_merge(merged: Project, before: Project, build: Build, catalog: 
       or (before.uses.has(use) and not before.would_report(build, use.feature, catalog))
       or before.has_under_another_name(use, build.configuration))
 
-  prove if build.uses.has(use) { merged.holders_of(use).has(build.configuration) }
-
   if merged.holders_of(use).first() is some(holder) { prove merged.holders_of(use).has(holder) }
-  if before.holders_of(use).first() is some(holder) { prove before.holders_of(use).has(holder) }
-  prove every holder in before.holders_of(use) { before.holders_of(use).has(holder) }
 }
 
 fn Project.merge_uses(edit self, build: Build, catalog: Catalog) {
