@@ -1,5 +1,4 @@
 // What's known about one project, and how a build changes that.
-import arrays
 import sha256
 import server/store
 import ./catalog { Catalog, Removals }
@@ -40,7 +39,9 @@ pub type Configuration = unnamed | named([u8; 16])
 // stands for the name, which keeps rows small.
 pub fn configuration_named(name: ConfigurationName) -> Configuration {
   hash = sha256.sha256(name)
-  :named(arrays.filled_by(at => hash[at]))
+  var short = [u8(0); 16]
+  for at in 0..short.size { short[at] = hash[at] }
+  :named(short)
 }
 
 pub data Build {
