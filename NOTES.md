@@ -20,7 +20,7 @@
 - Uses of unlisted features are saved, and count as soon as the feature is listed. Until then, one is only dropped by a complete build whose compiler is as new as any that the project has used, in any configuration.
 - A question that names an unlisted feature is refused, and a feature that's named twice counts once.
 - A report that would take a project past its limit of uses or of configurations is refused whole. It may still count against the quota.
-- A report that adds no project and no use is taken even from an address that's over its quota, unless the project has already built that day and the report raises its newest compiler, or its newest for a complete build. That costs as much as one use. A restart resets the quotas.
+- A report that adds no project, and no use to its configuration, is taken even from an address that's over its quota, unless the project has already built that day and the report raises its newest compiler, or its newest for a complete build. That costs as much as one use. A restart resets the quotas.
 - Libraries are told apart by name alone, and names are case-sensitive. Tokens aren't.
 - In `ORDER`, a tie goes to the first feature by name. In `FIXES`, it goes to fewer libraries, and then by name.
 - A request has 30 seconds to arrive, and a connection that's silent for a minute is closed.

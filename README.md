@@ -81,7 +81,7 @@ A refusal is `ERR reason`, and closes the connection. src/refusal.stet explains 
 - A report that has over 2,000 uses, or would leave its project with that many, gets `ERR too_many_uses`. Maintainers aren't told: such a project is missing from every count, even `unsure`, or keeps its old uses until it goes dormant. If it's yours, report your smaller libraries under one shared name to get it counted.
 - Reports are anonymous, so they can't be verified. Someone who makes up tokens can sway the counts, and someone who has a project's token can report as that project.
 - There's no TLS. Behind a proxy that adds it, all clients share the proxy's quota.
-- All projects are held in memory. In one run, 500,000 small ones took 560 MB, came in at 18,000 a second, and the slowest question took about 4 s. Reports are still taken during a question. With 300,000 projects of about 100 uses each, it took 3.4 GB, and `FIXES` took 32 s and 1.8 GB more.
+- All projects are held in memory. In one run, 500,000 small ones took 560 MB, came in at 18,000 a second, and the slowest question took about 4 s. Reports are still taken during a question. With 300,000 projects of about 100 uses each, it took 3.4 GB, and `FIXES` took 32 s and 1.8 GB more. Those gave no names, and a use takes more room once a named configuration has it: the largest project takes 0.5 MB on disk with no names, and 2.1 MB with 16.
 - Set `STET_MEMORY`, or the container's limit, to three times what the projects take. The log warns when they take half of it. At three quarters, reports that add data get `ERR try_later`, and most questions have their connection reset with no reply.
 
 ## What's proved
