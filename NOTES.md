@@ -2,7 +2,7 @@
 
 ## Rules that must always hold
 1. My project counts once, however often it builds, and however many configurations it has.
-2. Only a complete build can show that my project has stopped using a feature.
+2. Only a complete build can show that my project has stopped using a feature, and only if its compiler is new enough to report that feature.
 3. The number broken by a set of removals counts each affected project exactly once.
 4. A job that repeats the same build doesn't make a project look alive, even under a new configuration's name.
 5. A library fix is only said to free my project if nothing else in it would still break, and it has had a complete build by a compiler that reports all of the question's features.
