@@ -282,6 +282,47 @@ test "a project waits for the libraries of all its configurations" {
   })
 }
 
+test "each version of a library is a use of its own, which a build adds or drops" {
+  with_server(() => {
+    expect report(1, "2.1.0 partial manual", ["goto IN json", "goto IN json 1.2.0"]) == "OK uses=2"
+    expect report_as("linux", ["goto IN json 1.2.0"]) == "OK uses=1"
+    expect report_as("windows", ["goto IN json 1.3.0"]) == "OK uses=2"
+
+    power_loss()
+    start([])
+    expect ask("FIXES") == "OK rows=1\nfix=json frees=1 may_free=0 still_waiting=0 features=goto"
+    expect report_as("linux", ["goto IN json 1.3.0"]) == "OK uses=1"
+    expect report_as("linux", ["goto IN json 1.3"]) == "ERR bad_version"
+  })
+}
+
+test "a nightly job that only picks up other versions of its libraries is repetition" {
+  with_server(() => {
+    expect report(1, "2.1.0 complete manual", ["goto IN json"]) == "OK uses=1"
+    for minor in 1..=3 {
+      move_clock(day * 30)
+      expect report(1, "2.1.0 complete automated", ["goto IN json 1.{minor}.0"]) == "OK uses=1"
+    }
+
+    expect ask("SUMMARY") == "OK active=0 repeating=1 dormant=0"
+  })
+}
+
+test "nightly jobs that disagree are still the same jobs with other versions" {
+  with_server(() => {
+    for minor in 1..=3 {
+      for library in ["json", "xml"] {
+        uses = List.filled_by(minor, patch => "goto IN {library} 1.{minor}.{patch}")
+        expect report(1, "2.1.0 complete automated", uses.map(use => use[..])) == "OK uses={minor}"
+      }
+
+      move_clock(day * 30)
+    }
+
+    expect ask("SUMMARY") == "OK active=0 repeating=1 dormant=0"
+  })
+}
+
 test "a token is the same in capitals" {
   with_server(() => {
     expect send("a", "BUILD {"ab".repeat(16)} 2.0.0 partial manual\nUSE goto\nEND") == "OK uses=1"
@@ -397,6 +438,14 @@ test "a project can't have too many uses, from one report or from several" {
     expect report(1, "2.0.0 partial manual", ["octal"]) == "ERR too_many_uses"
     expect report(1, "2.0.0 partial manual", []) == "OK uses=2000"
     expect report(1, "2.0.0 complete manual", ["octal"]) == "OK uses=1"
+  })
+}
+
+test "each version of a library counts toward the limit of uses" {
+  with_server(() => {
+    uses = List.filled_by(2_000, i => "goto IN json 1.{i}.0")
+    expect report(1, "2.0.0 complete manual", uses.map(use => use[..])) == "OK uses=2000"
+    expect report(1, "2.0.0 partial manual", ["goto IN json"]) == "ERR too_many_uses"
   })
 }
 
@@ -719,6 +768,17 @@ test "a use costs quota once in each configuration" {
     expect report(1, "2.1.0 partial manual", ["goto"]) == "OK uses=2"
     expect report_as("linux", []) == "OK uses=1"
     expect report_as("linux", ["goto"]) == "ERR over_quota"
+  })
+}
+
+test "a use costs quota once at each version" {
+  with_server(() => {
+    start_with_quota_left(1, ["goto IN json"])
+    for _ in 0..2 {
+      expect report(1, "2.0.0 partial manual", ["goto IN json 1.2.0"]) == "OK uses=2"
+    }
+
+    expect report(1, "2.0.0 complete manual", ["goto IN json 1.3.0"]) == "ERR over_quota"
   })
 }
 

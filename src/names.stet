@@ -12,7 +12,7 @@ fn is_name(text: Str, max_size: Int) -> Bool {
     )
 }
 
-// A compiler's version.
+// A compiler's or a library's version.
 pub data Version { major: u32, minor: u32, patch: u32 }
 pub Version is Ordered
 

@@ -24,7 +24,29 @@ pub fn day_of(moment: Moment) -> Day { Day(moment.seconds().floor_div(24 * 60 * 
 expect day_of(Moment.from_seconds(86_399)) == 0 and day_of(Moment.from_seconds(86_400)) == 1
 
 pub type Source = own | library(Library)
-pub data Use { feature: Feature, source: Source }
+
+// `version` is the library's, or none if that's unknown or the use is the project's own.
+pub data Use { feature: Feature, source: Source, version: Version? = none }
+
+// Signs of life go by these, since a nightly job can pick up other versions with nobody's help.
+fn without_versions(uses: Set<Use>) -> Set<(Feature, Source)> {
+  Set.of(uses.map(use => (use.feature, use.source)))
+}
+
+// Whether these have the same features in the same places, at whatever versions.
+pub spec fn are_alike(a: Set<Use>, b: Set<Use>) -> Bool {
+  (every use in a { has_like(b, use) }) and (every use in b { has_like(a, use) })
+}
+
+spec fn has_like(uses: Set<Use>, use: Use) -> Bool {
+  any other in uses { other.feature == use.feature and other.source == use.source }
+}
+
+fn only_versions_differ(a: Set<Use>, b: Set<Use>) -> Bool {
+  claim result == are_alike(a, b)
+
+  a == b or without_versions(a) == without_versions(b)
+}
 
 // A complete build compiled the whole project and all of its libraries.
 pub type Extent = complete | partial
@@ -56,8 +78,8 @@ fn Build.complete_compiler(self) -> Version? {
   if @extent is :complete { @compiler } else { none }
 }
 
-// Stands for the uses that a build reported, in whatever order. It leaves out the compiler, since
-// a job that's moved to a newer one is still the same job.
+// Stands for the uses that a build reported, in whatever order. It leaves out the compiler and the
+// libraries' versions, since a job that's moved to newer ones is still the same job.
 pub type Digest = [u8; 32]
 
 pub fn Build.digest(self) -> Digest {
@@ -66,7 +88,7 @@ pub fn Build.digest(self) -> Digest {
     :library(library) => "{use.feature} {library}\n"
   })
 
-  sha256.sha256(lines.sorted().join(""))
+  sha256.sha256(Set.of(lines).into_list().sorted().join(""))
 }
 
 pub type Project {
@@ -215,7 +237,7 @@ pub fn Project.after(self, build: Build, today: Day, catalog: Catalog) -> Projec
 
   // Automated repetition never makes a project active, and any other build does.
   claim if build.trigger is :automated
-      and (result.uses == @uses or @counted_jobs.has(build.digest())) {
+      and (are_alike(result.uses, @uses) or @counted_jobs.has(build.digest())) {
     result.last_active == @last_active and result.counted_jobs == @counted_jobs
   } else {
     result.standing(today) is :active and result.last_active >= today
@@ -242,7 +264,10 @@ pub fn Project.after(self, build: Build, today: Day, catalog: Catalog) -> Projec
 
   merged.merge_uses(build, catalog)
   if build.trigger is :automated {
-    if merged.uses == @uses or @counted_jobs.has(build.digest()) { return merged }
+    if only_versions_differ(merged.uses, @uses) or @counted_jobs.has(build.digest()) {
+      return merged
+    }
+
     merged.counted_jobs.truncate(max_jobs - 1)
     merged.counted_jobs.insert(0, build.digest())
   }
@@ -320,7 +345,7 @@ fn Project.merge_uses(edit self, build: Build, catalog: Catalog) {
 }
 
 // Whatever was known before, an automated rerun of a build is no sign of life, whether it has the
-// same name or a new one.
+// same name or a new one, and whichever versions of its libraries it picks up.
 pub proof fn a_rerun_is_repetition(
   project: Project,
   build: Build,
@@ -336,8 +361,10 @@ pub proof fn a_rerun_is_repetition(
     ..build,
     trigger: :automated,
     configuration: rerun.configuration,
+    uses: rerun.uses,
   })
 
+  require are_alike(rerun.uses, build.uses)
   require rerun.configuration == build.configuration
     or every use in once.uses { not once.holders_of(use).has(rerun.configuration) }
 
@@ -349,7 +376,7 @@ pub proof fn a_rerun_is_repetition(
       or once.has_under_another_name(use, rerun.configuration)
   }
 
-  prove if once.after(rerun, later, catalog) returns twice { twice.uses == once.uses }
+  prove if once.after(rerun, later, catalog) returns twice { are_alike(twice.uses, once.uses) }
 }
 
 // However many jobs take turns, within the limit, and whatever they undo of each other's changes,

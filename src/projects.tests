@@ -8,12 +8,15 @@ fn nightly(uses: [Use]) -> Build {
 fn goto_in(library: Str) -> Use { Use { feature: "goto", source: :library(library) } }
 
 // Digests are saved, so they can't change. The value is from Python's hashlib.
-test "a build's digest depends on its uses, and not on their order or its compiler" {
+test "a build's digest depends on its uses, and not on their order or any version" {
   var uses: List<Use> = [
     Use { feature: "octal", source: :own },
     goto_in("json"),
     Use { feature: "goto", source: :own },
   ]
+  versioned = Use { ..goto_in("json"), version: Version { major: 1, minor: 2, patch: 0 } }
+  if each(false, true) { uses.push(versioned) }
+  if each(false, true) { uses[1] = versioned }
   if each(false, true) { uses.reverse() }
 
   compiler = Version { major: each(1, 2), minor: 0, patch: 0 }

@@ -1,6 +1,6 @@
 // Parses the lines that clients send. README.md describes them.
 import codec
-import ./names { ConfigurationName, Feature, Library }
+import ./names { ConfigurationName, Feature, Library, Version }
 import ./projects { Build, Configuration, Extent, Trigger, Use }
 import ./refusal { Refusal }
 import ./state { ProjectId }
@@ -27,7 +27,7 @@ pub fn parse_request(line: [u8]) -> Request {
     ["BUILD", token, version, extent, trigger, ..] if words.size <= 6 => :report(
       parse_token(token),
       Build {
-        compiler: names.parse_version(version) else fail Refusal.bad_version,
+        compiler: parse_version(version),
         extent: Extent.from_name(extent) else fail Refusal.bad_request,
         trigger: Trigger.from_name(trigger) else fail Refusal.bad_request,
         configuration: parse_configuration(words.get(5)),
@@ -51,6 +51,11 @@ pub fn parse_report_line(line: [u8]) -> ReportLine {
     ["USE", feature] => :use(Use { feature: parse_feature(feature), source: :own })
     ["USE", feature, "IN", library] =>
       :use(Use { feature: parse_feature(feature), source: :library(parse_library(library)) })
+    ["USE", feature, "IN", library, version] => :use(Use {
+      feature: parse_feature(feature),
+      source: :library(parse_library(library)),
+      version: parse_version(version),
+    })
     ["END"] => :end
     else => fail Refusal.bad_request
   }
@@ -84,3 +89,4 @@ fn parse_count(word: Str) -> Size {
 fn parse_features(words: [Str]) -> List<Feature> { words.map(parse_feature) }
 fn parse_feature(word: Str) -> Feature { Feature.of(word) else fail Refusal.bad_name }
 fn parse_library(word: Str) -> Library { Library.of(word) else fail Refusal.bad_name }
+fn parse_version(word: Str) -> Version { names.parse_version(word) else fail Refusal.bad_version }

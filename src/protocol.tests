@@ -38,5 +38,16 @@ test "a configuration's name is optional, and follows the rules for a feature's"
 expect parse_report_line("USE GoTo IN JSON")
   == :use(Use { feature: "GoTo", source: :library("JSON") })
 
+test "only a library's use can have a version, which is written as a compiler's is" {
+  expect parse_report_line("USE goto IN json 1.02.3") is :use(use)
+    and use.version == Version { major: 1, minor: 2, patch: 3 }
+  expect parse_report_line(
+    "USE goto IN json {each("1.3", "1.2.3-rc", "unknown")}"
+  ) fails :bad_version
+  expect parse_report_line(
+    each("USE goto 1.2.3", "USE goto IN json 1.2.3 1.2.4")
+  ) fails :bad_request
+}
+
 expect parse_request([0xff]) fails :bad_request
 expect parse_request("BEST {Int.max_value()}") fails :bad_count

@@ -14,6 +14,20 @@ table Gap  | days: Int {
   season   | 89
 }
 
+// A library's versions, from the oldest.
+table Pin | text: Str | series: Str {
+  unknown | "unknown" | "none"
+  v0_3_0  | "0.3.0"   | "0.3"
+  v0_3_1  | "0.3.1"   | "0.3"
+  v0_4_0  | "0.4.0"   | "0.4"
+  v1_2_0  | "1.2.0"   | "1"
+  v1_9_0  | "1.9.0"   | "1"
+  v1_10_0 | "1.10.0"  | "1"
+  v2_0_0  | "2.0.0"   | "2"
+}
+
+data Seen { feature: Old, place: Place, pin: Pin }
+
 data Sample {
   who: Who,
   gap: Gap,
@@ -21,7 +35,12 @@ data Sample {
   extent: Extent,
   trigger: Trigger,
   target: Target,
-  uses: List<(Old, Place)>,
+  lines: List<Seen>,
+}
+
+// A project's own code has no version.
+fn Sample.uses(self) -> List<Seen> {
+  @lines.map(use => Seen { ..use, pin: if use.place is :own { :unknown } else { use.pin } })
 }
 
 data Dated { day: Int, sample: Sample }
@@ -38,32 +57,33 @@ fn rules_out(sample: Sample, feature: Old) -> Bool {
 }
 
 // The latest report that says anything about a configuration's use decides.
-fn is_used_on(history: [Dated], target: Target, feature: Old, place: Place) -> Bool {
-  latest = history.last_where(it => if it.sample.uses.has((feature, place)) {
+fn is_used_on(history: [Dated], target: Target, use: Seen) -> Bool {
+  latest = history.last_where(it => if it.sample.uses().has(use) {
     it.sample.target == target
   } else {
-    rules_out(it.sample, feature) and (it.sample.target == target or target is :unnamed)
+    rules_out(it.sample, use.feature) and (it.sample.target == target or target is :unnamed)
   }) else return false
 
-  latest.sample.uses.has((feature, place))
+  latest.sample.uses().has(use)
 }
 
-fn is_used(history: [Dated], feature: Old, place: Place) -> Bool {
-  Target.all.any(target => is_used_on(history, target, feature, place))
+fn uses_after(history: [Dated]) -> List<Seen> {
+  reported = Set.of(history.flat_map(it => it.sample.uses())).keys()
+  reported.filter(use => Target.all.any(target => is_used_on(history, target, use)))
 }
 
 fn uses_any(history: [Dated], features: [Old], places: [Place]) -> Bool {
-  features.any(feature => places.any(place => is_used(history, feature, place)))
+  uses_after(history).any(use => features.has(use.feature) and places.has(use.place))
 }
 
+fn unpinned(uses: [Seen]) -> Set<Seen> { Set.of(uses.map(use => Seen { ..use, pin: :unknown })) }
+
 fn is_news(history: [Dated], at: Int) -> Bool {
-  at == 0 or Old.all.any(feature => Place.all.any(place => {
-    is_used(history[..at], feature, place) != is_used(history[..at + 1], feature, place)
-  }))
+  at == 0 or unpinned(uses_after(history[..at])) != unpinned(uses_after(history[..at + 1]))
 }
 
 fn is_same_job(a: Sample, b: Sample) -> Bool {
-  a.trigger is :automated and b.trigger is :automated and Set.of(a.uses) == Set.of(b.uses)
+  a.trigger is :automated and b.trigger is :automated and unpinned(a.uses()) == unpinned(b.uses())
 }
 
 fn is_sign_of_life(history: [Dated], at: Int) -> Bool {
@@ -128,9 +148,10 @@ fn old_features() -> Catalog {
 }
 
 fn build_of(sample: Sample) -> Build {
-  uses = sample.uses.map(((feature, place)) => Use {
-    feature: feature.name,
-    source: if place is :own { :own } else { :library(place.name) },
+  uses = sample.uses().map(use => Use {
+    feature: use.feature.name,
+    source: if use.place is :own { :own } else { :library(use.place.name) },
+    version: names.parse_version(use.pin.text),
   })
 
   compiler = names.Version { major: sample.major, minor: 0, patch: 0 }
@@ -170,8 +191,7 @@ test "the counts in each answer agree with the whole history of reports" (sample
     use_count = saved.record(state.project_id(sample.who.name), build_of(sample), today, listed)
     edit history = histories[Int(sample.who)]
     history.push(Dated { day: today, sample })
-    expect use_count
-      == Old.all.sum(feature => Place.all.count(place => is_used(history, feature, place)))
+    expect use_count == uses_after(history).size
   }
 
   for row in answer(saved, :features, listed, today).lines()[1..] {
@@ -229,6 +249,27 @@ test "no set of nightly jobs keeps a project active" (earlier: List<Sample>, job
   }
 
   expect field(answer(saved, :summary, listed, 91), "active") == "0"
+}
+
+test "versions change no answer that goes by a library's name" (samples: List<Sample>) {
+  listed = old_features()
+  var pinned = State.new(), plain = State.new(), today: Day = 0
+  for sample in samples {
+    today += Day(sample.gap.days)
+    id = state.project_id(sample.who.name)
+    _ = pinned.record(id, build_of(sample), today, listed)
+    _ = plain.record(
+      id,
+      build_of(Sample { ..sample, lines: unpinned(sample.lines).keys() }),
+      today,
+      listed,
+    )
+
+    questions: List<Query> = [:summary, :features, :order([]), :best(2, []), :fixes([])]
+    for question in questions {
+      expect answer(pinned, question, listed, today) == answer(plain, question, listed, today)
+    }
+  }
 }
 
 // ## Cases that the samples seldom reach

@@ -98,7 +98,8 @@ pub fn State.record(edit self, id: ProjectId, build: Build, today: Day, catalog:
   claim if succeeds and @projects.row(id) is some(saved) {
     if build.trigger is :automated
         and (old @projects).row(id) is some(earlier)
-        and (saved.uses == earlier.uses or earlier.counted_jobs.has(build.digest())) {
+        and (projects.are_alike(saved.uses, earlier.uses)
+          or earlier.counted_jobs.has(build.digest())) {
       saved.last_active == earlier.last_active
     } else {
       saved.standing(today) is :active
