@@ -296,6 +296,24 @@ test "each version of a library is a use of its own, which a build adds or drops
   })
 }
 
+// A data folder from the last release without versions, less its padding. In it, project 1 uses
+// goto in json, and project 2's `linux` configuration uses octal in xml.
+const before_versions = embed "before_versions/"
+
+fn start_on_data_without_versions() {
+  for (name, contents) in before_versions { scenarios.write_file("old/{name}", contents) }
+  start(["--listen", "127.0.0.1:8090", "--features", "features.json", "--data", "old"])
+}
+
+test "uses that were saved before there were versions have an unknown one, and keep their names" {
+  with_server(() => {
+    start_on_data_without_versions()
+    expect report(1, "2.1.0 partial manual", ["goto IN json"]) == "OK uses=1"
+    expect report(2, "2.1.0 complete manual", ["octal IN xml 1.0.0"]) == "OK uses=2"
+    expect report(2, "2.1.0 complete manual linux", ["octal IN xml 1.0.0"]) == "OK uses=1"
+  })
+}
+
 test "a nightly job that only picks up other versions of its libraries is repetition" {
   with_server(() => {
     expect report(1, "2.1.0 complete manual", ["goto IN json"]) == "OK uses=1"
