@@ -60,6 +60,7 @@ Send `LOGIN token` first. Where a question takes features and you name none, it'
 | `BEST n features…` | The n of these that break the fewest projects together. Among 20 or fewer, it tries every set and says `search=exact`. Among more, it says `search=approximate`, and is never worse than the start of `ORDER`. |
 | `FIXES features…` | Up to 100 steps, each with libraries that should stop using these features, and how many more projects that `frees` or `may_free`. Libraries that only help together share a step. The steps go by the sum of the two, and no library or pair would have a larger sum for each library fixed. |
 | `UNLISTED` | The 100 most used features that are reported but not listed. Look here for a misspelling. |
+| `VERSIONS library features…` | Up to 100 versions of the library in which active projects use any of these features, as in `version=1.2.0 projects=3` or `version=unknown projects=1`. The most projects come first, then the newest version, with unknown as the oldest. The questions above go by a library's name alone. |
 
 | Count | Projects |
 |-|-|

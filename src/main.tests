@@ -127,6 +127,7 @@ test "only a connection that has logged in can ask" {
       "BEST 1",
       "FIXES",
       "UNLISTED",
+      "VERSIONS json",
       "LOGIN {token(1)}\nSUMMARY",
     ] {
       reply = write_bytes("stranger", "{request}\n", 5s)
@@ -632,6 +633,34 @@ test "a feature that isn't listed is shown apart, and counts once it's listed" {
     start([])
     expect ask("UNLISTED") == "OK rows=1\nfeature=eval projects=1"
     expect ask("BREAKS macros") == "OK broken=2 own=1 library_only=1 unsure=0 repeating=0"
+  })
+}
+
+// Sends a complete, manual build, and checks that the project then has just these uses.
+fn report_whole(project: Int, uses: [Str]) {
+  expect report(project, "2.1.0 complete manual", uses) == "OK uses={uses.size}"
+}
+
+test "VERSIONS counts a project once for each version of the library that it uses" {
+  with_server(() => {
+    expect report_as("linux", ["goto IN json 1.2.0"]) == "OK uses=1"
+    expect report_as("windows", ["goto IN json 1.10.0"]) == "OK uses=2"
+    report_whole(2, ["goto IN json 1.2.0", "octal IN json 1.2.0"])
+    report_whole(3, ["octal IN json 1.9.0"])
+    report_whole(4, ["goto IN json"])
+    expect ask("VERSIONS json") == """
+      OK rows=4
+      version=1.2.0 projects=2
+      version=1.10.0 projects=1
+      version=1.9.0 projects=1
+      version=unknown projects=1
+      """
+    expect ask("VERSIONS json octal")
+      == "OK rows=2\nversion=1.9.0 projects=1\nversion=1.2.0 projects=1"
+    expect ask("VERSIONS Json") == "OK rows=0"
+    expect ask("VERSIONS json goto eval") == "ERR not_listed"
+    expect ask("VERSIONS json,xml") == "ERR bad_name"
+    expect ask("VERSIONS") == "ERR bad_request"
   })
 }
 

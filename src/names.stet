@@ -16,6 +16,8 @@ fn is_name(text: Str, max_size: Int) -> Bool {
 pub data Version { major: u32, minor: u32, patch: u32 }
 pub Version is Ordered
 
+pub fn Version.text(self) -> Text { "{@major}.{@minor}.{@patch}" }
+
 pub fn parse_version(text: Str) -> Version? {
   [major, minor, patch] = text.split('.').list() else return none
   Version {

@@ -18,6 +18,7 @@ pub type Query =
   | order(List<Feature>)
   | best(count: Size, among: List<Feature>)
   | fixes(List<Feature>)
+  | versions(Library, List<Feature>)
 
 pub type ReportLine = use(Use) | end
 
@@ -38,6 +39,8 @@ pub fn parse_request(line: [u8]) -> Request {
     ["SUMMARY"] => :query(:summary)
     ["FEATURES"] => :query(:features)
     ["UNLISTED"] => :query(:unlisted)
+    ["VERSIONS", library, ..] =>
+      :query(:versions(parse_library(library), parse_features(words[2..])))
     ["BREAKS", ..] => :query(:breaks(parse_features(words[1..])))
     ["ORDER", ..] => :query(:order(parse_features(words[1..])))
     ["BEST", count, ..] => :query(:best(parse_count(count), parse_features(words[2..])))

@@ -1,9 +1,9 @@
 // Words the replies to maintainers' questions. Nothing here waits or changes the data.
 import ./backlogs { Backlog }
 import ./best_set
-import ./catalog { Catalog, FeatureId }
+import ./catalog { Catalog, FeatureId, Removals }
 import ./library_fixes
-import ./names { Feature }
+import ./names { Feature, Library, Version }
 import ./projects { Day }
 import ./protocol { Query }
 import ./refusal { Refusal }
@@ -19,6 +19,10 @@ pub fn answer(state: State, query: Query, catalog: Catalog, today: Day) -> Text 
     :summary => summary(state, today)
     :features => each_feature(survey.of(state, catalog, today), catalog)
     :unlisted => unlisted(state, catalog, today)
+    :versions(library, features) => {
+      removals = catalog.removals(chosen(features, catalog))
+      versions(state, library, removals, catalog, today)
+    }
     :breaks(features) => {
       removals = catalog.removals(chosen(features, catalog))
       "OK {describe(survey.impact(survey.of(state, catalog, today), removals))}"
@@ -94,6 +98,46 @@ fn unlisted(state: State, catalog: Catalog, today: Day) -> Text {
   ranked = users.entry_list().sorted_by(entry => (-entry.value, entry.key[..]))
   listing(ranked.first_items(max_rows).map(entry => "feature={entry.key} projects={entry.value}"))
 }
+
+fn versions(
+  state: State,
+  library: Library,
+  removals: Removals,
+  catalog: Catalog,
+  today: Day,
+) -> Text {
+  var users = Map<Version?, Int>()
+  for row in state.projects.all() {
+    project = row.value()
+    if project.standing(today) is not :active { continue }
+
+    var used = Set<Version?>()
+    for use in project.uses {
+      if use.source is :library(name)
+          and name == library
+          and catalog.id_of(use.feature) is some(id)
+          and removals.has(id) {
+        used.add(use.version)
+      }
+    }
+
+    for version in used { users.increment(version) }
+  }
+
+  var ranked = users.entry_list()
+  ranked.sort_with((a, b) => if a.value == b.value {
+    is_newer(a.key, b.key)
+  } else {
+    a.value > b.value
+  })
+
+  listing(ranked.first_items(max_rows).map(entry => {
+    "version={entry.key?.text() else "unknown"} projects={entry.value}"
+  }))
+}
+
+// An unknown version counts as the oldest.
+fn is_newer(a: Version?, b: Version?) -> Bool { (a else return false) > (b else return true) }
 
 // Each row counts the projects that are broken by its step and those before it.
 fn order(exposures: [Exposure], candidates: [FeatureId], catalog: Catalog) -> Text {

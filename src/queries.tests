@@ -141,6 +141,30 @@ fn model_in_the_way(
   features.filter(feature => helped.any(history => uses_any(history, [feature], libraries)))
 }
 
+fn model_versions(
+  histories: [List<Dated>],
+  library: Place,
+  features: [Old],
+  today: Int,
+) -> List<Text> {
+  active =
+    histories.filter(history => is_active(history, today)).map(history => uses_after(history))
+  var rows = List<Text>()
+  for count in reverse 1..=active.size {
+    for pin in Pin.all.reversed() {
+      users = active.count(uses => features.any(feature => uses.has(Seen {
+        feature,
+        place: library,
+        pin,
+      })))
+
+      if users == count { rows.push("version={pin.text} projects={count}") }
+    }
+  }
+
+  rows
+}
+
 // ## The comparison
 
 fn old_features() -> Catalog {
@@ -202,6 +226,9 @@ test "the counts in each answer agree with the whole history of reports" (sample
   for features in removals {
     named = features.map(feature => Feature(feature.name))
     expect answer(saved, :breaks(named), listed, today) == model_breaks(histories, features, today)
+
+    expect answer(saved, :versions("json", named), listed, today)
+      == listing(model_versions(histories, :json, features, today))
 
     var removed = List<Old>()
     for row in answer(saved, :order(named), listed, today).lines()[1..] {
@@ -307,6 +334,19 @@ test "UNLISTED gives the 100 most used features, and a tie goes to the first by 
   tied = List.filled_by(99, i => "\nfeature=f{i.zero_pad(3)} projects=1").join("")
   expect answer(saved, :unlisted, goto_and_octal(), 0)
     == "OK rows=100\nfeature=f101 projects=2{tied}"
+}
+
+test "VERSIONS gives the 100 most used, and leaves out features that aren't listed" {
+  var saved = State.new()
+  uses =
+    List.filled_by(102, i => Use { ..goto_in("json"), version: names.parse_version("1.{i}.0") })
+  record_nightly(edit saved, project: 1, day: 0, uses: uses + [goto_in("json")])
+  record_nightly(edit saved, project: 2, day: 0, uses: [goto_in("json")])
+  record_nightly(edit saved, project: 3, day: 0, uses: [Use { ..uses[0], feature: "macros" }])
+
+  tied = List.filled_by(99, i => "\nversion=1.{101 - i}.0 projects=1").join("")
+  expect answer(saved, :versions("json", []), goto_and_octal(), 0)
+    == "OK rows=100\nversion=unknown projects=2{tied}"
 }
 
 test "FIXES stops after 100 steps, and still counts the projects that are left" {
