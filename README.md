@@ -73,9 +73,19 @@ Send `LOGIN token` first. Where a question takes features and you name none, it'
 | `may_free` | The same, but with no such build, so they may have uses that nobody has reported. |
 | `still_waiting` | Active ones of either kind that would still break after this step, but only inside their libraries. |
 
-A refusal is `ERR reason`, and closes the connection. src/refusal.stet explains the reasons, apart from `too_long`, which is for a line. After `ERR try_later` or no reply, a report may or may not have been saved, and can be sent again.
+A refusal is `ERR reason`, and closes the connection. src/refusal.stet explains the reasons, apart from `too_long`, which is for a line. After `ERR try_later` or no reply, a report, `FIXED` or `UNFIXED` may or may not have been saved, and can be sent again.
+
+## Recording a release
+    FIXED library version features…
+    UNFIXED library version features…
+
+Both need a login and at least one feature. Once the change is on disk, they reply `OK records=n`, with the number now kept.
+- A **series** is the versions with the same first number, or the same first two if the first is 0.
+- `FIXED` records that the library is free of each feature from that version on, within that series. There's one record for each library, series and feature, and a later `FIXED` replaces it. The features have to be listed, but nobody need have reported the library.
+- `UNFIXED` withdraws any records of those features, listed or not, in that library and series.
 
 ## Limits
+- There can be 10,000 records. A `FIXED` that would leave more is refused whole, with `ERR too_many_records`.
 - The list can have 256 features, and a project 2,000 uses. One address may add 20,000 projects and uses an hour, which `--hourly-quota` changes. A use counts against that in each configuration that it's new to.
 - A project may have uses in 16 named configurations, and one that has no uses takes no room. A report that would leave it with more is refused whole, with `ERR too_many_configurations`, or `ERR too_many_uses` if it breaks both limits.
 - Configurations don't expire. Retire one by a complete build of that name with no uses, from the project's newest compiler.

@@ -9,6 +9,7 @@ import server/listener
 import server/saved_state
 import ./catalog
 import ./queries
+import ./releases
 import ./state { database }
 import ./talk
 
@@ -16,6 +17,8 @@ import ./talk
 claim never uses queries.answer except [talk.handle_connection]
 claim never uses talk.save_report except [talk.respond]
 claim never uses state.State.record except [talk.save_report]
+claim never uses talk.save_change except [talk.handle_connection]
+claim never uses releases.Releases.apply except [talk.save_change]
 
 data Options is cli.Cli {
   listen: net.Address,  // where builds and maintainers connect

@@ -128,6 +128,9 @@ test "only a connection that has logged in can ask" {
       "FIXES",
       "UNLISTED",
       "VERSIONS json",
+      "FIXED json 1.4.0 goto",
+      "FIXED json 1.4.0 eval",
+      "UNFIXED json 1.2.0 octal",
       "LOGIN {token(1)}\nSUMMARY",
     ] {
       reply = write_bytes("stranger", "{request}\n", 5s)
@@ -661,6 +664,59 @@ test "VERSIONS counts a project once for each version of the library that it use
     expect ask("VERSIONS json goto eval") == "ERR not_listed"
     expect ask("VERSIONS json,xml") == "ERR bad_name"
     expect ask("VERSIONS") == "ERR bad_request"
+  })
+}
+
+test "there's one record for each library, series and feature" {
+  with_server(() => {
+    for (request, reply) in [
+      ("FIXED json 1.4.0 octal goto goto", "OK records=2"),
+      ("FIXED json 1.2.0 octal", "OK records=2"),
+      ("FIXED json 2.0.0 goto eval", "ERR not_listed"),
+      ("UNFIXED json 2.0.0 goto eval", "OK records=2"),
+      ("UNFIXED json 1.0.0 goto", "OK records=1"),
+      ("FIXED Json 1.2.0 octal", "OK records=2"),
+      ("FIXED json 0.0.1 octal", "OK records=3"),
+      ("FIXED json 0.1.0 octal", "OK records=4"),
+      ("FIXED json 0.1.7 octal", "OK records=4"),
+      ("FIXED json 1.4.0", "ERR bad_request"),
+      ("UNFIXED json 1.4.0", "ERR bad_request"),
+      ("FIXED json 1.4 goto", "ERR bad_version"),
+      ("UNFIXED json,xml 1.4.0 goto", "ERR bad_name"),
+      ("UNFIXED json 0.2.0 octal", "OK records=4"),
+    ] {
+      expect ask(request) == reply
+    }
+  })
+}
+
+test "whatever fails, a release is saved whole or not at all, and an acknowledged one is kept" {
+  with_server(() => {
+    expect ask("FIXED json 1.4.0 tabs") == "OK records=1"
+    expect send("ann", "LOGIN {secret}") == "OK"
+    reply = simulate(() => send("ann", "FIXED json 1.4.0 goto octal"))
+
+    power_loss()
+    start([])
+    kept = ask("UNFIXED json 1.4.0 tabs")
+    expect kept == "OK records=2" or (kept == "OK records=0" and reply != "OK records=3")
+  })
+}
+
+test "releases and reports that arrive at once are all kept" {
+  with_server(() => {
+    for name in ["ann", "bo"] { expect send(name, "LOGIN {secret}") == "OK" }
+    (first, second, _) = simulate(
+      only: [],
+      () => tasks.all(
+        () => send("ann", "FIXED json 1.4.0 goto octal"),
+        () => send("bo", "FIXED json 1.5.0 goto tabs"),
+        () => report_whole(1, ["goto IN json 1.2.0"]),
+      ),
+    )
+
+    expect [first, second].sorted() == ["OK records=2", "OK records=3"]
+    expect ask("BREAKS") == "OK broken=1 own=0 library_only=1 unsure=0 repeating=0"
   })
 }
 

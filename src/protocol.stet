@@ -3,12 +3,13 @@ import codec
 import ./names { ConfigurationName, Feature, Library, Version }
 import ./projects { Build, Configuration, Extent, Trigger, Use }
 import ./refusal { Refusal }
+import ./releases { Change, Release }
 import ./state { ProjectId }
 
 const token_bytes = 16
 
 // A report's build has no uses yet. They follow on lines of their own.
-pub type Request = report(ProjectId, Build) | login(token: Text) | query(Query)
+pub type Request = report(ProjectId, Build) | login(token: Text) | query(Query) | change(Change)
 
 pub type Query =
   | summary
@@ -36,6 +37,10 @@ pub fn parse_request(line: [u8]) -> Request {
       },
     )
     ["LOGIN", token] => :login(token)
+    ["FIXED", library, version, _, ..] =>
+      :change(:fixed(parse_release(library, version, words[3..])))
+    ["UNFIXED", library, version, _, ..] =>
+      :change(:unfixed(parse_release(library, version, words[3..])))
     ["SUMMARY"] => :query(:summary)
     ["FEATURES"] => :query(:features)
     ["UNLISTED"] => :query(:unlisted)
@@ -82,6 +87,14 @@ fn parse_token(word: Str) -> ProjectId {
 fn parse_configuration(word: Str?) -> Configuration {
   name = word else return :unnamed
   projects.configuration_named(ConfigurationName.of(name) else fail Refusal.bad_name)
+}
+
+fn parse_release(library: Str, version: Str, features: [Str]) -> Release {
+  Release {
+    library: parse_library(library),
+    version: parse_version(version),
+    features: Set.of(parse_features(features)),
+  }
 }
 
 fn parse_count(word: Str) -> Size {

@@ -1,10 +1,11 @@
-// The saved data: one row for each project.
+// The saved data: one row for each project, and the releases that maintainers have recorded.
 import sha256
 import server/saved_state
 import server/store
 import ./catalog { Catalog }
 import ./projects { Build, Day, Project }
 import ./refusal { Refusal }
+import ./releases { Releases }
 
 // The hash of a project's token. The token itself isn't kept, so a copy of the data doesn't let
 // anyone report as that project.
@@ -17,7 +18,11 @@ pub fn project_id(token: [u8]) -> ProjectId {
   sha256.sha256(token)
 }
 
-pub type State { pub readonly projects: store.Table<ProjectId, Project> = store.Table() }
+pub type State {
+  pub readonly projects: store.Table<ProjectId, Project> = store.Table(),
+  pub releases: Releases = Releases.new(),
+}
+
 pub State is store.Tables
 
 pub fn State.new() -> State { State {} }

@@ -1,4 +1,4 @@
-// Handles one connection. A report gets its reply only once it's safely on disk.
+// Handles one connection. A report or a release gets its reply only once it's safely on disk.
 import cores
 import error
 import net
@@ -13,6 +13,7 @@ import ./projects { Build, Use }
 import ./protocol { Query }
 import ./queries
 import ./refusal { Refusal }
+import ./releases { Change }
 import ./state { database, ProjectId }
 
 const max_report_line_size = 256
@@ -36,6 +37,9 @@ pub fn handle_connection(edit connection: listener.Connection, config: Config) {
   // No question is answered until this connection has given a maintainer's token.
   claim before queries.answer(_, _, _, _) { auth_throttle.verify_token_text returned :valid(_) }
 
+  // Nor is any release recorded or withdrawn.
+  claim before save_change(_, _, _) { auth_throttle.verify_token_text returned :valid(_) }
+
   var maintainer: Maintainer? = none
   loop {
     // A login lasts from one request to the next only through this variable.
@@ -47,7 +51,7 @@ pub fn handle_connection(edit connection: listener.Connection, config: Config) {
         listener.EndReason(reason) => fail reason
         Refusal(reason) => return connection.send("ERR {reason.name}\n")
         error.Error(failure) => {
-          Log.line("can't save a report: {failure}")
+          Log.line("can't save a report or a release: {failure}")
           return connection.send("ERR try_later\n")
         }
       }
@@ -80,6 +84,17 @@ fn respond(
     after protocol.parse_request(_) returned :report(_, _) { save_report returned _ }
   }
 
+  // Nor is a change to the releases, and the one that's saved is the one that was sent.
+  claim if succeeds {
+    after protocol.parse_request(_) returned :change(_) { save_change returned _ }
+  }
+
+  claim before save_change(_, change, _) {
+    any protocol.parse_request(_) returned request {
+      request is :change(sent) and identical(sent, change)
+    }
+  }
+
   match protocol.parse_request(connection.read_line(max_request_size)) {
     :report(id, header) => {
       build = Build { ..header, uses: read_uses(edit connection) }
@@ -94,10 +109,11 @@ fn respond(
       connection.flush()  // Earlier replies shouldn't wait for a long query.
       answer(asker, query, config.catalog)
     }
+    :change(change) => save_change(maintainer else fail Refusal.denied, change, config.catalog)
   }
 }
 
-// Only `log_in` makes one, and every query takes one.
+// Only `log_in` makes one, and every query or change to the releases takes one.
 type Maintainer {}
 
 fn log_in(socket: net.Conn, token: Str, config: Config) -> Maintainer {
@@ -113,6 +129,18 @@ fn answer(_asker: Maintainer, query: Query, catalog: Catalog) -> Text {
   snapshot = database.state()
   today = projects.day_of(Clock.now())
   cores.compute(() => queries.answer(snapshot, query, catalog, today)) else fail Refusal.try_later
+}
+
+fn save_change(_by: Maintainer, change: Change, catalog: Catalog) -> Text {
+  claim if succeeds { saved_state.Database.change returned _ }
+  claim if succeeds { releases.Releases.apply returned _ }
+  claim before releases.Releases.apply(_, applied, listed) {
+    identical(applied, change) and identical(listed, catalog)
+  }
+
+  record_count =
+    database.change(rules.no_caller(), (state, _) => state.releases.apply(change, catalog))
+  "OK records={record_count}"
 }
 
 // Reads up to the report's END. Without it, a complete build that was cut off would seem to have

@@ -1,0 +1,79 @@
+// The library releases that maintainers have recorded as free of outdated features.
+import server/store
+import ./catalog { Catalog }
+import ./names { Feature, Library, Version }
+import ./refusal { Refusal }
+
+const max_records = 10_000
+
+// The versions that a project can be expected to upgrade within. Only 0.x has a `minor` of its own.
+pub data Series { major: u32, minor: u32 }
+pub Series is Ordered
+
+pub fn series_of(version: Version) -> Series {
+  Series { major: version.major, minor: if version.major == 0 { version.minor } else { 0 } }
+}
+
+pub type RecordKey = (Library, Series, Feature)
+
+// Each record has the version from which a series of a library is free of a feature.
+pub type Releases { pub readonly records: store.Table<RecordKey, Version> = store.Table() }
+pub Releases is store.Tables
+
+pub fn Releases.new() -> Releases { Releases {} }
+
+pub data Release { library: Library, version: Version, features: Set<Feature> }
+
+fn Release.key_for(self, feature: Feature) -> RecordKey { (@library, series_of(@version), feature) }
+
+spec fn Release.is_about(self, key: RecordKey) -> Bool {
+  key.0 == @library and key.1 == series_of(@version) and @features.has(key.2)
+}
+
+pub type Change = fixed(Release) | unfixed(Release)
+
+// Returns the number of records that are then kept.
+pub fn Releases.apply(edit self, change: Change, catalog: Catalog) -> Size {
+  claim if succeeds { result == @records.size() } else { identical(self, old self) }
+
+  // A change replaces or withdraws the records that it names, and touches no other.
+  claim if succeeds {
+    every key: RecordKey {
+      @records.row(key) == match change {
+        :fixed(release) if release.is_about(key) => some(release.version)
+        :unfixed(release) if release.is_about(key) => none
+        else => (old @records).row(key)
+      }
+    }
+  }
+
+  claim match change {
+    :fixed(release) => if any feature in release.features {
+      catalog.first_compiler(feature) is none
+    } {
+      fails :not_listed
+    } else if old @size_with(release) > 10_000 {
+      fails :too_many_records
+    } else {
+      succeeds and result == old @size_with(release)
+    }
+    :unfixed(_) => succeeds
+  }
+
+  match change {
+    :fixed(release) => {
+      if release.features.any(feature => catalog.id_of(feature) is none) { fail Refusal.not_listed }
+      if @size_with(release) > max_records { fail Refusal.too_many_records }
+      for feature in release.features { @records.put(release.key_for(feature), release.version) }
+    }
+    :unfixed(release) => for feature in release.features {
+      @records.remove(release.key_for(feature))
+    }
+  }
+
+  @records.size()
+}
+
+fn Releases.size_with(self, release: Release) -> Int {
+  @records.size() + release.features.count(feature => not @records.has(release.key_for(feature)))
+}
