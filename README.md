@@ -61,6 +61,7 @@ Send `LOGIN token` first. Where a question takes features and you name none, it'
 | `FIXES features…` | Up to 100 steps, each with libraries that should stop using these features, and how many more projects that `frees` or `may_free`. Libraries that only help together share a step. The steps go by the sum of the two, and no library or pair would have a larger sum for each library fixed. |
 | `UNLISTED` | The 100 most used features that are reported but not listed. Look here for a misspelling. |
 | `VERSIONS library features…` | Up to 100 versions of the library in which active projects use any of these features, as in `version=1.2.0 projects=3` or `version=unknown projects=1`. The most projects come first, then the newest version, with unknown as the oldest. The questions above go by a library's name alone. |
+| `RELEASES` | Every record of a release, even if its feature is no longer listed, by library, version and feature, as in `library=json from=1.4.0 feature=goto behind=2 contradicted=1`. |
 
 | Count | Projects |
 |-|-|
@@ -72,6 +73,8 @@ Send `LOGIN token` first. Where a question takes features and you name none, it'
 | `frees` | Active ones that this step of `FIXES` leaves with no use that would break, and that have had a complete build by a compiler that reports all of the question's features. |
 | `may_free` | The same, but with no such build, so they may have uses that nobody has reported. |
 | `still_waiting` | Active ones of either kind that would still break after this step, but only inside their libraries. |
+| `behind` | Active ones with a use that this record covers. |
+| `contradicted` | Active ones that use the record's feature in its library at its version, or a later one in its series. A project can be both this and `behind`. |
 
 A refusal is `ERR reason`, and closes the connection. src/refusal.stet explains the reasons, apart from `too_long`, which is for a line. After `ERR try_later` or no reply, a report, `FIXED` or `UNFIXED` may or may not have been saved, and can be sent again.
 
@@ -83,6 +86,7 @@ Both need a login and at least one feature. Once the change is on disk, they rep
 - A **series** is the versions with the same first number, or the same first two if the first is 0.
 - `FIXED` records that the library is free of each feature from that version on, within that series. There's one record for each library, series and feature, and a later `FIXED` replaces it. The features have to be listed, but nobody need have reported the library.
 - `UNFIXED` withdraws any records of those features, listed or not, in that library and series.
+- A record **covers** a use of its feature in its library at an older version of the same series. An unknown version is never covered. A contradicted record still covers older versions, since anyone can send a report.
 
 ## Limits
 - There can be 10,000 records. A `FIXED` that would leave more is refused whole, with `ERR too_many_records`.

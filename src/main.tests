@@ -128,6 +128,7 @@ test "only a connection that has logged in can ask" {
       "FIXES",
       "UNLISTED",
       "VERSIONS json",
+      "RELEASES",
       "FIXED json 1.4.0 goto",
       "FIXED json 1.4.0 eval",
       "UNFIXED json 1.2.0 octal",
@@ -673,6 +674,11 @@ test "there's one record for each library, series and feature" {
       ("FIXED json 1.4.0 octal goto goto", "OK records=2"),
       ("FIXED json 1.2.0 octal", "OK records=2"),
       ("FIXED json 2.0.0 goto eval", "ERR not_listed"),
+      (
+        "RELEASES",
+        "OK rows=2\nlibrary=json from=1.2.0 feature=octal behind=0 contradicted=0\n"
+          + "library=json from=1.4.0 feature=goto behind=0 contradicted=0",
+      ),
       ("UNFIXED json 2.0.0 goto eval", "OK records=2"),
       ("UNFIXED json 1.0.0 goto", "OK records=1"),
       ("FIXED Json 1.2.0 octal", "OK records=2"),
@@ -687,6 +693,22 @@ test "there's one record for each library, series and feature" {
     ] {
       expect ask(request) == reply
     }
+  })
+}
+
+test "a record outlasts its feature's place in the list, and can still be withdrawn" {
+  with_server(() => {
+    report_whole(1, ["goto IN json 1.2.0", "goto IN json 1.3.0", "goto IN json 1.4.0"])
+    expect ask("FIXED json 1.4.0 goto") == "OK records=1"
+
+    send_sigterm()
+    scenarios.write_file("features.json", `{"octal": "1.0.0"}`)
+    start([])
+    expect ask("RELEASES")
+      == "OK rows=1\nlibrary=json from=1.4.0 feature=goto behind=1 contradicted=1"
+    expect ask("FIXED json 1.5.0 goto") == "ERR not_listed"
+    expect ask("UNFIXED json 1.0.0 goto") == "OK records=0"
+    expect ask("RELEASES") == "OK rows=0"
   })
 }
 

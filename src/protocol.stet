@@ -15,6 +15,7 @@ pub type Query =
   | summary
   | features
   | unlisted
+  | releases
   | breaks(List<Feature>)
   | order(List<Feature>)
   | best(count: Size, among: List<Feature>)
@@ -44,6 +45,7 @@ pub fn parse_request(line: [u8]) -> Request {
     ["SUMMARY"] => :query(:summary)
     ["FEATURES"] => :query(:features)
     ["UNLISTED"] => :query(:unlisted)
+    ["RELEASES"] => :query(:releases)
     ["VERSIONS", library, ..] =>
       :query(:versions(parse_library(library), parse_features(words[2..])))
     ["BREAKS", ..] => :query(:breaks(parse_features(words[1..])))

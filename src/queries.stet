@@ -7,6 +7,7 @@ import ./names { Feature, Library, Version }
 import ./projects { Day }
 import ./protocol { Query }
 import ./refusal { Refusal }
+import ./releases { RecordKey }
 import ./removal_order
 import ./state { State }
 import ./survey { Exposure, Impact }
@@ -19,6 +20,7 @@ pub fn answer(state: State, query: Query, catalog: Catalog, today: Day) -> Text 
     :summary => summary(state, today)
     :features => each_feature(survey.of(state, catalog, today), catalog)
     :unlisted => unlisted(state, catalog, today)
+    :releases => each_record(state, today)
     :versions(library, features) => {
       removals = catalog.removals(chosen(features, catalog))
       versions(state, library, removals, catalog, today)
@@ -97,6 +99,30 @@ fn unlisted(state: State, catalog: Catalog, today: Day) -> Text {
 
   ranked = users.entry_list().sorted_by(entry => (-entry.value, entry.key[..]))
   listing(ranked.first_items(max_rows).map(entry => "feature={entry.key} projects={entry.value}"))
+}
+
+fn each_record(state: State, today: Day) -> Text {
+  var behind = Map<RecordKey, Int>(), contradicted = Map<RecordKey, Int>()
+  for row in state.projects.all() {
+    project = row.value()
+    if project.standing(today) is not :active { continue }
+    for relation in Set.of(project.uses.map(use => state.releases.relation_of(use))) {
+      match relation {
+        :covered_by(key) => behind.increment(key)
+        :contradicts(key) => contradicted.increment(key)
+        :unrelated => {}
+      }
+    }
+  }
+
+  records = state.releases.records.all()
+    .to_list()
+    .sorted_by((((library, _, feature), from)) => (library[..], from, feature[..]))
+  listing(records.map(((key, from)) => {
+    (library, _, feature) = key
+    "library={library} from={from.text()} feature={feature} behind={behind.get(key) else 0} "
+      + "contradicted={contradicted.get(key) else 0}"
+  }))
 }
 
 fn versions(

@@ -1,5 +1,6 @@
 // Compares the replies with a model that keeps every report, and works each answer out from them.
 import ./projects { Build, Configuration, Extent, Trigger, Use }
+import ./releases { Change, Release }
 
 type Who = ann | bo | cy
 type Old = goto | octal | tabs
@@ -42,6 +43,12 @@ data Sample {
 fn Sample.uses(self) -> List<Seen> {
   @lines.map(use => Seen { ..use, pin: if use.place is :own { :unknown } else { use.pin } })
 }
+
+type Known = Pin where it is not :unknown
+type Dependency = Place where it is not :own
+
+// A maintainer's FIXED or UNFIXED.
+data Notice { is_fixed: Bool, library: Dependency, pin: Known, features: List<Old> }
 
 data Dated { day: Int, sample: Sample }
 
@@ -165,6 +172,44 @@ fn model_versions(
   rows
 }
 
+fn are_in_one_series(a: Seen, b: Seen) -> Bool {
+  a.feature == b.feature and a.place == b.place and a.pin.series == b.pin.series
+}
+
+// Returns the records, in the order of RELEASES. The latest notice about each one decides.
+fn model_records(notices: [Notice]) -> List<Seen> {
+  var records = List<Seen>()
+  for place in Place.all {
+    for pin in Pin.all {
+      for feature in Old.all {
+        latest = notices.last_where(
+          it => it.library == place and it.pin.series == pin.series and it.features.has(feature)
+        ) else continue
+        if latest.is_fixed and latest.pin == pin { records.push(Seen { feature, place, pin }) }
+      }
+    }
+  }
+
+  records
+}
+
+fn covers(record: Seen, use: Seen) -> Bool {
+  are_in_one_series(record, use) and Int(use.pin) < Int(record.pin)
+}
+
+fn model_releases(histories: [List<Dated>], records: [Seen], today: Int) -> List<Text> {
+  active =
+    histories.filter(history => is_active(history, today)).map(history => uses_after(history))
+  records.map(record => {
+    behind = active.count(uses => uses.any(use => covers(record, use)))
+    contradicted = active.count(
+      uses => uses.any(use => are_in_one_series(record, use) and Int(use.pin) >= Int(record.pin))
+    )
+    "library={record.place.name} from={record.pin.text} feature={record.feature.name} "
+      + "behind={behind} contradicted={contradicted}"
+  })
+}
+
 // ## The comparison
 
 fn old_features() -> Catalog {
@@ -194,6 +239,16 @@ fn build_of(sample: Sample) -> Build {
   }
 }
 
+fn change_of(notice: Notice) -> Change {
+  release = Release {
+    library: notice.library.name,
+    version: names.parse_version(notice.pin.text) else panic("it's known"),
+    features: Set.of(notice.features.map(feature => Feature(feature.name))),
+  }
+
+  if notice.is_fixed { :fixed(release) } else { :unfixed(release) }
+}
+
 fn field(row: Str, name: Str) -> Str {
   row.words().filter_map(word => word.strip_prefix("{name}=")).first() else panic("no such field")
 }
@@ -207,7 +262,10 @@ fn counts_in(row: Str) -> Text {
   "OK {counts.map(name => "{name}={field(row, name)}").join(" ")}"
 }
 
-test "the counts in each answer agree with the whole history of reports" (samples: List<Sample>) {
+test "the counts in each answer agree with the whole history of reports" (
+  samples: List<Sample>,
+  notices: List<Notice>,
+) {
   listed = old_features()
   var saved = State.new(), histories = List.filled(Who.all.size, List<Dated>()), today: Day = 0
   for sample in samples {
@@ -217,6 +275,14 @@ test "the counts in each answer agree with the whole history of reports" (sample
     history.push(Dated { day: today, sample })
     expect use_count == uses_after(history).size
   }
+
+  for at, notice in notices {
+    expect saved.releases.apply(change_of(notice), listed) == model_records(notices[..at + 1]).size
+  }
+
+  records = model_records(notices)
+  expect answer(saved, :releases, listed, today)
+    == listing(model_releases(histories, records, today))
 
   for row in answer(saved, :features, listed, today).lines()[1..] {
     expect counts_in(row) == model_breaks(histories, features_in(row, "feature"), today)

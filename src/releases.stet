@@ -2,6 +2,7 @@
 import server/store
 import ./catalog { Catalog }
 import ./names { Feature, Library, Version }
+import ./projects { Use }
 import ./refusal { Refusal }
 
 const max_records = 10_000
@@ -76,4 +77,18 @@ pub fn Releases.apply(edit self, change: Change, catalog: Catalog) -> Size {
 
 fn Releases.size_with(self, release: Release) -> Int {
   @records.size() + release.features.count(feature => not @records.has(release.key_for(feature)))
+}
+
+// How a use stands to the record for its library, series and feature.
+pub type Relation =
+  | unrelated               // There's no such record, or its version is unknown.
+  | covered_by(RecordKey)   // It's at an older version than the record's.
+  | contradicts(RecordKey)  // It's at the record's version, or a later one.
+
+pub fn Releases.relation_of(self, use: Use) -> Relation {
+  :library(library) = use.source else return :unrelated
+  version = use.version else return :unrelated
+  key: RecordKey = (library, series_of(version), use.feature)
+  free_from = @records.get(key) else return :unrelated
+  if version < free_from { :covered_by(key) } else { :contradicts(key) }
 }
