@@ -2,7 +2,7 @@
 import ./catalog { Catalog, FeatureId, Removals }
 import ./names { Feature, Library }
 import ./projects { Day, Project }
-import ./state { ProjectId, State }
+import ./state { ProjectId, Projects }
 
 // Libraries that all have to be fixed before a project builds again, in the order of their names.
 pub type Group = List<Library>
@@ -85,11 +85,11 @@ pub spec fn is_done<L: Key>(group: [L], fixed: SpecSet<L>) -> Bool {
   every library in group { fixed.has(library) }
 }
 
-pub fn of(state: State, catalog: Catalog, removals: Removals, today: Day) -> Backlog {
+pub fn of(projects: Projects, catalog: Catalog, removals: Removals, today: Day) -> Backlog {
   // Whichever libraries get fixed, the groups say how many projects still wait.
   claim every is_sure: Bool {
     every fixed: SpecSet<Library> {
-      left_waiting(result.waiting, fixed, is_sure) == state.projects.entries()
+      left_waiting(result.waiting, fixed, is_sure) == projects.entries()
         .count(row => waits_as(row.1, catalog, removals, today, fixed, is_sure))
     }
   }
@@ -98,14 +98,14 @@ pub fn of(state: State, catalog: Catalog, removals: Removals, today: Day) -> Bac
 
   var found = Backlog {}
   spec var seen = SpecSet<ProjectId>()
-  for next in state.projects.all() {
+  for next in projects.all() {
     invariant every id: ProjectId {
-      _rest.rows_left().has(id) == (state.projects.row(id) is not none and not seen.has(id))
+      _rest.rows_left().has(id) == (projects.row(id) is not none and not seen.has(id))
     }
 
     invariant every is_sure: Bool {
       every fixed: SpecSet<Library> {
-        left_waiting(found.waiting, fixed, is_sure) == state.projects.entries().count(
+        left_waiting(found.waiting, fixed, is_sure) == projects.entries().count(
           row => seen.has(row.0) and waits_as(row.1, catalog, removals, today, fixed, is_sure)
         )
       }
@@ -113,10 +113,10 @@ pub fn of(state: State, catalog: Catalog, removals: Removals, today: Day) -> Bac
 
     project = next.value()
     spec id = next.key()
-    prove not seen.has(id) and identical(state.projects.row(id), some(project))
+    prove not seen.has(id) and identical(projects.row(id), some(project))
     prove every is_sure: Bool {
       every fixed: SpecSet<Library> {
-        state.projects.entries().count(
+        projects.entries().count(
           row => seen.with_key(id).has(row.0)
             and waits_as(row.1, catalog, removals, today, fixed, is_sure)
         )
@@ -125,7 +125,7 @@ pub fn of(state: State, catalog: Catalog, removals: Removals, today: Day) -> Bac
       }
     } by {
       count_one_more(
-        state,
+        projects,
         seen,
         id,
         project,
@@ -137,24 +137,23 @@ pub fn of(state: State, catalog: Catalog, removals: Removals, today: Day) -> Bac
     found.add(project, catalog, removals, today)
   }
 
-  prove every row in state.projects.entries() { seen.has(row.0) }
+  prove every row in projects.entries() { seen.has(row.0) }
   found
 }
 
 proof fn count_one_more(
-  state: State,
+  projects: Projects,
   seen: SpecSet<ProjectId>,
   id: ProjectId,
   project: Project,
   counts: fn(Project) -> Bool,
 ) {
-  require not seen.has(id) and identical(state.projects.row(id), some(project))
+  require not seen.has(id) and identical(projects.row(id), some(project))
 
-  claim state.projects.entries().count(row => seen.with_key(id).has(row.0) and counts(row.1))
-    == state.projects.entries().count(row => seen.has(row.0) and counts(row.1))
-      + Int(counts(project))
+  claim projects.entries().count(row => seen.with_key(id).has(row.0) and counts(row.1))
+    == projects.entries().count(row => seen.has(row.0) and counts(row.1)) + Int(counts(project))
 
-  rows = state.projects.entries()
+  rows = projects.entries()
   if rows.find_where(row => row.0 == id) is some(at) {
     prove every i, row in rows { i == at or row.0 != id }
   }

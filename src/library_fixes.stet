@@ -4,7 +4,7 @@ import ./backlogs { add_waiting, breaks, is_done, left_waiting, waits, waits_as,
 import ./catalog { Catalog, Removals }
 import ./names { Feature, Library }
 import ./projects { Day }
-import ./state { State }
+import ./state { Projects }
 
 // `freed` counts the projects in which no known use breaks after this fix, given the fixes before
 // it.
@@ -18,7 +18,7 @@ spec fn fixed_by(fixes: [Fix]) -> SpecSet<Library> {
 // A fix is only said to free a project if nothing else in it would still break. Each counts once,
 // at the step that frees it, and is counted as still waiting until then.
 pub proof fn fixes_free_what_they_say(
-  state: State,
+  projects: Projects,
   catalog: Catalog,
   removals: Removals,
   today: Day,
@@ -26,37 +26,37 @@ pub proof fn fixes_free_what_they_say(
   fixes: List<Fix>,
   at: Size,
 ) {
-  require fixes == plan(backlogs.of(state, catalog, removals, today).waiting, max_steps)
+  require fixes == plan(backlogs.of(projects, catalog, removals, today).waiting, max_steps)
   require at < fixes.size
 
-  claim fixes[at].freed.sure == state.projects.entries().count(row => {
+  claim fixes[at].freed.sure == projects.entries().count(row => {
     row.1.standing(today) is :active
       and row.1.was_seen_whole(removals)
       and breaks(row.1, catalog, removals, fixed_by(fixes[..at]))
       and not breaks(row.1, catalog, removals, fixed_by(fixes[..at + 1]))
   })
 
-  claim fixes[at].freed.unsure == state.projects.entries().count(row => {
+  claim fixes[at].freed.unsure == projects.entries().count(row => {
     row.1.standing(today) is :active
       and not row.1.was_seen_whole(removals)
       and breaks(row.1, catalog, removals, fixed_by(fixes[..at]))
       and not breaks(row.1, catalog, removals, fixed_by(fixes[..at + 1]))
   })
 
-  claim fixes[at].still_waiting == state.projects.entries()
+  claim fixes[at].still_waiting == projects.entries()
     .count(row => waits(row.1, catalog, removals, today, fixed_by(fixes[..at + 1])))
 
   before = fixed_by(fixes[..at])
   after = fixed_by(fixes[..at + 1])
   prove after.has_all(before)
-  count_freed(state, catalog, removals, today, before, after, true)
-  count_freed(state, catalog, removals, today, before, after, false)
-  count_both_kinds(state, catalog, removals, today, after)
+  count_freed(projects, catalog, removals, today, before, after, true)
+  count_freed(projects, catalog, removals, today, before, after, false)
+  count_both_kinds(projects, catalog, removals, today, after)
 }
 
 // The projects that stop waiting are those that stop breaking.
 proof fn count_freed(
-  state: State,
+  projects: Projects,
   catalog: Catalog,
   removals: Removals,
   today: Day,
@@ -66,7 +66,7 @@ proof fn count_freed(
 ) {
   require after.has_all(before)
 
-  spec rows = state.projects.entries()
+  spec rows = projects.entries()
   claim rows.count(row => waits_as(row.1, catalog, removals, today, before, is_sure))
       - rows.count(row => waits_as(row.1, catalog, removals, today, after, is_sure))
     == rows.count(row => {
@@ -78,13 +78,13 @@ proof fn count_freed(
 }
 
 proof fn count_both_kinds(
-  state: State,
+  projects: Projects,
   catalog: Catalog,
   removals: Removals,
   today: Day,
   fixed: SpecSet<Library>,
 ) {
-  spec rows = state.projects.entries()
+  spec rows = projects.entries()
   claim rows.count(row => waits(row.1, catalog, removals, today, fixed))
     == rows.count(row => waits_as(row.1, catalog, removals, today, fixed, true))
       + rows.count(row => waits_as(row.1, catalog, removals, today, fixed, false))

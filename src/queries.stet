@@ -7,9 +7,9 @@ import ./names { Feature, Library, Version }
 import ./projects { Day }
 import ./protocol { Query }
 import ./refusal { Refusal }
-import ./releases { RecordKey }
+import ./releases { RecordKey, Releases }
 import ./removal_order
-import ./state { State }
+import ./state { Projects, State }
 import ./survey { Exposure, Impact }
 
 // The most rows in a reply whose length would otherwise be up to anonymous reports.
@@ -17,30 +17,30 @@ const max_rows = 100
 
 pub fn answer(state: State, query: Query, catalog: Catalog, today: Day) -> Text {
   match query {
-    :summary => summary(state, today)
-    :features => each_feature(survey.of(state, catalog, today), catalog)
-    :unlisted => unlisted(state, catalog, today)
-    :releases => each_record(state, today)
+    :summary => summary(state.projects, today)
+    :features => each_feature(survey.of(state.projects, catalog, today), catalog)
+    :unlisted => unlisted(state.projects, catalog, today)
+    :releases => each_record(state.projects, state.releases, today)
     :versions(library, features) => {
       removals = catalog.removals(chosen(features, catalog))
-      versions(state, library, removals, catalog, today)
+      versions(state.projects, library, removals, catalog, today)
     }
     :breaks(features) => {
       removals = catalog.removals(chosen(features, catalog))
-      "OK {describe(survey.impact(survey.of(state, catalog, today), removals))}"
+      "OK {describe(survey.impact(survey.of(state.projects, catalog, today), removals))}"
     }
     :order(features) => {
       candidates = chosen(features, catalog)
-      order(survey.of(state, catalog, today), candidates, catalog)
+      order(survey.of(state.projects, catalog, today), candidates, catalog)
     }
     :best(count, features) => {
       candidates = chosen(features, catalog)
       if not (1 <= count <= candidates.size) { fail Refusal.bad_count }
-      best(survey.of(state, catalog, today), candidates, count, catalog)
+      best(survey.of(state.projects, catalog, today), candidates, count, catalog)
     }
     :fixes(features) => {
       removals = catalog.removals(chosen(features, catalog))
-      fixes(backlogs.of(state, catalog, removals, today), catalog)
+      fixes(backlogs.of(state.projects, catalog, removals, today), catalog)
     }
   }
 }
@@ -67,9 +67,9 @@ fn chosen(features: [Feature], catalog: Catalog) -> List<FeatureId> {
   ids.sorted()
 }
 
-fn summary(state: State, today: Day) -> Text {
+fn summary(projects: Projects, today: Day) -> Text {
   var active = 0, repeating = 0, dormant = 0
-  for row in state.projects.all() {
+  for row in projects.all() {
     match row.value().standing(today) {
       :active => active += 1
       :repeating => repeating += 1
@@ -87,9 +87,9 @@ fn each_feature(exposures: [Exposure], catalog: Catalog) -> Text {
 }
 
 // A feature that's misspelled in the catalog looks unused. This is where its users show up.
-fn unlisted(state: State, catalog: Catalog, today: Day) -> Text {
+fn unlisted(projects: Projects, catalog: Catalog, today: Day) -> Text {
   var users = Map<Feature, Int>()
-  for row in state.projects.all() {
+  for row in projects.all() {
     project = row.value()
     if project.standing(today) is not :active { continue }
     for feature in Set.of(project.uses.map(use => use.feature)) {
@@ -101,12 +101,12 @@ fn unlisted(state: State, catalog: Catalog, today: Day) -> Text {
   listing(ranked.first_items(max_rows).map(entry => "feature={entry.key} projects={entry.value}"))
 }
 
-fn each_record(state: State, today: Day) -> Text {
+fn each_record(projects: Projects, recorded: Releases, today: Day) -> Text {
   var behind = Map<RecordKey, Int>(), contradicted = Map<RecordKey, Int>()
-  for row in state.projects.all() {
+  for row in projects.all() {
     project = row.value()
     if project.standing(today) is not :active { continue }
-    for relation in Set.of(project.uses.map(use => state.releases.relation_of(use))) {
+    for relation in Set.of(project.uses.map(use => recorded.relation_of(use))) {
       match relation {
         :covered_by(key) => behind.increment(key)
         :contradicts(key) => contradicted.increment(key)
@@ -115,7 +115,7 @@ fn each_record(state: State, today: Day) -> Text {
     }
   }
 
-  records = state.releases.records.all()
+  records = recorded.records.all()
     .to_list()
     .sorted_by((((library, _, feature), from)) => (library[..], from, feature[..]))
   listing(records.map(((key, from)) => {
@@ -126,14 +126,14 @@ fn each_record(state: State, today: Day) -> Text {
 }
 
 fn versions(
-  state: State,
+  projects: Projects,
   library: Library,
   removals: Removals,
   catalog: Catalog,
   today: Day,
 ) -> Text {
   var users = Map<Version?, Int>()
-  for row in state.projects.all() {
+  for row in projects.all() {
     project = row.value()
     if project.standing(today) is not :active { continue }
 

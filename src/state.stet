@@ -18,8 +18,10 @@ pub fn project_id(token: [u8]) -> ProjectId {
   sha256.sha256(token)
 }
 
+pub type Projects = store.Table<ProjectId, Project>
+
 pub type State {
-  pub readonly projects: store.Table<ProjectId, Project> = store.Table(),
+  pub readonly projects: Projects = store.Table(),
   pub releases: Releases = Releases.new(),
 }
 

@@ -2,7 +2,7 @@
 import ./catalog { Catalog, FeatureId, Removals }
 import ./names { Version }
 import ./projects { Day, Project, Standing }
-import ./state { State }
+import ./state { Projects }
 
 // What the counts need to know about one project.
 pub data Exposure {
@@ -13,15 +13,15 @@ pub data Exposure {
 }
 
 // Returns an entry for each project, in the order of their rows.
-pub fn of(state: State, catalog: Catalog, today: Day) -> List<Exposure> {
-  claim result.size == state.projects.entries().size
+pub fn of(projects: Projects, catalog: Catalog, today: Day) -> List<Exposure> {
+  claim result.size == projects.entries().size
   claim every at, exposure in result {
-    describes(exposure, state.projects.entries()[at].1, catalog, today)
+    describes(exposure, projects.entries()[at].1, catalog, today)
   }
 
   // This goes by key, since a list of the rows would be a second copy of all the data.
-  state.projects.all().keys().map(id => {
-    project = state.projects.get(id) else panic("the key came from this table")
+  projects.all().keys().map(id => {
+    project = projects.get(id) else panic("the key came from this table")
     exposure_of(project, catalog, today)
   })
 }
