@@ -62,6 +62,7 @@ Send `LOGIN token` first. Where a question takes features and you name none, it'
 | `UNLISTED` | The 100 most used features that are reported but not listed. Look here for a misspelling. |
 | `VERSIONS library features…` | Up to 100 versions of the library in which active projects use any of these features, as in `version=1.2.0 projects=3` or `version=unknown projects=1`. The most projects come first, then the newest version, with unknown as the oldest. The questions above go by a library's name alone. |
 | `RELEASES` | Every record of a release, even if its feature is no longer listed, by library, version and feature, as in `library=json from=1.4.0 feature=goto behind=2 contradicted=1`. |
+| `UPGRADED question` | What `FEATURES`, `BREAKS`, `ORDER`, `BEST` or `FIXES` would say if every use that a record covers were gone. Who is active, and who has had a complete build, stay the same. |
 
 | Count | Projects |
 |-|-|
@@ -87,6 +88,38 @@ Both need a login and at least one feature. Once the change is on disk, they rep
 - `FIXED` records that the library is free of each feature from that version on, within that series. There's one record for each library, series and feature, and a later `FIXED` replaces it. The features have to be listed, but nobody need have reported the library.
 - `UNFIXED` withdraws any records of those features, listed or not, in that library and series.
 - A record **covers** a use of its feature in its library at an older version of the same series. An unknown version is never covered. A contradicted record still covers older versions, since anyone can send a report.
+
+### From `FIXES` to `UPGRADED`
+Say that you want to remove `goto`. Three projects use it in `json`, and one of those in `xml` too. First ask which libraries are in the way, and then which series of the first one need a fix:
+
+    > FIXES goto
+    OK rows=2
+    fix=json frees=2 may_free=0 still_waiting=1 features=goto
+    fix=xml frees=1 may_free=0 still_waiting=0 features=goto
+    > VERSIONS json goto
+    OK rows=2
+    version=1.2.0 projects=2
+    version=1.3.0 projects=1
+
+They're all in 1.x, so one release will do. Once `json` has made it, record it:
+
+    > FIXED json 1.4.0 goto
+    OK records=1
+
+`FIXES` and `BREAKS` still say what would break today. Put `UPGRADED` before them to see who is stuck even after an upgrade, and which fix to ask for next:
+
+    > UPGRADED BREAKS goto
+    OK broken=1 own=0 library_only=1 unsure=0 repeating=0
+    > UPGRADED FIXES goto
+    OK rows=1
+    fix=xml frees=1 may_free=0 still_waiting=0 features=goto
+    > RELEASES
+    OK rows=1
+    library=json from=1.4.0 feature=goto behind=3 contradicted=0
+
+`behind` falls as projects upgrade. If `contradicted` rises, check the release, and correct its record with another `FIXED`, or withdraw it with `UNFIXED`.
+
+`UPGRADED` takes the maintainers' word that a release is free of a feature. It can't know what other uses an upgrade would bring, in that library or in those that it depends on.
 
 ## Limits
 - There can be 10,000 records. A `FIXED` that would leave more is refused whole, with `ERR too_many_records`.
@@ -137,4 +170,5 @@ The tests compare the answers with plain models, and test/run.py runs the built 
 ## How it's built
 - **main** reads the settings, **talk** handles a connection, and **protocol** parses its lines, using **names**.
 - **projects** merges a build into a project, **state** saves it, and **catalog** has the listed features.
+- **releases** keeps the records, and **scope** says which uses a question counts.
 - **survey** counts, and **backlogs** groups projects by the libraries that they wait for. **removal_order**, **best_set** and **library_fixes** search, and **queries** words the replies.

@@ -1,7 +1,8 @@
 // Groups the active projects by the libraries that they wait for, before a set of removals.
-import ./catalog { Catalog, FeatureId, Removals }
-import ./names { Feature, Library }
-import ./projects { Day, Project }
+import ./catalog { FeatureId, Removals }
+import ./names { Library }
+import ./projects { Day, Project, Use }
+import ./scope { Scope }
 import ./state { ProjectId, Projects }
 
 // Libraries that all have to be fixed before a project builds again, in the order of their names.
@@ -30,45 +31,43 @@ pub data Backlog {
 // Whether the removals would break a project, even with these libraries fixed.
 pub spec fn breaks(
   project: Project,
-  catalog: Catalog,
+  scope: Scope,
   removals: Removals,
   fixed: SpecSet<Library>,
 ) -> Bool {
   any use in project.uses {
-    is_removed(use.feature, catalog, removals)
+    is_removed(use, scope, removals)
       and not (use.source is :library(library) and fixed.has(library))
   }
 }
 
-spec fn own_code_breaks(project: Project, catalog: Catalog, removals: Removals) -> Bool {
-  any use in project.uses {
-    use.source is :own and is_removed(use.feature, catalog, removals)
-  }
+spec fn own_code_breaks(project: Project, scope: Scope, removals: Removals) -> Bool {
+  any use in project.uses { use.source is :own and is_removed(use, scope, removals) }
 }
 
 // Whether a project is active, and would break only in libraries that haven't been fixed.
 pub spec fn waits(
   project: Project,
-  catalog: Catalog,
+  scope: Scope,
   removals: Removals,
   today: Day,
   fixed: SpecSet<Library>,
 ) -> Bool {
   project.standing(today) is :active
-    and breaks(project, catalog, removals, fixed)
-    and not own_code_breaks(project, catalog, removals)
+    and breaks(project, scope, removals, fixed)
+    and not own_code_breaks(project, scope, removals)
 }
 
 // The same, for just the sure projects or just the unsure ones.
 pub spec fn waits_as(
   project: Project,
-  catalog: Catalog,
+  scope: Scope,
   removals: Removals,
   today: Day,
   fixed: SpecSet<Library>,
   is_sure: Bool,
 ) -> Bool {
-  waits(project, catalog, removals, today, fixed) and project.was_seen_whole(removals) == is_sure
+  waits(project, scope, removals, today, fixed) and project.was_seen_whole(removals) == is_sure
 }
 
 // How many sure projects, or unsure ones, are in groups that still have a library to fix.
@@ -85,12 +84,12 @@ pub spec fn is_done<L: Key>(group: [L], fixed: SpecSet<L>) -> Bool {
   every library in group { fixed.has(library) }
 }
 
-pub fn of(projects: Projects, catalog: Catalog, removals: Removals, today: Day) -> Backlog {
+pub fn of(projects: Projects, scope: Scope, removals: Removals, today: Day) -> Backlog {
   // Whichever libraries get fixed, the groups say how many projects still wait.
   claim every is_sure: Bool {
     every fixed: SpecSet<Library> {
-      left_waiting(result.waiting, fixed, is_sure) == projects.entries()
-        .count(row => waits_as(row.1, catalog, removals, today, fixed, is_sure))
+      left_waiting(result.waiting, fixed, is_sure)
+        == projects.entries().count(row => waits_as(row.1, scope, removals, today, fixed, is_sure))
     }
   }
 
@@ -105,9 +104,8 @@ pub fn of(projects: Projects, catalog: Catalog, removals: Removals, today: Day) 
 
     invariant every is_sure: Bool {
       every fixed: SpecSet<Library> {
-        left_waiting(found.waiting, fixed, is_sure) == projects.entries().count(
-          row => seen.has(row.0) and waits_as(row.1, catalog, removals, today, fixed, is_sure)
-        )
+        left_waiting(found.waiting, fixed, is_sure) == projects.entries()
+          .count(row => seen.has(row.0) and waits_as(row.1, scope, removals, today, fixed, is_sure))
       }
     }
 
@@ -118,10 +116,10 @@ pub fn of(projects: Projects, catalog: Catalog, removals: Removals, today: Day) 
       every fixed: SpecSet<Library> {
         projects.entries().count(
           row => seen.with_key(id).has(row.0)
-            and waits_as(row.1, catalog, removals, today, fixed, is_sure)
+            and waits_as(row.1, scope, removals, today, fixed, is_sure)
         )
           == left_waiting(found.waiting, fixed, is_sure)
-            + Int(waits_as(project, catalog, removals, today, fixed, is_sure))
+            + Int(waits_as(project, scope, removals, today, fixed, is_sure))
       }
     } by {
       count_one_more(
@@ -129,12 +127,12 @@ pub fn of(projects: Projects, catalog: Catalog, removals: Removals, today: Day) 
         seen,
         id,
         project,
-        it => waits_as(it, catalog, removals, today, fixed, is_sure),
+        it => waits_as(it, scope, removals, today, fixed, is_sure),
       )
     }
 
     spec seen = seen.with_key(id)
-    found.add(project, catalog, removals, today)
+    found.add(project, scope, removals, today)
   }
 
   prove every row in projects.entries() { seen.has(row.0) }
@@ -159,19 +157,19 @@ proof fn count_one_more(
   }
 }
 
-fn Backlog.add(edit self, project: Project, catalog: Catalog, removals: Removals, today: Day) {
+fn Backlog.add(edit self, project: Project, scope: Scope, removals: Removals, today: Day) {
   claim every is_sure: Bool {
     every fixed: SpecSet<Library> {
       left_waiting(@waiting, fixed, is_sure)
         == left_waiting(old @waiting, fixed, is_sure)
-          + Int(waits_as(project, catalog, removals, today, fixed, is_sure))
+          + Int(waits_as(project, scope, removals, today, fixed, is_sure))
     }
   }
 
   claim @waiting.has([]) == (old @waiting).has([])
 
   if project.standing(today) is not :active { return }
-  libraries = blockers(project, catalog, removals) else return
+  libraries = blockers(project, scope, removals) else return
   if libraries.is_empty() { return }
 
   spec needed = libraries
@@ -181,7 +179,7 @@ fn Backlog.add(edit self, project: Project, catalog: Catalog, removals: Removals
   one = if project.was_seen_whole(removals) { Tally { sure: 1 } } else { Tally { unsure: 1 } }
   add_waiting(edit @waiting, group, one)
   for use in project.uses {
-    id = catalog.id_of(use.feature) else continue
+    id = scope.feature_of(use) else continue
     if use.source is :library(library) and removals.has(id) {
       @features.get_or_insert(library, []).push_unique(id)
     }
@@ -206,20 +204,19 @@ pub fn add_waiting<L: Key + Copy + Owned>(
   waiting.get_or_insert(group, Tally {}).add(count)
 }
 
-fn is_removed(feature: Feature, catalog: Catalog, removals: Removals) -> Bool {
-  catalog.id_of(feature) is some(id) and removals.has(id)
+fn is_removed(use: Use, scope: Scope, removals: Removals) -> Bool {
+  scope.feature_of(use) is some(id) and removals.has(id)
 }
 
 // Returns the libraries that a project waits for, or none if its own code would break anyway.
-fn blockers(project: Project, catalog: Catalog, removals: Removals) -> Set<Library>? {
-  claim (result is none) == any use in project.uses {
-    use.source is :own and is_removed(use.feature, catalog, removals)
-  }
+fn blockers(project: Project, scope: Scope, removals: Removals) -> Set<Library>? {
+  claim (result is none)
+    == any use in project.uses { use.source is :own and is_removed(use, scope, removals) }
 
   // Once these are fixed, nothing in the project breaks, and it needs every one of them.
   claim if result is some(libraries) {
     every use in project.uses {
-      if is_removed(use.feature, catalog, removals) {
+      if is_removed(use, scope, removals) {
         use.source is :library(library) and libraries.has(library)
       }
     }
@@ -228,14 +225,14 @@ fn blockers(project: Project, catalog: Catalog, removals: Removals) -> Set<Libra
   claim if result is some(libraries) {
     every library in libraries {
       any use in project.uses {
-        use.source == :library(library) and is_removed(use.feature, catalog, removals)
+        use.source == :library(library) and is_removed(use, scope, removals)
       }
     }
   }
 
   var needed = Set<Library>()
   for use in project.uses {
-    if not is_removed(use.feature, catalog, removals) { continue }
+    if not is_removed(use, scope, removals) { continue }
     :library(library) = use.source else return none
     needed.add(library)
   }

@@ -1,9 +1,10 @@
 // Finds the libraries whose fixes would free the most projects. To fix a library is to release a
 // version that uses none of the features that are being removed.
 import ./backlogs { add_waiting, breaks, is_done, left_waiting, waits, waits_as, Group, Tally }
-import ./catalog { Catalog, Removals }
+import ./catalog { Removals }
 import ./names { Feature, Library }
 import ./projects { Day }
+import ./scope { Scope }
 import ./state { Projects }
 
 // `freed` counts the projects in which no known use breaks after this fix, given the fixes before
@@ -19,45 +20,45 @@ spec fn fixed_by(fixes: [Fix]) -> SpecSet<Library> {
 // at the step that frees it, and is counted as still waiting until then.
 pub proof fn fixes_free_what_they_say(
   projects: Projects,
-  catalog: Catalog,
+  scope: Scope,
   removals: Removals,
   today: Day,
   max_steps: Size,
   fixes: List<Fix>,
   at: Size,
 ) {
-  require fixes == plan(backlogs.of(projects, catalog, removals, today).waiting, max_steps)
+  require fixes == plan(backlogs.of(projects, scope, removals, today).waiting, max_steps)
   require at < fixes.size
 
   claim fixes[at].freed.sure == projects.entries().count(row => {
     row.1.standing(today) is :active
       and row.1.was_seen_whole(removals)
-      and breaks(row.1, catalog, removals, fixed_by(fixes[..at]))
-      and not breaks(row.1, catalog, removals, fixed_by(fixes[..at + 1]))
+      and breaks(row.1, scope, removals, fixed_by(fixes[..at]))
+      and not breaks(row.1, scope, removals, fixed_by(fixes[..at + 1]))
   })
 
   claim fixes[at].freed.unsure == projects.entries().count(row => {
     row.1.standing(today) is :active
       and not row.1.was_seen_whole(removals)
-      and breaks(row.1, catalog, removals, fixed_by(fixes[..at]))
-      and not breaks(row.1, catalog, removals, fixed_by(fixes[..at + 1]))
+      and breaks(row.1, scope, removals, fixed_by(fixes[..at]))
+      and not breaks(row.1, scope, removals, fixed_by(fixes[..at + 1]))
   })
 
   claim fixes[at].still_waiting == projects.entries()
-    .count(row => waits(row.1, catalog, removals, today, fixed_by(fixes[..at + 1])))
+    .count(row => waits(row.1, scope, removals, today, fixed_by(fixes[..at + 1])))
 
   before = fixed_by(fixes[..at])
   after = fixed_by(fixes[..at + 1])
   prove after.has_all(before)
-  count_freed(projects, catalog, removals, today, before, after, true)
-  count_freed(projects, catalog, removals, today, before, after, false)
-  count_both_kinds(projects, catalog, removals, today, after)
+  count_freed(projects, scope, removals, today, before, after, true)
+  count_freed(projects, scope, removals, today, before, after, false)
+  count_both_kinds(projects, scope, removals, today, after)
 }
 
 // The projects that stop waiting are those that stop breaking.
 proof fn count_freed(
   projects: Projects,
-  catalog: Catalog,
+  scope: Scope,
   removals: Removals,
   today: Day,
   before: SpecSet<Library>,
@@ -67,27 +68,27 @@ proof fn count_freed(
   require after.has_all(before)
 
   spec rows = projects.entries()
-  claim rows.count(row => waits_as(row.1, catalog, removals, today, before, is_sure))
-      - rows.count(row => waits_as(row.1, catalog, removals, today, after, is_sure))
+  claim rows.count(row => waits_as(row.1, scope, removals, today, before, is_sure))
+      - rows.count(row => waits_as(row.1, scope, removals, today, after, is_sure))
     == rows.count(row => {
       row.1.standing(today) is :active
         and row.1.was_seen_whole(removals) == is_sure
-        and breaks(row.1, catalog, removals, before)
-        and not breaks(row.1, catalog, removals, after)
+        and breaks(row.1, scope, removals, before)
+        and not breaks(row.1, scope, removals, after)
     })
 }
 
 proof fn count_both_kinds(
   projects: Projects,
-  catalog: Catalog,
+  scope: Scope,
   removals: Removals,
   today: Day,
   fixed: SpecSet<Library>,
 ) {
   spec rows = projects.entries()
-  claim rows.count(row => waits(row.1, catalog, removals, today, fixed))
-    == rows.count(row => waits_as(row.1, catalog, removals, today, fixed, true))
-      + rows.count(row => waits_as(row.1, catalog, removals, today, fixed, false))
+  claim rows.count(row => waits(row.1, scope, removals, today, fixed))
+    == rows.count(row => waits_as(row.1, scope, removals, today, fixed, true))
+      + rows.count(row => waits_as(row.1, scope, removals, today, fixed, false))
 }
 
 // The search goes over every group at each step, so it has numbers in place of names. They're in

@@ -129,6 +129,7 @@ test "only a connection that has logged in can ask" {
       "UNLISTED",
       "VERSIONS json",
       "RELEASES",
+      "UPGRADED BREAKS",
       "FIXED json 1.4.0 goto",
       "FIXED json 1.4.0 eval",
       "UNFIXED json 1.2.0 octal",
@@ -693,6 +694,131 @@ test "there's one record for each library, series and feature" {
     ] {
       expect ask(request) == reply
     }
+  })
+}
+
+test "UPGRADED only leaves out older versions in a fixed release's series" {
+  with_server(() => {
+    for project, version in ["1.9.0", "1.10.0", "0.3.0", ""] {
+      report_whole(project, ["goto IN json {version}"])
+    }
+
+    expect ask("FIXED json 1.10.0 goto") == "OK records=1"
+    expect ask("BREAKS goto") == "OK broken=4 own=0 library_only=4 unsure=0 repeating=0"
+    expect ask("UPGRADED BREAKS goto") == "OK broken=3 own=0 library_only=3 unsure=0 repeating=0"
+    expect ask("RELEASES")
+      == "OK rows=1\nlibrary=json from=1.10.0 feature=goto behind=1 contradicted=1"
+
+    expect ask("FIXED json 0.4.0 goto") == "OK records=2"
+    expect ask("UPGRADED BREAKS goto") == "OK broken=3 own=0 library_only=3 unsure=0 repeating=0"
+    expect ask("FIXED json 0.3.1 goto") == "OK records=3"
+    if each(false, true) {
+      scenarios.kill()
+      start([])
+    }
+
+    expect ask("UPGRADED BREAKS goto") == "OK broken=2 own=0 library_only=2 unsure=0 repeating=0"
+    expect ask("UNFIXED json 0.3.0 goto") == "OK records=2"
+    expect ask("UPGRADED BREAKS goto") == "OK broken=3 own=0 library_only=3 unsure=0 repeating=0"
+  })
+}
+
+test "UPGRADED plans around the fixes that have been released, and the plain questions don't" {
+  with_server(() => {
+    for project in 1..=2 { report_whole(project, ["goto IN json 1.2.0"]) }
+    report_whole(3, ["goto IN json 1.3.0", "goto IN xml 2.0.0"])
+    report_whole(4, ["octal"])
+    expect ask("FIXED json 1.4.0 goto") == "OK records=1"
+    expect ask("BEST 1 goto octal")
+      == "OK remove=octal broken=1 own=1 library_only=0 unsure=0 repeating=0 search=exact"
+    expect ask("FIXES goto") == """
+      OK rows=2
+      fix=json frees=2 may_free=0 still_waiting=1 features=goto
+      fix=xml frees=1 may_free=0 still_waiting=0 features=goto
+      """
+    expect ask("UPGRADED FIXES goto")
+      == "OK rows=1\nfix=xml frees=1 may_free=0 still_waiting=0 features=goto"
+
+    expect ask("FIXED xml 2.0.1 goto") == "OK records=2"
+    expect ask("UPGRADED BEST 1 goto octal")
+      == "OK remove=goto broken=0 own=0 library_only=0 unsure=0 repeating=0 search=exact"
+
+    scenarios.write_file("features.json", `{"goto": "1.0.0", "octal": "1.0.0", "with": "2.0.0"}`)
+    start([])
+    expect ask("UPGRADED ORDER") == """
+      OK rows=2
+      remove=goto,with broken=0 own=0 library_only=0 unsure=0 repeating=0
+      remove=octal broken=1 own=1 library_only=0 unsure=0 repeating=0
+      """
+  })
+}
+
+test "an upgrade doesn't vouch for a project's other uses, or for those it hasn't reported" {
+  with_server(() => {
+    expect report(1, "2.1.0 partial manual", ["goto IN json 1.2.0"]) == "OK uses=1"
+    report_whole(2, ["goto IN json 1.2.0", "octal IN json 1.2.0"])
+    report_whole(3, ["goto IN json 1.2.0", "goto"])
+    expect ask("FIXED json 1.4.0 goto") == "OK records=1"
+    expect ask("UPGRADED BREAKS goto") == "OK broken=1 own=1 library_only=0 unsure=1 repeating=0"
+    expect ask("UPGRADED BREAKS goto octal")
+      == "OK broken=2 own=1 library_only=1 unsure=1 repeating=0"
+    expect ask("UPGRADED FIXES goto octal")
+      == "OK rows=1\nfix=json frees=1 may_free=0 still_waiting=0 features=octal"
+  })
+}
+
+test "a use that was saved without a version isn't covered, until a complete build replaces it" {
+  with_server(() => {
+    start_on_data_without_versions()
+    expect ask("FIXED json 1.4.0 goto") == "OK records=1"
+    expect report(1, "2.1.0 partial manual", ["goto IN json 1.2.0", "goto IN json 1.3.0"])
+      == "OK uses=3"
+    expect ask("UPGRADED BREAKS goto") == "OK broken=1 own=0 library_only=1 unsure=0 repeating=0"
+    expect ask("RELEASES")
+      == "OK rows=1\nlibrary=json from=1.4.0 feature=goto behind=1 contradicted=0"
+
+    report_whole(1, ["goto IN json 1.3.0"])
+    expect ask("UPGRADED BREAKS goto") == "OK broken=0 own=0 library_only=0 unsure=0 repeating=0"
+    expect report(1, "2.1.0 complete manual", ["goto IN json 1.3"]) == "ERR bad_version"
+  })
+}
+
+test "a repeating project isn't behind, and UPGRADED counts it until all its versions are covered" {
+  with_server(() => {
+    report_whole(1, ["goto IN json"])
+    move_clock(day * 50)
+    expect report(1, "2.1.0 complete automated", ["goto IN json 1.2.0", "goto IN json 2.0.0"])
+      == "OK uses=2"
+    expect ask("FIXED json 1.4.0 goto") == "OK records=1"
+
+    move_clock(day * 40)
+    expect ask("SUMMARY") == "OK active=0 repeating=1 dormant=0"
+    expect ask("RELEASES")
+      == "OK rows=1\nlibrary=json from=1.4.0 feature=goto behind=0 contradicted=0"
+    expect ask("UPGRADED BREAKS goto") == "OK broken=0 own=0 library_only=0 unsure=0 repeating=1"
+    expect ask("FIXED json 2.1.0 goto") == "OK records=2"
+    expect ask("UPGRADED BREAKS goto") == "OK broken=0 own=0 library_only=0 unsure=0 repeating=0"
+  })
+}
+
+test "UPGRADED only goes before a question about removals" {
+  with_server(() => {
+    for rest in [
+      "",
+      "SUMMARY",
+      "UPGRADED BREAKS",
+      "UNLISTED",
+      "RELEASES",
+      "VERSIONS json",
+      "FIXED json 1.4.0 goto",
+      "LOGIN {secret}",
+      "BUILD 1 2 complete manual",
+    ] {
+      expect ask("UPGRADED {rest}") == "ERR bad_request"
+    }
+
+    expect ask("UPGRADED BREAKS eval") == "ERR not_listed"
+    expect ask("UPGRADED BEST 0") == "ERR bad_count"
   })
 }
 

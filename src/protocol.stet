@@ -13,14 +13,19 @@ pub type Request = report(ProjectId, Build) | login(token: Text) | query(Query) 
 
 pub type Query =
   | summary
-  | features
   | unlisted
   | releases
+  | versions(Library, List<Feature>)
+  | as_reported(Forecast)
+  | upgraded(Forecast)
+
+// A question about what removals would break.
+pub type Forecast =
+  | features
   | breaks(List<Feature>)
   | order(List<Feature>)
   | best(count: Size, among: List<Feature>)
   | fixes(List<Feature>)
-  | versions(Library, List<Feature>)
 
 pub type ReportLine = use(Use) | end
 
@@ -43,15 +48,22 @@ pub fn parse_request(line: [u8]) -> Request {
     ["UNFIXED", library, version, _, ..] =>
       :change(:unfixed(parse_release(library, version, words[3..])))
     ["SUMMARY"] => :query(:summary)
-    ["FEATURES"] => :query(:features)
     ["UNLISTED"] => :query(:unlisted)
     ["RELEASES"] => :query(:releases)
     ["VERSIONS", library, ..] =>
       :query(:versions(parse_library(library), parse_features(words[2..])))
-    ["BREAKS", ..] => :query(:breaks(parse_features(words[1..])))
-    ["ORDER", ..] => :query(:order(parse_features(words[1..])))
-    ["BEST", count, ..] => :query(:best(parse_count(count), parse_features(words[2..])))
-    ["FIXES", ..] => :query(:fixes(parse_features(words[1..])))
+    ["UPGRADED", ..] => :query(:upgraded(parse_forecast(words[1..])))
+    else => :query(:as_reported(parse_forecast(words)))
+  }
+}
+
+fn parse_forecast(words: [Str]) -> Forecast {
+  match words {
+    ["FEATURES"] => :features
+    ["BREAKS", ..] => :breaks(parse_features(words[1..]))
+    ["ORDER", ..] => :order(parse_features(words[1..]))
+    ["BEST", count, ..] => :best(parse_count(count), parse_features(words[2..]))
+    ["FIXES", ..] => :fixes(parse_features(words[1..]))
     else => fail Refusal.bad_request
   }
 }

@@ -5,10 +5,11 @@ import ./catalog { Catalog, FeatureId, Removals }
 import ./library_fixes
 import ./names { Feature, Library, Version }
 import ./projects { Day }
-import ./protocol { Query }
+import ./protocol { Forecast, Query }
 import ./refusal { Refusal }
 import ./releases { RecordKey, Releases }
 import ./removal_order
+import ./scope { Scope }
 import ./state { Projects, State }
 import ./survey { Exposure, Impact }
 
@@ -18,31 +19,62 @@ const max_rows = 100
 pub fn answer(state: State, query: Query, catalog: Catalog, today: Day) -> Text {
   match query {
     :summary => summary(state.projects, today)
-    :features => each_feature(survey.of(state.projects, catalog, today), catalog)
     :unlisted => unlisted(state.projects, catalog, today)
     :releases => each_record(state.projects, state.releases, today)
     :versions(library, features) => {
       removals = catalog.removals(chosen(features, catalog))
       versions(state.projects, library, removals, catalog, today)
     }
+    :as_reported(question) => forecast(state.projects, question, Scope { catalog }, today)
+    :upgraded(question) => {
+      scope = Scope { catalog, upgrades: copy state.releases }
+      forecast(state.projects, question, scope, today)
+    }
+  }
+}
+
+fn forecast(projects: Projects, question: Forecast, scope: Scope, today: Day) -> Text {
+  catalog = scope.catalog
+  match question {
+    :features => each_feature(survey.of(projects, scope, today), catalog)
     :breaks(features) => {
       removals = catalog.removals(chosen(features, catalog))
-      "OK {describe(survey.impact(survey.of(state.projects, catalog, today), removals))}"
+      "OK {describe(survey.impact(survey.of(projects, scope, today), removals))}"
     }
     :order(features) => {
       candidates = chosen(features, catalog)
-      order(survey.of(state.projects, catalog, today), candidates, catalog)
+      order(survey.of(projects, scope, today), candidates, catalog)
     }
     :best(count, features) => {
       candidates = chosen(features, catalog)
       if not (1 <= count <= candidates.size) { fail Refusal.bad_count }
-      best(survey.of(state.projects, catalog, today), candidates, count, catalog)
+      best(survey.of(projects, scope, today), candidates, count, catalog)
     }
     :fixes(features) => {
       removals = catalog.removals(chosen(features, catalog))
-      fixes(backlogs.of(state.projects, catalog, removals, today), catalog)
+      fixes(backlogs.of(projects, scope, removals, today), catalog)
     }
   }
+}
+
+type Outcome = answered(Text) | refused(Refusal)
+
+fn outcome(state: State, query: Query, catalog: Catalog, today: Day) -> Outcome {
+  :answered(answer(state, query, catalog, today) catch reason { return :refused(reason) })
+}
+
+// Whatever releases are recorded, only UPGRADED and RELEASES can tell.
+pub proof fn records_change_no_other_answer(
+  a: State,
+  b: State,
+  query: Query,
+  catalog: Catalog,
+  today: Day,
+) {
+  require identical(a.projects, b.projects)
+  require query is not :upgraded(_) and query is not :releases
+
+  claim outcome(a, query, catalog, today) == outcome(b, query, catalog, today)
 }
 
 // A query that names no features is about all of them. An unlisted one is refused, since a

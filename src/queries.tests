@@ -79,8 +79,13 @@ fn uses_after(history: [Dated]) -> List<Seen> {
   reported.filter(use => Target.all.any(target => is_used_on(history, target, use)))
 }
 
-fn uses_any(history: [Dated], features: [Old], places: [Place]) -> Bool {
-  uses_after(history).any(use => features.has(use.feature) and places.has(use.place))
+// This leaves out the uses that the records in `taken` cover.
+fn uses_any(history: [Dated], taken: [Seen], features: [Old], places: [Place]) -> Bool {
+  uses_after(history).any(use => {
+    features.has(use.feature)
+      and places.has(use.place)
+      and not taken.any(record => covers(record, use))
+  })
 }
 
 fn unpinned(uses: [Seen]) -> Set<Seen> { Set.of(uses.map(use => Seen { ..use, pin: :unknown })) }
@@ -112,40 +117,49 @@ fn is_seen_whole(history: [Dated], features: [Old]) -> Bool {
   history.any(it => features.all(feature => rules_out(it.sample, feature)))
 }
 
-fn model_breaks(histories: [List<Dated>], features: [Old], today: Int) -> Text {
+fn model_breaks(histories: [List<Dated>], taken: [Seen], features: [Old], today: Int) -> Text {
   active = histories.filter(history => is_active(history, today))
-  broken = active.count(history => uses_any(history, features, Place.all))
-  own = active.count(history => uses_any(history, features, [:own]))
+  broken = active.count(history => uses_any(history, taken, features, Place.all))
+  own = active.count(history => uses_any(history, taken, features, [:own]))
   unsure = active.count(history => {
-    not uses_any(history, features, Place.all)
+    not uses_any(history, taken, features, Place.all)
       and not features.all(feature => history.any(it => rules_out(it.sample, feature)))
   })
 
   repeating = histories.count(history => {
     not is_active(history, today)
       and history.any(it => today - it.day < 90)
-      and uses_any(history, features, Place.all)
+      and uses_any(history, taken, features, Place.all)
   })
 
   "OK broken={broken} own={own} library_only={broken - own} unsure={unsure} repeating={repeating}"
 }
 
 // Counts the active projects that would break if only the `unfixed` places still used the features.
-fn model_broken(histories: [List<Dated>], features: [Old], unfixed: [Place], today: Int) -> Int {
-  histories.count(history => is_active(history, today) and uses_any(history, features, unfixed))
+fn model_broken(
+  histories: [List<Dated>],
+  taken: [Seen],
+  features: [Old],
+  unfixed: [Place],
+  today: Int,
+) -> Int {
+  histories.count(
+    history => is_active(history, today) and uses_any(history, taken, features, unfixed)
+  )
 }
 
 // Returns the features that these libraries use, in active projects whose own code wouldn't break.
 fn model_in_the_way(
   histories: [List<Dated>],
+  taken: [Seen],
   features: [Old],
   libraries: [Place],
   today: Int,
 ) -> List<Old> {
   helped = histories.filter(
-    history => is_active(history, today) and not uses_any(history, features, [:own])
+    history => is_active(history, today) and not uses_any(history, taken, features, [:own])
   )
-  features.filter(feature => helped.any(history => uses_any(history, [feature], libraries)))
+  features.filter(feature => helped.any(history => uses_any(history, taken, [feature], libraries)))
 }
 
 fn model_versions(
@@ -284,48 +298,69 @@ test "the counts in each answer agree with the whole history of reports" (
   expect answer(saved, :releases, listed, today)
     == listing(model_releases(histories, records, today))
 
-  for row in answer(saved, :features, listed, today).lines()[1..] {
-    expect counts_in(row) == model_breaks(histories, features_in(row, "feature"), today)
-  }
-
-  removals: List<List<Old>> = [[:goto], [:tabs], [:goto, :octal], [:goto, :octal, :tabs]]
   for features in removals {
     named = features.map(feature => Feature(feature.name))
-    expect answer(saved, :breaks(named), listed, today) == model_breaks(histories, features, today)
-
     expect answer(saved, :versions("json", named), listed, today)
       == listing(model_versions(histories, :json, features, today))
+  }
+
+  check_forecasts(
+    histories,
+    [],
+    today,
+    question => answer(saved, :as_reported(question), listed, today),
+  )
+  check_forecasts(
+    histories,
+    records,
+    today,
+    question => answer(saved, :upgraded(question), listed, today),
+  )
+}
+
+const removals: List<List<Old>> = [[:goto], [:tabs], [:goto, :octal], [:goto, :octal, :tabs]]
+
+// The replies should be those for the histories without the uses that `taken` covers.
+fn check_forecasts(histories: [List<Dated>], taken: [Seen], today: Int, ask: fn(Forecast) -> Text) {
+  for row in ask(:features).lines()[1..] {
+    expect counts_in(row) == model_breaks(histories, taken, features_in(row, "feature"), today)
+  }
+
+  for features in removals {
+    named = features.map(feature => Feature(feature.name))
+    expect ask(:breaks(named)) == model_breaks(histories, taken, features, today)
 
     var removed = List<Old>()
-    for row in answer(saved, :order(named), listed, today).lines()[1..] {
+    for row in ask(:order(named)).lines()[1..] {
       removed += features_in(row, "remove")
-      expect counts_in(row) == model_breaks(histories, removed, today)
+      expect counts_in(row) == model_breaks(histories, taken, removed, today)
     }
 
     expect removed.sorted_by(feature => feature.name) == features
     for count in 1..=features.size {
-      row = answer(saved, :best(count, named), listed, today)
-      expect counts_in(row) == model_breaks(histories, features_in(row, "remove"), today)
+      row = ask(:best(count, named))
+      expect counts_in(row) == model_breaks(histories, taken, features_in(row, "remove"), today)
     }
 
     var unfixed = copy Place.all[..]
-    beyond_fixing = model_broken(histories, features, [:own], today)
+    beyond_fixing = model_broken(histories, taken, features, [:own], today)
     seen_whole = histories.filter(history => is_seen_whole(history, features))
-    for row in answer(saved, :fixes(named), listed, today).lines()[1..] {
-      before = model_broken(histories, features, unfixed, today)
-      whole_before = model_broken(seen_whole, features, unfixed, today)
+    for row in ask(:fixes(named)).lines()[1..] {
+      before = model_broken(histories, taken, features, unfixed, today)
+      whole_before = model_broken(seen_whole, taken, features, unfixed, today)
       unfixed.retain(place => not field(row, "fix").split(',').has(place.name))
-      after = model_broken(histories, features, unfixed, today)
-      frees = whole_before - model_broken(seen_whole, features, unfixed, today)
+      after = model_broken(histories, taken, features, unfixed, today)
+      frees = whole_before - model_broken(seen_whole, taken, features, unfixed, today)
       expect field(row, "frees") == "{frees}"
       expect field(row, "may_free") == "{before - after - frees}"
       expect field(row, "still_waiting") == "{after - beyond_fixing}"
 
       libraries = Place.all.filter(place => field(row, "fix").split(',').has(place.name))
-      expect features_in(row, "features") == model_in_the_way(histories, features, libraries, today)
+      expect features_in(row, "features")
+        == model_in_the_way(histories, taken, features, libraries, today)
     }
 
-    expect model_broken(histories, features, unfixed, today) == beyond_fixing
+    expect model_broken(histories, taken, features, unfixed, today) == beyond_fixing
   }
 }
 
@@ -358,8 +393,8 @@ test "versions change no answer that goes by a library's name" (samples: List<Sa
       listed,
     )
 
-    questions: List<Query> = [:summary, :features, :order([]), :best(2, []), :fixes([])]
-    for question in questions {
+    forecasts: List<Forecast> = [:features, :order([]), :best(2, []), :fixes([])]
+    for question in forecasts.map(it => Query.as_reported(it)) + [:summary] {
       expect answer(pinned, question, listed, today) == answer(plain, question, listed, today)
     }
   }
@@ -425,14 +460,15 @@ test "FIXES stops after 100 steps, and still counts the projects that are left" 
     100,
     i => "\nfix=lib{i.zero_pad(3)} frees=1 may_free=0 still_waiting={101 - i} features=goto",
   )
-  expect answer(saved, :fixes([]), goto_and_octal(), 0) == "OK rows=100{rows.join("")}"
+  expect answer(saved, :as_reported(:fixes([])), goto_and_octal(), 0)
+    == "OK rows=100{rows.join("")}"
 }
 
 test "a step of FIXES with two libraries names the features of both" {
   var saved = State.new()
   octal_in_xml = Use { feature: "octal", source: :library("xml") }
   record_nightly(edit saved, project: 1, day: 0, uses: [goto_in("json"), octal_in_xml])
-  expect answer(saved, :fixes([]), goto_and_octal(), 0)
+  expect answer(saved, :as_reported(:fixes([])), goto_and_octal(), 0)
     == "OK rows=1\nfix=json,xml frees=1 may_free=0 still_waiting=0 features=goto,octal"
 }
 
@@ -446,7 +482,7 @@ test "a tie in FIXES goes to fewer libraries, and then to the first by name" {
     record_nightly(edit saved, project, day: 0, uses: libraries.words().map(goto_in))
   }
 
-  reply = answer(saved, :fixes([]), goto_and_octal(), 0)
+  reply = answer(saved, :as_reported(:fixes([])), goto_and_octal(), 0)
   expect reply.lines()[1..].map(row => field(row, "fix")) == ["log", "xml", "a,d", "b,c"]
 }
 
@@ -455,9 +491,9 @@ test "a tie in ORDER goes to the first by name, however the features are listed 
   record_nightly(edit saved, project: 1, day: 0, uses: [own("octal")])
   record_nightly(edit saved, project: 2, day: 0, uses: [own("goto")])
 
-  questions: List<Query> = [:order([]), :order(["octal", "goto"])]
+  questions: List<Forecast> = [:order([]), :order(["octal", "goto"])]
   for question in questions {
-    reply = answer(saved, question, goto_and_octal(), 0)
+    reply = answer(saved, :as_reported(question), goto_and_octal(), 0)
     expect reply.lines()[1..].map(row => field(row, "remove")) == ["goto", "octal"]
   }
 }
@@ -466,6 +502,7 @@ test "of two complete builds that disagree and give no names, only the later is 
   var saved = State.new()
   record_nightly(edit saved, project: 1, day: 0, uses: [own("goto")])
   record_nightly(edit saved, project: 1, day: 0, uses: [own("octal")])
-  expect field(answer(saved, :breaks(["goto"]), goto_and_octal(), 0), "broken") == "0"
-  expect field(answer(saved, :breaks(["octal"]), goto_and_octal(), 0), "broken") == "1"
+  expect field(answer(saved, :as_reported(:breaks(["goto"])), goto_and_octal(), 0), "broken") == "0"
+  expect field(answer(saved, :as_reported(:breaks(["octal"])), goto_and_octal(), 0), "broken")
+    == "1"
 }

@@ -21,7 +21,19 @@ pub type RecordKey = (Library, Series, Feature)
 pub type Releases { pub readonly records: store.Table<RecordKey, Version> = store.Table() }
 pub Releases is store.Tables
 
-pub fn Releases.new() -> Releases { Releases {} }
+pub fn Releases.new() -> Releases {
+  claim every use: Use { not result.covers(use) }
+
+  Releases {}
+}
+
+// Whether the record for a use's library, series and feature is of a newer version.
+pub spec fn Releases.covers(self, use: Use) -> Bool {
+  use.source is :library(library)
+    and use.version is some(used)
+    and @records.row((library, series_of(used), use.feature)) is some(free_from)
+    and used < free_from
+}
 
 pub data Release { library: Library, version: Version, features: Set<Feature> }
 
@@ -29,6 +41,18 @@ fn Release.key_for(self, feature: Feature) -> RecordKey { (@library, series_of(@
 
 spec fn Release.is_about(self, key: RecordKey) -> Bool {
   key.0 == @library and key.1 == series_of(@version) and @features.has(key.2)
+}
+
+// Whether this is a newer release, in the same series of the use's library, and free of its
+// feature.
+spec fn Release.is_a_way_out_of(self, use: Use) -> Bool {
+  use.source == :library(@library)
+    and @features.has(use.feature)
+    and use.version is some(used)
+    and used.major == @version.major
+    and (used.major > 0 or used.minor == @version.minor)
+    and (used.minor < @version.minor
+      or (used.minor == @version.minor and used.patch < @version.patch))
 }
 
 pub type Change = fixed(Release) | unfixed(Release)
@@ -45,6 +69,15 @@ pub fn Releases.apply(edit self, change: Change, catalog: Catalog) -> Size {
         :unfixed(release) if release.is_about(key) => none
         else => (old @records).row(key)
       }
+    }
+  }
+
+  // Nothing but a FIXED that offers a way out gets a use left out of UPGRADED, and one always does.
+  claim every use: Use {
+    if succeeds and change is :fixed(release) and release.is_a_way_out_of(use) {
+      @covers(use)
+    } else {
+      (old self).covers(use) or not @covers(use)
     }
   }
 
@@ -86,6 +119,8 @@ pub type Relation =
   | contradicts(RecordKey)  // It's at the record's version, or a later one.
 
 pub fn Releases.relation_of(self, use: Use) -> Relation {
+  claim (result is :covered_by(_)) == @covers(use)
+
   :library(library) = use.source else return :unrelated
   version = use.version else return :unrelated
   key: RecordKey = (library, series_of(version), use.feature)

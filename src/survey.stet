@@ -1,47 +1,46 @@
 // Counts the projects that a set of removals would break.
-import ./catalog { Catalog, FeatureId, Removals }
+import ./catalog { FeatureId, Removals }
 import ./names { Version }
 import ./projects { Day, Project, Standing }
+import ./scope { Scope }
 import ./state { Projects }
 
 // What the counts need to know about one project.
 pub data Exposure {
   standing: Standing,
-  used: List<FeatureId>,  // The listed features that it uses anywhere, each once.
+  used: List<FeatureId>,  // The features of its uses that are in scope, each once.
   own: List<FeatureId>,   // Those of them that its own code uses.
   newest_complete: Version?,
 }
 
 // Returns an entry for each project, in the order of their rows.
-pub fn of(projects: Projects, catalog: Catalog, today: Day) -> List<Exposure> {
+pub fn of(projects: Projects, scope: Scope, today: Day) -> List<Exposure> {
   claim result.size == projects.entries().size
-  claim every at, exposure in result {
-    describes(exposure, projects.entries()[at].1, catalog, today)
-  }
+  claim every at, exposure in result { describes(exposure, projects.entries()[at].1, scope, today) }
 
   // This goes by key, since a list of the rows would be a second copy of all the data.
   projects.all().keys().map(id => {
     project = projects.get(id) else panic("the key came from this table")
-    exposure_of(project, catalog, today)
+    exposure_of(project, scope, today)
   })
 }
 
-spec fn describes(exposure: Exposure, project: Project, catalog: Catalog, today: Day) -> Bool {
+spec fn describes(exposure: Exposure, project: Project, scope: Scope, today: Day) -> Bool {
   exposure.standing == project.standing(today)
     and exposure.newest_complete == project.newest_complete
     and every id: FeatureId {
-      exposure.used.has(id) == any use in project.uses { catalog.id_of(use.feature) == id }
+      exposure.used.has(id) == any use in project.uses { scope.feature_of(use) == id }
         and exposure.own.has(id)
-          == any use in project.uses { use.source is :own and catalog.id_of(use.feature) == id }
+          == any use in project.uses { use.source is :own and scope.feature_of(use) == id }
     }
 }
 
-fn exposure_of(project: Project, catalog: Catalog, today: Day) -> Exposure {
-  claim describes(result, project, catalog, today)
+fn exposure_of(project: Project, scope: Scope, today: Day) -> Exposure {
+  claim describes(result, project, scope, today)
 
   var used = List<FeatureId>(), own = List<FeatureId>()
   for use in project.uses {
-    id = catalog.id_of(use.feature) else continue
+    id = scope.feature_of(use) else continue
     used.push_unique(id)
     if use.source is :own { own.push_unique(id) }
   }
