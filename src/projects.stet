@@ -30,16 +30,22 @@ pub data Use { feature: Feature, source: Source, version: Version? = none }
 
 // Signs of life go by these, since a nightly job can pick up other versions with nobody's help.
 fn without_versions(uses: Set<Use>) -> Set<(Feature, Source)> {
-  Set.of(uses.map(use => (use.feature, use.source)))
+  claim every use in uses { result.has((use.feature, use.source)) }
+  claim every pair in result { has_like(uses, pair.0, pair.1) }
+
+  var pairs = Set<(Feature, Source)>()
+  for use in uses { pairs.add((use.feature, use.source)) }
+  pairs
 }
 
 // Whether these have the same features in the same places, at whatever versions.
 pub spec fn are_alike(a: Set<Use>, b: Set<Use>) -> Bool {
-  (every use in a { has_like(b, use) }) and (every use in b { has_like(a, use) })
+  (every use in a { has_like(b, use.feature, use.source) })
+    and (every use in b { has_like(a, use.feature, use.source) })
 }
 
-spec fn has_like(uses: Set<Use>, use: Use) -> Bool {
-  any other in uses { other.feature == use.feature and other.source == use.source }
+spec fn has_like(uses: Set<Use>, feature: Feature, source: Source) -> Bool {
+  any use in uses { use.feature == feature and use.source == source }
 }
 
 fn only_versions_differ(a: Set<Use>, b: Set<Use>) -> Bool {
@@ -374,9 +380,44 @@ pub proof fn a_rerun_is_repetition(
     build.uses.has(use)
       or not once.would_report(rerun, use.feature, catalog)
       or once.has_under_another_name(use, rerun.configuration)
+  } by {
+    outlasts_rerun(project, build, day, once, rerun.configuration, catalog, use)
   }
 
-  prove if once.after(rerun, later, catalog) returns twice { are_alike(twice.uses, once.uses) }
+  prove if once.after(rerun, later, catalog) returns twice { are_alike(twice.uses, once.uses) } by {
+    swap_alike(once.uses, once.after(rerun, later, catalog).uses, build.uses, rerun.uses)
+  }
+}
+
+// A use that a build didn't report, and didn't drop, isn't dropped by a rerun under this name.
+proof fn outlasts_rerun(
+  project: Project,
+  build: Build,
+  day: Day,
+  once: Project,
+  name: Configuration,
+  catalog: Catalog,
+  use: Use,
+) {
+  require identical(once, first_seen(build, day))
+    or identical(once, project.after(build, day, catalog))
+  require name == build.configuration or not once.holders_of(use).has(name)
+  require once.uses.has(use)
+
+  claim build.uses.has(use)
+    or not once.would_report(build, use.feature, catalog)
+    or once.has_under_another_name(use, name)
+
+  if once.holders_of(use).first() is some(holder) { prove once.holders_of(use).has(holder) }
+}
+
+// Replacing some uses with ones that are alike leaves the whole alike.
+proof fn swap_alike(before: Set<Use>, after: Set<Use>, dropped: Set<Use>, added: Set<Use>) {
+  require are_alike(added, dropped) and before.has_all(dropped) and after.has_all(added)
+  require every use in before { after.has(use) or dropped.has(use) }
+  require every use in after { before.has(use) or added.has(use) }
+
+  claim are_alike(after, before)
 }
 
 // However many jobs take turns, within the limit, and whatever they undo of each other's changes,

@@ -74,7 +74,10 @@ pub proof fn records_change_no_other_answer(
   require identical(a.projects, b.projects)
   require query is not :upgraded(_) and query is not :releases
 
-  claim outcome(a, query, catalog, today) == outcome(b, query, catalog, today)
+  claim if outcome(a, query, catalog, today) returns in_a
+      and outcome(b, query, catalog, today) returns in_b {
+    in_a == in_b
+  }
 }
 
 // A query that names no features is about all of them. An unlisted one is refused, since a

@@ -98,14 +98,57 @@ pub fn Releases.apply(edit self, change: Change, catalog: Catalog) -> Size {
     :fixed(release) => {
       if release.features.any(feature => catalog.id_of(feature) is none) { fail Refusal.not_listed }
       if @size_with(release) > max_records { fail Refusal.too_many_records }
-      for feature in release.features { @records.put(release.key_for(feature), release.version) }
+      @record(release)
     }
-    :unfixed(release) => for feature in release.features {
-      @records.remove(release.key_for(feature))
-    }
+    :unfixed(release) => @withdraw(release)
   }
 
   @records.size()
+}
+
+fn Releases.record(edit self, release: Release) {
+  claim every key: RecordKey {
+    @records.row(key)
+      == if release.is_about(key) { some(release.version) } else { (old @records).row(key) }
+  }
+
+  claim @records.size() == old @size_with(release)
+
+  for at in 0..release.features.size {
+    invariant every key: RecordKey {
+      @records.row(key)
+        == if release.is_about(key) and release.features.keys()[..at].has(key.2) {
+          some(release.version)
+        } else {
+          (old @records).row(key)
+        }
+    }
+
+    invariant @records.size()
+      == old @records.size() + release.features.keys()[..at]
+        .count(feature => not (old @records).has(release.key_for(feature)))
+
+    @records.put(release.key_for(release.features.key_at(at)), release.version)
+  }
+}
+
+fn Releases.withdraw(edit self, release: Release) {
+  claim every key: RecordKey {
+    @records.row(key) == if release.is_about(key) { none } else { (old @records).row(key) }
+  }
+
+  for feature in release.features {
+    invariant every key: RecordKey {
+      @records.row(key)
+        == if release.is_about(key) and not _rest.has(key.2) {
+          none
+        } else {
+          (old @records).row(key)
+        }
+    }
+
+    @records.remove(release.key_for(feature))
+  }
 }
 
 fn Releases.size_with(self, release: Release) -> Int {
