@@ -128,9 +128,10 @@ They're all in 1.x, so one release will do. Once `json` has made it, record it:
 - Configurations don't expire. Retire one by a complete build of that name with no uses, from the project's newest compiler.
 - For `unsure` and `frees`, a complete build in any configuration is enough, even if the others have only had partial builds.
 - A report that has over 2,000 uses, or would leave its project with that many, gets `ERR too_many_uses`. Maintainers aren't told: such a project is missing from every count, even `unsure`, or keeps its old uses until it goes dormant. If it's yours, report your smaller libraries under one shared name to get it counted.
+- Only a complete build drops a library's old versions, so a project whose builds are all partial gains uses with each upgrade.
 - Reports are anonymous, so they can't be verified. Someone who makes up tokens can sway the counts, and someone who has a project's token can report as that project.
 - There's no TLS. Behind a proxy that adds it, all clients share the proxy's quota.
-- All projects are held in memory. In one run, 500,000 small ones took 560 MB, came in at 18,000 a second, and the slowest question took about 4 s. Reports are still taken during a question. With 300,000 projects of about 100 uses each, it took 3.4 GB, and `FIXES` took 32 s and 1.8 GB more. Those gave no names, and a use takes more room once a named configuration has it: the largest project takes 0.5 MB on disk with no names, and 2.1 MB with 16.
+- All projects are held in memory. In one run, 500,000 small ones took 560 MB, came in at 18,000 a second, and the slowest question took about 4 s. Reports are still taken during a question. With 300,000 projects of about 100 uses each, it took 3.4 GB, and `FIXES` took 32 s and 1.8 GB more. Those gave no names, and a use takes more room once a named configuration has it: the largest project takes 0.5 MB on disk with no names, and 2.1 MB with 16. Versions add up to 0.1 MB to that.
 - Set `STET_MEMORY`, or the container's limit, to three times what the projects take. The log warns when they take half of it. At three quarters, reports that add data get `ERR try_later`, and most questions have their connection reset with no reply.
 
 ## What's proved
@@ -143,9 +144,16 @@ The proofs take the store's word for how its tables and changes work. They don't
 - A report that costs no quota can only change its project by dropping a use from a configuration or moving a date forward, and its cost is checked in the change that saves it. That the cost is then taken from the quota, and that an unchanged project isn't written again, are only tested.
 - The saved row has all of the build's uses. A use is never dropped by a partial build, or by a compiler older than the first that's listed for its feature. A complete build by a new enough compiler drops the listed features' uses that it doesn't report, from its own configuration and the unnamed one. When a complete build drops an unlisted feature is only tested.
 - A project's uses are just those that some configuration has. A use that was reported in a named configuration stays until a complete build of that same one. Configurations are told apart by 128 bits of their names' SHA-256 hashes, and getting from a name to its hash is only tested.
-- An automated build doesn't extend a project's time as active if it changes no use, or if the same build has done so before, with fewer than 256 builds in between. Nor does one that repeats the project's last build, under the same name or a new one. A manual build makes the project active for 90 days, and so does a new automated one that changes its uses. Which builds count as the same, and reading the day from the clock, are only tested.
+- An automated build doesn't extend a project's time as active if it changes no use or only their versions, or if the same build has done so before, with fewer than 256 builds in between. Nor does one that repeats the project's last build, under the same name or a new one, and with whatever versions of its libraries. A manual build makes the project active for 90 days, and so does a new automated one that changes more than its uses' versions. Which builds count as the same, including that versions play no part, and reading the day from the clock, are only tested.
+
+**Releases**
+- `FIXED` sets the records that it names, `UNFIXED` withdraws those that it names, and neither touches another record. The store can fail, but otherwise `UNFIXED` always succeeds, and `FIXED` is refused exactly when a feature is unlisted or there would be over 10,000 records. A refusal changes no record. Neither is acknowledged until the store has taken it. Parsing them is only tested.
+- A use only becomes covered by a `FIXED` for its feature and library, at a newer version in the same series, and such a `FIXED` always covers it. A count that's given the records leaves out exactly the covered uses. That `UPGRADED` gives it the saved records is only tested.
+- The records make no difference to any question but `UPGRADED` and `RELEASES`, or to a report's reply. That `FIXED` and `UNFIXED` leave the projects alone is only tested.
 
 **Answers**
+
+Under `UPGRADED`, these hold of the uses that aren't covered.
 - A question's names select just those features, or all if there are none. They're refused exactly when one is unlisted.
 - `broken` counts each active project that uses any of the features exactly once, and `own` counts just those of them whose own code does. Removing two sets together breaks at least as many as either, and at most their sum.
 - `repeating` and `unsure` count just the projects that the table above describes.
@@ -154,18 +162,18 @@ The proofs take the store's word for how its tables and changes work. They don't
 These stop at the functions that count. That each question passes them the right values, and puts each number in the right field, is only tested.
 
 **Privacy**
-- No question is answered until a token has passed the login check on that connection. That only maintainers' tokens pass it is only tested.
+- No question is answered, and no release is recorded or withdrawn, until a token has passed the login check on that connection. That only maintainers' tokens pass it is only tested.
 - The count in a report's reply, its refusal for too many uses or configurations and its cost in quota don't depend on any other project. This says nothing of timing, or of a quota that's shared by one address.
 
 ## What's only checked or tested
 The store checks on every change that no project is forgotten.
 
 These are only tested:
-- The choices of `ORDER`, `BEST` and `FIXES`, the ties in `ORDER` and `FIXES`, the `features` of a fix, `SUMMARY`, `UNLISTED` and the limits of 100 rows.
+- The choices of `ORDER`, `BEST` and `FIXES`, the ties in `ORDER` and `FIXES`, the `features` of a fix, `SUMMARY`, `UNLISTED`, `VERSIONS`, `RELEASES` and the limits of 100 rows.
 - That no token reaches the log, the disk or a reply, and that saved files are private to the server's user.
-- Each address's quota, the timeouts, the settings, and that acknowledged reports survive crashes and races.
+- Each address's quota, the timeouts, the settings, and that acknowledged reports and releases survive crashes and races.
 
-The tests compare the answers with plain models, and test/run.py runs the built server with the largest list, reports and questions.
+The tests compare the answers with plain models, and test/run.py runs the built server with the largest list, reports, records and questions.
 
 ## How it's built
 - **main** reads the settings, **talk** handles a connection, and **protocol** parses its lines, using **names**.
