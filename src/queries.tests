@@ -280,6 +280,32 @@ test "the counts in each answer agree with the whole history of reports" (
   samples: List<Sample>,
   notices: List<Notice>,
 ) {
+  check_history(samples, notices)
+}
+
+// Drawn versions seldom match, so this is where most builds repeat or drop an earlier one's uses.
+test "the counts agree with a history that has no versions" (samples: List<Sample>) {
+  check_history(
+    samples.map(sample => Sample { ..sample, lines: unpinned(sample.lines).keys() }),
+    [],
+  )
+}
+
+// Drawn notices seldom cover a use, so this starts with some that cover many.
+test "the counts agree with a history in which many fixes are recorded" (
+  samples: List<Sample>,
+  notices: List<Notice>,
+) {
+  fixes: List<Notice> = [
+    Notice { is_fixed: true, library: :json, pin: :v0_3_1, features: [:goto, :octal, :tabs] },
+    Notice { is_fixed: true, library: :json, pin: :v1_10_0, features: [:goto, :octal] },
+    Notice { is_fixed: true, library: :xml, pin: :v0_3_1, features: [:goto, :tabs] },
+    Notice { is_fixed: true, library: :xml, pin: :v1_9_0, features: [:goto, :octal, :tabs] },
+  ]
+  check_history(samples, fixes + notices)
+}
+
+fn check_history(samples: [Sample], notices: [Notice]) {
   listed = old_features()
   var saved = State.new(), histories = List.filled(Who.all.size, List<Dated>()), today: Day = 0
   for sample in samples {
