@@ -1,7 +1,7 @@
 # Notes
 
 ## Open questions
-- Should a nightly job be a sign of life when the library version that it picks up starts or stops using a feature? Today it is, once for each such build, as before there were versions. A report only names the libraries that use something, so an upgrade to a fixed release looks just like a person dropping the library. Asking the records would let `FIXED` change who is active, against rule 10. So rule 11 holds while the same features are reported in the same libraries.
+- Should a skipped line leave no trace at all? The ticket says to take the report as if the line hadn't been sent. But a project that reports `goto IN café` does break without `goto`, so `BREAKS` would miss it, against rule 3, and `FIXES` could say that fixing `json` frees it, against rule 5. So the line's feature is remembered, without its library. Where a question is about that feature, the project is counted as breaking in a library, and a fix only `may_free` it. The price is some room that no quota pays for, and the two rules on skipped features below. If rules 3 and 5 are only meant for the lines that were taken, all of that can go.
 
 ## Rules that must always hold
 1. My project counts once, however often it builds, and however many configurations it has.
@@ -14,7 +14,9 @@
 8. A use that I reported under a configuration's name is only ever dropped by a complete build with that name.
 9. `UPGRADED` only leaves out my use if a maintainer has recorded a newer release, in the same series of that library, as free of that feature.
 10. Recording or withdrawing a release changes no answer but those of `UPGRADED` and `RELEASES`, and the number of records.
-11. A nightly job that only picks up other versions of my libraries doesn't make my project look alive.
+11. A nightly job that only picks up other versions of my libraries doesn't make my project look alive, unless a version that it picks up starts or stops using a feature. That's a sign of life, once for each such build.
+12. A library's odd name or version doesn't keep the rest of my report from being counted.
+13. The reply tells me whenever a line of my report was skipped.
 
 ## Other rules
 - Reports take effect in the order that they're saved, and not the order that their builds began.
@@ -28,7 +30,9 @@
 - A malformed request is refused as such even without a login. After that `denied` comes first, then `not_listed`, and then `too_many_records`.
 - A version is its three numbers, so `1.02.0` is `1.2.0`, and is shown that way.
 - A report that would take a project past its limit of uses or of configurations is refused whole. It may still count against the quota.
-- A report that adds no project, and no use to its configuration, is taken even from an address that's over its quota, unless the project has already built that day and the report raises its newest compiler, or its newest for a complete build. That costs as much as one use. A restart resets the quotas.
+- A report that adds no project, and no use to its configuration, is taken even from an address that's over its quota, unless the project has already built that day and the report raises its newest compiler, or its newest for a complete build, or drops a skipped feature. A newer compiler costs as much as one use. A restart resets the quotas.
+- A skipped line's feature is remembered in its configuration, and dropped by the builds that would drop a use of it. It's no sign of life, and `UNLISTED` doesn't show it. It's remembered in up to 17 configurations, and an unlisted one only while the project has fewer than 16 skipped features. Nothing is refused for passing those.
+- Remembering a skipped feature is free. Dropping one costs as much as one use if the project has already built that day, or a stranger could keep the disk busy by adding and dropping it.
 - Names are case-sensitive. Tokens aren't.
 - In `ORDER`, a tie goes to the first feature by name. In `FIXES`, it goes to fewer libraries, and then by name.
 - A request has 30 seconds to arrive, and a connection that's silent for a minute is closed.
