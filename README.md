@@ -45,7 +45,7 @@ Every line ends with a newline. The reply comes once the report is on disk, and 
 - A **library's version** is three numbers too. A use without one has an unknown version, as does data saved before there were versions. The same feature and library at two versions, counting unknown as one, are two uses, for the reply, the limit, the quota and what a build adds or drops.
 - A **complete** build compiled all of the project and its libraries. It replaces what was known about the features that its compiler can report, in its own configuration. It also drops their unreported uses from the unnamed one, so a project that starts to give names isn't left with stale uses. A **partial** one, such as an incremental or a failed build, only adds uses.
 - A **configuration** tells apart builds that use different things, such as `linux` and `windows`. Its name is case-sensitive, and should stay the same from run to run, as a target's does. Reports with no name belong to the project's unnamed configuration, as does data saved before there were names. A project's uses are those of all its configurations together, each counted once.
-- A **manual** build follows from something that a person did, including a CI run for their commit. An **automated** one, such as a nightly job, would have run anyway. A project is *active* for 90 days after its first build, a manual one, or an automated one that changes its uses. The same automated build only does that once, so jobs that undo each other's changes don't keep a project active. Libraries' versions play no part in that, so a job that only picks up other versions is repetition.
+- A **manual** build follows from something that a person did, including a CI run for their commit. An **automated** one, such as a nightly job, would have run anyway. A project is *active* for 90 days after its first build, a manual one, or an automated one that changes its uses. The same automated build only does that once, so jobs that undo each other's changes don't keep a project active. Libraries' versions play no part in that, so a job that only picks up other versions is repetition, unless one of them starts or stops using a feature.
 - A **name** is made of letters, digits and `_-./:@+`, up to 64 bytes for a feature or a configuration, and 128 for a library.
 
 ## Questions
@@ -129,6 +129,7 @@ They're all in 1.x, so one release will do. Once `json` has made it, record it:
 - For `unsure` and `frees`, a complete build in any configuration is enough, even if the others have only had partial builds.
 - A report that has over 2,000 uses, or would leave its project with that many, gets `ERR too_many_uses`. Maintainers aren't told: such a project is missing from every count, even `unsure`, or keeps its old uses until it goes dormant. If it's yours, report your smaller libraries under one shared name to get it counted.
 - Only a complete build drops a library's old versions, so a project whose builds are all partial gains uses with each upgrade.
+- When a library version that a nightly job picks up starts or stops using a feature, that's a sign of life, since a report can't tell it from a person adding or dropping the library. So an abandoned project can be active for another 90 days, once for each such build. A project remembers its last 256 automated builds that were signs of life, and going back to one of those doesn't count again.
 - Reports are anonymous, so they can't be verified. Someone who makes up tokens can sway the counts, and someone who has a project's token can report as that project.
 - There's no TLS. Behind a proxy that adds it, all clients share the proxy's quota.
 - All projects are held in memory. In one run, 500,000 small ones took 560 MB, came in at 18,000 a second, and the slowest question took about 4 s. Reports are still taken during a question. With 300,000 projects of about 100 uses each, it took 3.4 GB, and `FIXES` took 32 s and 1.8 GB more. Those gave no names, and a use takes more room once a named configuration has it: the largest project takes 0.5 MB on disk with no names, and 2.1 MB with 16. Versions add up to 0.1 MB to that.

@@ -347,6 +347,27 @@ test "nightly jobs that disagree are still the same jobs with other versions" {
   })
 }
 
+test "a picked-up version that starts or stops using a feature is a sign of life, once" {
+  with_server(() => {
+    nightly = "2.1.0 complete automated"
+    expect report(1, nightly, ["goto IN json 1.2.0"]) == "OK uses=1"
+    changed: List<Str> = if each(false, true) {
+      ["goto IN json 1.3.0", "with IN json 1.3.0"]
+    } else {
+      []
+    }
+
+    move_clock(day * 90)
+    expect report(1, nightly, changed) == "OK uses={changed.size}"
+    expect ask("SUMMARY") == "OK active=1 repeating=0 dormant=0"
+
+    move_clock(day * 90)
+    expect report(1, nightly, ["goto IN json 1.4.0"]) == "OK uses=1"
+    expect report(1, nightly, changed) == "OK uses={changed.size}"
+    expect ask("SUMMARY") == "OK active=0 repeating=1 dormant=0"
+  })
+}
+
 test "a token is the same in capitals" {
   with_server(() => {
     expect send("a", "BUILD {"ab".repeat(16)} 2.0.0 partial manual\nUSE goto\nEND") == "OK uses=1"
