@@ -298,7 +298,7 @@ test "each version of a library is a use of its own, which a build adds or drops
     start([])
     expect ask("FIXES") == "OK rows=1\nfix=json frees=1 may_free=0 still_waiting=0 features=goto"
     expect report_as("linux", ["goto IN json 1.3.0"]) == "OK uses=1"
-    expect report_as("linux", ["goto IN json 1.3"]) == "ERR bad_version"
+    expect report_as("linux", ["goto IN json 1.3"]) == "OK uses=2"
   })
 }
 
@@ -690,6 +690,21 @@ test "VERSIONS counts a project once for each version of the library that it use
   })
 }
 
+test "a library's odd versions are all the unknown one, which no release covers" {
+  with_server(() => {
+    uses: List<Str> = [
+      "goto IN json 1.3.0-rc1",
+      "goto IN json 1.3",
+      "goto IN json",
+      "goto IN json 1.2.0",
+    ]
+    expect report(1, "2.1.0 complete manual", uses) == "OK uses=2"
+    expect ask("VERSIONS json") == "OK rows=2\nversion=1.2.0 projects=1\nversion=unknown projects=1"
+    expect ask("FIXED json 1.4.0 goto") == "OK records=1"
+    expect ask("UPGRADED BREAKS goto") == "OK broken=1 own=0 library_only=1 unsure=0 repeating=0"
+  })
+}
+
 test "there's one record for each library, series and feature" {
   with_server(() => {
     for (request, reply) in [
@@ -800,7 +815,8 @@ test "a use that was saved without a version isn't covered, until a complete bui
 
     report_whole(1, ["goto IN json 1.3.0"])
     expect ask("UPGRADED BREAKS goto") == "OK broken=0 own=0 library_only=0 unsure=0 repeating=0"
-    expect report(1, "2.1.0 complete manual", ["goto IN json 1.3"]) == "ERR bad_version"
+    expect report(1, "2.1.0 complete manual", ["goto IN json 1.3"]) == "OK uses=1"
+    expect ask("UPGRADED BREAKS goto") == "OK broken=1 own=0 library_only=1 unsure=0 repeating=0"
   })
 }
 

@@ -76,7 +76,7 @@ pub fn parse_report_line(line: [u8]) -> ReportLine {
     ["USE", feature, "IN", library, version] => :use(Use {
       feature: parse_feature(feature),
       source: :library(parse_library(library)),
-      version: parse_version(version),
+      version: names.parse_version(version),  // One that isn't three numbers is unknown.
     })
     ["END"] => :end
     else => fail Refusal.bad_request

@@ -6,6 +6,9 @@ test "a name is made of letters, digits and seven marks" {
       line = concat([prefix, [c], "z"])
       if is_allowed {
         expect parse_report_line(line) is :use(_)
+      } else if prefix != "USE a" and " \t\n\r\u{c}".bytes.has(c) {
+        // The name ends at the space, and the rest is an odd version.
+        expect parse_report_line(line) == :use(Use { feature: "goto", source: :library("a") })
       } else {
         expect parse_report_line(line) fails _
       }
@@ -42,11 +45,14 @@ test "only a library's use can have a version, which is written as a compiler's 
   expect parse_report_line("USE goto IN json 1.02.3") is :use(use)
     and use.version == Version { major: 1, minor: 2, patch: 3 }
   expect parse_report_line(
-    "USE goto IN json {each("1.3", "1.2.3-rc", "unknown")}"
-  ) fails :bad_version
-  expect parse_report_line(
     each("USE goto 1.2.3", "USE goto IN json 1.2.3 1.2.4")
   ) fails :bad_request
+}
+
+test "a library's version that isn't three numbers is unknown" {
+  version = each("1.3", "1.2.3-rc", "unknown", "1.2.3.4", "4294967296.0.0", "β")
+  expect parse_report_line("USE goto IN json {version}")
+    == :use(Use { feature: "goto", source: :library("json"), version: none })
 }
 
 expect parse_request([0xff]) fails :bad_request

@@ -2,7 +2,7 @@
 pub type Refusal =
   | bad_request  // There's no such command, or it has the wrong words.
   | bad_token  // A project's token isn't 32 hexadecimal digits.
-  | bad_version  // A version isn't three numbers.
+  | bad_version  // A compiler's or a release's version isn't three numbers.
   | bad_name  // A feature's, a library's or a configuration's name isn't allowed.
   | too_many_uses  // The report, or the project after it, would have too many uses.
   | too_many_configurations  // The project would have uses in too many named configurations.
