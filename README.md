@@ -43,6 +43,7 @@ Every line ends with a newline. The reply comes once the report is on disk, and 
 - The **token** is 16 random bytes in hexadecimal, made once when the project consents. All of its checkouts should send the same one.
 - The compiler's **version** is three numbers. A prerelease should send the last release whose warnings it has all of.
 - A **library's version** is three numbers too. A use without one, or with any other word there, such as `1.3.0-rc1`, has an unknown version, as does data saved before there were versions. The same feature and library at two versions, counting unknown as one, are two uses, for the reply, the limit, the quota and what a build adds or drops.
+- A line whose library's name isn't allowed, such as `USE goto IN café`, is **skipped**, whatever its version. The rest of the report is taken without it, so it counts toward neither the limit of uses nor the quota. The reply is then `OK uses=n skipped=k`, where k counts every skipped line, even a repeated one. Anything else that's wrong with a line still gets the whole report refused: a bad feature name, over 256 bytes, bytes that aren't UTF-8, or the wrong words. A space ends a name, so `IN my lib` is `my` at an unknown version. `BUILD`, `FIXED`, `UNFIXED` and the questions take no odd name or version.
 - A **complete** build compiled all of the project and its libraries. It replaces what was known about the features that its compiler can report, in its own configuration. It also drops their unreported uses from the unnamed one, so a project that starts to give names isn't left with stale uses. A **partial** one, such as an incremental or a failed build, only adds uses.
 - A **configuration** tells apart builds that use different things, such as `linux` and `windows`. Its name is case-sensitive, and should stay the same from run to run, as a target's does. Reports with no name belong to the project's unnamed configuration, as does data saved before there were names. A project's uses are those of all its configurations together, each counted once.
 - A **manual** build follows from something that a person did, including a CI run for their commit. An **automated** one, such as a nightly job, would have run anyway. A project is *active* for 90 days after its first build, a manual one, or an automated one that changes its uses. The same automated build only does that once, so jobs that undo each other's changes don't keep a project active. Libraries' versions play no part in that, so a job that only picks up other versions is repetition, unless one of them starts or stops using a feature.

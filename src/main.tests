@@ -149,6 +149,7 @@ fn replies_to_stranger(project: Int) -> List<Text> {
     report_text(project, "2.0.0 partial manual", ["goto", "tabs IN json", "macros"]),
     report_text(project, "2.0.0 complete automated", ["octal"]),
     report_text(project, "2.0.0 complete manual", ["tabs IN json,"]),
+    report_text(project, "2.0.0 complete manual", ["tabs, IN json"]),
     "SUMMARY",
     "BREAKS macros",
     "LOGIN {token(1)}",
@@ -462,7 +463,8 @@ test "a bad request is told why, changes nothing, and ends the connection" {
       (report_text(1, "2.0.0 complete manual", ["goto IN"]), "bad_request"),
       (report_text(1, "2.0.0 complete manual", ["a,b"]), "bad_name"),
       (report_text(1, "2.0.0 complete manual", ["x".repeat(65)]), "bad_name"),
-      (report_text(1, "2.0.0 complete manual", ["goto IN \u{1b}[2J"]), "bad_name"),
+      (report_text(1, "2.0.0 complete manual", ["\u{1b}[2J IN json"]), "bad_name"),
+      (report_text(1, "2.0.0 complete manual", ["goto IN {"x".repeat(300)}"]), "too_long"),
       (report_text(1, "2.0.0 complete manual", ["x".repeat(300)]), "too_long"),
     ] {
       reply = write_bytes("bad", "{request}\n{report_text(1, "2.0.0 complete manual", [])}\n", 5s)
@@ -472,6 +474,64 @@ test "a bad request is told why, changes nothing, and ends the connection" {
     }
 
     expect report(1, "2.0.0 partial manual", []) == "OK uses=2"
+  })
+}
+
+test "a line with an odd library is skipped, and the rest of the report is kept" {
+  with_server(() => {
+    uses: List<Str> = ["octal IN {each("café", "\u{1b}[2J")}", "goto IN json 1.2.0", "octal"]
+    expect send("a", report_text(1, "2.1.0 partial manual", uses)) == "OK uses=2 skipped=1"
+    expect send("a", report_text(2, "2.1.0 complete manual", ["goto IN json 1.2.0"])) == "OK uses=1"
+    expect ask("BREAKS goto") == "OK broken=2 own=0 library_only=2 unsure=0 repeating=0"
+
+    scenarios.kill()
+    start([])
+    expect ask("BREAKS goto") == "OK broken=2 own=0 library_only=2 unsure=0 repeating=0"
+  })
+}
+
+test "every skipped line is counted in the reply, and none toward the limit of uses" {
+  with_server(() => {
+    build = "2.1.0 partial manual"
+    expect report(1, build, ["goto", "goto IN a~b", "goto IN a~b", "goto IN {"l".repeat(129)}"])
+      == "OK uses=1 skipped=3"
+
+    uses = List.filled_by(2_000, i => "goto IN l{i}") + ["goto IN a~b 9f2c1ab"]
+    expect report(2, build, uses.map(use => use[..])) == "OK uses=2000 skipped=1"
+    expect report(2, build, List.filled(2_001, "octal IN a~b"[..])) == "OK uses=2000 skipped=2001"
+  })
+}
+
+test "only a library in a report may be odd" {
+  with_server(() => {
+    build = "2.1.0 partial manual"
+    expect report(1, build, ["go~to IN json"]) == "ERR bad_name"
+    expect report(1, build, ["go~to IN a~b"]) == "ERR bad_name"
+    expect ask("FIXED a~b 1.0.0 goto") == "ERR bad_name"
+    expect ask("VERSIONS a~b") == "ERR bad_name"
+    expect report(1, build, ["goto IN json 1.2.0 beta"]) == "ERR bad_request"
+    expect report(1, "2.1.0-rc1 partial manual", []) == "ERR bad_version"
+    expect ask("{each("FIXED", "UNFIXED")} json 1.4.0-rc1 goto") == "ERR bad_version"
+
+    expect send("cut", "BUILD {token(1)} {build}\nUSE goto\nUSE goto IN a~b") == ""
+    close("cut")
+    expect ask("SUMMARY") == "OK active=0 repeating=0 dormant=0"
+  })
+}
+
+test "an odd version or a skipped line is no sign of life, but a fixed release is" {
+  with_server(() => {
+    expect report(1, "2.1.0 partial manual", ["goto IN json 1.2.0"]) == "OK uses=1"
+    expect report(2, "2.1.0 complete manual", ["goto IN json 1.2.0"]) == "OK uses=1"
+
+    move_clock(day * 50)
+    expect report(1, "2.1.0 partial automated", ["goto IN json nightly", "goto IN a~b"])
+      == "OK uses=2 skipped=1"
+    expect report(2, "2.1.0 complete automated", []) == "OK uses=0"
+
+    move_clock(day * 40)
+    expect ask("SUMMARY") == "OK active=1 repeating=1 dormant=0"
+    expect ask("BREAKS goto") == "OK broken=0 own=0 library_only=0 unsure=0 repeating=1"
   })
 }
 
@@ -1067,6 +1127,15 @@ test "a use costs quota once at each version" {
     }
 
     expect report(1, "2.0.0 complete manual", ["goto IN json 1.3.0"]) == "ERR over_quota"
+  })
+}
+
+test "a skipped line costs no quota" {
+  with_server(() => {
+    start_with_quota_left(1, ["goto"])
+    expect report(3, "2.0.0 complete manual", ["goto IN a~b"]) == "OK uses=0 skipped=1"
+    expect report(1, "2.0.0 complete manual", ["goto", "octal IN a~b"]) == "OK uses=1 skipped=1"
+    expect report(1, "2.0.0 partial manual", ["octal", "octal IN a~b"]) == "ERR over_quota"
   })
 }
 

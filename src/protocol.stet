@@ -27,7 +27,7 @@ pub type Forecast =
   | best(count: Size, among: List<Feature>)
   | fixes(List<Feature>)
 
-pub type ReportLine = use(Use) | end
+pub type ReportLine = use(Use) | skipped | end
 
 pub fn parse_request(line: [u8]) -> Request {
   words = text_of(line).words().list()
@@ -68,19 +68,22 @@ fn parse_forecast(words: [Str]) -> Forecast {
   }
 }
 
+// A library's name and version come from its manifest, which the sender can't mend. So an odd name
+// only skips its own line, and an odd version is unknown.
 pub fn parse_report_line(line: [u8]) -> ReportLine {
   match text_of(line).words().list() {
     ["USE", feature] => :use(Use { feature: parse_feature(feature), source: :own })
-    ["USE", feature, "IN", library] =>
-      :use(Use { feature: parse_feature(feature), source: :library(parse_library(library)) })
-    ["USE", feature, "IN", library, version] => :use(Use {
-      feature: parse_feature(feature),
-      source: :library(parse_library(library)),
-      version: names.parse_version(version),  // One that isn't three numbers is unknown.
-    })
+    ["USE", feature, "IN", library] => library_use(parse_feature(feature), library, none)
+    ["USE", feature, "IN", library, version] =>
+      library_use(parse_feature(feature), library, names.parse_version(version))
     ["END"] => :end
     else => fail Refusal.bad_request
   }
+}
+
+fn library_use(feature: Feature, name: Str, version: Version?) -> ReportLine {
+  library = Library.of(name) else return :skipped
+  :use(Use { feature, source: :library(library), version })
 }
 
 fn text_of(line: [u8]) -> Str { line.utf8() else fail Refusal.bad_request }

@@ -9,6 +9,8 @@ test "a name is made of letters, digits and seven marks" {
       } else if prefix != "USE a" and " \t\n\r\u{c}".bytes.has(c) {
         // The name ends at the space, and the rest is an odd version.
         expect parse_report_line(line) == :use(Use { feature: "goto", source: :library("a") })
+      } else if prefix != "USE a" and c < 128 {
+        expect parse_report_line(line) is :skipped
       } else {
         expect parse_report_line(line) fails _
       }
@@ -19,7 +21,7 @@ test "a name is made of letters, digits and seven marks" {
 test "a feature's name may have 64 bytes, and a library's 128" {
   expect parse_report_line("USE {"f".repeat(64)} IN {"l".repeat(128)}") is :use(_)
   expect parse_report_line("USE {"f".repeat(65)} IN json") fails :bad_name
-  expect parse_report_line("USE goto IN {"l".repeat(129)}") fails :bad_name
+  expect parse_report_line("USE goto IN {"l".repeat(129)}") is :skipped
 }
 
 fn configuration_of(name: Str) -> Configuration {
@@ -53,6 +55,15 @@ test "a library's version that isn't three numbers is unknown" {
   version = each("1.3", "1.2.3-rc", "unknown", "1.2.3.4", "4294967296.0.0", "β")
   expect parse_report_line("USE goto IN json {version}")
     == :use(Use { feature: "goto", source: :library("json"), version: none })
+}
+
+test "a line with an odd library is skipped whatever its version, if the rest of it is right" {
+  library = "{each("café", "a~b")} {each("", "1.2.0", "9f2c1ab")}"
+  expect parse_report_line("USE goto IN {library}") is :skipped
+  expect parse_report_line("USE go~to IN {library}") fails :bad_name
+  expect parse_report_line("USE goto in {library}") fails :bad_request
+  expect parse_report_line("USE goto IN {library} 1.2.0 beta") fails :bad_request
+  expect parse_report_line(concat(["USE goto IN {library}", [0xff]])) fails :bad_request
 }
 
 expect parse_request([0xff]) fails :bad_request

@@ -3,7 +3,7 @@ pub type Refusal =
   | bad_request  // There's no such command, or it has the wrong words.
   | bad_token  // A project's token isn't 32 hexadecimal digits.
   | bad_version  // A compiler's or a release's version isn't three numbers.
-  | bad_name  // A feature's, a library's or a configuration's name isn't allowed.
+  | bad_name  // A name isn't allowed. For a library's in a report, the line is skipped instead.
   | too_many_uses  // The report, or the project after it, would have too many uses.
   | too_many_configurations  // The project would have uses in too many named configurations.
   | too_many_records  // FIXED would leave too many records of releases.

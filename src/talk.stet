@@ -76,7 +76,7 @@ fn respond(
   }
 
   claim before save_report(_, build, _, _) {
-    last read_uses returned uses and identical(uses, build.uses)
+    last read_body returned body and identical(body.uses, build.uses)
   }
 
   // No report is acknowledged without being saved.
@@ -97,8 +97,9 @@ fn respond(
 
   match protocol.parse_request(connection.read_line(max_request_size)) {
     :report(id, header) => {
-      build = Build { ..header, uses: read_uses(edit connection) }
-      pay_and_save(connection.source(), id, build, config)
+      Body { uses, skipped_lines } = read_body(edit connection)
+      reply = pay_and_save(connection.source(), id, Build { ..header, uses }, config)
+      if skipped_lines == 0 { reply } else { "{reply} skipped={skipped_lines}" }
     }
     :login(token) => {
       maintainer = log_in(connection.socket, token, config)
@@ -143,22 +144,28 @@ fn save_change(_by: Maintainer, change: Change, catalog: Catalog) -> Text {
   "OK records={record_count}"
 }
 
+// What a report's USE lines said.
+data Body { uses: Set<Use> = Set(), skipped_lines: Int = 0 }
+
 // Reads up to the report's END. Without it, a complete build that was cut off would seem to have
 // stopped using the rest of its features.
-fn read_uses(edit connection: listener.Connection) -> Set<Use> {
+fn read_body(edit connection: listener.Connection) -> Body {
   claim if succeeds { last protocol.parse_report_line returned :end }
   claim if succeeds {
     every use: Use {
-      result.has(use) == any protocol.parse_report_line(_) returned line { line == :use(use) }
+      result.uses.has(use) == any protocol.parse_report_line(_) returned line { line == :use(use) }
     }
   }
 
-  var uses = Set<Use>()
+  var body = Body {}
   loop {
-    :use(use) =
-      protocol.parse_report_line(connection.read_line(max_report_line_size)) else return uses
-    uses.add(use)
-    if uses.size > projects.max_uses { fail Refusal.too_many_uses }
+    match protocol.parse_report_line(connection.read_line(max_report_line_size)) {
+      :use(use) => body.uses.add(use)
+      :skipped => body.skipped_lines += 1
+      :end => return body
+    }
+
+    if body.uses.size > projects.max_uses { fail Refusal.too_many_uses }
   }
 }
 
