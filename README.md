@@ -44,6 +44,7 @@ Every line ends with a newline. The reply comes once the report is on disk, and 
 - The compiler's **version** is three numbers. A prerelease should send the last release whose warnings it has all of.
 - A **library's version** is three numbers too. A use without one, or with any other word there, such as `1.3.0-rc1`, has an unknown version, as does data saved before there were versions. The same feature and library at two versions, counting unknown as one, are two uses, for the reply, the limit, the quota and what a build adds or drops.
 - A line whose library's name isn't allowed, such as `USE goto IN café`, is **skipped**, whatever its version. The rest of the report is taken without it, so it counts toward neither the limit of uses nor the quota. The reply is then `OK uses=n skipped=k`, where k counts every skipped line, even a repeated one. Anything else that's wrong with a line still gets the whole report refused: a bad feature name, over 256 bytes, bytes that aren't UTF-8, or the wrong words. A space ends a name, so `IN my lib` is `my` at an unknown version. `BUILD`, `FIXED`, `UNFIXED` and the questions take no odd name or version.
+- A **skipped feature** is the feature of a skipped line. It's remembered without its library, until a complete build rules it out as it would a use. It isn't one of the project's uses, but a removal would break the project all the same. So it's counted as breaking inside a library, even under `UPGRADED`, and no fix `frees` the project.
 - A **complete** build compiled all of the project and its libraries. It replaces what was known about the features that its compiler can report, in its own configuration. It also drops their unreported uses from the unnamed one, so a project that starts to give names isn't left with stale uses. A **partial** one, such as an incremental or a failed build, only adds uses.
 - A **configuration** tells apart builds that use different things, such as `linux` and `windows`. Its name is case-sensitive, and should stay the same from run to run, as a target's does. Reports with no name belong to the project's unnamed configuration, as does data saved before there were names. A project's uses are those of all its configurations together, each counted once.
 - A **manual** build follows from something that a person did, including a CI run for their commit. An **automated** one, such as a nightly job, would have run anyway. A project is *active* for 90 days after its first build, a manual one, or an automated one that changes its uses. The same automated build only does that once, so jobs that undo each other's changes don't keep a project active. Libraries' versions play no part in that, so a job that only picks up other versions is repetition, unless one of them starts or stops using a feature.
@@ -72,8 +73,8 @@ Send `LOGIN token` first. Where a question takes features and you name none, it'
 | `library_only` | Those that would break only inside their libraries. It goes by the uses reported so far, so a project's own code may not have been compiled yet. |
 | `unsure` | Other active ones, which have had no complete build by a compiler that reports all of these features. A newly outdated feature looks unused, so read this before you trust a low `broken`. |
 | `repeating` | Ones that would break, but whose builds in the last 90 days were all automated repetition. |
-| `frees` | Active ones that this step of `FIXES` leaves with no use that would break, and that have had a complete build by a compiler that reports all of the question's features. |
-| `may_free` | The same, but with no such build, so they may have uses that nobody has reported. |
+| `frees` | Active ones that this step of `FIXES` leaves with no use that would break, and that have had a complete build by a compiler that reports all of the question's features, and have none of those as a skipped feature. |
+| `may_free` | The same, but with no such build, or with such a skipped feature, so they may need other fixes too. `FIXES` can't name a skipped line's library, and leaves it out of `still_waiting`. |
 | `still_waiting` | Active ones of either kind that would still break after this step, but only inside their libraries. |
 | `behind` | Active ones with a use that this record covers. |
 | `contradicted` | Active ones that use the record's feature in its library at its version, or a later one in its series. A project can be both this and `behind`. |
@@ -126,6 +127,7 @@ They're all in 1.x, so one release will do. Once `json` has made it, record it:
 - There can be 10,000 records. A `FIXED` that would leave more is refused whole, with `ERR too_many_records`.
 - The list can have 256 features, and a project 2,000 uses. One address may add 20,000 projects and uses an hour, which `--hourly-quota` changes. A use counts against that in each configuration that it's new to.
 - A project may have uses in 16 named configurations, and one that has no uses takes no room. A report that would leave it with more is refused whole, with `ERR too_many_configurations`, or `ERR too_many_uses` if it breaks both limits.
+- A project's skipped features count toward no limit. Each is remembered in up to 17 configurations, and an unlisted one only while there are fewer than 16 in all. Past that, the line is still skipped, and its feature isn't counted until a later build reports it again.
 - Configurations don't expire. Retire one by a complete build of that name with no uses, from the project's newest compiler.
 - For `unsure` and `frees`, a complete build in any configuration is enough, even if the others have only had partial builds.
 - A report that has over 2,000 uses, or would leave its project with that many, gets `ERR too_many_uses`. Maintainers aren't told: such a project is missing from every count, even `unsure`, or keeps its old uses until it goes dormant. If it's yours, report your smaller libraries under one shared name to get it counted.
@@ -179,6 +181,6 @@ The tests compare the answers with plain models, and test/run.py runs the built 
 
 ## How it's built
 - **main** reads the settings, **talk** handles a connection, and **protocol** parses its lines, using **names**.
-- **projects** merges a build into a project, **state** saves it, and **catalog** has the listed features.
+- **projects** merges a build into a project, **skipped_features** is what it keeps of skipped lines, **state** saves it, and **catalog** has the listed features.
 - **releases** keeps the records, and **scope** says which uses a question counts.
 - **survey** counts, and **backlogs** groups projects by the libraries that they wait for. **removal_order**, **best_set** and **library_fixes** search, and **queries** words the replies.

@@ -8,7 +8,7 @@ import ./state { ProjectId, Projects }
 // Libraries that all have to be fixed before a project builds again, in the order of their names.
 pub type Group = List<Library>
 
-// A number of projects. The sure ones have been seen whole, and the rest may have unreported uses.
+// A number of projects. The sure ones are fully known, and the rest may have other uses.
 pub data Tally { sure: Size = 0, unsure: Size = 0 }
 
 pub fn Tally.total(self) -> Size { @sure + @unsure }
@@ -67,7 +67,8 @@ pub spec fn waits_as(
   fixed: SpecSet<Library>,
   is_sure: Bool,
 ) -> Bool {
-  waits(project, scope, removals, today, fixed) and project.was_seen_whole(removals) == is_sure
+  waits(project, scope, removals, today, fixed)
+    and project.is_fully_known(removals, scope.catalog) == is_sure
 }
 
 // How many sure projects, or unsure ones, are in groups that still have a library to fix.
@@ -176,7 +177,12 @@ fn Backlog.add(edit self, project: Project, scope: Scope, removals: Removals, to
   group = libraries.into_list().sorted()
   prove every library: Library { group.has(library) == needed.has(library) }
 
-  one = if project.was_seen_whole(removals) { Tally { sure: 1 } } else { Tally { unsure: 1 } }
+  one = if project.is_fully_known(removals, scope.catalog) {
+    Tally { sure: 1 }
+  } else {
+    Tally { unsure: 1 }
+  }
+
   add_waiting(edit @waiting, group, one)
   for use in project.uses {
     id = scope.feature_of(use) else continue

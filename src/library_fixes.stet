@@ -32,14 +32,14 @@ pub proof fn fixes_free_what_they_say(
 
   claim fixes[at].freed.sure == projects.entries().count(row => {
     row.1.standing(today) is :active
-      and row.1.was_seen_whole(removals)
+      and row.1.is_fully_known(removals, scope.catalog)
       and breaks(row.1, scope, removals, fixed_by(fixes[..at]))
       and not breaks(row.1, scope, removals, fixed_by(fixes[..at + 1]))
   })
 
   claim fixes[at].freed.unsure == projects.entries().count(row => {
     row.1.standing(today) is :active
-      and not row.1.was_seen_whole(removals)
+      and not row.1.is_fully_known(removals, scope.catalog)
       and breaks(row.1, scope, removals, fixed_by(fixes[..at]))
       and not breaks(row.1, scope, removals, fixed_by(fixes[..at + 1]))
   })
@@ -72,7 +72,7 @@ proof fn count_freed(
       - rows.count(row => waits_as(row.1, scope, removals, today, after, is_sure))
     == rows.count(row => {
       row.1.standing(today) is :active
-        and row.1.was_seen_whole(removals) == is_sure
+        and row.1.is_fully_known(removals, scope.catalog) == is_sure
         and breaks(row.1, scope, removals, before)
         and not breaks(row.1, scope, removals, after)
     })

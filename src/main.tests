@@ -707,6 +707,86 @@ test "fixes are ordered by the projects that they free and may free together" {
   })
 }
 
+test "a project with a skipped line still breaks, and no fix is said to free it" {
+  with_server(() => {
+    if each(false, true) { report_whole(1, ["goto IN json"]) }
+    expect report_as("", ["goto IN json", "goto IN café"]) == "OK uses=1 skipped=1"
+    expect report(2, "2.1.0 complete manual", ["goto IN café"]) == "OK uses=0 skipped=1"
+    expect report(3, "2.1.0 complete manual", ["goto IN json", "octal IN café"])
+      == "OK uses=1 skipped=1"
+    expect ask("FIXED json 1.4.0 goto") == "OK records=1"
+
+    power_loss()
+    start([])
+    for prefix in ["", "UPGRADED"] {
+      expect ask("{prefix} BREAKS goto") == "OK broken=3 own=0 library_only=3 unsure=0 repeating=0"
+      expect ask("{prefix} BREAKS with") == "OK broken=0 own=0 library_only=0 unsure=0 repeating=0"
+      expect ask("{prefix} FIXES goto")
+        == "OK rows=1\nfix=json frees=1 may_free=1 still_waiting=0 features=goto"
+    }
+
+    report_whole(1, ["goto IN json"])
+    report_whole(2, [])
+    expect ask("BREAKS goto") == "OK broken=2 own=0 library_only=2 unsure=0 repeating=0"
+    expect ask("FIXES goto")
+      == "OK rows=1\nfix=json frees=2 may_free=0 still_waiting=0 features=goto"
+  })
+}
+
+test "a skipped feature is only dropped by a build that would drop a use of it" {
+  with_server(() => {
+    expect report_as("windows", ["with IN café"]) == "OK uses=0 skipped=1"
+    for build in [
+      "2.1.0 partial manual windows",
+      "1.0.0 complete manual windows",
+      "2.1.0 complete manual linux",
+      "2.1.0 complete manual",
+    ] {
+      expect report(1, build, []) == "OK uses=0"
+      expect ask("BREAKS with") == "OK broken=1 own=0 library_only=1 unsure=0 repeating=0"
+    }
+
+    expect report_as("windows", []) == "OK uses=0"
+    expect ask("BREAKS with") == "OK broken=0 own=0 library_only=0 unsure=0 repeating=0"
+  })
+}
+
+test "skipped lines take no configuration's place, and are kept for 17" {
+  with_server(() => {
+    for number in 1..=18 {
+      expect report_as("c{number}", ["goto IN a~b"]) == "OK uses=0 skipped=1"
+    }
+
+    expect report_as("linux", ["octal"]) == "OK uses=1"
+    for number in 1..=17 {
+      expect ask("BREAKS goto") == "OK broken=1 own=0 library_only=1 unsure=0 repeating=0"
+      expect report_as("c{number}", []) == "OK uses=1"
+    }
+
+    expect ask("BREAKS goto") == "OK broken=0 own=0 library_only=0 unsure=0 repeating=0"
+  })
+}
+
+test "a listed feature's skipped line is always kept, and an unlisted one's among the first 16" {
+  with_server(() => {
+    uses = List.filled_by(17, i => "f{i + 1} IN a~b") + ["goto IN a~b"]
+    for lines in uses.chunks(each(1, 18)) {
+      expect report(1, "2.1.0 partial manual", lines.map(use => use[..]))
+        == "OK uses=0 skipped={lines.size}"
+    }
+
+    expect ask("UNLISTED") == "OK rows=0"
+    scenarios.write_file("features.json", `{"goto": "1.0.0", "f16": "1.0.0", "f17": "1.0.0"}`)
+    start([])
+    expect ask("FEATURES") == """
+      OK rows=3
+      feature=f16 broken=1 own=0 library_only=1 unsure=0 repeating=0
+      feature=f17 broken=0 own=0 library_only=0 unsure=1 repeating=0
+      feature=goto broken=1 own=0 library_only=1 unsure=0 repeating=0
+      """
+  })
+}
+
 test "a feature that isn't listed is shown apart, and counts once it's listed" {
   with_server(() => {
     build = "2.0.0 complete manual"

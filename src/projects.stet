@@ -3,6 +3,7 @@ import sha256
 import server/store
 import ./catalog { Catalog, Removals }
 import ./names { ConfigurationName, Feature, Library, Version }
+import ./skipped_features { SkippedFeatures }
 
 // The most uses that a report may list, or a project may have.
 pub const max_uses = 2_000
@@ -78,6 +79,7 @@ pub data Build {
   trigger: Trigger,
   configuration: Configuration = :unnamed,
   uses: Set<Use>,
+  skipped: Set<Feature> = Set(),  // The features of the lines that were skipped.
 }
 
 fn Build.complete_compiler(self) -> Version? {
@@ -111,6 +113,9 @@ pub type Project {
   // The configurations that have each use. It leaves out the uses that only the unnamed one has, so
   // it's empty for a project that gives no names.
   holders: Map<Use, List<Configuration>> = Map(),
+
+  // These aren't among its uses, so they play no part in its limits or its signs of life.
+  pub readonly skipped: SkippedFeatures = SkippedFeatures.new(),
 }
   claim every use, held in @holders {
     @uses.has(use) and not held.is_empty() and held != [:unnamed]
@@ -190,6 +195,7 @@ pub fn first_seen(build: Build, today: Day) -> Project {
   }
 
   for use in build.uses { project.set_holders(use, [build.configuration]) }
+  for feature in build.skipped { project.skipped.add(feature, build.configuration) }
   project
 }
 
@@ -266,6 +272,7 @@ pub fn Project.after(self, build: Build, today: Day, catalog: Catalog) -> Projec
     newest_compiler: max(@newest_compiler, build.compiler),
     newest_complete: newer(@newest_complete, build.complete_compiler()),
     last_built: max(@last_built, today),
+    skipped: @skipped_after(build, catalog),
   }
 
   merged.merge_uses(build, catalog)
@@ -348,6 +355,25 @@ fn Project.merge_uses(edit self, build: Build, catalog: Catalog) {
       @set_holders(use, held.filter(it => it != build.configuration and it is not :unnamed))
     }
   }
+}
+
+fn Project.skipped_after(self, build: Build, catalog: Catalog) -> SkippedFeatures {
+  var skipped = copy @skipped
+  for feature in @skipped.list() {
+    if @rules_out_skipped(build, feature, catalog) { skipped.drop(feature, build.configuration) }
+  }
+
+  for feature in build.skipped {
+    if skipped.has(feature) or skipped_features.has_room(feature, skipped.size(), catalog) {
+      skipped.add(feature, build.configuration)
+    }
+  }
+
+  skipped
+}
+
+fn Project.rules_out_skipped(self, build: Build, feature: Feature, catalog: Catalog) -> Bool {
+  @would_report(build, feature, catalog) and not build.skipped.has(feature)
 }
 
 // Whatever was known before, an automated rerun of a build is no sign of life, whether it has the
@@ -512,6 +538,12 @@ pub fn Project.has_older_compiler_than(self, build: Build) -> Bool {
 // Returns whether it has had a complete build by a compiler that reports all of these features.
 pub fn Project.was_seen_whole(self, removals: Removals) -> Bool {
   removals.are_reported_by(@newest_complete)
+}
+
+// Returns whether its uses are all that these removals would break in it.
+pub fn Project.is_fully_known(self, removals: Removals, catalog: Catalog) -> Bool {
+  @was_seen_whole(removals)
+    and not @skipped.list().any(feature => catalog.id_of(feature) is some(id) and removals.has(id))
 }
 
 fn newer(a: Version?, b: Version?) -> Version? { max(a else return b, b else return a) }

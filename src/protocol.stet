@@ -27,7 +27,7 @@ pub type Forecast =
   | best(count: Size, among: List<Feature>)
   | fixes(List<Feature>)
 
-pub type ReportLine = use(Use) | skipped | end
+pub type ReportLine = use(Use) | skipped(Feature) | end
 
 pub fn parse_request(line: [u8]) -> Request {
   words = text_of(line).words().list()
@@ -82,7 +82,7 @@ pub fn parse_report_line(line: [u8]) -> ReportLine {
 }
 
 fn library_use(feature: Feature, name: Str, version: Version?) -> ReportLine {
-  library = Library.of(name) else return :skipped
+  library = Library.of(name) else return :skipped(feature)
   :use(Use { feature, source: :library(library), version })
 }
 

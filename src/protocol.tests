@@ -10,7 +10,7 @@ test "a name is made of letters, digits and seven marks" {
         // The name ends at the space, and the rest is an odd version.
         expect parse_report_line(line) == :use(Use { feature: "goto", source: :library("a") })
       } else if prefix != "USE a" and c < 128 {
-        expect parse_report_line(line) is :skipped
+        expect parse_report_line(line) == :skipped("goto")
       } else {
         expect parse_report_line(line) fails _
       }
@@ -21,7 +21,7 @@ test "a name is made of letters, digits and seven marks" {
 test "a feature's name may have 64 bytes, and a library's 128" {
   expect parse_report_line("USE {"f".repeat(64)} IN {"l".repeat(128)}") is :use(_)
   expect parse_report_line("USE {"f".repeat(65)} IN json") fails :bad_name
-  expect parse_report_line("USE goto IN {"l".repeat(129)}") is :skipped
+  expect parse_report_line("USE goto IN {"l".repeat(129)}") == :skipped("goto")
 }
 
 fn configuration_of(name: Str) -> Configuration {
@@ -59,7 +59,7 @@ test "a library's version that isn't three numbers is unknown" {
 
 test "a line with an odd library is skipped whatever its version, if the rest of it is right" {
   library = "{each("café", "a~b")} {each("", "1.2.0", "9f2c1ab")}"
-  expect parse_report_line("USE goto IN {library}") is :skipped
+  expect parse_report_line("USE goto IN {library}") == :skipped("goto")
   expect parse_report_line("USE go~to IN {library}") fails :bad_name
   expect parse_report_line("USE goto in {library}") fails :bad_request
   expect parse_report_line("USE goto IN {library} 1.2.0 beta") fails :bad_request

@@ -37,6 +37,7 @@ data Sample {
   trigger: Trigger,
   target: Target,
   lines: List<Seen>,
+  skipped: List<Old>,  // The features of its lines with odd libraries.
 }
 
 // A project's own code has no version.
@@ -64,19 +65,29 @@ fn rules_out(sample: Sample, feature: Old) -> Bool {
 }
 
 // The latest report that says anything about a configuration's use decides.
-fn is_used_on(history: [Dated], target: Target, use: Seen) -> Bool {
-  latest = history.last_where(it => if it.sample.uses().has(use) {
+fn is_used_on(history: [Dated], target: Target, feature: Old, reports: fn(Sample) -> Bool) -> Bool {
+  latest = history.last_where(it => if reports(it.sample) {
     it.sample.target == target
   } else {
-    rules_out(it.sample, use.feature) and (it.sample.target == target or target is :unnamed)
+    rules_out(it.sample, feature) and (it.sample.target == target or target is :unnamed)
   }) else return false
 
-  latest.sample.uses().has(use)
+  reports(latest.sample)
 }
 
 fn uses_after(history: [Dated]) -> List<Seen> {
   reported = Set.of(history.flat_map(it => it.sample.uses())).keys()
-  reported.filter(use => Target.all.any(target => is_used_on(history, target, use)))
+  reported.filter(
+    use => Target.all.any(
+      target => is_used_on(history, target, use.feature, it => it.uses().has(use))
+    )
+  )
+}
+
+fn skips_any(history: [Dated], features: [Old]) -> Bool {
+  features.any(feature => {
+    Target.all.any(target => is_used_on(history, target, feature, it => it.skipped.has(feature)))
+  })
 }
 
 // This leaves out the uses that the records in `taken` cover.
@@ -86,6 +97,10 @@ fn uses_any(history: [Dated], taken: [Seen], features: [Old], places: [Place]) -
       and places.has(use.place)
       and not taken.any(record => covers(record, use))
   })
+}
+
+fn would_break(history: [Dated], taken: [Seen], features: [Old]) -> Bool {
+  uses_any(history, taken, features, Place.all) or skips_any(history, features)
 }
 
 fn unpinned(uses: [Seen]) -> Set<Seen> { Set.of(uses.map(use => Seen { ..use, pin: :unknown })) }
@@ -119,17 +134,17 @@ fn is_seen_whole(history: [Dated], features: [Old]) -> Bool {
 
 fn model_breaks(histories: [List<Dated>], taken: [Seen], features: [Old], today: Int) -> Text {
   active = histories.filter(history => is_active(history, today))
-  broken = active.count(history => uses_any(history, taken, features, Place.all))
+  broken = active.count(history => would_break(history, taken, features))
   own = active.count(history => uses_any(history, taken, features, [:own]))
   unsure = active.count(history => {
-    not uses_any(history, taken, features, Place.all)
+    not would_break(history, taken, features)
       and not features.all(feature => history.any(it => rules_out(it.sample, feature)))
   })
 
   repeating = histories.count(history => {
     not is_active(history, today)
       and history.any(it => today - it.day < 90)
-      and uses_any(history, taken, features, Place.all)
+      and would_break(history, taken, features)
   })
 
   "OK broken={broken} own={own} library_only={broken - own} unsure={unsure} repeating={repeating}"
@@ -250,6 +265,7 @@ fn build_of(sample: Sample) -> Build {
     trigger: sample.trigger,
     configuration,
     uses: Set.of(uses),
+    skipped: Set.of(sample.skipped.map(feature => Feature(feature.name))),
   }
 }
 
@@ -280,13 +296,19 @@ test "the counts in each answer agree with the whole history of reports" (
   samples: List<Sample>,
   notices: List<Notice>,
 ) {
-  check_history(samples, notices)
+  check_history(without_skipped(samples), notices)
+}
+
+// Drawn builds skip most features, which would hide a mistake in counting the uses.
+fn without_skipped(samples: [Sample]) -> List<Sample> {
+  samples.map(sample => Sample { ..sample, skipped: [] })
 }
 
 // Drawn versions seldom match, so this is where most builds repeat or drop an earlier one's uses.
 test "the counts agree with a history that has no versions" (samples: List<Sample>) {
   check_history(
-    samples.map(sample => Sample { ..sample, lines: unpinned(sample.lines).keys() }),
+    without_skipped(samples)
+      .map(sample => Sample { ..sample, lines: unpinned(sample.lines).keys() }),
     [],
   )
 }
@@ -302,7 +324,21 @@ test "the counts agree with a history in which many fixes are recorded" (
     Notice { is_fixed: true, library: :xml, pin: :v0_3_1, features: [:goto, :tabs] },
     Notice { is_fixed: true, library: :xml, pin: :v1_9_0, features: [:goto, :octal, :tabs] },
   ]
-  check_history(samples, fixes + notices)
+  check_history(without_skipped(samples), fixes + notices)
+}
+
+// In the sparse history, a build's uses and its skipped features seldom hide each other.
+test "the counts agree with a history that has skipped lines" (
+  samples: List<Sample>,
+  notices: List<Notice>,
+) {
+  sparse = samples.map(sample => Sample {
+    ..sample,
+    lines: sample.lines.first_items(1),
+    skipped: sample.skipped.first_items(1),
+  })
+
+  check_history(each(samples, sparse), notices)
 }
 
 fn check_history(samples: [Sample], notices: [Notice]) {
@@ -370,7 +406,9 @@ fn check_forecasts(histories: [List<Dated>], taken: [Seen], today: Int, ask: fn(
 
     var unfixed = copy Place.all[..]
     beyond_fixing = model_broken(histories, taken, features, [:own], today)
-    seen_whole = histories.filter(history => is_seen_whole(history, features))
+    seen_whole = histories.filter(
+      history => is_seen_whole(history, features) and not skips_any(history, features)
+    )
     for row in ask(:fixes(named)).lines()[1..] {
       before = model_broken(histories, taken, features, unfixed, today)
       whole_before = model_broken(seen_whole, taken, features, unfixed, today)

@@ -8,8 +8,9 @@ import ./state { Projects }
 // What the counts need to know about one project.
 pub data Exposure {
   standing: Standing,
-  used: List<FeatureId>,  // The features of its uses that are in scope, each once.
-  own: List<FeatureId>,   // Those of them that its own code uses.
+  // The features of its uses that are in scope, and its skipped ones, each once.
+  used: List<FeatureId>,
+  own: List<FeatureId>,  // Those of them that its own code uses.
   newest_complete: Version?,
 }
 
@@ -29,7 +30,9 @@ spec fn describes(exposure: Exposure, project: Project, scope: Scope, today: Day
   exposure.standing == project.standing(today)
     and exposure.newest_complete == project.newest_complete
     and every id: FeatureId {
-      exposure.used.has(id) == any use in project.uses { scope.feature_of(use) == id }
+      exposure.used.has(id)
+          == ((any use in project.uses { scope.feature_of(use) == id })
+            or any feature in project.skipped.list() { scope.catalog.id_of(feature) == id })
         and exposure.own.has(id)
           == any use in project.uses { use.source is :own and scope.feature_of(use) == id }
     }
@@ -43,6 +46,11 @@ fn exposure_of(project: Project, scope: Scope, today: Day) -> Exposure {
     id = scope.feature_of(use) else continue
     used.push_unique(id)
     if use.source is :own { own.push_unique(id) }
+  }
+
+  // No release can be recorded for a skipped line's library, so these are always in scope.
+  for feature in project.skipped.list() {
+    if scope.catalog.id_of(feature) is some(id) { used.push_unique(id) }
   }
 
   Exposure {

@@ -9,11 +9,13 @@ import server/rate
 import server/rules
 import server/saved_state
 import ./catalog { Catalog }
+import ./names { Feature }
 import ./projects { Build, Use }
 import ./protocol { Query }
 import ./queries
 import ./refusal { Refusal }
 import ./releases { Change }
+import ./skipped_features
 import ./state { database, ProjectId }
 
 const max_report_line_size = 256
@@ -71,12 +73,14 @@ fn respond(
     any protocol.parse_request(_) returned request {
       request is :report(sender, header)
         and id == sender
-        and Build { ..build, uses: header.uses } == header
+        and Build { ..build, uses: header.uses, skipped: header.skipped } == header
     }
   }
 
   claim before save_report(_, build, _, _) {
-    last read_body returned body and identical(body.uses, build.uses)
+    last read_body returned body
+      and identical(body.uses, build.uses)
+      and identical(body.skipped, build.skipped)
   }
 
   // No report is acknowledged without being saved.
@@ -97,8 +101,8 @@ fn respond(
 
   match protocol.parse_request(connection.read_line(max_request_size)) {
     :report(id, header) => {
-      Body { uses, skipped_lines } = read_body(edit connection)
-      reply = pay_and_save(connection.source(), id, Build { ..header, uses }, config)
+      Body { uses, skipped, skipped_lines } = read_body(edit connection, config.catalog)
+      reply = pay_and_save(connection.source(), id, Build { ..header, uses, skipped }, config)
       if skipped_lines == 0 { reply } else { "{reply} skipped={skipped_lines}" }
     }
     :login(token) => {
@@ -145,11 +149,11 @@ fn save_change(_by: Maintainer, change: Change, catalog: Catalog) -> Text {
 }
 
 // What a report's USE lines said.
-data Body { uses: Set<Use> = Set(), skipped_lines: Int = 0 }
+data Body { uses: Set<Use> = Set(), skipped: Set<Feature> = Set(), skipped_lines: Int = 0 }
 
 // Reads up to the report's END. Without it, a complete build that was cut off would seem to have
 // stopped using the rest of its features.
-fn read_body(edit connection: listener.Connection) -> Body {
+fn read_body(edit connection: listener.Connection, catalog: Catalog) -> Body {
   claim if succeeds { last protocol.parse_report_line returned :end }
   claim if succeeds {
     every use: Use {
@@ -161,7 +165,12 @@ fn read_body(edit connection: listener.Connection) -> Body {
   loop {
     match protocol.parse_report_line(connection.read_line(max_report_line_size)) {
       :use(use) => body.uses.add(use)
-      :skipped => body.skipped_lines += 1
+      :skipped(feature) => {
+        body.skipped_lines += 1
+        if skipped_features.has_room(feature, body.skipped.size, catalog) {
+          body.skipped.add(feature)
+        }
+      }
       :end => return body
     }
 

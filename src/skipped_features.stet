@@ -1,0 +1,39 @@
+// The features that a project uses in libraries whose names couldn't be taken. Their lines are
+// skipped, but a removal would break the project all the same.
+import server/store
+import ./catalog { Catalog }
+import ./names { Feature }
+import ./projects { Configuration }
+
+// Skipped lines cost no quota, so what's kept of them has to stay small. The catalog bounds the
+// listed features, and an unlisted one is only kept among the first few.
+const max_with_unlisted = 16
+
+pub fn has_room(feature: Feature, kept: Size, catalog: Catalog) -> Bool {
+  catalog.first_compiler(feature) is not none or kept < max_with_unlisted
+}
+
+// The configurations that have each feature.
+pub type SkippedFeatures { holders: Map<Feature, List<Configuration>> = Map() }
+
+pub SkippedFeatures is store.Row
+
+pub fn SkippedFeatures.new() -> SkippedFeatures { SkippedFeatures {} }
+
+pub fn SkippedFeatures.size(self) -> Size { @holders.size }
+pub fn SkippedFeatures.has(self, feature: Feature) -> Bool { @holders.has(feature) }
+pub fn SkippedFeatures.list(self) -> List<Feature> { @holders.keys() }
+
+pub fn SkippedFeatures.add(edit self, feature: Feature, configuration: Configuration) {
+  edit held = @holders.get_or_insert(feature, [])
+
+  // There's room for the named configurations that a project may have, and the unnamed one.
+  if held.size <= projects.max_configurations { held.push_unique(configuration) }
+}
+
+// As with a use, a build speaks for its own configuration and the unnamed one.
+pub fn SkippedFeatures.drop(edit self, feature: Feature, configuration: Configuration) {
+  edit held = @holders.get(feature) else return
+  held.retain(it => it != configuration and it is not :unnamed)
+  if held.is_empty() { @holders.swap_remove(feature) }
+}
