@@ -127,7 +127,7 @@ They're all in 1.x, so one release will do. Once `json` has made it, record it:
 - There can be 10,000 records. A `FIXED` that would leave more is refused whole, with `ERR too_many_records`.
 - The list can have 256 features, and a project 2,000 uses. One address may add 20,000 projects and uses an hour, which `--hourly-quota` changes. A use counts against that in each configuration that it's new to.
 - A project may have uses in 16 named configurations, and one that has no uses takes no room. A report that would leave it with more is refused whole, with `ERR too_many_configurations`, or `ERR too_many_uses` if it breaks both limits.
-- A project's skipped features count toward no limit. Each is remembered in up to 17 configurations, and an unlisted one only while there are fewer than 16 in all. Past that, the line is still skipped, and its feature isn't counted until a later build reports it again.
+- A project's skipped features count toward no limit. Each is remembered in up to 17 configurations, and an unlisted one only while there are fewer than 16 in all. Past that, the line is still skipped, and its feature isn't counted until a later build reports it again. Adding one costs no quota. Dropping one can cost as much as a use, unless it's on the project's first build of the day.
 - Configurations don't expire. Retire one by a complete build of that name with no uses, from the project's newest compiler.
 - For `unsure` and `frees`, a complete build in any configuration is enough, even if the others have only had partial builds.
 - A report that has over 2,000 uses, or would leave its project with that many, gets `ERR too_many_uses`. Maintainers aren't told: such a project is missing from every count, even `unsure`, or keeps its old uses until it goes dormant. If it's yours, report your smaller libraries under one shared name to get it counted.

@@ -1219,6 +1219,32 @@ test "a skipped line costs no quota" {
   })
 }
 
+test "an address with no quota left can't keep the disk busy with a skipped line" {
+  with_server(() => {
+    start_with_quota_left(1, ["goto IN left-pad"])
+    skipping: List<Str> = ["goto IN left-pad", "with IN a~b"]
+    expect report(1, "2.0.0 complete manual", skipping) == "OK uses=1 skipped=1"
+    expect report(1, "2.0.0 complete manual", skipping[..1]) == "OK uses=1"
+    expect report(1, "2.0.0 complete manual", skipping) == "OK uses=1 skipped=1"
+
+    writes = count_writes_containing("left-pad")
+    expect report(1, "2.0.0 complete manual", skipping[..1]) == "ERR over_quota"
+    expect report(1, "2.0.0 complete manual", skipping) == "OK uses=1 skipped=1"
+    expect report(1, "1.0.0 complete manual", skipping[..1]) == "OK uses=1"
+    expect count_writes_containing("left-pad") == writes
+  })
+}
+
+test "dropping a skipped feature is free on a project's first build of the day" {
+  with_server(() => {
+    expect report(3, "2.0.0 complete manual", ["goto IN a~b"]) == "OK uses=0 skipped=1"
+    move_clock(day)
+    start_with_quota_left(0, [])
+    expect report(3, "2.0.0 complete manual", []) == "OK uses=0"
+    expect report(4, "2.0.0 complete manual", []) == "ERR over_quota"
+  })
+}
+
 test "configurations that take turns, or have no uses, write nothing" {
   with_server(() => {
     for name in ["linux", "windows"] { expect report_as(name, ["goto IN left-pad"]) == "OK uses=1" }

@@ -359,10 +359,7 @@ fn Project.merge_uses(edit self, build: Build, catalog: Catalog) {
 
 fn Project.skipped_after(self, build: Build, catalog: Catalog) -> SkippedFeatures {
   var skipped = copy @skipped
-  for feature in @skipped.list() {
-    if @rules_out_skipped(build, feature, catalog) { skipped.drop(feature, build.configuration) }
-  }
-
+  for feature in @skipped_dropped_by(build, catalog) { skipped.drop(feature, build.configuration) }
   for feature in build.skipped {
     if skipped.has(feature) or skipped_features.has_room(feature, skipped.size(), catalog) {
       skipped.add(feature, build.configuration)
@@ -372,8 +369,13 @@ fn Project.skipped_after(self, build: Build, catalog: Catalog) -> SkippedFeature
   skipped
 }
 
-fn Project.rules_out_skipped(self, build: Build, feature: Feature, catalog: Catalog) -> Bool {
-  @would_report(build, feature, catalog) and not build.skipped.has(feature)
+// Returns the skipped features that a build takes from some configuration.
+pub fn Project.skipped_dropped_by(self, build: Build, catalog: Catalog) -> List<Feature> {
+  @skipped.list().filter(feature => {
+    @would_report(build, feature, catalog)
+      and not build.skipped.has(feature)
+      and @skipped.can_drop(feature, build.configuration)
+  })
 }
 
 // Whatever was known before, an automated rerun of a build is no sign of life, whether it has the

@@ -32,6 +32,10 @@ pub fn SkippedFeatures.add(edit self, feature: Feature, configuration: Configura
 }
 
 // As with a use, a build speaks for its own configuration and the unnamed one.
+pub fn SkippedFeatures.can_drop(self, feature: Feature, configuration: Configuration) -> Bool {
+  @holders.get(feature) is some(held) and (held.has(configuration) or held.has(:unnamed))
+}
+
 pub fn SkippedFeatures.drop(edit self, feature: Feature, configuration: Configuration) {
   edit held = @holders.get(feature) else return
   held.retain(it => it != configuration and it is not :unnamed)

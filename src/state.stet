@@ -41,12 +41,16 @@ pub State is saved_state.Stored {
 }
 
 // Returns a build's cost in quota, which is one for a new project and one for each use that's new
-// to its configuration. A newer compiler alone costs one too, except on the day's first build,
-// which is written anyway.
-pub fn State.cost(self, id: ProjectId, build: Build, today: Day) -> Size {
+// to its configuration. A newer compiler alone costs one too, and so does each skipped feature
+// that's dropped, as adding it was free. Those don't on the day's first build, which is written
+// anyway.
+pub fn State.cost(self, id: ProjectId, build: Build, today: Day, catalog: Catalog) -> Size {
   known = @projects.get(id) else return 1 + build.uses.size
   new_uses = build.uses.count(use => not known.holders_of(use).has(build.configuration))
-  max(new_uses, Int(known.last_built >= today and known.has_older_compiler_than(build)))
+  if known.last_built < today { return new_uses }
+
+  dropped = known.skipped_dropped_by(build, catalog).size
+  max(max(new_uses, dropped), Int(known.has_older_compiler_than(build)))
 }
 
 // Merges a build into its project, and returns the number of uses that the project now has.
@@ -134,7 +138,7 @@ pub fn State.record(edit self, id: ProjectId, build: Build, today: Day, catalog:
 type Outcome = saved(cost: Size, uses: Size) | refused(cost: Size, reason: Refusal)
 
 fn State.outcome(self, id: ProjectId, build: Build, today: Day, catalog: Catalog) -> Outcome {
-  cost = @cost(id, build, today)
+  cost = @cost(id, build, today, catalog)
   var draft = copy self
 
   // allow(lost-edit): Only the reply matters here.
@@ -168,7 +172,7 @@ pub proof fn free_writes_run_out(
   catalog: Catalog,
 ) {
   require identical(state.projects.row(id), some(project))
-  require state.cost(id, build, today) == 0
+  require state.cost(id, build, today, catalog) == 0
 
   claim if project.after(build, today, catalog) returns merged and merged != project {
     project.has_all_uses_of(merged)

@@ -184,7 +184,7 @@ type Underpaid { cost: Size }
 // The quota can't be spent inside a change, and other reports may be saved before this one's turn.
 // So this pays what the report seems to cost, and then any more that it turns out to.
 fn pay_and_save(source: u64, id: ProjectId, build: Build, config: Config) -> Text {
-  var paid: Size = database.state().cost(id, build, projects.day_of(Clock.now()))
+  var paid: Size = database.state().cost(id, build, projects.day_of(Clock.now()), config.catalog)
   charge(source, paid, config.hourly_quota)
   loop {
     return save_report(id, build, config.catalog, paid) catch Underpaid { cost } {
@@ -211,11 +211,13 @@ fn save_report(id: ProjectId, build: Build, catalog: Catalog, paid: Size) -> Tex
   }
 
   // A report has been paid for, at its cost in the very state that it changes.
-  claim before state.State.record(saved, _, _, day, _) { saved.cost(id, build, day) <= paid }
+  claim before state.State.record(saved, _, _, day, _) {
+    saved.cost(id, build, day, catalog) <= paid
+  }
 
   use_count = database.change(rules.no_caller(), (state, tx) => {
     today = projects.day_of(tx.now)
-    cost = state.cost(id, build, today)
+    cost = state.cost(id, build, today, catalog)
     if cost > paid { fail Underpaid { cost } }
     state.record(id, build, today, catalog)
   })
