@@ -199,6 +199,28 @@ def check_forecasts(ask, projects):
         assert sum(int(fix[count]) for fix in fixes) == freed
 
 
+def check_skipped_lines(projects):
+    """Gives a largest project all the skipped features that it can keep, and then drops its uses."""
+    client = Client()
+    client.send(f"LOGIN {SECRET}")
+    unlisted = [f"unlisted-{i}".ljust(64, "x") for i in range(1_000)]
+    odd = [f"USE {feature} IN {'é' * 90} rc1" for feature in unlisted + FEATURES]
+    uses = [f"USE {feature} IN {library} {text(version)}" for feature, library, version in projects[0]]
+
+    began = time.monotonic()
+    for configuration in CONFIGURATIONS + [""]:
+        header = f"BUILD {0:032x} 2.0.0 complete manual {configuration}"
+        reply = client.send("\n".join([header, *odd * 4, *uses, "END"]))
+        assert reply == [{"uses": "2000", "skipped": str(4 * len(odd))}]
+    print(f"17 reports with skipped lines in {time.monotonic() - began:.2f} s")
+
+    for configuration in CONFIGURATIONS + [""]:
+        header = f"BUILD {0:032x} 2.0.0 complete manual {configuration}"
+        reply = client.send("\n".join([header, *odd, "END"]))
+    assert reply == [{"uses": "0", "skipped": str(len(odd))}]
+    assert client.ask("FEATURES")[7]["broken"] == str(broken(projects, [FEATURES[7]]))
+
+
 def check_data_is_private():
     folder = pathlib.Path("data")
     paths = [folder, *folder.rglob("*")]
@@ -231,6 +253,8 @@ def main():
         maintainer.send(f"LOGIN {SECRET}")
         withdrawal = f"UNFIXED {long_name(0)} {TOP}.0.0 {' '.join(FEATURES)}"
         assert maintainer.ask(withdrawal) == [{"records": str(10_000 - 256)}]
+
+        check_skipped_lines(projects)
 
         server.terminate()
         assert server.wait(30) == 0, "the server didn't stop cleanly"
