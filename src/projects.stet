@@ -178,6 +178,7 @@ pub fn first_seen(build: Build, today: Day) -> Project {
   }
 
   claim every use in build.uses { result.holders_of(use) == [build.configuration] }
+  claim every feature: Feature { result.skipped.has(feature) == build.skipped.has(feature) }
   claim every removals: Removals {
     if not removals.are_reported_by(none) {  // This leaves out only the empty set.
       result.was_seen_whole(removals)
@@ -201,6 +202,7 @@ pub fn first_seen(build: Build, today: Day) -> Project {
 
 pub fn Project.after(self, build: Build, today: Day, catalog: Catalog) -> Project {
   claim result.is_merge_of(self, build, catalog)
+  claim identical(result.skipped, @skipped_after(build, catalog))
 
   // A project has the uses that the build reported, those that the build couldn't rule out, and
   // those that it has under another name.
@@ -235,7 +237,7 @@ pub fn Project.after(self, build: Build, today: Day, catalog: Catalog) -> Projec
     }
   }
 
-  // A build that adds no use to its configuration can only change what's saved by dropping one.
+  // A build that adds no use to its configuration can only change the saved uses by dropping one.
   claim if every use in build.uses { @holders_of(use).has(build.configuration) } {
     (result.uses == @uses and result.holders == @holders) or not result.has_all_uses_of(self)
   }
@@ -358,9 +360,55 @@ fn Project.merge_uses(edit self, build: Build, catalog: Catalog) {
 }
 
 fn Project.skipped_after(self, build: Build, catalog: Catalog) -> SkippedFeatures {
+  // A listed feature's skipped line is always remembered, and no other feature is added.
+  claim every feature in build.skipped {
+    if catalog.first_compiler(feature) is not none { result.has(feature) }
+  }
+
+  claim every feature: Feature {
+    if result.has(feature) { @skipped.has(feature) or build.skipped.has(feature) }
+  }
+
+  // Only a complete build by a new enough compiler drops one, and not from another's name.
+  claim every feature: Feature {
+    every holder: Configuration {
+      if @skipped.has_in(feature, holder) {
+        result.has_in(feature, holder)
+          == (build.skipped.has(feature)
+            or not @would_report(build, feature, catalog)
+            or (holder is :named(_) and holder != build.configuration))
+      }
+    }
+  }
+
+  claim if @skipped_dropped_by(build, catalog).is_empty() {
+    result.has_all_of(@skipped) and (identical(result, @skipped) or not @skipped.has_all_of(result))
+  }
+
   var skipped = copy @skipped
-  for feature in @skipped_dropped_by(build, catalog) { skipped.drop(feature, build.configuration) }
+  dropped = @skipped_dropped_by(build, catalog)
+  for at, feature in dropped {
+    invariant every other: Feature {
+      every holder: Configuration {
+        skipped.has_in(other, holder)
+          == (@skipped.has_in(other, holder)
+            and not (dropped[..at].has(other)
+              and (holder == build.configuration or holder is :unnamed)))
+      }
+    }
+
+    skipped.drop(feature, build.configuration)
+  }
+
+  spec kept = skipped
   for feature in build.skipped {
+    invariant skipped.has_all_of(kept)
+    invariant every other: Feature {
+      every holder: Configuration {
+        if skipped.has_in(other, holder) { kept.has_in(other, holder) or build.skipped.has(other) }
+      }
+    }
+
     if skipped.has(feature) or skipped_features.has_room(feature, skipped.size(), catalog) {
       skipped.add(feature, build.configuration)
     }
@@ -544,6 +592,11 @@ pub fn Project.was_seen_whole(self, removals: Removals) -> Bool {
 
 // Returns whether its uses are all that these removals would break in it.
 pub fn Project.is_fully_known(self, removals: Removals, catalog: Catalog) -> Bool {
+  claim result
+    == (@was_seen_whole(removals) and every feature: Feature {
+      if @skipped.has(feature) and catalog.id_of(feature) is some(id) { not removals.has(id) }
+    })
+
   @was_seen_whole(removals)
     and not @skipped.list().any(feature => catalog.id_of(feature) is some(id) and removals.has(id))
 }

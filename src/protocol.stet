@@ -71,6 +71,18 @@ fn parse_forecast(words: [Str]) -> Forecast {
 // A library's name and version come from its manifest, which the sender can't mend. So an odd name
 // only skips its own line, and an odd version is unknown.
 pub fn parse_report_line(line: [u8]) -> ReportLine {
+  // Whatever the library and its version are, the line isn't refused for them.
+  claim if line.utf8() is some(text)
+      and text.words().list() is ["USE", word, "IN", name] | ["USE", word, "IN", name, _]
+      and Feature.of(word) is some(feature) {
+    succeeds
+      and if Library.of(name) is some(library) {
+        result is :use(use) and use.feature == feature and use.source == :library(library)
+      } else {
+        result == :skipped(feature)
+      }
+  }
+
   match text_of(line).words().list() {
     ["USE", feature] => :use(Use { feature: parse_feature(feature), source: :own })
     ["USE", feature, "IN", library] => library_use(parse_feature(feature), library, none)

@@ -22,9 +22,32 @@ pub fn SkippedFeatures.new() -> SkippedFeatures { SkippedFeatures {} }
 
 pub fn SkippedFeatures.size(self) -> Size { @holders.size }
 pub fn SkippedFeatures.has(self, feature: Feature) -> Bool { @holders.has(feature) }
-pub fn SkippedFeatures.list(self) -> List<Feature> { @holders.keys() }
+
+pub fn SkippedFeatures.list(self) -> List<Feature> {
+  claim every feature: Feature { result.has(feature) == @has(feature) }
+
+  @holders.keys()
+}
+
+pub spec fn SkippedFeatures.has_in(self, feature: Feature, configuration: Configuration) -> Bool {
+  @holders.get(feature) is some(held) and held.has(configuration)
+}
+
+// Whether each configuration has all the features that it has in `other`.
+pub spec fn SkippedFeatures.has_all_of(self, other: SkippedFeatures) -> Bool {
+  every feature: Feature {
+    every configuration: Configuration {
+      if other.has_in(feature, configuration) { @has_in(feature, configuration) }
+    }
+  }
+}
 
 pub fn SkippedFeatures.add(edit self, feature: Feature, configuration: Configuration) {
+  claim every other: Feature { @has(other) == (other == feature or (old self).has(other)) }
+  claim @has_all_of(old self)
+  claim identical(self, old self)
+    or (@has_in(feature, configuration) and not (old self).has_in(feature, configuration))
+
   edit held = @holders.get_or_insert(feature, [])
 
   // There's room for the named configurations that a project may have, and the unnamed one.
@@ -37,6 +60,14 @@ pub fn SkippedFeatures.can_drop(self, feature: Feature, configuration: Configura
 }
 
 pub fn SkippedFeatures.drop(edit self, feature: Feature, configuration: Configuration) {
+  claim every other: Feature {
+    every holder: Configuration {
+      @has_in(other, holder)
+        == ((old self).has_in(other, holder)
+          and not (other == feature and (holder == configuration or holder is :unnamed)))
+    }
+  }
+
   edit held = @holders.get(feature) else return
   held.retain(it => it != configuration and it is not :unnamed)
   if held.is_empty() { @holders.swap_remove(feature) }

@@ -90,6 +90,13 @@ pub fn State.record(edit self, id: ProjectId, build: Build, today: Day, catalog:
     @projects.row(id) is some(saved) and saved.uses.has_all(earlier.uses)
   }
 
+  // It also has the listed features of the lines that were skipped.
+  claim if succeeds and @projects.row(id) is some(saved) {
+    every feature in build.skipped {
+      if catalog.first_compiler(feature) is not none { saved.skipped.has(feature) }
+    }
+  }
+
   // A listed feature's use that the build didn't report is dropped exactly when the build is
   // complete, its compiler is new enough to have reported it, and no other name has it.
   claim if succeeds
@@ -162,7 +169,8 @@ pub proof fn other_projects_are_hidden(
 }
 
 // Any change rewrites a project's whole row, so a stranger mustn't be able to repeat one for free.
-// A free one moves a date forward, which it can do once a day, or drops a use that was paid for.
+// A free one moves a date forward, which it can do once a day, drops a use that was paid for, or
+// adds a skipped feature, which can't be dropped again for free that day.
 pub proof fn free_writes_run_out(
   project: Project,
   state: State,
@@ -176,7 +184,9 @@ pub proof fn free_writes_run_out(
 
   claim if project.after(build, today, catalog) returns merged and merged != project {
     project.has_all_uses_of(merged)
+      and (merged.skipped.has_all_of(project.skipped) or merged.last_built > project.last_built)
       and (not merged.has_all_uses_of(project)
+        or not project.skipped.has_all_of(merged.skipped)
         or merged.last_built > project.last_built
         or merged.last_active > project.last_active)
   }

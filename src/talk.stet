@@ -99,6 +99,16 @@ fn respond(
     }
   }
 
+  // The reply to a report gives the number of lines that were skipped, if there were any.
+  claim if succeeds {
+    after read_body returned body {
+      any pay_and_save returned saved {
+        result
+          == if body.skipped_lines == 0 { saved } else { "{saved} skipped={body.skipped_lines}" }
+      }
+    }
+  }
+
   match protocol.parse_request(connection.read_line(max_request_size)) {
     :report(id, header) => {
       Body { uses, skipped, skipped_lines } = read_body(edit connection, config.catalog)
@@ -158,6 +168,19 @@ fn read_body(edit connection: listener.Connection, catalog: Catalog) -> Body {
   claim if succeeds {
     every use: Use {
       result.uses.has(use) == any protocol.parse_report_line(_) returned line { line == :use(use) }
+    }
+  }
+
+  claim if succeeds {
+    result.skipped_lines
+      == protocol.parse_report_line.calls.count(call => call.result is :skipped(_))
+  }
+
+  claim if succeeds {
+    every protocol.parse_report_line(_) returned line {
+      if line is :skipped(feature) and catalog.first_compiler(feature) is not none {
+        result.skipped.has(feature)
+      }
     }
   }
 
