@@ -1,7 +1,7 @@
 # Notes
 
 ## Open questions
-- Should a skipped line leave no trace at all? The ticket says to take the report as if the line hadn't been sent. But a project that reports `goto IN café` does break without `goto`, so `BREAKS` would miss it, against rule 3, and `FIXES` could say that fixing `json` frees it, against rule 5. So the line's feature is remembered, without its library. Where a question is about that feature, the project is counted as breaking in a library, and a fix only `may_free` it. The price is some room that no quota pays for, and the two rules on skipped features below. If rules 3 and 5 are only meant for the lines that were taken, all of that can go.
+- Should a skipped line leave no trace at all? The ticket says to take the report as if the line hadn't been sent. But a project that reports `goto IN café` does break without `goto`, so `BREAKS` would miss it, against rule 3, and `FIXES` could say that fixing `json` frees it, against rule 5. So the line's feature is remembered, without its library. Where a question is about that feature, the project is counted as breaking in a library, and a fix only `may_free` it. The price is some room that no quota pays for, and the two rules on skipped features below. Past the bounds in the first of those, a skipped line does leave no trace. If rules 3 and 5 are only meant for the lines that were taken, all of that can go.
 
 ## Rules that must always hold
 1. My project counts once, however often it builds, and however many configurations it has.

@@ -73,9 +73,9 @@ Send `LOGIN token` first. Where a question takes features and you name none, it'
 | `library_only` | Those that would break only inside their libraries. It goes by the uses reported so far, so a project's own code may not have been compiled yet. |
 | `unsure` | Other active ones, which have had no complete build by a compiler that reports all of these features. A newly outdated feature looks unused, so read this before you trust a low `broken`. |
 | `repeating` | Ones that would break, but whose builds in the last 90 days were all automated repetition. |
-| `frees` | Active ones that this step of `FIXES` leaves with no use that would break, and that have had a complete build by a compiler that reports all of the question's features, and have none of those as a skipped feature. |
+| `frees` | Active ones that this step of `FIXES` leaves with no use that would break, that have had a complete build by a compiler that reports all of the question's features, and that have none of those as a skipped feature. |
 | `may_free` | The same, but with no such build, or with such a skipped feature, so they may need other fixes too. `FIXES` can't name a skipped line's library, and leaves it out of `still_waiting`. |
-| `still_waiting` | Active ones of either kind that would still break after this step, but only inside their libraries. |
+| `still_waiting` | Active ones of either kind with a use that would still break after this step, but only inside their libraries. |
 | `behind` | Active ones with a use that this record covers. |
 | `contradicted` | Active ones that use the record's feature in its library at its version, or a later one in its series. A project can be both this and `behind`. |
 
@@ -136,6 +136,7 @@ They're all in 1.x, so one release will do. Once `json` has made it, record it:
 - Reports are anonymous, so they can't be verified. Someone who makes up tokens can sway the counts, and someone who has a project's token can report as that project.
 - There's no TLS. Behind a proxy that adds it, all clients share the proxy's quota.
 - All projects are held in memory. In one run, 500,000 small ones took 560 MB, came in at 18,000 a second, and the slowest question took about 4 s. Reports are still taken during a question. With 300,000 projects of about 100 uses each, it took 3.4 GB, and `FIXES` took 32 s and 1.8 GB more. Those gave no names, and a use takes more room once a named configuration has it: the largest project takes 0.5 MB on disk with no names, and 2.1 MB with 16. Versions add up to 0.1 MB to that.
+- No quota pays for the room that skipped features take. A project that was made to fill it took 24 KB of memory with 30 listed features, and 140 KB with 256, where a small one takes about 1 KB. Lower `--hourly-quota` if that's abused.
 - Set `STET_MEMORY`, or the container's limit, to three times what the projects take. The log warns when they take half of it. At three quarters, reports that add data get `ERR try_later`, and most questions have their connection reset with no reply.
 
 ## What's proved
@@ -143,9 +144,11 @@ The proofs take the store's word for how its tables and changes work. They don't
 
 **Reports**
 - A project's id is the SHA-256 hash of its whole token. Recording a build gives that id one row, and touches no other.
-- A report is only saved once its `END` has been read, with just the uses that its lines gave, and it's only acknowledged once the store has taken it. Parsing each line, and that the store survives a crash, are only tested.
+- A report is only saved once its `END` has been read, with just the uses that its lines gave, and it's only acknowledged once the store has taken it. The rest of parsing, and that the store survives a crash, are only tested.
+- A `USE` line with a good feature and the right words is never refused for its library's name or version. It's skipped exactly when the name isn't allowed. The reply ends with the number of skipped lines exactly when there were any. That an odd version becomes unknown, and that a skipped line costs no quota, are only tested.
+- A skipped line's feature is saved if it's listed. A configuration only loses one to a complete build that doesn't report it, by a new enough compiler, and a named one only to a build of that name. Which configuration gets it, that it stops counting once none has it, and the limits on how many are kept, are only tested.
 - Recording succeeds unless the project would have over 2,000 uses, or uses in over 16 named configurations, in which case no row changes. A report can also be refused before that, for its size or the quota, or by a failing disk. That a valid one gets past those is only tested.
-- A report that costs no quota can only change its project by dropping a use from a configuration or moving a date forward, and its cost is checked in the change that saves it. That the cost is then taken from the quota, and that an unchanged project isn't written again, are only tested.
+- A report that costs no quota can only change its project by dropping a use from a configuration, adding a skipped feature or moving a date forward, and it can only drop a skipped feature on the project's first build of the day. Its cost is checked in the change that saves it. That the cost is then taken from the quota, and that an unchanged project isn't written again, are only tested.
 - The saved row has all of the build's uses. A use is never dropped by a partial build, or by a compiler older than the first that's listed for its feature. A complete build by a new enough compiler drops the listed features' uses that it doesn't report, from its own configuration and the unnamed one. When a complete build drops an unlisted feature is only tested.
 - A project's uses are just those that some configuration has. A use that was reported in a named configuration stays until a complete build of that same one. Configurations are told apart by 128 bits of their names' SHA-256 hashes, and getting from a name to its hash is only tested.
 - An automated build doesn't extend a project's time as active if it changes no use or only their versions, or if the same build has done so before, with fewer than 256 builds in between. Nor does one that repeats the project's last build, under the same name or a new one, and with whatever versions of its libraries. A manual build makes the project active for 90 days, and so does a new automated one that changes more than its uses' versions. Which builds count as the same, including that versions play no part, and reading the day from the clock, are only tested.
@@ -159,9 +162,9 @@ The proofs take the store's word for how its tables and changes work. They don't
 
 Under `UPGRADED`, these hold of the uses that aren't covered.
 - A question's names select just those features, or all if there are none. They're refused exactly when one is unlisted.
-- `broken` counts each active project that uses any of the features exactly once, and `own` counts just those of them whose own code does. Removing two sets together breaks at least as many as either, and at most their sum.
+- `broken` counts each active project that uses any of the features, or has one as a skipped feature, exactly once, and `own` counts just those of them whose own code does. Removing two sets together breaks at least as many as either, and at most their sum.
 - `repeating` and `unsure` count just the projects that the table above describes.
-- At each step of `FIXES`, `frees` and `may_free` together are exactly the active projects that would break before that step, and in which no saved use would break after it. `frees` is just those that have had a complete build by a compiler that reports all of the features. `still_waiting` is exactly the number that would then still break, but only inside their libraries. The list only ends before its limit if nobody is left waiting.
+- At each step of `FIXES`, `frees` and `may_free` together are exactly the active projects in which a saved use would break before that step, and none would after it. `frees` is just those that have had a complete build by a compiler that reports all of the features, and have none of those as a skipped feature. `still_waiting` is exactly the number in which a saved use would then still break, but only inside their libraries. The list only ends before its limit if nobody is left waiting.
 
 These stop at the functions that count. That each question passes them the right values, and puts each number in the right field, is only tested.
 
