@@ -145,13 +145,14 @@ The proofs take the store's word for how its tables and changes work. They don't
 **Reports**
 - A project's id is the SHA-256 hash of its whole token. Recording a build gives that id one row, and touches no other.
 - A report is only saved once its `END` has been read, with just the uses that its lines gave, and it's only acknowledged once the store has taken it. The rest of parsing, and that the store survives a crash, are only tested.
-- A `USE` line with a good feature and the right words is never refused for its library's name or version. It's skipped exactly when the name isn't allowed. The reply ends with the number of skipped lines exactly when there were any. That an odd version becomes unknown, and that a skipped line costs no quota, are only tested.
-- A skipped line's feature is saved if it's listed. A configuration only loses one to a complete build that doesn't report it, by a new enough compiler, and a named one only to a build of that name. Which configuration gets it, that it stops counting once none has it, and the limits on how many are kept, are only tested.
+- A library's odd name or version doesn't get a `USE` line refused, as long as each is one word and the line is UTF-8 and fits in 256 bytes. The line is skipped exactly when the name isn't allowed, and the reply gives the number of skipped lines exactly when there were any. That an odd version becomes unknown is only tested.
+- A skipped line's feature is saved if it's listed. A configuration only loses a listed one to a complete build that doesn't report it, by a new enough compiler, and a named configuration only to a build of that name. An unlisted one can be lost even to a build that reports it (bug 1 in REVIEWS.md). Which configuration gets a skipped feature, that it stops counting once none has it, and the limits on how many are kept, are only tested.
 - Recording succeeds unless the project would have over 2,000 uses, or uses in over 16 named configurations, in which case no row changes. A report can also be refused before that, for its size or the quota, or by a failing disk. That a valid one gets past those is only tested.
-- A report that costs no quota can only change its project by dropping a use from a configuration, adding a skipped feature or moving a date forward, and it can only drop a skipped feature on the project's first build of the day. Its cost is checked in the change that saves it. That the cost is then taken from the quota, and that an unchanged project isn't written again, are only tested.
+- A report's cost in quota is checked in the change that saves it. One that costs nothing can't add a use to a known project. It only changes that project if it drops a use from a configuration, adds a skipped feature or moves a date forward, and it may then raise the project's newest compiler too. It can only drop a skipped feature on the project's first build of the day. The costs themselves, such as one for a new project and none for a skipped line, are only tested. So are taking the cost from the quota, and not writing an unchanged project again.
 - The saved row has all of the build's uses. A use is never dropped by a partial build, or by a compiler older than the first that's listed for its feature. A complete build by a new enough compiler drops the listed features' uses that it doesn't report, from its own configuration and the unnamed one. When a complete build drops an unlisted feature is only tested.
 - A project's uses are just those that some configuration has. A use that was reported in a named configuration stays until a complete build of that same one. Configurations are told apart by 128 bits of their names' SHA-256 hashes, and getting from a name to its hash is only tested.
-- An automated build doesn't extend a project's time as active if it changes no use or only their versions, or if the same build has done so before, with fewer than 256 builds in between. Nor does one that repeats the project's last build, under the same name or a new one, and with whatever versions of its libraries. A manual build makes the project active for 90 days, and so does a new automated one that changes more than its uses' versions. Which builds count as the same, including that versions play no part, and reading the day from the clock, are only tested.
+- A manual build makes a project active for 90 days. So does an automated one that changes which features the project uses, or where, unless the same automated build has already been a sign of life. Such a build is remembered for at least the next 256 builds. Any other automated build, such as one that only changes libraries' versions, doesn't extend a project's time as active. Which builds count as the same, including that versions play no part, and reading the day from the clock, are only tested.
+- An automated rerun of a project's last build is no sign of life, under the same name or a new one, and with whatever versions of its libraries. That's only proved while its compiler and the list of features stay the same. If either changes, the rerun may drop an old use, which can be a sign of life (bug 2 in REVIEWS.md).
 
 **Releases**
 - `FIXED` sets the records that it names, `UNFIXED` withdraws those that it names, and neither touches another record. The store can fail, but otherwise `UNFIXED` always succeeds, and `FIXED` is refused exactly when a feature is unlisted or there would be over 10,000 records. A refusal changes no record. Neither is acknowledged until the store has taken it. Parsing them is only tested.
