@@ -1,17 +1,17 @@
 # Notes
 
 ## Open questions
-- Should a skipped line leave no trace at all? The ticket says to take the report as if the line hadn't been sent. But a project that reports `goto IN café` does break without `goto`, so `BREAKS` would miss it, against rule 3, and `FIXES` could say that fixing `json` frees it, against rule 5. So the line's feature is remembered, without its library. Where a question is about that feature, the project is counted as breaking in a library, and a fix only `may_free` it. The price is some room that no quota pays for, and the two rules on skipped features below. Past the bounds in the first of those, a skipped line does leave no trace. If rules 3 and 5 are only meant for the lines that were taken, all of that can go.
+None.
 
 ## Rules that must always hold
 1. My project counts once, however often it builds, and however many configurations it has.
-2. Only a complete build can show that my project has stopped using a feature, and only if its compiler is new enough to report that feature.
-3. The number broken by a set of removals counts each affected project exactly once.
+2. Only a complete build can show that my project has stopped using a feature, and only if its compiler is new enough to report that feature. That goes for a skipped feature too.
+3. The number broken by a set of removals counts each affected project exactly once, even if only a skipped feature affects it.
 4. A job that repeats the same build doesn't make a project look alive, even under a new configuration's name.
-5. A library fix is only said to free my project if nothing else in it would still break, and it has had a complete build by a compiler that reports all of the question's features. Under `UPGRADED`, that's once it has taken the recorded releases.
+5. A library fix is only said to free my project if nothing else in it would still break, including a skipped feature, and it has had a complete build by a compiler that reports all of the question's features. Under `UPGRADED`, that's once it has taken the recorded releases.
 6. A report that was acknowledged is never lost, and one that was cut off changes nothing.
 7. Nobody can get my project's token from the server, and only maintainers can read the results, or record or withdraw a release.
-8. A use that I reported under a configuration's name is only ever dropped by a complete build with that name.
+8. A use or a skipped feature that I reported under a configuration's name is only ever dropped by a complete build with that name.
 9. `UPGRADED` only leaves out my use if a maintainer has recorded a newer release, in the same series of that library, as free of that feature.
 10. Recording or withdrawing a release changes no answer but those of `UPGRADED` and `RELEASES`, and the number of records.
 11. A nightly job that only picks up other versions of my libraries doesn't make my project look alive, unless a version that it picks up starts or stops using a feature. That's a sign of life, once for each such build.
