@@ -490,6 +490,27 @@ test "a line with an odd library is skipped, and the rest of the report is kept"
   })
 }
 
+test "a library whose name has spaces, or that isn't UTF-8, doesn't lose the report" {
+  with_server(() => {
+    build = "2.1.0 complete manual"
+    expect report(1, build, ["octal", "goto IN Google Test 1.0.0"]) == "OK uses=1 skipped=1"
+    for (project, uses, reply) in [
+      (2, "USE goto IN json 1.2.0 beta\nUSE goto IN caf", "OK uses=0 skipped=2\n"),
+      (3, "USE goto IN json 1.2.0-", "OK uses=1\n"),
+    ] {
+      // In Latin-1, this byte is é.
+      request = concat(["BUILD {token(project)} {build}\n{uses}", [0xe9], "\nEND\n"])
+      expect write_bytes("latin-1", request, 10s).bytes() == reply
+    }
+
+    expect ask("BREAKS goto") == "OK broken=3 own=0 library_only=3 unsure=0 repeating=0"
+    expect ask("VERSIONS json") == "OK rows=1\nversion=unknown projects=1"
+    for use in ["go~to IN a b c", "goto IN", "goto AT json"] {
+      expect report(4, build, [use]) == "ERR bad_request"
+    }
+  })
+}
+
 test "every skipped line is counted in the reply, and none toward the limit of uses" {
   with_server(() => {
     build = "2.1.0 partial manual"
