@@ -71,12 +71,13 @@ fn parse_forecast(words: [Str]) -> Forecast {
 // A library's name and version come from its manifest, which the sender can't mend. So an odd name
 // only skips its own line, and an odd version is unknown.
 pub fn parse_report_line(line: [u8]) -> ReportLine {
-  // Whatever the library and its version are, the line isn't refused for them.
-  claim if line.utf8() is some(text)
-      and text.words().list() is ["USE", word, "IN", name] | ["USE", word, "IN", name, _]
-      and Feature.of(word) is some(feature) {
+  // Whatever bytes follow IN, the line isn't refused for them, and its feature counts.
+  spec sent = line.words().list()
+  claim if sent is ["USE", word, "IN", name, ..]
+      and word.utf8() is some(word_text)
+      and Feature.of(word_text) is some(feature) {
     succeeds
-      and if Library.of(name) is some(library) {
+      and if sent.size <= 5 and name.utf8() is some(text) and Library.of(text) is some(library) {
         result is :use(use) and use.feature == feature and use.source == :library(library)
       } else {
         result == :skipped(feature)
