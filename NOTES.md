@@ -15,7 +15,7 @@ None.
 9. `UPGRADED` only leaves out my use if a maintainer has recorded a newer release, in the same series of that library, as free of that feature.
 10. Recording or withdrawing a release changes no answer but those of `UPGRADED` and `RELEASES`, and the number of records.
 11. A nightly job that only picks up other versions of my libraries doesn't make my project look alive, unless a version that it picks up starts or stops using a feature. That's a sign of life, once for each such build.
-12. A library's odd name or version doesn't keep the rest of my report from being counted.
+12. A library's odd name or version doesn't keep the rest of my report from being counted, as long as its line fits in 256 bytes.
 13. The reply tells me whenever a line of my report was skipped.
 
 ## Other rules
@@ -28,6 +28,7 @@ None.
 - Uses of unlisted features are saved, and count as soon as the feature is listed. Until then, one is only dropped by a complete build whose compiler is as new as any that the project has used, in any configuration.
 - A question or a `FIXED` that names an unlisted feature is refused, and a feature that's named twice counts once.
 - A malformed request is refused as such even without a login. After that `denied` comes first, then `not_listed`, and then `too_many_records`.
+- A `USE` line's bad feature name gets `bad_name`, or `bad_request` if it isn't UTF-8 or over two words follow `IN`.
 - A version is its three numbers, so `1.02.0` is `1.2.0`, and is shown that way.
 - A report that would take a project past its limit of uses or of configurations is refused whole. It may still count against the quota.
 - A report that adds no project, and no use to its configuration, is taken even from an address that's over its quota, unless the project has already built that day and the report raises its newest compiler, or its newest for a complete build, or drops a skipped feature. A newer compiler costs as much as one use. A restart resets the quotas.

@@ -42,8 +42,8 @@ The replies are:
 Every line ends with a newline. The reply comes once the report is on disk, and gives the number of uses that the project now has.
 - The **token** is 16 random bytes in hexadecimal, made once when the project consents. All of its checkouts should send the same one.
 - The compiler's **version** is three numbers. A prerelease should send the last release whose warnings it has all of.
-- A **library's version** is three numbers too. A use without one, or with any other word there, such as `1.3.0-rc1`, has an unknown version, as does data saved before there were versions. The same feature and library at two versions, counting unknown as one, are two uses, for the reply, the limit, the quota and what a build adds or drops.
-- A line whose library's name isn't allowed, such as `USE goto IN café`, is **skipped**, whatever its version. The rest of the report is taken without it, so it counts toward neither the limit of uses nor the quota. The reply is then `OK uses=n skipped=k`, where k counts every skipped line, even a repeated one. Anything else that's wrong with a line still gets the whole report refused: a bad feature name, over 256 bytes, bytes that aren't UTF-8, or the wrong words. A space ends a name, so `IN my lib` is `my` at an unknown version. `BUILD`, `FIXED`, `UNFIXED` and the questions take no odd name or version.
+- A **library's version** is three numbers too. A use without one, or with any other word there, such as `1.3.0-rc1` or one that isn't UTF-8, has an unknown version, as does data saved before there were versions. The same feature and library at two versions, counting unknown as one, are two uses, for the reply, the limit, the quota and what a build adds or drops.
+- A line whose library's name isn't allowed, such as `USE goto IN café` in any encoding, is **skipped**, whatever its version. So is one with more than two words after `IN`, such as `USE goto IN Google Test 1.0.0`. The rest of the report is taken without it, so it counts toward neither the limit of uses nor the quota. The reply is then `OK uses=n skipped=k`, where k counts every skipped line, even a repeated one. Anything else that's wrong with a line still gets the whole report refused: a bad feature name, over 256 bytes, or the wrong words. `BUILD`, `FIXED`, `UNFIXED` and the questions take no odd name or version.
 - A **skipped feature** is the feature of a skipped line. It's remembered without its library, until a complete build rules it out as it would a use. It isn't one of the project's uses, but a removal would break the project all the same. So it's counted as breaking inside a library, even under `UPGRADED`, and no fix `frees` the project.
 - A **complete** build compiled all of the project and its libraries. It replaces what was known about the features that its compiler can report, in its own configuration. It also drops their unreported uses from the unnamed one, so a project that starts to give names isn't left with stale uses. A **partial** one, such as an incremental or a failed build, only adds uses.
 - A **configuration** tells apart builds that use different things, such as `linux` and `windows`. Its name is case-sensitive, and should stay the same from run to run, as a target's does. Reports with no name belong to the project's unnamed configuration, as does data saved before there were names. A project's uses are those of all its configurations together, each counted once.
@@ -127,6 +127,8 @@ They're all in 1.x, so one release will do. Once `json` has made it, record it:
 - There can be 10,000 records. A `FIXED` that would leave more is refused whole, with `ERR too_many_records`.
 - The list can have 256 features, and a project 2,000 uses. One address may add 20,000 projects and uses an hour, which `--hourly-quota` changes. A use counts against that in each configuration that it's new to.
 - A project may have uses in 16 named configurations, and one that has no uses takes no room. A report that would leave it with more is refused whole, with `ERR too_many_configurations`, or `ERR too_many_uses` if it breaks both limits.
+- Exactly two words after `IN` are a name and a version, since nothing tells `Google Test` from `json nightly`. So `IN Google Test` is `Google` at an unknown version, and isn't skipped.
+- A `USE` line can have 256 bytes. A longer one gets its whole report refused with `ERR too_long`, even if its library's name is what makes it long.
 - A project's skipped features count toward no limit. Each is remembered in up to 17 configurations, and an unlisted one only while there are fewer than 16 in all. Past that, the line is still skipped, and its feature isn't counted until a later build reports it again. Adding one costs no quota. Dropping one can cost as much as a use, unless it's on the project's first build of the day.
 - Configurations don't expire. Retire one by a complete build of that name with no uses, from the project's newest compiler.
 - For `unsure` and `frees`, a complete build in any configuration is enough, even if the others have only had partial builds.
@@ -145,7 +147,7 @@ The proofs take the store's word for how its tables and changes work. They don't
 **Reports**
 - A project's id is the SHA-256 hash of its whole token. Recording a build gives that id one row, and touches no other.
 - A report is only saved once its `END` has been read, with just the uses that its lines gave, and it's only acknowledged once the store has taken it. The rest of parsing, and that the store survives a crash, are only tested.
-- A library's odd name or version doesn't get a `USE` line refused, as long as each is one word and the line is UTF-8 and fits in 256 bytes. The line is skipped exactly when the name isn't allowed, and the reply gives the number of skipped lines exactly when there were any. That an odd version becomes unknown is only tested.
+- Whatever bytes follow `IN`, they don't get a `USE` line refused, as long as it fits in 256 bytes. The line is skipped exactly when the name isn't allowed or over two words follow `IN`, and the reply gives the number of skipped lines exactly when there were any. That an odd version becomes unknown is only tested.
 - A skipped line's feature is saved if it's listed. A configuration only loses a listed one to a complete build that doesn't report it, by a new enough compiler, and a named configuration only to a build of that name. An unlisted one can be lost even to a build that reports it (bug 1 in REVIEWS.md). Which configuration gets a skipped feature, that it stops counting once none has it, and the limits on how many are kept, are only tested.
 - Recording succeeds unless the project would have over 2,000 uses, or uses in over 16 named configurations, in which case no row changes. A report can also be refused before that, for its size or the quota, or by a failing disk. That a valid one gets past those is only tested.
 - A report's cost in quota is checked in the change that saves it. One that costs nothing can't add a use to a known project. It only changes that project if it drops a use from a configuration, adds a skipped feature or moves a date forward, and it may then raise the project's newest compiler too. It can only drop a skipped feature on the project's first build of the day. The costs themselves, such as one for a new project and none for a skipped line, are only tested. So are taking the cost from the quota, and not writing an unchanged project again.

@@ -530,7 +530,7 @@ test "only a library in a report may be odd" {
     expect report(1, build, ["go~to IN a~b"]) == "ERR bad_name"
     expect ask("FIXED a~b 1.0.0 goto") == "ERR bad_name"
     expect ask("VERSIONS a~b") == "ERR bad_name"
-    expect report(1, build, ["goto IN json 1.2.0 beta"]) == "ERR bad_request"
+    expect report(1, build, ["goto 1.2.0 beta"]) == "ERR bad_request"
     expect report(1, "2.1.0-rc1 partial manual", []) == "ERR bad_version"
     expect ask("{each("FIXED", "UNFIXED")} json 1.4.0-rc1 goto") == "ERR bad_version"
 

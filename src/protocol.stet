@@ -84,22 +84,28 @@ pub fn parse_report_line(line: [u8]) -> ReportLine {
       }
   }
 
-  match text_of(line).words().list() {
-    ["USE", feature] => :use(Use { feature: parse_feature(feature), source: :own })
-    ["USE", feature, "IN", library] => library_use(parse_feature(feature), library, none)
+  match line.words().list() {
+    ["USE", feature] => :use(Use { feature: parse_feature(text_of(feature)), source: :own })
+    ["USE", feature, "IN", library] => library_use(parse_feature(text_of(feature)), library, none)
     ["USE", feature, "IN", library, version] =>
-      library_use(parse_feature(feature), library, names.parse_version(version))
+      library_use(parse_feature(text_of(feature)), library, known_version(version))
+    // There's no telling where a name with spaces ends.
+    ["USE", feature, "IN", _, _, _, ..] =>
+      :skipped(Feature.of(text_of(feature)) else fail Refusal.bad_request)
     ["END"] => :end
     else => fail Refusal.bad_request
   }
 }
 
-fn library_use(feature: Feature, name: Str, version: Version?) -> ReportLine {
-  library = Library.of(name) else return :skipped(feature)
+fn library_use(feature: Feature, name: [u8], version: Version?) -> ReportLine {
+  text = name.utf8() else return :skipped(feature)
+  library = Library.of(text) else return :skipped(feature)
   :use(Use { feature, source: :library(library), version })
 }
 
-fn text_of(line: [u8]) -> Str { line.utf8() else fail Refusal.bad_request }
+fn known_version(word: [u8]) -> Version? { names.parse_version(try word.utf8()) }
+
+fn text_of(bytes: [u8]) -> Str { bytes.utf8() else fail Refusal.bad_request }
 
 // The digits are decoded first, so that capitals don't make a second project.
 fn parse_token(word: Str) -> ProjectId {

@@ -9,7 +9,7 @@ test "a name is made of letters, digits and seven marks" {
       } else if prefix != "USE a" and " \t\n\r\u{c}".bytes.has(c) {
         // The name ends at the space, and the rest is an odd version.
         expect parse_report_line(line) == :use(Use { feature: "goto", source: :library("a") })
-      } else if prefix != "USE a" and c < 128 {
+      } else if prefix != "USE a" {
         expect parse_report_line(line) == :skipped("goto")
       } else {
         expect parse_report_line(line) fails _
@@ -46,15 +46,16 @@ expect parse_report_line("USE GoTo IN JSON")
 test "only a library's use can have a version, which is written as a compiler's is" {
   expect parse_report_line("USE goto IN json 1.02.3") is :use(use)
     and use.version == Version { major: 1, minor: 2, patch: 3 }
-  expect parse_report_line(
-    each("USE goto 1.2.3", "USE goto IN json 1.2.3 1.2.4")
-  ) fails :bad_request
+  expect parse_report_line("USE goto 1.2.3") fails :bad_request
+  expect parse_report_line("USE goto IN json 1.2.3 1.2.4") == :skipped("goto")
 }
 
 test "a library's version that isn't three numbers is unknown" {
   version = each("1.3", "1.2.3-rc", "unknown", "1.2.3.4", "4294967296.0.0", "β")
-  expect parse_report_line("USE goto IN json {version}")
-    == :use(Use { feature: "goto", source: :library("json"), version: none })
+  expect parse_report_line(concat([
+    "USE goto IN json {version}",
+    List.filled(each(0, 1), u8(0xe9)),
+  ])) == :use(Use { feature: "goto", source: :library("json"), version: none })
 }
 
 test "a line with an odd library is skipped whatever its version, if the rest of it is right" {
@@ -62,8 +63,10 @@ test "a line with an odd library is skipped whatever its version, if the rest of
   expect parse_report_line("USE goto IN {library}") == :skipped("goto")
   expect parse_report_line("USE go~to IN {library}") fails :bad_name
   expect parse_report_line("USE goto in {library}") fails :bad_request
-  expect parse_report_line("USE goto IN {library} 1.2.0 beta") fails :bad_request
-  expect parse_report_line(concat(["USE goto IN {library}", [0xff]])) fails :bad_request
+  expect parse_report_line("USE goto IN {library} 1.2.0 beta") == :skipped("goto")
+  expect parse_report_line("USE go~to IN {library} 1.2.0 beta") fails :bad_request
+  expect parse_report_line(concat(["USE goto IN {library}", [0xff]])) == :skipped("goto")
+  expect parse_report_line(concat(["USE goto", [0xff], " IN {library}"])) fails :bad_request
 }
 
 expect parse_request([0xff]) fails :bad_request
