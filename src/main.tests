@@ -116,6 +116,42 @@ test "nightly jobs that disagree, as on Linux and on Windows, are repetition too
   })
 }
 
+test "a nightly job that drops a newly listed feature is still repetition" {
+  with_server(() => {
+    nightly = "2.0.0 complete automated"
+    report_whole(1, ["goto", "macros"])
+    for _ in 0..4 {
+      move_clock(day * 50)
+      expect report(1, nightly, ["goto"]) == "OK uses=2"
+    }
+
+    scenarios.write_file("features.json", `{"goto": "1.0.0", "octal": "1.0.0", "macros": "2.0.0"}`)
+    start([])
+    expect report(1, nightly, ["goto"]) == "OK uses=1"
+    expect ask("SUMMARY") == "OK active=0 repeating=1 dormant=0"
+
+    move_clock(day)
+    expect report(1, nightly, ["goto", "octal"]) == "OK uses=2"
+    expect ask("SUMMARY") == "OK active=1 repeating=0 dormant=0"
+  })
+}
+
+test "a nightly job that moves to a newer compiler is still repetition" {
+  with_server(() => {
+    report_whole(1, ["goto", "with"])
+    for _ in 0..4 {
+      move_clock(day * 50)
+      expect report(1, "1.0.0 partial automated", []) == "OK uses=2"
+      expect report(1, "1.0.0 complete automated", ["goto"]) == "OK uses=2"
+    }
+
+    start([])
+    move_clock(day)
+    expect report(1, "2.0.0 complete automated", ["goto"]) == "OK uses=1"
+    expect ask("BREAKS goto") == "OK broken=0 own=0 library_only=0 unsure=0 repeating=1"
+  })
+}
+
 test "only a connection that has logged in can ask" {
   with_server(() => {
     expect send("ann", "LOGIN {secret}") == "OK"
