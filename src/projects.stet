@@ -496,26 +496,27 @@ proof fn swap_alike(before: Set<Use>, after: Set<Use>, dropped: Set<Use>, added:
   claim are_alike(after, before)
 }
 
-// However many jobs take turns, within the limit, and whatever they undo of each other's changes,
-// an automated build that was a sign of life isn't one again.
-pub proof fn a_job_counts_once(
+// Once a project has had an automated build, the same one is no sign of life. That's so whatever
+// the builds in between do, within the limit, and whatever happens to its compiler or the list.
+pub proof fn a_job_never_counts_again(
   project: Project,
   job: Build,
   day: Day,
-  between: [(Build, Day)],
-  later: Day,
   catalog: Catalog,
+  between: [(Build, Day, Catalog)],
+  rerun: Build,
+  later: Day,
+  later_catalog: Catalog,
 ) {
-  require job.trigger is :automated and between.size < 256
+  require job.trigger is :automated and between.size <= 256
+  require rerun.trigger is :automated and rerun.digest() == job.digest()
 
-  claim if first_seen(job, day).after_all(between, catalog) returns since {
-    since.after(job, later, catalog).last_active == since.last_active
+  claim if first_seen(job, day).after_all(between) returns since {
+    since.after(rerun, later, later_catalog).last_active == since.last_active
   }
 
-  claim if project.after(job, day, catalog) returns once
-      and once.last_active != project.last_active
-      and once.after_all(between, catalog) returns since {
-    since.after(job, later, catalog).last_active == since.last_active
+  claim if project.after(job, day, catalog).after_all(between) returns since {
+    since.after(rerun, later, later_catalog).last_active == since.last_active
   }
 }
 
@@ -524,17 +525,17 @@ pub proof fn a_named_use_stays(
   project: Project,
   build: Build,
   day: Day,
-  later: [(Build, Day)],
+  later: [(Build, Day, Catalog)],
   catalog: Catalog,
 ) {
   require build.configuration is :named(_)
   require not has_complete_build(build.configuration, later)
 
-  claim first_seen(build, day).after_all(later, catalog).uses.has_all(build.uses)
-  claim project.after(build, day, catalog).after_all(later, catalog).uses.has_all(build.uses)
+  claim first_seen(build, day).after_all(later).uses.has_all(build.uses)
+  claim project.after(build, day, catalog).after_all(later).uses.has_all(build.uses)
 }
 
-fn Project.after_all(self, builds: [(Build, Day)], catalog: Catalog) -> Project {
+fn Project.after_all(self, builds: [(Build, Day, Catalog)]) -> Project {
   claim if builds.size < 256 and @counted_jobs.first() is some(latest) {
     result.counted_jobs.has(latest)
   }
@@ -543,7 +544,7 @@ fn Project.after_all(self, builds: [(Build, Day)], catalog: Catalog) -> Project 
 
   var project = copy self
   spec var place = 0
-  for at, (build, day) in builds {
+  for at, (build, day, catalog) in builds {
     // Each build moves a remembered job back by one place at most.
     invariant 0 <= place <= at
     invariant if builds.size < 256 and @counted_jobs.first() is some(latest) {
@@ -561,7 +562,7 @@ fn Project.after_all(self, builds: [(Build, Day)], catalog: Catalog) -> Project 
 }
 
 // Whether each named configuration that has no complete build among these still has its uses.
-spec fn keeps_named_uses(before: Project, after: Project, builds: [(Build, Day)]) -> Bool {
+spec fn keeps_named_uses(before: Project, after: Project, builds: [(Build, Day, Catalog)]) -> Bool {
   every use: Use {
     every configuration: Configuration {
       if configuration is :named(_)
@@ -573,7 +574,7 @@ spec fn keeps_named_uses(before: Project, after: Project, builds: [(Build, Day)]
   }
 }
 
-spec fn has_complete_build(configuration: Configuration, builds: [(Build, Day)]) -> Bool {
+spec fn has_complete_build(configuration: Configuration, builds: [(Build, Day, Catalog)]) -> Bool {
   any dated in builds {
     dated.0.extent is :complete and dated.0.configuration == configuration
   }

@@ -115,11 +115,8 @@ fn is_same_job(a: Sample, b: Sample) -> Bool {
 
 fn is_sign_of_life(history: [Dated], at: Int) -> Bool {
   sample = history[at].sample
-  was_counted = any earlier in 0..at {
-    is_same_job(history[earlier].sample, sample) and is_news(history, earlier)
-  }
-
-  sample.trigger is :manual or (is_news(history, at) and not was_counted)
+  is_rerun = history[..at].any(earlier => is_same_job(earlier.sample, sample))
+  sample.trigger is :manual or (is_news(history, at) and not is_rerun)
 }
 
 fn is_active(history: [Dated], today: Int) -> Bool {
@@ -441,6 +438,26 @@ test "no set of nightly jobs keeps a project active" (earlier: List<Sample>, job
   }
 
   expect field(answer(saved, :summary, listed, 91), "active") == "0"
+}
+
+test "jobs that have all run before don't revive a project, under any compilers and any list" (
+  earlier: Sample,
+  jobs: List<(Sample, Major)>,
+  listed_later: List<(Old, Major)>,
+) {
+  id = state.project_id("abandoned")
+  var saved = State.new()
+  _ = saved.record(id, build_of(earlier), 0, old_features())
+  for (job, _) in jobs {
+    _ = saved.record(id, build_of(Sample { ..job, trigger: :automated }), 0, old_features())
+  }
+
+  listed = catalog.parse(Map.of(listed_later, it => (Text(it.0.name), "{it.1}.0.0")))
+  for (job, major) in jobs {
+    _ = saved.record(id, build_of(Sample { ..job, trigger: :automated, major }), 90, listed)
+  }
+
+  expect field(answer(saved, :summary, listed, 90), "active") == "0"
 }
 
 test "versions change no answer that goes by a library's name" (samples: List<Sample>) {
