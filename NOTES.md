@@ -7,7 +7,7 @@ None.
 1. My project counts once, however often it builds, and however many configurations it has.
 2. Only a complete build can show that my project has stopped using a feature, and only if its compiler is new enough to report that feature. That goes for a skipped feature too.
 3. The number broken by a set of removals counts each affected project exactly once, even if only a skipped feature affects it.
-4. A job that repeats the same build doesn't make a project look alive, even under a new configuration's name.
+4. A job that repeats the same build doesn't make a project look alive, even under a new configuration's name, and whatever happens to its compiler or the list.
 5. A library fix is only said to free my project if nothing else in it would still break, including a skipped feature, and it has had a complete build by a compiler that reports all of the question's features. Under `UPGRADED`, that's once it has taken the recorded releases.
 6. A report that was acknowledged is never lost, and one that was cut off changes nothing.
 7. Nobody can get my project's token from the server, and only maintainers can read the results, or record or withdraw a release.
@@ -22,7 +22,7 @@ None.
 - Reports take effect in the order that they're saved, and not the order that their builds began.
 - A day is a UTC day by the server's clock. A project is active on the day of its last sign of life and the 89 after it.
 - A newer compiler isn't a sign of life by itself, but a use that it's the first to report is.
-- Two automated builds are the same if they report the same uses, whatever their configurations and their libraries' versions. A project remembers the last 256 that were signs of life, so an automated build that only goes back to one of those isn't one.
+- Two automated builds are the same if they report the same uses, whatever their compilers, their configurations, their skipped lines and their libraries' versions, and whether they're complete or partial.
 - A project is never deleted, even when memory is full. If a dormant one builds again, it still has its old uses.
 - Reports aren't refused early to keep memory free for questions, so only more memory helps a full server.
 - Uses of unlisted features are saved, and count as soon as the feature is listed. Until then, one is only dropped by a complete build whose compiler is as new as any that the project has used, in any configuration.
@@ -31,7 +31,7 @@ None.
 - A `USE` line's bad feature name gets `bad_name`, or `bad_request` if it isn't UTF-8 or over two words follow `IN`.
 - A version is its three numbers, so `1.02.0` is `1.2.0`, and is shown that way.
 - A report that would take a project past its limit of uses or of configurations is refused whole. It may still count against the quota.
-- A report that adds no project, and no use to its configuration, is taken even from an address that's over its quota, unless the project has already built that day and the report raises its newest compiler, or its newest for a complete build, or drops a skipped feature. A newer compiler costs as much as one use. A restart resets the quotas.
+- A report that adds no project, and no use to its configuration, is taken even from an address that's over its quota, unless the project has already built that day and the report raises its newest compiler, or its newest for a complete build, or is an automated build that has to be remembered, or drops a skipped feature. A restart resets the quotas.
 - A skipped line's feature is remembered in its configuration, and dropped by the builds that would drop a use of it. It's no sign of life, and `UNLISTED` doesn't show it. It's remembered in up to 17 configurations, and an unlisted one only while the project has fewer than 16 skipped features. Nothing is refused for passing those.
 - Remembering a skipped feature is free. Dropping one costs as much as one use if the project has already built that day, or a stranger could keep the disk busy by adding and dropping it.
 - Names are case-sensitive. Tokens aren't.

@@ -47,7 +47,7 @@ Every line ends with a newline. The reply comes once the report is on disk, and 
 - A **skipped feature** is the feature of a skipped line. It's remembered without its library, until a complete build rules it out as it would a use. It isn't one of the project's uses, but a removal would break the project all the same. So it's counted as breaking inside a library, even under `UPGRADED`, and no fix `frees` the project.
 - A **complete** build compiled all of the project and its libraries. It replaces what was known about the features that its compiler can report, in its own configuration. It also drops their unreported uses from the unnamed one, so a project that starts to give names isn't left with stale uses. A **partial** one, such as an incremental or a failed build, only adds uses.
 - A **configuration** tells apart builds that use different things, such as `linux` and `windows`. Its name is case-sensitive, and should stay the same from run to run, as a target's does. Reports with no name belong to the project's unnamed configuration, as does data saved before there were names. A project's uses are those of all its configurations together, each counted once.
-- A **manual** build follows from something that a person did, including a CI run for their commit. An **automated** one, such as a nightly job, would have run anyway. A project is *active* for 90 days after its first build, a manual one, or an automated one that changes its uses. The same automated build only does that once, so jobs that undo each other's changes don't keep a project active. Libraries' versions play no part in that, so a job that only picks up other versions is repetition, unless one of them starts or stops using a feature.
+- A **manual** build follows from something that a person did, including a CI run for their commit. An **automated** one, such as a nightly job, would have run anyway. A project is *active* for 90 days after its first build, a manual one, or an automated one that changes its uses. An automated build doesn't do that if the project has had the same one before, even if it now drops a use because its compiler or the list has changed. So jobs that undo each other's changes don't keep a project active. Libraries' versions play no part in that, so a job that only picks up other versions is repetition, unless one of them starts or stops using a feature.
 - A **name** is made of letters, digits and `_-./:@+`, up to 64 bytes for a feature or a configuration, and 128 for a library.
 
 ## Questions
@@ -134,7 +134,9 @@ They're all in 1.x, so one release will do. Once `json` has made it, record it:
 - For `unsure` and `frees`, a complete build in any configuration is enough, even if the others have only had partial builds.
 - A report that has over 2,000 uses, or would leave its project with that many, gets `ERR too_many_uses`. Maintainers aren't told: such a project is missing from every count, even `unsure`, or keeps its old uses until it goes dormant. If it's yours, report your smaller libraries under one shared name to get it counted.
 - Only a complete build drops a library's old versions, so a project whose builds are all partial gains uses with each upgrade.
-- When a library version that a nightly job picks up starts or stops using a feature, that's a sign of life, since a report can't tell it from a person adding or dropping the library. So an abandoned project can be active for another 90 days, once for each such build. A project remembers its last 256 automated builds that were signs of life, and going back to one of those doesn't count again.
+- When a library version that a nightly job picks up starts or stops using a feature, that's a sign of life, since a report can't tell it from a person adding or dropping the library. So an abandoned project can be active for another 90 days, once for each such build.
+- A project remembers an automated build for at least the next 256 different ones after each time that it runs, and keeps 512 at most. Apart from those, it remembers the last 256 that were signs of life. One that has been forgotten counts as new. Earlier releases of this server only remembered the signs of life, so after an upgrade, let the nightly jobs run before you change the list.
+- A report that only brings a newer compiler, or an automated build to remember, costs as much quota as one use, unless it's the project's first build of the day.
 - Reports are anonymous, so they can't be verified. Someone who makes up tokens can sway the counts, and someone who has a project's token can report as that project.
 - There's no TLS. Behind a proxy that adds it, all clients share the proxy's quota.
 - All projects are held in memory. In one run, 500,000 small ones took 560 MB, came in at 18,000 a second, and the slowest question took about 4 s. Reports are still taken during a question. With 300,000 projects of about 100 uses each, it took 3.4 GB, and `FIXES` took 32 s and 1.8 GB more. Those gave no names, and a use takes more room once a named configuration has it: the largest project takes 0.5 MB on disk with no names, and 2.1 MB with 16. Versions add up to 0.1 MB to that.
@@ -153,8 +155,9 @@ The proofs take the store's word for how its tables and changes work. They don't
 - A report's cost in quota is checked in the change that saves it. One that costs nothing can't add a use to a known project. It only changes that project if it drops a use from a configuration, adds a skipped feature or moves a date forward, and it may then raise the project's newest compiler too. It can only drop a skipped feature on the project's first build of the day. The costs themselves, such as one for a new project and none for a skipped line, are only tested. So are taking the cost from the quota, and not writing an unchanged project again.
 - The saved row has all of the build's uses. A use is never dropped by a partial build, or by a compiler older than the first that's listed for its feature. A complete build by a new enough compiler drops the listed features' uses that it doesn't report, from its own configuration and the unnamed one. When a complete build drops an unlisted feature is only tested.
 - A project's uses are just those that some configuration has. A use that was reported in a named configuration stays until a complete build of that same one. Configurations are told apart by 128 bits of their names' SHA-256 hashes, and getting from a name to its hash is only tested.
-- A manual build makes a project active for 90 days. So does an automated one that changes which features the project uses, or where, unless the same automated build has already been a sign of life. Such a build is remembered for at least the next 256 builds. Any other automated build, such as one that only changes libraries' versions, doesn't extend a project's time as active. Which builds count as the same, including that versions play no part, and reading the day from the clock, are only tested.
-- An automated rerun of a project's last build is no sign of life, under the same name or a new one, and with whatever versions of its libraries. That's only proved while its compiler and the list of features stay the same. If either changes, the rerun may drop an old use, which can be a sign of life (bug 2 in REVIEWS.md).
+- A manual build makes a project active for 90 days. So does an automated one that changes which features the project uses, or where, unless the project remembers the same automated build. Any other automated build, such as one that only changes libraries' versions, doesn't extend a project's time as active. Which builds count as the same, including that versions play no part, and reading the day from the clock, are only tested.
+- For at least 256 builds after an automated one, the same automated build is no sign of life, whatever has happened to its compiler, its name or the list of features.
+- An automated rerun of a project's last build, even a manual one, is no sign of life, under the same name or a new one, and with whatever versions of its libraries. After a manual build, that only holds while the compiler and the list stay the same, since the first automated run is otherwise free to drop an old use.
 
 **Releases**
 - `FIXED` sets the records that it names, `UNFIXED` withdraws those that it names, and neither touches another record. The store can fail, but otherwise `UNFIXED` always succeeds, and `FIXED` is refused exactly when a feature is unlisted or there would be over 10,000 records. A refusal changes no record. Neither is acknowledged until the store has taken it. Parsing them is only tested.

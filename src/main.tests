@@ -1220,8 +1220,9 @@ test "an address with no quota left can't keep the disk busy by raising its comp
 
 test "a report that changes nothing writes nothing" {
   with_server(() => {
-    expect report(1, "2.0.0 complete manual", ["goto IN left-pad"]) == "OK uses=1"
+    expect report(1, "2.0.0 complete automated", ["goto IN left-pad"]) == "OK uses=1"
     writes = count_writes_containing("left-pad")
+    expect report(1, "2.0.0 complete manual", ["goto IN left-pad"]) == "OK uses=1"
     expect report(1, "2.0.0 complete automated", ["goto IN left-pad"]) == "OK uses=1"
     expect report(1, "1.0.0 partial manual", []) == "OK uses=1"
     expect writes > 0 and count_writes_containing("left-pad") == writes
@@ -1239,6 +1240,19 @@ test "a newer compiler is free on a project's first build of the day, and then c
 
     expect report(1, "4.0.0 partial manual", []) == "OK uses=1"
     expect report(1, "2.0.0 complete manual", []) == "OK uses=0"
+  })
+}
+
+test "remembering an automated build is free on a project's first of the day, and then costs one" {
+  with_server(() => {
+    start_with_quota_left(1, ["goto", "octal"])
+    move_clock(day)
+    for _ in 0..2 {
+      expect report(1, "2.0.0 partial automated", []) == "OK uses=2"
+      expect report(1, "2.0.0 partial automated", ["goto"]) == "OK uses=2"
+    }
+
+    expect report(1, "2.0.0 partial automated", ["octal"]) == "ERR over_quota"
   })
 }
 

@@ -14,7 +14,7 @@ pub const max_configurations = 16
 // How long a project stays active after its last sign of life.
 const active_days = 90
 
-// How many of a project's automated builds are remembered, so that it may have this many jobs.
+// A project may have this many automated jobs, and none of them is forgotten between its runs.
 const max_jobs = 256
 
 // Days since 1970 in UTC. Nothing finer is saved, since a build's time could identify its project.
@@ -110,6 +110,11 @@ pub type Project {
   // configuration change the uses every night, so a change alone doesn't show life.
   pub readonly counted_jobs: List<Digest> = [],
 
+  // All of its latest automated builds, latest first. One that changed nothing can drop a use
+  // later, under another compiler or list. They're kept apart, so as not to push out the counted
+  // ones.
+  pub readonly recent_jobs: List<Digest> = [],
+
   // The configurations that have each use. It leaves out the uses that only the unnamed one has, so
   // it's empty for a project that gives no names.
   holders: Map<Use, List<Configuration>> = Map(),
@@ -174,8 +179,10 @@ pub fn first_seen(build: Build, today: Day) -> Project {
   claim result.uses == build.uses and result.standing(today) is :active
   claim result.last_active == today and result.last_built == today
   claim every digest: Digest {
-    result.counted_jobs.has(digest) == (build.trigger is :automated and digest == build.digest())
+    result.has_had(digest) == (build.trigger is :automated and digest == build.digest())
   }
+
+  claim not result.needs_to_remember(build)
 
   claim every use in build.uses { result.holders_of(use) == [build.configuration] }
   claim every feature: Feature { result.skipped.has(feature) == build.skipped.has(feature) }
@@ -186,13 +193,15 @@ pub fn first_seen(build: Build, today: Day) -> Project {
     }
   }
 
+  jobs: List<Digest> = if build.trigger is :automated { [build.digest()] } else { [] }
   var project = Project {
     uses: build.uses,
     newest_compiler: build.compiler,
     newest_complete: build.complete_compiler(),
     last_built: today,
     last_active: today,
-    counted_jobs: if build.trigger is :automated { [build.digest()] } else { [] },
+    counted_jobs: jobs,
+    recent_jobs: jobs,
   }
 
   for use in build.uses { project.set_holders(use, [build.configuration]) }
@@ -251,16 +260,20 @@ pub fn Project.after(self, build: Build, today: Day, catalog: Catalog) -> Projec
 
   // Automated repetition never makes a project active, and any other build does.
   claim if build.trigger is :automated
-      and (are_alike(result.uses, @uses) or @counted_jobs.has(build.digest())) {
+      and (are_alike(result.uses, @uses) or @has_had(build.digest())) {
     result.last_active == @last_active and result.counted_jobs == @counted_jobs
   } else {
     result.standing(today) is :active and result.last_active >= today
   }
 
-  // Only an automated build that has really been counted can make a later one repetition.
-  claim every digest in result.counted_jobs {
-    @counted_jobs.has(digest) or (build.trigger is :automated and digest == build.digest())
+  // Only an automated build that it has really had can make a later one repetition.
+  claim every digest: Digest {
+    if result.has_had(digest) {
+      @has_had(digest) or (build.trigger is :automated and digest == build.digest())
+    }
   }
+
+  claim not result.needs_to_remember(build)
 
   // No build makes a project look less alive, even if the clock has been set back.
   claim result.last_active >= @last_active and result.last_built >= max(@last_built, today)
@@ -279,16 +292,33 @@ pub fn Project.after(self, build: Build, today: Day, catalog: Catalog) -> Projec
 
   merged.merge_uses(build, catalog)
   if build.trigger is :automated {
-    if only_versions_differ(merged.uses, @uses) or @counted_jobs.has(build.digest()) {
-      return merged
+    job = build.digest()
+    if not @has_had_lately(job) {
+      merged.recent_jobs.truncate(2 * max_jobs - 1)
+      merged.recent_jobs.insert(0, job)
     }
 
+    if @has_had(job) or only_versions_differ(merged.uses, @uses) { return merged }
+
     merged.counted_jobs.truncate(max_jobs - 1)
-    merged.counted_jobs.insert(0, build.digest())
+    merged.counted_jobs.insert(0, job)
   }
 
   merged.last_active = max(@last_active, today)
   merged
+}
+
+pub fn Project.has_had(self, job: Digest) -> Bool {
+  @recent_jobs.has(job) or @counted_jobs.has(job)
+}
+
+// Moving a job to the front on every run would rewrite the row. So it's only added again once it's
+// halfway to being forgotten.
+fn Project.has_had_lately(self, job: Digest) -> Bool { @recent_jobs.first_items(max_jobs).has(job) }
+
+// Returns whether a build would be added to `recent_jobs`.
+pub fn Project.needs_to_remember(self, build: Build) -> Bool {
+  build.trigger is :automated and not @has_had_lately(build.digest())
 }
 
 // Whether each configuration has the uses that its own build reported, and those that the build
@@ -536,26 +566,27 @@ pub proof fn a_named_use_stays(
 }
 
 fn Project.after_all(self, builds: [(Build, Day, Catalog)]) -> Project {
-  claim if builds.size < 256 and @counted_jobs.first() is some(latest) {
-    result.counted_jobs.has(latest)
+  claim every place in 0..min(@recent_jobs.size, 256) {
+    if builds.size <= 256 { result.recent_jobs.has(@recent_jobs[place]) }
   }
 
   claim keeps_named_uses(self, result, builds)
 
   var project = copy self
-  spec var place = 0
+  spec var moves = 0
   for at, (build, day, catalog) in builds {
     // Each build moves a remembered job back by one place at most.
-    invariant 0 <= place <= at
-    invariant if builds.size < 256 and @counted_jobs.first() is some(latest) {
-      project.counted_jobs.get(place) == latest
+    invariant 0 <= moves <= at
+    invariant every place in 0..min(@recent_jobs.size, 256) {
+      if builds.size <= 256 {
+        project.recent_jobs.get(place + moves) == @recent_jobs[place]
+      }
     }
 
     invariant keeps_named_uses(self, project, builds)
 
-    spec before = project.counted_jobs
+    spec moves += Int(project.needs_to_remember(build))
     project = project.after(build, day, catalog)
-    spec place += Int(project.counted_jobs != before)
   }
 
   project

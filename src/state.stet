@@ -41,16 +41,19 @@ pub State is saved_state.Stored {
 }
 
 // Returns a build's cost in quota, which is one for a new project and one for each use that's new
-// to its configuration. A newer compiler alone costs one too, and so does each skipped feature
-// that's dropped, as adding it was free. Those don't on the day's first build, which is written
-// anyway.
+// to its configuration. A newer compiler or an automated build to remember costs one by itself, and
+// so does each skipped feature that's dropped, as adding it was free. Those don't on the day's
+// first build, which is written anyway.
 pub fn State.cost(self, id: ProjectId, build: Build, today: Day, catalog: Catalog) -> Size {
   known = @projects.get(id) else return 1 + build.uses.size
   new_uses = build.uses.count(use => not known.holders_of(use).has(build.configuration))
   if known.last_built < today { return new_uses }
 
   dropped = known.skipped_dropped_by(build, catalog).size
-  max(max(new_uses, dropped), Int(known.has_older_compiler_than(build)))
+  max(
+    max(new_uses, dropped),
+    Int(known.has_older_compiler_than(build) or known.needs_to_remember(build)),
+  )
 }
 
 // Merges a build into its project, and returns the number of uses that the project now has.
@@ -116,8 +119,7 @@ pub fn State.record(edit self, id: ProjectId, build: Build, today: Day, catalog:
   claim if succeeds and @projects.row(id) is some(saved) {
     if build.trigger is :automated
         and (old @projects).row(id) is some(earlier)
-        and (projects.are_alike(saved.uses, earlier.uses)
-          or earlier.counted_jobs.has(build.digest())) {
+        and (projects.are_alike(saved.uses, earlier.uses) or earlier.has_had(build.digest())) {
       saved.last_active == earlier.last_active
     } else {
       saved.standing(today) is :active
