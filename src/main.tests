@@ -844,6 +844,29 @@ test "a listed feature's skipped line is always kept, and an unlisted one's amon
   })
 }
 
+// Restarts the server with these features listed from 1.0.0, and no others.
+fn start_listing(listed: [Text]) {
+  entries = listed.map(feature => `"` + feature + `": "1.0.0"`)
+  scenarios.write_file("features.json", "\{{entries.join(", ")}}")
+  start([])
+}
+
+test "a remembered skipped feature outlasts a build that reports it after 16 others" {
+  with_server(() => {
+    others = List.filled_by(16, i => "f{i + 1}")
+    start_listing(others + ["goto"])
+    lines: List<Text> = ["macros IN café", "goto IN json"]
+    expect report_as("", lines.map(use => use[..])) == "OK uses=1 skipped=1"
+    longer = others.map(feature => "{feature} IN café") + lines
+    expect report_as("", longer.map(use => use[..])) == "OK uses=1 skipped=17"
+
+    start_listing(others + ["goto", "macros"])
+    expect ask("BREAKS macros") == "OK broken=1 own=0 library_only=1 unsure=0 repeating=0"
+    expect ask("FIXES goto macros")
+      == "OK rows=1\nfix=json frees=0 may_free=1 still_waiting=0 features=goto"
+  })
+}
+
 test "a feature that isn't listed is shown apart, and counts once it's listed" {
   with_server(() => {
     build = "2.0.0 complete manual"
