@@ -867,6 +867,36 @@ test "a remembered skipped feature outlasts a build that reports it after 16 oth
   })
 }
 
+type Crowd = u8 where it <= 40
+
+// `is_late` has the features become remembered only once the last build is on its way.
+test "however long a build is, it keeps just the remembered skipped features that it reports" (
+  reported: Set<Old>,
+  crowd: Crowd,
+  is_crowd_listed: Bool,
+  is_late: Bool,
+) {
+  with_server(() => {
+    others = List.filled_by(crowd, i => "f{i}")
+    start_listing(if is_crowd_listed { others } else { [] })
+    lines = (others + reported.map(it => Text(it.name))).map(feature => "USE {feature} IN a~b\n")
+    unfinished = "BUILD {token(1)} 2.1.0 complete manual\n{lines.join("")}"
+
+    if is_late { _ = write_bytes("last", unfinished, 1s) }
+    remembered = Old.all.map(feature => "{feature.name} IN a~b")
+    expect report_as("", remembered.map(use => use[..])) == "OK uses=0 skipped=3"
+    if not is_late { _ = write_bytes("last", unfinished, 1s) }
+    expect send("last", "END").starts_with("OK uses=0")
+
+    start_listing(Old.all.map(feature => Text(feature.name)))
+    for feature in Old.all {
+      // A build can't be asked to hold on to all of its lines, in case they come to matter.
+      if is_late and lines.size > 16 and not reported.has(feature) { continue }
+      expect ask("BREAKS {feature.name}").starts_with("OK broken={Int(reported.has(feature))} ")
+    }
+  })
+}
+
 test "a feature that isn't listed is shown apart, and counts once it's listed" {
   with_server(() => {
     build = "2.0.0 complete manual"
