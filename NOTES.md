@@ -17,6 +17,7 @@ None.
 11. A nightly job that only picks up other versions of my libraries doesn't make my project look alive, unless a version that it picks up starts or stops using a feature. That's a sign of life, once for each such build.
 12. A library's odd name or version doesn't keep the rest of my report from being counted, as long as its line fits in 256 bytes.
 13. The reply tells me whenever a line of my report was skipped.
+14. A build never drops a use or a skipped feature that it reports.
 
 ## Other rules
 - Reports take effect in the order that they're saved, and not the order that their builds began.
@@ -33,6 +34,7 @@ None.
 - A report that would take a project past its limit of uses or of configurations is refused whole. It may still count against the quota.
 - A report that adds no project, and no use to its configuration, is taken even from an address that's over its quota, unless the project has already built that day and the report raises its newest compiler, or its newest for a complete build, or is an automated build that has to be remembered, or drops a skipped feature. A restart resets the quotas.
 - A skipped line's feature is remembered in its configuration, and dropped by the builds that would drop a use of it. It's no sign of life, and `UNLISTED` doesn't show it. It's remembered in up to 17 configurations, and an unlisted one only while the project has fewer than 16 skipped features. Nothing is refused for passing those.
+- A report with over 16 skipped features may not drop an unlisted one that another report added while it was being sent. The next complete build does.
 - Remembering a skipped feature is free. Dropping one costs as much as one use if the project has already built that day, or a stranger could keep the disk busy by adding and dropping it.
 - Names are case-sensitive. Tokens aren't.
 - In `ORDER`, a tie goes to the first feature by name. In `FIXES`, it goes to fewer libraries, and then by name.

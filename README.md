@@ -129,7 +129,7 @@ They're all in 1.x, so one release will do. Once `json` has made it, record it:
 - A project may have uses in 16 named configurations, and one that has no uses takes no room. A report that would leave it with more is refused whole, with `ERR too_many_configurations`, or `ERR too_many_uses` if it breaks both limits.
 - Exactly two words after `IN` are a name and a version, since nothing tells `Google Test` from `json nightly`. So `IN Google Test` is `Google` at an unknown version, and isn't skipped.
 - A `USE` line can have 256 bytes. A longer one gets its whole report refused with `ERR too_long`, even if its library's name is what makes it long.
-- A project's skipped features count toward no limit. Each is remembered in up to 17 configurations, and an unlisted one only while there are fewer than 16 in all. Past that, the line is still skipped, and its feature isn't counted until a later build reports it again. Adding one costs no quota. Dropping one can cost as much as a use, unless it's on the project's first build of the day.
+- A project's skipped features count toward no limit. Each is remembered in up to 17 configurations, and an unlisted one only while there are fewer than 16 in all. Past that, the line is still skipped, and its feature isn't counted until a later build reports it again. Those limits never drop one that's remembered. Adding one costs no quota. Dropping one can cost as much as a use, unless it's on the project's first build of the day.
 - Configurations don't expire. Retire one by a complete build of that name with no uses, from the project's newest compiler.
 - For `unsure` and `frees`, a complete build in any configuration is enough, even if the others have only had partial builds.
 - A report that has over 2,000 uses, or would leave its project with that many, gets `ERR too_many_uses`. Maintainers aren't told: such a project is missing from every count, even `unsure`, or keeps its old uses until it goes dormant. If it's yours, report your smaller libraries under one shared name to get it counted.
@@ -150,7 +150,7 @@ The proofs take the store's word for how its tables and changes work. They don't
 - A project's id is the SHA-256 hash of its whole token. Recording a build gives that id one row, and touches no other.
 - A report is only saved once its `END` has been read, with just the uses that its lines gave, and it's only acknowledged once the store has taken it. The rest of parsing, and that the store survives a crash, are only tested.
 - Whatever bytes follow `IN`, they don't get a `USE` line refused, as long as it fits in 256 bytes. The line is skipped exactly when the name isn't allowed or over two words follow `IN`, and the reply gives the number of skipped lines exactly when there were any. That an odd version becomes unknown is only tested.
-- A skipped line's feature is saved if it's listed. A configuration only loses a listed one to a complete build that doesn't report it, by a new enough compiler, and a named configuration only to a build of that name. An unlisted one can be lost even to a build that reports it (bug 1 in REVIEWS.md). Which configuration gets a skipped feature, that it stops counting once none has it, and the limits on how many are kept, are only tested.
+- A skipped line's feature is saved if it's listed. A configuration only loses a skipped feature, listed or not, to a complete build that doesn't report it, by a new enough compiler, and a named configuration only to a build of that name. Which configuration gets a skipped feature, that it stops counting once none has it, and the limits on how many are kept, are only tested.
 - Recording succeeds unless the project would have over 2,000 uses, or uses in over 16 named configurations, in which case no row changes. A report can also be refused before that, for its size or the quota, or by a failing disk. That a valid one gets past those is only tested.
 - A report's cost in quota is checked in the change that saves it. One that costs nothing can't add a use to a known project. It only changes that project if it drops a use from a configuration, adds a skipped feature or moves a date forward, and it may then raise the project's newest compiler too. It can only drop a skipped feature on the project's first build of the day. The costs themselves, such as one for a new project and none for a skipped line, are only tested. So are taking the cost from the quota, and not writing an unchanged project again.
 - The saved row has all of the build's uses. A use is never dropped by a partial build, or by a compiler older than the first that's listed for its feature. A complete build by a new enough compiler drops the listed features' uses that it doesn't report, from its own configuration and the unnamed one. When a complete build drops an unlisted feature is only tested.

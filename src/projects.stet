@@ -80,6 +80,15 @@ pub data Build {
   configuration: Configuration = :unnamed,
   uses: Set<Use>,
   skipped: Set<Feature> = Set(),  // The features of the lines that were skipped.
+
+  // If `skipped` had no room for them all, the unlisted features that it would still have taken.
+  watched: Set<Feature>? = none,
+}
+
+// Returns false if none of its skipped lines had this feature.
+pub fn Build.may_have_skipped(self, feature: Feature, catalog: Catalog) -> Bool {
+  @skipped.has(feature)
+    or (catalog.first_compiler(feature) is none and @watched is some(all) and not all.has(feature))
 }
 
 fn Build.complete_compiler(self) -> Version? {
@@ -404,7 +413,7 @@ fn Project.skipped_after(self, build: Build, catalog: Catalog) -> SkippedFeature
     every holder: Configuration {
       if @skipped.has_in(feature, holder) {
         result.has_in(feature, holder)
-          == (build.skipped.has(feature)
+          == (build.may_have_skipped(feature, catalog)
             or not @would_report(build, feature, catalog)
             or (holder is :named(_) and holder != build.configuration))
       }
@@ -451,7 +460,7 @@ fn Project.skipped_after(self, build: Build, catalog: Catalog) -> SkippedFeature
 pub fn Project.skipped_dropped_by(self, build: Build, catalog: Catalog) -> List<Feature> {
   @skipped.list().filter(feature => {
     @would_report(build, feature, catalog)
-      and not build.skipped.has(feature)
+      and not build.may_have_skipped(feature, catalog)
       and @skipped.can_drop(feature, build.configuration)
   })
 }

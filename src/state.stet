@@ -3,7 +3,8 @@ import sha256
 import server/saved_state
 import server/store
 import ./catalog { Catalog }
-import ./projects { Build, Day, Project }
+import ./names { Feature }
+import ./projects { Build, Configuration, Day, Project }
 import ./refusal { Refusal }
 import ./releases { Releases }
 
@@ -38,6 +39,11 @@ pub State is saved_state.Stored {
     none_removed = after.projects.all_changes(before.projects, (_, _, row) => row is not none)
     tx.guard_rule("a project is never forgotten", none_removed)
   }
+}
+
+// Returns the skipped features that a project has, in any configuration.
+pub fn State.skipped_features(self, id: ProjectId) -> Set<Feature> {
+  @projects.read(id, known => Set.of(known.skipped.list())) else Set()
 }
 
 // Returns a build's cost in quota, which is one for a new project and one for each use that's new
@@ -97,6 +103,17 @@ pub fn State.record(edit self, id: ProjectId, build: Build, today: Day, catalog:
   claim if succeeds and @projects.row(id) is some(saved) {
     every feature in build.skipped {
       if catalog.first_compiler(feature) is not none { saved.skipped.has(feature) }
+    }
+  }
+
+  // No configuration loses a skipped feature that the build may have reported, listed or not.
+  claim if (old @projects).row(id) is some(earlier) and @projects.row(id) is some(saved) {
+    every feature: Feature {
+      every holder: Configuration {
+        if earlier.skipped.has_in(feature, holder) and build.may_have_skipped(feature, catalog) {
+          saved.skipped.has_in(feature, holder)
+        }
+      }
     }
   }
 

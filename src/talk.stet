@@ -73,7 +73,7 @@ fn respond(
     any protocol.parse_request(_) returned request {
       request is :report(sender, header)
         and id == sender
-        and Build { ..build, uses: header.uses, skipped: header.skipped } == header
+        and Build { ..build, uses: header.uses, skipped: header.skipped, watched: none } == header
     }
   }
 
@@ -81,6 +81,13 @@ fn respond(
     last read_body returned body
       and identical(body.uses, build.uses)
       and identical(body.skipped, build.skipped)
+  }
+
+  // The build that's saved rules out no feature that one of its skipped lines had.
+  claim before save_report(_, build, catalog, _) {
+    every protocol.parse_report_line(_) returned line {
+      if line is :skipped(feature) { build.may_have_skipped(feature, catalog) }
+    }
   }
 
   // No report is acknowledged without being saved.
@@ -111,8 +118,11 @@ fn respond(
 
   match protocol.parse_request(connection.read_line(max_request_size)) {
     :report(id, header) => {
-      Body { uses, skipped, skipped_lines } = read_body(edit connection, config.catalog)
-      reply = pay_and_save(connection.source(), id, Build { ..header, uses, skipped }, config)
+      remembered = database.state().skipped_features(id)
+      Body { uses, skipped, watched, skipped_lines } =
+        read_body(edit connection, remembered, config.catalog)
+      build = Build { ..header, uses, skipped, watched }
+      reply = pay_and_save(connection.source(), id, build, config)
       if skipped_lines == 0 { reply } else { "{reply} skipped={skipped_lines}" }
     }
     :login(token) => {
@@ -159,11 +169,24 @@ fn save_change(_by: Maintainer, change: Change, catalog: Catalog) -> Text {
 }
 
 // What a report's USE lines said.
-data Body { uses: Set<Use> = Set(), skipped: Set<Feature> = Set(), skipped_lines: Int = 0 }
+data Body {
+  uses: Set<Use> = Set(),
+  skipped: Set<Feature> = Set(),
+  watched: Set<Feature>? = none,
+  skipped_lines: Int = 0,
+}
 
 // Reads up to the report's END. Without it, a complete build that was cut off would seem to have
 // stopped using the rest of its features.
-fn read_body(edit connection: listener.Connection, catalog: Catalog) -> Body {
+//
+// There can be any number of skipped lines, so this leaves out the features that the project
+// neither remembers nor has room for. Another report may add one of those before this one is saved,
+// so it then says which it watched for.
+fn read_body(
+  edit connection: listener.Connection,
+  remembered: Set<Feature>,
+  catalog: Catalog,
+) -> Body {
   claim if succeeds { last protocol.parse_report_line returned :end }
   claim if succeeds {
     every use: Use {
@@ -178,20 +201,37 @@ fn read_body(edit connection: listener.Connection, catalog: Catalog) -> Body {
 
   claim if succeeds {
     every protocol.parse_report_line(_) returned line {
-      if line is :skipped(feature) and catalog.first_compiler(feature) is not none {
-        result.skipped.has(feature)
+      if line is :skipped(feature) and not result.skipped.has(feature) {
+        catalog.first_compiler(feature) is none
+          and not remembered.has(feature)
+          and result.watched is some(watched)
+          and not watched.has(feature)
       }
     }
   }
 
   var body = Body {}
   loop {
+    invariant body.skipped_lines
+      == protocol.parse_report_line.calls.count(call => call.result is :skipped(_))
+    invariant body.watched is none or identical(body.watched, some(remembered))
+    invariant every protocol.parse_report_line(_) returned line {
+      if line is :skipped(feature) and not body.skipped.has(feature) {
+        catalog.first_compiler(feature) is none
+          and not remembered.has(feature)
+          and body.watched is not none
+      }
+    }
+
     match protocol.parse_report_line(connection.read_line(max_report_line_size)) {
       :use(use) => body.uses.add(use)
       :skipped(feature) => {
         body.skipped_lines += 1
-        if skipped_features.has_room(feature, body.skipped.size, catalog) {
+        if remembered.has(feature)
+            or skipped_features.has_room(feature, body.skipped.size, catalog) {
           body.skipped.add(feature)
+        } else if body.watched is none {
+          body.watched = remembered
         }
       }
       :end => return body
