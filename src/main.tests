@@ -1262,6 +1262,24 @@ test "a report that turns out to add a use pays for it, and is taken" {
   })
 }
 
+// Sends a complete, manual build that has goto in this many libraries, and then the other lines.
+fn report_many(project: Int, libraries: Size, others: [Text] = []) -> Text {
+  uses = List.filled_by(libraries, i => "goto IN lib{i}") + copy others
+  report(project, "2.1.0 complete manual", uses.map(use => use[..]))
+}
+
+test "a report that a full disk refuses spends no quota" {
+  with_server(() => {
+    set_disk_fault(:full)
+    for _ in 0..9 { expect report_many(1, 2_000) == "ERR try_later" }
+
+    set_disk_fault(:ok)
+    for project in 1..=9 { expect report_many(project, 2_000) == "OK uses=2000" }
+    expect report_many(10, 1_990) == "OK uses=1990"
+    expect report_many(11, 0) == "ERR over_quota"
+  })
+}
+
 test "an address with no quota left can't keep the disk busy by raising its compiler's version" {
   with_server(() => {
     start_with_quota_left(0, ["goto IN left-pad"])
