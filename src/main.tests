@@ -1280,6 +1280,45 @@ test "a report that a full disk refuses spends no quota" {
   })
 }
 
+type Fate = saved | sent_thrice_at_once | full_disk | failed_sync | over_a_limit
+
+test "whatever becomes of its reports, an address pays for just what they add" (
+  attempts: [(Fate, Set<Old>); 3],
+) {
+  with_server(() => {
+    start(["--listen", "127.0.0.1:8090", "--features", "features.json", "--hourly-quota", "2001"])
+    for number in 1..=16 { expect report_as("c{number}", ["with"]) == "OK uses=1" }
+
+    var added = Set<Old>()
+    for at, (fate, used) in attempts {
+      uses = used.map(feature => feature.name)
+      build = "2.1.0 partial manual c1"
+      match fate {
+        :saved => {
+          added.add_all(used)
+          expect report(1, build, uses) == "OK uses={1 + added.size}"
+        }
+        :sent_thrice_at_once => {
+          added.add_all(used)
+          expect send_overlapping(List.filled(3, report_text(1, build, uses)))
+            == List.filled(3, "OK uses={1 + added.size}")
+        }
+        :full_disk | :failed_sync => {
+          set_disk_fault(if fate is :full_disk { :full } else { :error })
+          expect report(10 + at, build, uses) == "ERR try_later"
+          set_disk_fault(:ok)
+          wait(10s)
+        }
+        :over_a_limit => expect report_as("c17", uses + ["with"]) == "ERR too_many_configurations"
+      }
+    }
+
+    left = 2_001 - 17 - added.size
+    expect report_many(2, left - 1) == "OK uses={left - 1}"
+    expect report_many(3, 0) == "ERR over_quota"
+  })
+}
+
 test "an address with no quota left can't keep the disk busy by raising its compiler's version" {
   with_server(() => {
     start_with_quota_left(0, ["goto IN left-pad"])
