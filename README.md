@@ -125,7 +125,7 @@ They're all in 1.x, so one release will do. Once `json` has made it, record it:
 
 ## Limits
 - There can be 10,000 records. A `FIXED` that would leave more is refused whole, with `ERR too_many_records`.
-- The list can have 256 features, and a project 2,000 uses. One address may add 20,000 projects and uses an hour, which `--hourly-quota` changes. A use counts against that in each configuration that it's new to.
+- The list can have 256 features, and a project 2,000 uses. One address may add 20,000 projects and uses an hour, which `--hourly-quota` changes. A use counts against that in each configuration that it's new to. A report that changes nothing spends none of it, whatever its reply.
 - A project may have uses in 16 named configurations, and one that has no uses takes no room. A report that would leave it with more is refused whole, with `ERR too_many_configurations`, or `ERR too_many_uses` if it breaks both limits.
 - Exactly two words after `IN` are a name and a version, since nothing tells `Google Test` from `json nightly`. So `IN Google Test` is `Google` at an unknown version, and isn't skipped.
 - A `USE` line can have 256 bytes. A longer one gets its whole report refused with `ERR too_long`, even if its library's name is what makes it long.
@@ -152,7 +152,8 @@ The proofs take the store's word for how its tables and changes work. They don't
 - Whatever bytes follow `IN`, they don't get a `USE` line refused, as long as it fits in 256 bytes. The line is skipped exactly when the name isn't allowed or over two words follow `IN`, and the reply gives the number of skipped lines exactly when there were any. That an odd version becomes unknown is only tested.
 - A skipped line's feature is saved if it's listed. A configuration only loses a skipped feature, listed or not, to a complete build that doesn't report it, by a new enough compiler, and a named configuration only to a build of that name. Which configuration gets a skipped feature, that it stops counting once none has it, and the limits on how many are kept, are only tested.
 - Recording succeeds unless the project would have over 2,000 uses, or uses in over 16 named configurations, in which case no row changes. A report can also be refused before that, for its size or the quota, or by a failing disk. That a valid one gets past those is only tested.
-- A report's cost in quota is checked in the change that saves it. One that costs nothing can't add a use to a known project. It only changes that project if it drops a use from a configuration, adds a skipped feature or moves a date forward, and it may then raise the project's newest compiler too. It can only drop a skipped feature on the project's first build of the day. The costs themselves, such as one for a new project and none for a skipped line, are only tested. So are taking the cost from the quota, and not writing an unchanged project again.
+- A report's address is charged once, in the change that saves it, for just what it costs at that moment. One that would leave its project as it is costs nothing. That a payment is undone when its report is refused or can't be saved is only tested.
+- A report that costs nothing can't add a use to a known project. It only changes that project if it drops a use from a configuration, adds a skipped feature or moves a date forward, and it may then raise the project's newest compiler too. It can only drop a skipped feature on the project's first build of the day. The costs themselves, such as one for a new project and none for a skipped line, are only tested. So are taking the cost from the quota, and not writing an unchanged project again.
 - The saved row has all of the build's uses. A use is never dropped by a partial build, or by a compiler older than the first that's listed for its feature. A complete build by a new enough compiler drops the listed features' uses that it doesn't report, from its own configuration and the unnamed one. When a complete build drops an unlisted feature is only tested.
 - A project's uses are just those that some configuration has. A use that was reported in a named configuration stays until a complete build of that same one. Configurations are told apart by 128 bits of their names' SHA-256 hashes, and getting from a name to its hash is only tested.
 - A manual build makes a project active for 90 days. So does an automated one that changes which features the project uses, or where, unless the project remembers the same automated build. Any other automated build, such as one that only changes libraries' versions, doesn't extend a project's time as active. Which builds count as the same, including that versions play no part, and reading the day from the clock, are only tested.
@@ -190,6 +191,6 @@ The tests compare the answers with plain models, and test/run.py runs the built 
 
 ## How it's built
 - **main** reads the settings, **talk** handles a connection, and **protocol** parses its lines, using **names**.
-- **projects** merges a build into a project, **skipped_features** is what it keeps of skipped lines, **state** saves it, and **catalog** has the listed features.
+- **projects** merges a build into a project, **skipped_features** is what it keeps of skipped lines, **state** saves it, **quotas** limits each address, and **catalog** has the listed features.
 - **releases** keeps the records, and **scope** says which uses a question counts.
 - **survey** counts, and **backlogs** groups projects by the libraries that they wait for. **removal_order**, **best_set** and **library_fixes** search, and **queries** words the replies.

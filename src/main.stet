@@ -9,6 +9,7 @@ import server/listener
 import server/saved_state
 import ./catalog
 import ./queries
+import ./quotas
 import ./releases
 import ./state { database }
 import ./talk
@@ -16,7 +17,9 @@ import ./talk
 // These keep new code from going around the claims in talk.stet.
 claim never uses queries.answer except [talk.handle_connection]
 claim never uses talk.save_report except [talk.respond]
-claim never uses state.State.record except [talk.save_report]
+claim never uses talk.pay_and_record except [talk.save_report]
+claim never uses state.State.record except [talk.pay_and_record]
+claim never uses quotas.Quotas.charge except [talk.pay_and_record]
 claim never uses talk.save_change except [talk.handle_connection]
 claim never uses releases.Releases.apply except [talk.save_change]
 
@@ -24,8 +27,8 @@ data Options is cli.Cli {
   listen: net.Address,  // where builds and maintainers connect
   // a JSON file of the outdated features, each with the first compiler to report it
   features: cli.File,
-  data: cli.File?,                    // the folder that holds the reports (data by default)
-  hourly_quota: talk.Quota = 20_000,  // how many projects and uses one address may add in an hour
+  data: cli.File?,                      // the folder that holds the reports (data by default)
+  hourly_quota: quotas.Quota = 20_000,  // how many projects and uses one address may add in an hour
 }
 
 fn run_listener(address: net.Address, config: talk.Config) {

@@ -5,6 +5,7 @@ import server/store
 import ./catalog { Catalog }
 import ./names { Feature }
 import ./projects { Build, Configuration, Day, Project }
+import ./quotas { Quotas }
 import ./refusal { Refusal }
 import ./releases { Releases }
 
@@ -24,6 +25,7 @@ pub type Projects = store.Table<ProjectId, Project>
 pub type State {
   pub readonly projects: Projects = store.Table(),
   pub releases: Releases = Releases.new(),
+  pub quotas: Quotas = Quotas.new(),  // These aren't saved.
 }
 
 pub State is store.Tables
@@ -185,6 +187,39 @@ pub proof fn other_projects_are_hidden(
   require identical(a.projects.row(id), b.projects.row(id))
 
   claim a.outcome(id, build, today, catalog) == b.outcome(id, build, today, catalog)
+}
+
+// A report that would leave its project as it is costs nothing.
+pub proof fn only_changes_cost(
+  project: Project,
+  state: State,
+  id: ProjectId,
+  build: Build,
+  today: Day,
+  catalog: Catalog,
+) {
+  require identical(state.projects.row(id), some(project))
+
+  claim if project.after(build, today, catalog) == project {
+    state.cost(id, build, today, catalog) == 0
+  }
+
+  prove if project.after(build, today, catalog) returns merged and merged == project {
+    every use in build.uses { project.holders_of(use).has(build.configuration) }
+  } by {
+    prove every use in build.uses {
+      project.after(build, today, catalog).holders_of(use).has(build.configuration)
+    }
+  }
+
+  prove if project.after(build, today, catalog) == project { not project.needs_to_remember(build) }
+  prove if project.after(build, today, catalog) == project {
+    not project.has_older_compiler_than(build)
+  }
+
+  prove if project.after(build, today, catalog) == project {
+    project.skipped_dropped_by(build, catalog).is_empty()
+  }
 }
 
 // Any change rewrites a project's whole row, so a stranger mustn't be able to repeat one for free.

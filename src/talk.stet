@@ -5,24 +5,21 @@ import net
 import server/auth_throttle
 import server/config { Tokens }
 import server/listener
-import server/rate
 import server/rules
 import server/saved_state
 import ./catalog { Catalog }
 import ./names { Feature }
-import ./projects { Build, Use }
+import ./projects { Build, Day, Use }
 import ./protocol { Query }
 import ./queries
+import ./quotas { Quota }
 import ./refusal { Refusal }
 import ./releases { Change }
 import ./skipped_features
-import ./state { database, ProjectId }
+import ./state { database, ProjectId, State }
 
 const max_report_line_size = 256
 const max_request_size = 32 << 10  // A query may name every feature in the catalog.
-
-// How many projects and uses one address may add in an hour. The largest report has to fit.
-pub type Quota = Int where projects.max_uses < it <= 1_000_000_000
 
 // What the operator chose at startup.
 pub data Config { catalog: Catalog, maintainers: Tokens, hourly_quota: Quota }
@@ -84,9 +81,9 @@ fn respond(
   }
 
   // The build that's saved rules out no feature that one of its skipped lines had.
-  claim before save_report(_, build, catalog, _) {
+  claim before save_report(_, build, _, _) {
     every protocol.parse_report_line(_) returned line {
-      if line is :skipped(feature) { build.may_have_skipped(feature, catalog) }
+      if line is :skipped(feature) { build.may_have_skipped(feature, config.catalog) }
     }
   }
 
@@ -109,7 +106,7 @@ fn respond(
   // The reply to a report gives the number of lines that were skipped, if there were any.
   claim if succeeds {
     after read_body returned body {
-      any pay_and_save returned saved {
+      any save_report returned saved {
         result
           == if body.skipped_lines == 0 { saved } else { "{saved} skipped={body.skipped_lines}" }
       }
@@ -122,7 +119,7 @@ fn respond(
       Body { uses, skipped, watched, skipped_lines } =
         read_body(edit connection, remembered, config.catalog)
       build = Build { ..header, uses, skipped, watched }
-      reply = pay_and_save(connection.source(), id, build, config)
+      reply = save_report(id, build, connection.source(), config)
       if skipped_lines == 0 { reply } else { "{reply} skipped={skipped_lines}" }
     }
     :login(token) => {
@@ -241,51 +238,40 @@ fn read_body(
   }
 }
 
-// A report's whole cost, when less than that has been paid.
-type Underpaid { cost: Size }
-
-// The quota can't be spent inside a change, and other reports may be saved before this one's turn.
-// So this pays what the report seems to cost, and then any more that it turns out to.
-fn pay_and_save(source: u64, id: ProjectId, build: Build, config: Config) -> Text {
-  var paid: Size = database.state().cost(id, build, projects.day_of(Clock.now()), config.catalog)
-  charge(source, paid, config.hourly_quota)
-  loop {
-    return save_report(id, build, config.catalog, paid) catch Underpaid { cost } {
-      charge(source, cost - paid, config.hourly_quota)
-      paid = cost
-      continue
-    }
-  }
-}
-
-// Anyone can make up tokens, so this slows down one address that would fill the disk or sway the
-// counts. Addresses are only kept in memory, and never with a project.
-fn charge(source: u64, cost: Size, quota: Quota) {
-  if cost == 0 { return }
-  limit = rate.Rate { name: "additions", n: quota, per: 1h }
-  if not rate.spend(limit, "{source}", cost) { fail Refusal.over_quota }
-}
-
-fn save_report(id: ProjectId, build: Build, catalog: Catalog, paid: Size) -> Text {
+fn save_report(id: ProjectId, build: Build, address: u64, config: Config) -> Text {
   claim if succeeds { saved_state.Database.change returned _ }
   claim if succeeds { state.State.record returned _ }
   claim before state.State.record(_, project, recorded, _, listed) {
-    project == id and identical(recorded, build) and identical(listed, catalog)
+    project == id and identical(recorded, build) and identical(listed, config.catalog)
   }
 
-  // A report has been paid for, at its cost in the very state that it changes.
-  claim before state.State.record(saved, _, _, day, _) {
-    saved.cost(id, build, day, catalog) <= paid
-  }
-
+  // If the report is refused or can't be saved, its payment is undone with the rest of the change.
   use_count = database.change(rules.no_caller(), (state, tx) => {
-    today = projects.day_of(tx.now)
-    cost = state.cost(id, build, today, catalog)
-    if cost > paid { fail Underpaid { cost } }
-    state.record(id, build, today, catalog)
+    pay_and_record(edit state, id, build, projects.day_of(tx.now), address, config)
   })
 
   "OK uses={use_count}"
+}
+
+fn pay_and_record(
+  edit draft: State,
+  id: ProjectId,
+  build: Build,
+  today: Day,
+  address: u64,
+  config: Config,
+) -> Size {
+  // A report's sender pays just its cost in the very state that it changes, and pays it once.
+  claim quotas.Quotas.charge.calls.size <= 1
+  claim before State.record(saved, project, recorded, day, catalog) {
+    last quotas.Quotas.charge(_, payer, paid, _, _) returned _
+      and payer == address
+      and paid == saved.cost(project, recorded, day, catalog)
+  }
+
+  cost = draft.cost(id, build, today, config.catalog)
+  draft.quotas.charge(address, cost, config.hourly_quota, Clock.monotonic())
+  draft.record(id, build, today, config.catalog)
 }
 
 pub fn send_goodbye(socket: net.Conn, reason: listener.EndReason) {
