@@ -1426,6 +1426,38 @@ test "dropping a skipped feature is free on a project's first build of the day" 
   })
 }
 
+test "a skipped feature costs as much as a use in each configuration, and is free to drop" {
+  with_server(() => {
+    start(["--listen", "127.0.0.1:8090", "--features", "features.json", "--hourly-quota", "2001"])
+    expect report_many(1, 1_997) == "OK uses=1997"
+    (linux, mac) = ("2.1.0 partial manual linux", "2.1.0 partial manual mac")
+    lines: List<Str> = ["octal IN a~b", "octal IN c~d", "with IN a~b"]
+    for _ in 0..2 { expect report(1, linux, lines) == "OK uses=1997 skipped=3" }
+
+    expect report(1, mac, lines) == "ERR over_quota"
+    expect report(1, mac, ["octal IN a~b"]) == "OK uses=1997 skipped=1"
+    expect report(1, mac, ["with IN a~b"]) == "ERR over_quota"
+
+    expect report_as("linux", []) == "OK uses=0"
+    expect ask("BREAKS with") == "OK broken=0 own=0 library_only=0 unsure=0 repeating=0"
+    expect ask("BREAKS octal") == "OK broken=1 own=0 library_only=1 unsure=0 repeating=0"
+  })
+}
+
+test "the largest report fits the smallest quota, even with a skipped line" {
+  with_server(() => {
+    start(["--listen", "127.0.0.1:8090", "--features", "features.json", "--hourly-quota", "2001"])
+    expect report_many(1, 2_000, ["octal IN a~b"]) == "OK uses=2000 skipped=1"
+
+    writes = count_writes_containing("lib1999")
+    for name in ["", "linux", "mac"] {
+      expect report(1, "2.1.0 partial manual {name}", ["with IN a~b"]) == "ERR over_quota"
+    }
+
+    expect writes > 0 and count_writes_containing("lib1999") == writes
+  })
+}
+
 test "configurations that take turns, or have no uses, write nothing" {
   with_server(() => {
     for name in ["linux", "windows"] { expect report_as(name, ["goto IN left-pad"]) == "OK uses=1" }
