@@ -223,8 +223,8 @@ pub proof fn only_changes_cost(
 }
 
 // Any change rewrites a project's whole row, so a stranger mustn't be able to repeat one for free.
-// A free one moves a date forward, which it can do once a day, drops a use that was paid for, or
-// adds a skipped feature, which can't be dropped again for free that day.
+// A free one moves a date forward, which it can do once a day, or drops something that was paid
+// for.
 pub proof fn free_writes_run_out(
   project: Project,
   state: State,
@@ -238,9 +238,9 @@ pub proof fn free_writes_run_out(
 
   claim if project.after(build, today, catalog) returns merged and merged != project {
     project.has_all_uses_of(merged)
-      and (merged.skipped.has_all_of(project.skipped) or merged.last_built > project.last_built)
+      and project.skipped.has_all_of(merged.skipped)
       and (not merged.has_all_uses_of(project)
-        or not project.skipped.has_all_of(merged.skipped)
+        or not merged.skipped.has_all_of(project.skipped)
         or merged.last_built > project.last_built
         or merged.last_active > project.last_active)
   }
