@@ -18,7 +18,7 @@ None.
 12. A library's odd name or version doesn't keep the rest of my report from being counted, as long as its line fits in 256 bytes.
 13. The reply tells me whenever a line of my report was skipped.
 14. A build never drops a use or a skipped feature that it reports.
-15. My address only pays for what its reports change.
+15. My address only pays for what its reports change, and can't keep the disk busy for free.
 
 ## Other rules
 - Reports take effect in the order that they're saved, and not the order that their builds began.
@@ -33,10 +33,9 @@ None.
 - A `USE` line's bad feature name gets `bad_name`, or `bad_request` if it isn't UTF-8 or over two words follow `IN`.
 - A version is its three numbers, so `1.02.0` is `1.2.0`, and is shown that way.
 - A report that would take a project past its limit of uses or of configurations is refused whole. If it's also over the quota, it gets `over_quota`.
-- A report that adds no project, and no use to its configuration, is taken even from an address that's over its quota, unless the project has already built that day and the report raises its newest compiler, or its newest for a complete build, or is an automated build that has to be remembered, or drops a skipped feature. A restart resets the quotas.
-- A skipped line's feature is remembered in its configuration, and dropped by the builds that would drop a use of it. It's no sign of life, and `UNLISTED` doesn't show it. It's remembered in up to 17 configurations, and an unlisted one only while the project has fewer than 16 skipped features. Nothing is refused for passing those.
+- A report that costs nothing is taken even from an address that's over its quota. A newer compiler is one that raises the project's newest, or its newest for a complete build. Neither that nor an automated build to remember costs extra in a report that adds something. A restart resets the quotas.
+- A skipped feature is no sign of life, and `UNLISTED` doesn't show it.
 - A report with over 16 skipped features may not drop an unlisted one that another report added while it was being sent. The next complete build does.
-- Remembering a skipped feature is free. Dropping one costs as much as one use if the project has already built that day, or a stranger could keep the disk busy by adding and dropping it.
 - Names are case-sensitive. Tokens aren't.
 - In `ORDER`, a tie goes to the first feature by name. In `FIXES`, it goes to fewer libraries, and then by name.
 - A request has 30 seconds to arrive, and a connection that's silent for a minute is closed.

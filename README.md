@@ -43,7 +43,7 @@ Every line ends with a newline. The reply comes once the report is on disk, and 
 - The **token** is 16 random bytes in hexadecimal, made once when the project consents. All of its checkouts should send the same one.
 - The compiler's **version** is three numbers. A prerelease should send the last release whose warnings it has all of.
 - A **library's version** is three numbers too. A use without one, or with any other word there, such as `1.3.0-rc1` or one that isn't UTF-8, has an unknown version, as does data saved before there were versions. The same feature and library at two versions, counting unknown as one, are two uses, for the reply, the limit, the quota and what a build adds or drops.
-- A line whose library's name isn't allowed, such as `USE goto IN café` in any encoding, is **skipped**, whatever its version. So is one with more than two words after `IN`, such as `USE goto IN Google Test 1.0.0`. The rest of the report is taken without it, so it counts toward neither the limit of uses nor the quota. The reply is then `OK uses=n skipped=k`, where k counts every skipped line, even a repeated one. Anything else that's wrong with a line still gets the whole report refused: a bad feature name, over 256 bytes, or the wrong words. `BUILD`, `FIXED`, `UNFIXED` and the questions take no odd name or version.
+- A line whose library's name isn't allowed, such as `USE goto IN café` in any encoding, is **skipped**, whatever its version. So is one with more than two words after `IN`, such as `USE goto IN Google Test 1.0.0`. The rest of the report is taken without it, so it doesn't count toward the limit of uses. The reply is then `OK uses=n skipped=k`, where k counts every skipped line, even a repeated one. Anything else that's wrong with a line still gets the whole report refused: a bad feature name, over 256 bytes, or the wrong words. `BUILD`, `FIXED`, `UNFIXED` and the questions take no odd name or version.
 - A **skipped feature** is the feature of a skipped line. It's remembered without its library, until a complete build rules it out as it would a use. It isn't one of the project's uses, but a removal would break the project all the same. So it's counted as breaking inside a library, even under `UPGRADED`, and no fix `frees` the project.
 - A **complete** build compiled all of the project and its libraries. It replaces what was known about the features that its compiler can report, in its own configuration. It also drops their unreported uses from the unnamed one, so a project that starts to give names isn't left with stale uses. A **partial** one, such as an incremental or a failed build, only adds uses.
 - A **configuration** tells apart builds that use different things, such as `linux` and `windows`. Its name is case-sensitive, and should stay the same from run to run, as a target's does. Reports with no name belong to the project's unnamed configuration, as does data saved before there were names. A project's uses are those of all its configurations together, each counted once.
@@ -125,11 +125,11 @@ They're all in 1.x, so one release will do. Once `json` has made it, record it:
 
 ## Limits
 - There can be 10,000 records. A `FIXED` that would leave more is refused whole, with `ERR too_many_records`.
-- The list can have 256 features, and a project 2,000 uses. One address may add 20,000 projects and uses an hour, which `--hourly-quota` changes. A use counts against that in each configuration that it's new to. A report that changes nothing spends none of it, whatever its reply.
+- The list can have 256 features, and a project 2,000 uses. One address may add 20,000 projects, uses and skipped features an hour, which `--hourly-quota` changes. A use or a skipped feature counts against that in each configuration that it's new to, and dropping one is free. No report costs more than 2,001, and one that changes nothing spends nothing, whatever its reply.
 - A project may have uses in 16 named configurations, and one that has no uses takes no room. A report that would leave it with more is refused whole, with `ERR too_many_configurations`, or `ERR too_many_uses` if it breaks both limits.
 - Exactly two words after `IN` are a name and a version, since nothing tells `Google Test` from `json nightly`. So `IN Google Test` is `Google` at an unknown version, and isn't skipped.
 - A `USE` line can have 256 bytes. A longer one gets its whole report refused with `ERR too_long`, even if its library's name is what makes it long.
-- A project's skipped features count toward no limit. Each is remembered in up to 17 configurations, and an unlisted one only while there are fewer than 16 in all. Past that, the line is still skipped, and its feature isn't counted until a later build reports it again. Those limits never drop one that's remembered. Adding one costs no quota. Dropping one can cost as much as a use, unless it's on the project's first build of the day.
+- A project's skipped features don't count toward its limits of uses or configurations. Each is remembered in up to 17 configurations, and an unlisted one is only added while there are fewer than 16 in all. Past that, the line is still skipped, but costs no quota, and its feature isn't counted until a later build reports it again. Those limits never drop one that's remembered.
 - Configurations don't expire. Retire one by a complete build of that name with no uses, from the project's newest compiler.
 - For `unsure` and `frees`, a complete build in any configuration is enough, even if the others have only had partial builds.
 - A report that has over 2,000 uses, or would leave its project with that many, gets `ERR too_many_uses`. Maintainers aren't told: such a project is missing from every count, even `unsure`, or keeps its old uses until it goes dormant. If it's yours, report your smaller libraries under one shared name to get it counted.
@@ -140,7 +140,7 @@ They're all in 1.x, so one release will do. Once `json` has made it, record it:
 - Reports are anonymous, so they can't be verified. Someone who makes up tokens can sway the counts, and someone who has a project's token can report as that project.
 - There's no TLS. Behind a proxy that adds it, all clients share the proxy's quota.
 - All projects are held in memory. In one run, 500,000 small ones took 560 MB, came in at 18,000 a second, and the slowest question took about 4 s. Reports are still taken during a question. With 300,000 projects of about 100 uses each, it took 3.4 GB, and `FIXES` took 32 s and 1.8 GB more. Those gave no names, and a use takes more room once a named configuration has it: the largest project takes 0.5 MB on disk with no names, and 2.1 MB with 16. Versions add up to 0.1 MB to that.
-- No quota pays for the room that skipped features take. A project that was made to fill it took 24 KB of memory with 30 listed features, and 140 KB with 256, where a small one takes about 1 KB. Lower `--hourly-quota` if that's abused.
+- A project with all the skipped features that it can keep took 24 KB of memory with 30 listed features, and 140 KB with 256, where a small one takes about 1 KB. The automated builds that it remembers take up to 24 KB more.
 - Set `STET_MEMORY`, or the container's limit, to three times what the projects take. The log warns when they take half of it. At three quarters, reports that add data get `ERR try_later`, and most questions have their connection reset with no reply.
 
 ## What's proved
@@ -153,7 +153,7 @@ The proofs take the store's word for how its tables and changes work. They don't
 - A skipped line's feature is saved if it's listed. A configuration only loses a skipped feature, listed or not, to a complete build that doesn't report it, by a new enough compiler, and a named configuration only to a build of that name. Which configuration gets a skipped feature, that it stops counting once none has it, and the limits on how many are kept, are only tested.
 - Recording succeeds unless the project would have over 2,000 uses, or uses in over 16 named configurations, in which case no row changes. A report can also be refused before that, for its size or the quota, or by a failing disk. That a valid one gets past those is only tested.
 - A report's address is charged once, in the change that saves it, for just what it costs at that moment. One that would leave its project as it is costs nothing. That a payment is undone when its report is refused or can't be saved is only tested.
-- A report that costs nothing can't add a use to a known project. It only changes that project if it drops a use from a configuration, adds a skipped feature or moves a date forward, and it may then raise the project's newest compiler too. It can only drop a skipped feature on the project's first build of the day. The costs themselves, such as one for a new project and none for a skipped line, are only tested. So are taking the cost from the quota, and not writing an unchanged project again.
+- No report costs more than 2,001. One that costs nothing can't add a use or a skipped feature to any configuration of a known project. It only changes that project if it drops one of those or moves a date forward, and it may then also raise the project's newest compiler and be remembered as an automated build. The other costs, such as one for each thing that's added, are only tested. So are keeping each address's count, and not writing an unchanged project again.
 - The saved row has all of the build's uses. A use is never dropped by a partial build, or by a compiler older than the first that's listed for its feature. A complete build by a new enough compiler drops the listed features' uses that it doesn't report, from its own configuration and the unnamed one. When a complete build drops an unlisted feature is only tested.
 - A project's uses are just those that some configuration has. A use that was reported in a named configuration stays until a complete build of that same one. Configurations are told apart by 128 bits of their names' SHA-256 hashes, and getting from a name to its hash is only tested.
 - A manual build makes a project active for 90 days. So does an automated one that changes which features the project uses, or where, unless the project remembers the same automated build. Any other automated build, such as one that only changes libraries' versions, doesn't extend a project's time as active. Which builds count as the same, including that versions play no part, and reading the day from the clock, are only tested.

@@ -1391,12 +1391,17 @@ test "a use costs quota once at each version" {
   })
 }
 
-test "a skipped line costs no quota" {
+test "a skipped feature only costs quota if there's room to remember it" {
   with_server(() => {
-    start_with_quota_left(1, ["goto"])
-    expect report(3, "2.0.0 complete manual", ["goto IN a~b"]) == "OK uses=0 skipped=1"
-    expect report(1, "2.0.0 complete manual", ["goto", "octal IN a~b"]) == "OK uses=1 skipped=1"
-    expect report(1, "2.0.0 partial manual", ["octal", "octal IN a~b"]) == "ERR over_quota"
+    start_with_quota_left(1 + 16 + 16, [])
+    lines = List.filled_by(20, i => "f{i} IN a~b")
+    expect report_many(3, 0, lines) == "OK uses=0 skipped=20"
+    for number in 1..=18 {
+      expect report(3, "2.1.0 partial manual c{number}", ["f0 IN a~b", "f19 IN a~b"])
+        == "OK uses=0 skipped=2"
+    }
+
+    expect report_many(4, 0) == "ERR over_quota"
   })
 }
 
@@ -1406,23 +1411,11 @@ test "an address with no quota left can't keep the disk busy with a skipped line
     skipping: List<Str> = ["goto IN left-pad", "with IN a~b"]
     expect report(1, "2.0.0 complete manual", skipping) == "OK uses=1 skipped=1"
     expect report(1, "2.0.0 complete manual", skipping[..1]) == "OK uses=1"
-    expect report(1, "2.0.0 complete manual", skipping) == "OK uses=1 skipped=1"
 
     writes = count_writes_containing("left-pad")
-    expect report(1, "2.0.0 complete manual", skipping[..1]) == "ERR over_quota"
-    expect report(1, "2.0.0 complete manual", skipping) == "OK uses=1 skipped=1"
-    expect report(1, "1.0.0 complete manual", skipping[..1]) == "OK uses=1"
+    expect report(1, "2.0.0 complete manual", skipping) == "ERR over_quota"
+    expect report(1, "2.0.0 complete manual", skipping[..1]) == "OK uses=1"
     expect count_writes_containing("left-pad") == writes
-  })
-}
-
-test "dropping a skipped feature is free on a project's first build of the day" {
-  with_server(() => {
-    expect report(3, "2.0.0 complete manual", ["goto IN a~b"]) == "OK uses=0 skipped=1"
-    move_clock(day)
-    start_with_quota_left(0, [])
-    expect report(3, "2.0.0 complete manual", []) == "OK uses=0"
-    expect report(4, "2.0.0 complete manual", []) == "ERR over_quota"
   })
 }
 

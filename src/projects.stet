@@ -420,8 +420,17 @@ fn Project.skipped_after(self, build: Build, catalog: Catalog) -> SkippedFeature
     }
   }
 
-  claim if @skipped_dropped_by(build, catalog).is_empty() {
-    result.has_all_of(@skipped) and (identical(result, @skipped) or not @skipped.has_all_of(result))
+  // Only the build's own configuration gains one.
+  claim every feature: Feature {
+    every holder: Configuration {
+      if result.has_in(feature, holder) and not @skipped.has_in(feature, holder) {
+        build.skipped.has(feature) and holder == build.configuration
+      }
+    }
+  }
+
+  claim if result.has_all_of(@skipped) and @skipped.has_all_of(result) {
+    identical(result, @skipped)
   }
 
   var skipped = copy @skipped
@@ -444,7 +453,9 @@ fn Project.skipped_after(self, build: Build, catalog: Catalog) -> SkippedFeature
     invariant skipped.has_all_of(kept)
     invariant every other: Feature {
       every holder: Configuration {
-        if skipped.has_in(other, holder) { kept.has_in(other, holder) or build.skipped.has(other) }
+        if skipped.has_in(other, holder) {
+          kept.has_in(other, holder) or (build.skipped.has(other) and holder == build.configuration)
+        }
       }
     }
 
@@ -456,8 +467,18 @@ fn Project.skipped_after(self, build: Build, catalog: Catalog) -> SkippedFeature
   skipped
 }
 
+// Returns how many skipped features a build gives its configuration, within the limits on them.
+pub fn Project.skipped_added_by(self, build: Build, catalog: Catalog) -> Size {
+  claim (result == 0) == @skipped.has_all_of(@skipped_after(build, catalog))
+
+  after = @skipped_after(build, catalog)
+  build.skipped.count(feature => {
+    after.has_in(feature, build.configuration) and not @skipped.has_in(feature, build.configuration)
+  })
+}
+
 // Returns the skipped features that a build takes from some configuration.
-pub fn Project.skipped_dropped_by(self, build: Build, catalog: Catalog) -> List<Feature> {
+fn Project.skipped_dropped_by(self, build: Build, catalog: Catalog) -> List<Feature> {
   @skipped.list().filter(feature => {
     @would_report(build, feature, catalog)
       and not build.may_have_skipped(feature, catalog)

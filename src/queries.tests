@@ -125,6 +125,27 @@ fn is_active(history: [Dated], today: Int) -> Bool {
   }
 }
 
+// Returns what the last of a project's builds costs in quota.
+fn model_cost(history: [Dated]) -> Int {
+  (earlier, Dated { day, sample }) = (history[..history.size - 1], history[history.size - 1])
+  new_uses = Set.of(sample.uses())
+    .count(use => not is_used_on(earlier, sample.target, use.feature, it => it.uses().has(use)))
+  new_skipped = Set.of(sample.skipped).count(
+    feature => not is_used_on(earlier, sample.target, feature, it => it.skipped.has(feature))
+  )
+
+  additions = Int(earlier.is_empty()) + new_uses + new_skipped
+  if additions > 0 or earlier.all(it => it.day < day) { return additions }
+
+  is_new_job =
+    sample.trigger is :automated and not earlier.any(it => is_same_job(it.sample, sample))
+  is_newer_compiler = not earlier.any(it => {
+    it.sample.major >= sample.major and (sample.extent is :partial or it.sample.extent is :complete)
+  })
+
+  Int(is_new_job or is_newer_compiler)
+}
+
 fn is_seen_whole(history: [Dated], features: [Old]) -> Bool {
   history.any(it => features.all(feature => rules_out(it.sample, feature)))
 }
@@ -343,10 +364,13 @@ fn check_history(samples: [Sample], notices: [Notice]) {
   var saved = State.new(), histories = List.filled(Who.all.size, List<Dated>()), today: Day = 0
   for sample in samples {
     today += Day(sample.gap.days)
-    use_count = saved.record(state.project_id(sample.who.name), build_of(sample), today, listed)
+    id = state.project_id(sample.who.name)
+    cost = saved.cost(id, build_of(sample), today, listed)
+    use_count = saved.record(id, build_of(sample), today, listed)
     edit history = histories[Int(sample.who)]
     history.push(Dated { day: today, sample })
     expect use_count == uses_after(history).size
+    expect cost == model_cost(history)
   }
 
   for at, notice in notices {

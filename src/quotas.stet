@@ -5,8 +5,11 @@ import server/store
 import ./projects
 import ./refusal { Refusal }
 
+// The most that one report costs, which is a new project with all the uses that it may have.
+pub const max_cost = 1 + projects.max_uses
+
 // How much one address may add in an hour. The largest report has to fit.
-pub type Quota = Int where projects.max_uses < it <= 1_000_000_000
+pub type Quota = Int where max_cost <= it <= 1_000_000_000
 
 // The hour is kept to the second.
 fn limit_of(quota: Quota) -> WindowLimit { WindowLimit { n: quota, per: 1h, exact: 3_600 } }

@@ -5,8 +5,8 @@ import ./catalog { Catalog }
 import ./names { Feature }
 import ./projects { Configuration }
 
-// Skipped lines cost no quota, so what's kept of them has to stay small. The catalog bounds the
-// listed features, and an unlisted one is only kept among the first few.
+// No report is refused for its number of skipped lines, so what's kept of them has to stay small.
+// The catalog bounds the listed features, and an unlisted one is only added among the first few.
 const max_with_unlisted = 16
 
 pub fn has_room(feature: Feature, kept: Size, catalog: Catalog) -> Bool {
@@ -29,7 +29,7 @@ pub fn SkippedFeatures.list(self) -> List<Feature> {
   @holders.keys()
 }
 
-pub spec fn SkippedFeatures.has_in(self, feature: Feature, configuration: Configuration) -> Bool {
+pub fn SkippedFeatures.has_in(self, feature: Feature, configuration: Configuration) -> Bool {
   @holders.get(feature) is some(held) and held.has(configuration)
 }
 

@@ -5,7 +5,7 @@ import server/store
 import ./catalog { Catalog }
 import ./names { Feature }
 import ./projects { Build, Configuration, Day, Project }
-import ./quotas { Quotas }
+import ./quotas { max_cost, Quotas }
 import ./refusal { Refusal }
 import ./releases { Releases }
 
@@ -48,20 +48,19 @@ pub fn State.skipped_features(self, id: ProjectId) -> Set<Feature> {
   @projects.read(id, known => Set.of(known.skipped.list())) else Set()
 }
 
-// Returns a build's cost in quota, which is one for a new project and one for each use that's new
-// to its configuration. A newer compiler or an automated build to remember costs one by itself, and
-// so does each skipped feature that's dropped, as adding it was free. Those don't on the day's
-// first build, which is written anyway.
+// Returns a build's cost in quota, which is one for a new project, and one for each use or skipped
+// feature that it adds to its configuration. If it adds none, a newer compiler or an automated
+// build to remember costs one, except on the day's first build, which is written anyway.
 pub fn State.cost(self, id: ProjectId, build: Build, today: Day, catalog: Catalog) -> Size {
-  known = @projects.get(id) else return 1 + build.uses.size
-  new_uses = build.uses.count(use => not known.holders_of(use).has(build.configuration))
-  if known.last_built < today { return new_uses }
+  // The largest report fits any quota.
+  claim result <= 2_001
 
-  dropped = known.skipped_dropped_by(build, catalog).size
-  max(
-    max(new_uses, dropped),
-    Int(known.has_older_compiler_than(build) or known.needs_to_remember(build)),
-  )
+  known = @projects.get(id) else return min(1 + build.uses.size + build.skipped.size, max_cost)
+  new_uses = build.uses.count(use => not known.holders_of(use).has(build.configuration))
+  additions = new_uses + known.skipped_added_by(build, catalog)
+  if additions > 0 or known.last_built < today { return min(additions, max_cost) }
+
+  Int(known.has_older_compiler_than(build) or known.needs_to_remember(build))
 }
 
 // Merges a build into its project, and returns the number of uses that the project now has.
@@ -218,7 +217,7 @@ pub proof fn only_changes_cost(
   }
 
   prove if project.after(build, today, catalog) == project {
-    project.skipped_dropped_by(build, catalog).is_empty()
+    project.skipped_added_by(build, catalog) == 0
   }
 }
 
