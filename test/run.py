@@ -48,10 +48,10 @@ def fields(line):
     return dict(word.split("=") for word in line.split())
 
 
-def start():
+def start(quota=1_000_000_000):
     server = subprocess.Popen(
         [os.environ["PROGRAM"], "--listen", f"127.0.0.1:{PORT}", "--features", "features.json",
-         "--hourly-quota", "1000000000"],
+         "--hourly-quota", str(quota)],
         env={**os.environ, "MAINTAINERS": f"ann:{SECRET}"},
         stdout=subprocess.PIPE,
         umask=0,  # so that the server has to make its files private by itself
@@ -221,6 +221,22 @@ def check_skipped_lines(projects):
     assert client.ask("FEATURES")[7]["broken"] == str(broken(projects, [FEATURES[7]]))
 
 
+def check_flood_of_skipped_lines(largest):
+    """Spends the smallest quota on the largest report, after which no skipped line may be saved."""
+    header = f"BUILD {PROJECTS:032x} 2.0.0 partial automated"
+    uses = [f"USE {feature} IN {library} {text(version)}" for feature, library, version in largest]
+    odd = [f"USE {feature} IN Google Test 1.0.0" for feature in FEATURES]
+    assert Client().send("\n".join([header, *uses, *odd, "END"])) == [{"uses": "2000", "skipped": "256"}]
+
+    began = time.monotonic()
+    for configuration in CONFIGURATIONS:
+        for line in odd:
+            with Client().stream as stream:
+                print(f"{header} {configuration}\n{line}\nEND", file=stream, flush=True)
+                assert stream.readline() == "ERR over_quota\n"
+    print(f"a flood of skipped lines was refused in {time.monotonic() - began:.2f} s")
+
+
 def check_data_is_private():
     folder = pathlib.Path("data")
     paths = [folder, *folder.rglob("*")]
@@ -255,6 +271,11 @@ def main():
         assert maintainer.ask(withdrawal) == [{"records": str(10_000 - 256)}]
 
         check_skipped_lines(projects)
+
+        server.kill()
+        server.wait()
+        server = start(quota=2_001)
+        check_flood_of_skipped_lines(projects[0])
 
         server.terminate()
         assert server.wait(30) == 0, "the server didn't stop cleanly"
