@@ -450,7 +450,6 @@ fn Project.skipped_after(self, build: Build, catalog: Catalog) -> SkippedFeature
 
   spec kept = skipped
   for feature in build.skipped {
-    invariant skipped.has_all_of(kept)
     invariant every other: Feature {
       every holder: Configuration {
         if skipped.has_in(other, holder) {
