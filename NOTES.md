@@ -11,7 +11,7 @@ None.
 5. A library fix is only said to free my project if nothing else in it would still break, including a skipped feature, and it has had a complete build by a compiler that reports all of the question's features. Under `UPGRADED`, that's once it has taken the recorded releases.
 6. A report that was acknowledged is never lost, and one that was cut off changes nothing.
 7. Nobody can get my project's token from the server, and only maintainers can read the results, or record or withdraw a release.
-8. A use or a skipped feature that I reported under a configuration's name is only ever dropped by a complete build with that name.
+8. A use that I reported, or a skipped feature that's remembered, under a configuration's name is only ever dropped by a complete build with that name.
 9. `UPGRADED` only leaves out my use if a maintainer has recorded a newer release, in the same series of that library, as free of that feature.
 10. Recording or withdrawing a release changes no answer but those of `UPGRADED` and `RELEASES`, and the number of records.
 11. A nightly job that only picks up other versions of my libraries doesn't make my project look alive, unless a version that it picks up starts or stops using a feature. That's a sign of life, once for each such build.

@@ -136,12 +136,12 @@ They're all in 1.x, so one release will do. Once `json` has made it, record it:
 - Only a complete build drops a library's old versions, so a project whose builds are all partial gains uses with each upgrade.
 - When a library version that a nightly job picks up starts or stops using a feature, that's a sign of life, since a report can't tell it from a person adding or dropping the library. So an abandoned project can be active for another 90 days, once for each such build.
 - A project remembers an automated build for at least the next 256 different ones after each time that it runs, and keeps 512 at most. Apart from those, it remembers the last 256 that were signs of life. One that has been forgotten counts as new. Earlier releases of this server only remembered the signs of life, so after an upgrade, let the nightly jobs run before you change the list.
-- A report that only brings a newer compiler, or an automated build to remember, costs as much quota as one use, unless it's the project's first build of the day.
+- A report that adds no use or skipped feature, but has a newer compiler or is an automated build to remember, costs as much quota as one use, unless it's the project's first build of the day.
 - Reports are anonymous, so they can't be verified. Someone who makes up tokens can sway the counts, and someone who has a project's token can report as that project.
 - There's no TLS. Behind a proxy that adds it, all clients share the proxy's quota.
 - All projects are held in memory. In one run, 500,000 small ones took 560 MB, came in at 18,000 a second, and the slowest question took about 4 s. Reports are still taken during a question. With 300,000 projects of about 100 uses each, it took 3.4 GB, and `FIXES` took 32 s and 1.8 GB more. Those gave no names, and a use takes more room once a named configuration has it: the largest project takes 0.5 MB on disk with no names, and 2.1 MB with 16. Versions add up to 0.1 MB to that.
 - A project with all the skipped features that it can keep took 24 KB of memory with 30 listed features, and 140 KB with 256, where a small one takes about 1 KB. The automated builds that it remembers take up to 24 KB more.
-- Set `STET_MEMORY`, or the container's limit, to three times what the projects take. The log warns when they take half of it. At three quarters, reports that add data get `ERR try_later`, and most questions have their connection reset with no reply.
+- Set `STET_MEMORY`, or the container's limit, to three times what the projects take, or more for `FIXES` if many libraries have only one user (bug 4 in REVIEWS.md). The log warns when they take half of it. At three quarters, reports that add data get `ERR try_later`, and most questions have their connection reset with no reply.
 
 ## What's proved
 The proofs take the store's word for how its tables and changes work. They don't rule out a panic, such as from running out of memory.
@@ -150,7 +150,7 @@ The proofs take the store's word for how its tables and changes work. They don't
 - A project's id is the SHA-256 hash of its whole token. Recording a build gives that id one row, and touches no other.
 - A report is only saved once its `END` has been read, with just the uses that its lines gave, and it's only acknowledged once the store has taken it. The rest of parsing, and that the store survives a crash, are only tested.
 - Whatever bytes follow `IN`, they don't get a `USE` line refused, as long as it fits in 256 bytes. The line is skipped exactly when the name isn't allowed or over two words follow `IN`, and the reply gives the number of skipped lines exactly when there were any. That an odd version becomes unknown is only tested.
-- A skipped line's feature is saved if it's listed. A configuration only loses a skipped feature, listed or not, to a complete build that doesn't report it, by a new enough compiler, and a named configuration only to a build of that name. Which configuration gets a skipped feature, that it stops counting once none has it, and the limits on how many are kept, are only tested.
+- A skipped line's feature is saved if it's listed. A configuration only loses a skipped feature, listed or not, to a complete build that doesn't report it, by a new enough compiler, and a named configuration only to a build of that name. That the build's own configuration gets a skipped feature, that it stops counting once none has it, and the limits on how many are kept, are only tested.
 - Recording succeeds unless the project would have over 2,000 uses, or uses in over 16 named configurations, in which case no row changes. A report can also be refused before that, for its size or the quota, or by a failing disk. That a valid one gets past those is only tested.
 - A report's address is charged once, in the change that saves it, for just what it costs at that moment. One that would leave its project as it is costs nothing. That a payment is undone when its report is refused or can't be saved is only tested.
 - No report costs more than 2,001. One that costs nothing can't add a use or a skipped feature to any configuration of a known project. It only changes that project if it drops one of those or moves a date forward, and it may then also raise the project's newest compiler and be remembered as an automated build. The other costs, such as one for each thing that's added, are only tested. So are keeping each address's count, and not writing an unchanged project again.

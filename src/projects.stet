@@ -81,7 +81,7 @@ pub data Build {
   uses: Set<Use>,
   skipped: Set<Feature> = Set(),  // The features of the lines that were skipped.
 
-  // If `skipped` had no room for them all, the unlisted features that it would still have taken.
+  // None if `skipped` has them all. Otherwise it's only sure to have the listed ones, and these.
   watched: Set<Feature>? = none,
 }
 
@@ -119,9 +119,8 @@ pub type Project {
   // configuration change the uses every night, so a change alone doesn't show life.
   pub readonly counted_jobs: List<Digest> = [],
 
-  // All of its latest automated builds, latest first. One that changed nothing can drop a use
-  // later, under another compiler or list. They're kept apart, so as not to push out the counted
-  // ones.
+  // All its latest automated builds, latest first, since one that changed nothing can drop a use
+  // under another compiler or list. A list of their own keeps them from pushing out counted ones.
   pub readonly recent_jobs: List<Digest> = [],
 
   // The configurations that have each use. It leaves out the uses that only the unnamed one has, so
