@@ -5,20 +5,15 @@ None.
 
 ## Rules that must always hold
 1. My project counts once, however often it builds, and however many configurations it has.
-2. Only a complete build can show that my project has stopped using a feature, and only if its compiler is new enough to report that feature. That goes for a skipped feature too.
-3. The number broken by a set of removals counts each affected project exactly once, even if only a skipped feature affects it.
-4. A job that repeats the same build doesn't make a project look alive, even under a new configuration's name, and whatever happens to its compiler or the list.
+2. The number broken by a set of removals counts each affected project exactly once, even if only a skipped feature affects it.
+3. A use or a skipped feature of mine is only dropped by a complete build that doesn't report it, and whose compiler is new enough to have done so. If I reported it under a configuration's name, that build has to have the same name.
+4. A job that repeats the same build doesn't make my project look alive, whatever happens to its configuration's name, its compiler, the list or my libraries' versions. If it picks up a version that starts or stops using a feature, that's a sign of life, once for each such build.
 5. A library fix is only said to free my project if nothing else in it would still break, including a skipped feature, and it has had a complete build by a compiler that reports all of the question's features. Under `UPGRADED`, that's once it has taken the recorded releases.
-6. A report that was acknowledged is never lost, and one that was cut off changes nothing.
-7. Nobody can get my project's token from the server, and only maintainers can read the results, or record or withdraw a release.
-8. A use that I reported, or a skipped feature that's remembered, under a configuration's name is only ever dropped by a complete build with that name.
-9. `UPGRADED` only leaves out my use if a maintainer has recorded a newer release, in the same series of that library, as free of that feature.
-10. Recording or withdrawing a release changes no answer but those of `UPGRADED` and `RELEASES`, and the number of records.
-11. A nightly job that only picks up other versions of my libraries doesn't make my project look alive, unless a version that it picks up starts or stops using a feature. That's a sign of life, once for each such build.
-12. A library's odd name or version doesn't keep the rest of my report from being counted, as long as its line fits in 256 bytes.
-13. The reply tells me whenever a line of my report was skipped.
-14. A build never drops a use or a skipped feature that it reports.
-15. My address only pays for what its reports change, and can't keep the disk busy for free.
+6. `UPGRADED` only leaves out my use if a maintainer has recorded a newer release, in the same series of that library, as free of that feature.
+7. A report that was acknowledged is never lost, and one that was cut off changes nothing.
+8. A library's odd name or version doesn't keep the rest of my report from being counted, as long as its line fits in 256 bytes. The reply tells me whenever a line was skipped.
+9. Nobody can get my project's token from the server, and only maintainers can read the results, or record or withdraw a release.
+10. My address only pays for what its reports change, and can't keep the disk busy for free.
 
 ## Other rules
 - Reports take effect in the order that they're saved, and not the order that their builds began.
@@ -36,6 +31,6 @@ None.
 - A report that costs nothing is taken even from an address that's over its quota. A newer compiler is one that raises the project's newest, or its newest for a complete build. Neither that nor an automated build to remember costs extra in a report that adds something. A restart resets the quotas.
 - A skipped feature is no sign of life, and `UNLISTED` doesn't show it.
 - A report with over 16 skipped features may not drop an unlisted one that another report added while it was being sent. The next complete build does.
-- Names are case-sensitive. Tokens aren't.
+- Names and a maintainer's token are case-sensitive. A project's token isn't.
 - In `ORDER`, a tie goes to the first feature by name. In `FIXES`, it goes to fewer libraries, and then by name.
 - A request has 30 seconds to arrive, and a connection that's silent for a minute is closed.
