@@ -37,16 +37,22 @@ fn send(connection: Str, request: Str) -> Text {
 
 fn token(project: Int) -> Text { project.hex(32) }
 
-fn report_text(project: Int, build: Str, uses: [Str]) -> Text {
+// The words after the token, for the build that most tests send. A configuration's name can follow.
+const complete = "2.1.0 complete manual"
+
+fn report_text(project: Int, build: Str, uses: [Text]) -> Text {
   "BUILD {token(project)} {build}\n{uses.map(use => "USE {use}\n").join("")}END"
 }
 
 // Sends a report on a connection of its own, as a compiler would.
-fn report(project: Int, build: Str, uses: [Str]) -> Text {
+fn report(project: Int, build: Str, uses: [Text]) -> Text {
   reply = send("project-{project}", report_text(project, build, uses))
   close("project-{project}")
   reply
 }
+
+// Returns this many different uses.
+fn goto_in_libraries(count: Size) -> List<Text> { List.filled_by(count, i => "goto IN lib{i}") }
 
 // Logs in on a new connection, and returns the reply to a query.
 fn ask(query: Str) -> Text {
@@ -119,7 +125,7 @@ test "nightly jobs that disagree, as on Linux and on Windows, are repetition too
 test "a nightly job that drops a newly listed feature is still repetition" {
   with_server(() => {
     nightly = "2.0.0 complete automated"
-    report_whole(1, ["goto", "macros"])
+    expect report(1, complete, ["goto", "macros"]) == "OK uses=2"
     for _ in 0..4 {
       move_clock(day * 50)
       expect report(1, nightly, ["goto"]) == "OK uses=2"
@@ -138,7 +144,7 @@ test "a nightly job that drops a newly listed feature is still repetition" {
 
 test "a nightly job that moves to a newer compiler is still repetition" {
   with_server(() => {
-    report_whole(1, ["goto", "with"])
+    expect report(1, complete, ["goto", "with"]) == "OK uses=2"
     for _ in 0..4 {
       move_clock(day * 50)
       expect report(1, "1.0.0 partial automated", []) == "OK uses=2"
@@ -238,15 +244,10 @@ test "a feature that isn't listed is kept until the project's newest compiler ru
   })
 }
 
-// Sends a complete, manual build of project 1 under this name.
-fn report_as(configuration: Str, uses: [Str]) -> Text {
-  report(1, "2.1.0 complete manual {configuration}", uses)
-}
-
 test "one configuration's build doesn't erase another's uses" {
   with_server(() => {
-    expect report_as("windows", ["goto", "octal"]) == "OK uses=2"
-    expect report_as("linux", ["goto"]) == "OK uses=2"
+    expect report(1, "{complete} windows", ["goto", "octal"]) == "OK uses=2"
+    expect report(1, "{complete} linux", ["goto"]) == "OK uses=2"
     if each(false, true) {
       power_loss()
       start([])
@@ -257,17 +258,17 @@ test "one configuration's build doesn't erase another's uses" {
     }
 
     expect report(1, "2.1.0 partial manual windows", []) == "OK uses=2"
-    expect report_as("windows", []) == "OK uses=1"
+    expect report(1, "{complete} windows", []) == "OK uses=1"
     expect ask("BREAKS octal") == "OK broken=0 own=0 library_only=0 unsure=0 repeating=0"
   })
 }
 
 test "a named build drops unnamed uses, but an unnamed build drops no named ones" {
   with_server(() => {
-    expect report(1, "2.1.0 complete manual", ["goto", "octal"]) == "OK uses=2"
-    expect report_as("linux", ["goto"]) == "OK uses=1"
-    expect report(1, "2.1.0 complete manual", []) == "OK uses=1"
-    expect report_as("linux", []) == "OK uses=0"
+    expect report(1, complete, ["goto", "octal"]) == "OK uses=2"
+    expect report(1, "{complete} linux", ["goto"]) == "OK uses=1"
+    expect report(1, complete, []) == "OK uses=1"
+    expect report(1, "{complete} linux", []) == "OK uses=0"
   })
 }
 
@@ -280,26 +281,26 @@ test "uses that were saved before there were configurations belong to the unname
     for (name, contents) in before_configurations { scenarios.write_file("old/{name}", contents) }
     start(["--listen", "127.0.0.1:8090", "--features", "features.json", "--data", "old"])
     expect report(1, "2.1.0 partial manual", []) == "OK uses=2"
-    expect report_as("linux", ["goto"]) == "OK uses=1"
-    expect report(1, "2.1.0 complete manual", []) == "OK uses=1"
-    expect report_as("linux", []) == "OK uses=0"
+    expect report(1, "{complete} linux", ["goto"]) == "OK uses=1"
+    expect report(1, complete, []) == "OK uses=1"
+    expect report(1, "{complete} linux", []) == "OK uses=0"
   })
 }
 
 test "a named use is only dropped by the very same name, and a compiler that can report it" {
   with_server(() => {
-    expect report_as("linux", ["goto", "with"]) == "OK uses=2"
-    expect report_as("Linux", []) == "OK uses=2"
+    expect report(1, "{complete} linux", ["goto", "with"]) == "OK uses=2"
+    expect report(1, "{complete} Linux", []) == "OK uses=2"
     expect report(1, "1.0.0 complete manual linux", []) == "OK uses=1"
-    expect report_as("a,b", []) == "ERR bad_name"
-    expect report_as("c".repeat(65), []) == "ERR bad_name"
+    expect report(1, "{complete} a,b", []) == "ERR bad_name"
+    expect report(1, "{complete} {"c".repeat(65)}", []) == "ERR bad_name"
     expect ask("BREAKS with") == "OK broken=1 own=1 library_only=0 unsure=0 repeating=0"
   })
 }
 
 test "an automated build under a new name is still repetition" {
   with_server(() => {
-    expect report_as("run0", ["goto"]) == "OK uses=1"
+    expect report(1, "{complete} run0", ["goto"]) == "OK uses=1"
     move_clock(day * 50)
     expect report(1, "2.1.0 complete automated run50", ["goto"]) == "OK uses=1"
     move_clock(day * 40)
@@ -311,15 +312,15 @@ test "a complete build in any configuration is enough for a project not to be un
   with_server(() => {
     expect report(1, "2.1.0 partial manual windows", ["goto"]) == "OK uses=1"
     expect ask("BREAKS octal") == "OK broken=0 own=0 library_only=0 unsure=1 repeating=0"
-    expect report_as("linux", []) == "OK uses=1"
+    expect report(1, "{complete} linux", []) == "OK uses=1"
     expect ask("BREAKS octal") == "OK broken=0 own=0 library_only=0 unsure=0 repeating=0"
   })
 }
 
 test "a project waits for the libraries of all its configurations" {
   with_server(() => {
-    expect report_as("linux", ["goto IN json"]) == "OK uses=1"
-    expect report_as("windows", ["goto IN winapi"]) == "OK uses=2"
+    expect report(1, "{complete} linux", ["goto IN json"]) == "OK uses=1"
+    expect report(1, "{complete} windows", ["goto IN winapi"]) == "OK uses=2"
     expect ask("FIXES goto")
       == "OK rows=1\nfix=json,winapi frees=1 may_free=0 still_waiting=0 features=goto"
   })
@@ -328,14 +329,14 @@ test "a project waits for the libraries of all its configurations" {
 test "each version of a library is a use of its own, which a build adds or drops" {
   with_server(() => {
     expect report(1, "2.1.0 partial manual", ["goto IN json", "goto IN json 1.2.0"]) == "OK uses=2"
-    expect report_as("linux", ["goto IN json 1.2.0"]) == "OK uses=1"
-    expect report_as("windows", ["goto IN json 1.3.0"]) == "OK uses=2"
+    expect report(1, "{complete} linux", ["goto IN json 1.2.0"]) == "OK uses=1"
+    expect report(1, "{complete} windows", ["goto IN json 1.3.0"]) == "OK uses=2"
 
     power_loss()
     start([])
     expect ask("FIXES") == "OK rows=1\nfix=json frees=1 may_free=0 still_waiting=0 features=goto"
-    expect report_as("linux", ["goto IN json 1.3.0"]) == "OK uses=1"
-    expect report_as("linux", ["goto IN json 1.3"]) == "OK uses=2"
+    expect report(1, "{complete} linux", ["goto IN json 1.3.0"]) == "OK uses=1"
+    expect report(1, "{complete} linux", ["goto IN json 1.3"]) == "OK uses=2"
   })
 }
 
@@ -352,14 +353,14 @@ test "uses that were saved before there were versions have an unknown one, and k
   with_server(() => {
     start_on_data_without_versions()
     expect report(1, "2.1.0 partial manual", ["goto IN json"]) == "OK uses=1"
-    expect report(2, "2.1.0 complete manual", ["octal IN xml 1.0.0"]) == "OK uses=2"
-    expect report(2, "2.1.0 complete manual linux", ["octal IN xml 1.0.0"]) == "OK uses=1"
+    expect report(2, complete, ["octal IN xml 1.0.0"]) == "OK uses=2"
+    expect report(2, "{complete} linux", ["octal IN xml 1.0.0"]) == "OK uses=1"
   })
 }
 
 test "a nightly job that only picks up other versions of its libraries is repetition" {
   with_server(() => {
-    expect report(1, "2.1.0 complete manual", ["goto IN json"]) == "OK uses=1"
+    expect report(1, complete, ["goto IN json"]) == "OK uses=1"
     for minor in 1..=3 {
       move_clock(day * 30)
       expect report(1, "2.1.0 complete automated", ["goto IN json 1.{minor}.0"]) == "OK uses=1"
@@ -374,7 +375,7 @@ test "nightly jobs that disagree are still the same jobs with other versions" {
     for minor in 1..=3 {
       for library in ["json", "xml"] {
         uses = List.filled_by(minor, patch => "goto IN {library} 1.{minor}.{patch}")
-        expect report(1, "2.1.0 complete automated", uses.map(use => use[..])) == "OK uses={minor}"
+        expect report(1, "2.1.0 complete automated", uses) == "OK uses={minor}"
       }
 
       move_clock(day * 30)
@@ -388,7 +389,7 @@ test "a picked-up version that starts or stops using a feature is a sign of life
   with_server(() => {
     nightly = "2.1.0 complete automated"
     expect report(1, nightly, ["goto IN json 1.2.0"]) == "OK uses=1"
-    changed: List<Str> = if each(false, true) {
+    changed: List<Text> = if each(false, true) {
       ["goto IN json 1.3.0", "with IN json 1.3.0"]
     } else {
       []
@@ -515,9 +516,9 @@ test "a bad request is told why, changes nothing, and ends the connection" {
 
 test "a line with an odd library is skipped, and the rest of the report is kept" {
   with_server(() => {
-    uses: List<Str> = ["octal IN {each("café", "\u{1b}[2J")}", "goto IN json 1.2.0", "octal"]
+    uses: List<Text> = ["octal IN {each("café", "\u{1b}[2J")}", "goto IN json 1.2.0", "octal"]
     expect send("a", report_text(1, "2.1.0 partial manual", uses)) == "OK uses=2 skipped=1"
-    expect send("a", report_text(2, "2.1.0 complete manual", ["goto IN json 1.2.0"])) == "OK uses=1"
+    expect send("a", report_text(2, complete, ["goto IN json 1.2.0"])) == "OK uses=1"
     expect ask("BREAKS goto") == "OK broken=2 own=0 library_only=2 unsure=0 repeating=0"
 
     scenarios.kill()
@@ -528,21 +529,20 @@ test "a line with an odd library is skipped, and the rest of the report is kept"
 
 test "a library whose name has spaces, or that isn't UTF-8, doesn't lose the report" {
   with_server(() => {
-    build = "2.1.0 complete manual"
-    expect report(1, build, ["octal", "goto IN Google Test 1.0.0"]) == "OK uses=1 skipped=1"
+    expect report(1, complete, ["octal", "goto IN Google Test 1.0.0"]) == "OK uses=1 skipped=1"
     for (project, uses, reply) in [
       (2, "USE goto IN json 1.2.0 beta\nUSE goto IN caf", "OK uses=0 skipped=2\n"),
       (3, "USE goto IN json 1.2.0-", "OK uses=1\n"),
     ] {
       // In Latin-1, this byte is é.
-      request = concat(["BUILD {token(project)} {build}\n{uses}", [0xe9], "\nEND\n"])
+      request = concat(["BUILD {token(project)} {complete}\n{uses}", [0xe9], "\nEND\n"])
       expect write_bytes("latin-1", request, 10s).bytes() == reply
     }
 
     expect ask("BREAKS goto") == "OK broken=3 own=0 library_only=3 unsure=0 repeating=0"
     expect ask("VERSIONS json") == "OK rows=1\nversion=unknown projects=1"
     for use in ["go~to IN a b c", "goto IN", "goto AT json"] {
-      expect report(4, build, [use]) == "ERR bad_request"
+      expect report(4, complete, [use]) == "ERR bad_request"
     }
   })
 }
@@ -554,8 +554,8 @@ test "every skipped line is counted in the reply, and none toward the limit of u
       == "OK uses=1 skipped=3"
 
     uses = List.filled_by(2_000, i => "goto IN l{i}") + ["goto IN a~b 9f2c1ab"]
-    expect report(2, build, uses.map(use => use[..])) == "OK uses=2000 skipped=1"
-    expect report(2, build, List.filled(2_001, "octal IN a~b"[..])) == "OK uses=2000 skipped=2001"
+    expect report(2, build, uses) == "OK uses=2000 skipped=1"
+    expect report(2, build, List.filled(2_001, Text("octal IN a~b"))) == "OK uses=2000 skipped=2001"
   })
 }
 
@@ -579,7 +579,7 @@ test "only a library in a report may be odd" {
 test "an odd version or a skipped line is no sign of life, but a fixed release is" {
   with_server(() => {
     expect report(1, "2.1.0 partial manual", ["goto IN json 1.2.0"]) == "OK uses=1"
-    expect report(2, "2.1.0 complete manual", ["goto IN json 1.2.0"]) == "OK uses=1"
+    expect report(2, complete, ["goto IN json 1.2.0"]) == "OK uses=1"
 
     move_clock(day * 50)
     expect report(1, "2.1.0 partial automated", ["goto IN json nightly", "goto IN a~b"])
@@ -594,9 +594,9 @@ test "an odd version or a skipped line is no sign of life, but a fixed release i
 
 test "a project can't have too many uses, from one report or from several" {
   with_server(() => {
-    uses = List.filled_by(2_001, i => "goto IN lib{i}")
-    expect report(1, "2.0.0 complete manual", uses.map(use => use[..])) == "ERR too_many_uses"
-    expect report(1, "2.0.0 complete manual", uses[1..].map(use => use[..])) == "OK uses=2000"
+    uses = goto_in_libraries(2_001)
+    expect report(1, "2.0.0 complete manual", uses) == "ERR too_many_uses"
+    expect report(1, "2.0.0 complete manual", uses[1..]) == "OK uses=2000"
     expect report(1, "2.0.0 partial manual", ["octal"]) == "ERR too_many_uses"
     expect report(1, "2.0.0 partial manual", []) == "OK uses=2000"
     expect report(1, "2.0.0 complete manual", ["octal"]) == "OK uses=1"
@@ -606,37 +606,46 @@ test "a project can't have too many uses, from one report or from several" {
 test "each version of a library counts toward the limit of uses" {
   with_server(() => {
     uses = List.filled_by(2_000, i => "goto IN json 1.{i}.0")
-    expect report(1, "2.0.0 complete manual", uses.map(use => use[..])) == "OK uses=2000"
+    expect report(1, "2.0.0 complete manual", uses) == "OK uses=2000"
     expect report(1, "2.0.0 partial manual", ["goto IN json"]) == "ERR too_many_uses"
   })
 }
 
 test "a project can have uses in 16 named configurations, and one with no uses takes no room" {
   with_server(() => {
-    for number in 1..=16 { expect report_as("c{number}", ["goto"]) == "OK uses=1" }
-    expect report_as("c17", ["octal"]) == "ERR too_many_configurations"
-    expect report_as("c17", []) == "OK uses=1"
-    expect report(1, "2.1.0 complete manual", ["with"]) == "OK uses=2"
-    expect report_as("c1", []) == "OK uses=1"
-    expect report_as("c17", ["octal"]) == "OK uses=2"
+    for number in 1..=16 {
+      expect report(1, "{complete} c{number}", ["goto"]) == "OK uses=1"
+    }
+
+    expect report(1, "{complete} c17", ["octal"]) == "ERR too_many_configurations"
+    expect report(1, "{complete} c17", []) == "OK uses=1"
+    expect report(1, complete, ["with"]) == "OK uses=2"
+    expect report(1, "{complete} c1", []) == "OK uses=1"
+    expect report(1, "{complete} c17", ["octal"]) == "OK uses=2"
   })
 }
 
 test "the limit of uses is on all configurations together, and comes before the limit of those" {
   with_server(() => {
-    uses = List.filled_by(1_999, i => "goto IN lib{i}")
-    for number in 1..=15 { expect report_as("c{number}", ["goto"]) == "OK uses=1" }
-    expect report_as("c16", uses.map(use => use[..])) == "OK uses=2000"
-    expect report_as("c1", ["octal"]) == "ERR too_many_uses"
-    expect report_as("c17", ["octal"]) == "ERR too_many_uses"
-    expect report_as("c17", ["goto"]) == "ERR too_many_configurations"
+    uses = goto_in_libraries(1_999)
+    for number in 1..=15 {
+      expect report(1, "{complete} c{number}", ["goto"]) == "OK uses=1"
+    }
+
+    expect report(1, "{complete} c16", uses) == "OK uses=2000"
+    expect report(1, "{complete} c1", ["octal"]) == "ERR too_many_uses"
+    expect report(1, "{complete} c17", ["octal"]) == "ERR too_many_uses"
+    expect report(1, "{complete} c17", ["goto"]) == "ERR too_many_configurations"
   })
 }
 
 test "of two new configurations that arrive at once, only one gets the last place" {
   with_server(() => {
-    for number in 1..=15 { expect report_as("c{number}", ["goto"]) == "OK uses=1" }
-    reports = ["c16", "c17"].map(name => report_text(1, "2.1.0 complete manual {name}", ["goto"]))
+    for number in 1..=15 {
+      expect report(1, "{complete} c{number}", ["goto"]) == "OK uses=1"
+    }
+
+    reports = ["c16", "c17"].map(name => report_text(1, "{complete} {name}", ["goto"]))
     expect send_overlapping(reports) == ["OK uses=1", "ERR too_many_configurations"]
   })
 }
@@ -742,7 +751,7 @@ test "a fix only may free a project that no compiler reporting the features has 
       == "OK rows=1\nfix=json frees=0 may_free=1 still_waiting=0 features=goto"
 
     expect report(2, "1.0.0 complete manual", ["goto IN json"]) == "OK uses=1"
-    expect report(3, "2.1.0 complete manual", ["goto IN json"]) == "OK uses=1"
+    expect report(3, complete, ["goto IN json"]) == "OK uses=1"
     expect ask("FIXES goto")
       == "OK rows=1\nfix=json frees=2 may_free=1 still_waiting=0 features=goto"
     expect ask("FIXES") == "OK rows=1\nfix=json frees=1 may_free=2 still_waiting=0 features=goto"
@@ -755,7 +764,7 @@ test "fixes are ordered by the projects that they free and may free together" {
       expect report(project, "2.1.0 partial manual", ["goto IN xml"]) == "OK uses=1"
     }
 
-    expect report(3, "2.1.0 complete manual", ["goto IN json"]) == "OK uses=1"
+    expect report(3, complete, ["goto IN json"]) == "OK uses=1"
     expect ask("FIXES goto") == """
       OK rows=2
       fix=xml frees=0 may_free=2 still_waiting=1 features=goto
@@ -766,11 +775,10 @@ test "fixes are ordered by the projects that they free and may free together" {
 
 test "a project with a skipped line still breaks, and no fix is said to free it" {
   with_server(() => {
-    if each(false, true) { report_whole(1, ["goto IN json"]) }
-    expect report_as("", ["goto IN json", "goto IN café"]) == "OK uses=1 skipped=1"
-    expect report(2, "2.1.0 complete manual", ["goto IN café"]) == "OK uses=0 skipped=1"
-    expect report(3, "2.1.0 complete manual", ["goto IN json", "octal IN café"])
-      == "OK uses=1 skipped=1"
+    if each(false, true) { expect report(1, complete, ["goto IN json"]) == "OK uses=1" }
+    expect report(1, complete, ["goto IN json", "goto IN café"]) == "OK uses=1 skipped=1"
+    expect report(2, complete, ["goto IN café"]) == "OK uses=0 skipped=1"
+    expect report(3, complete, ["goto IN json", "octal IN café"]) == "OK uses=1 skipped=1"
     expect ask("FIXED json 1.4.0 goto") == "OK records=1"
 
     power_loss()
@@ -782,8 +790,8 @@ test "a project with a skipped line still breaks, and no fix is said to free it"
         == "OK rows=1\nfix=json frees=1 may_free=1 still_waiting=0 features=goto"
     }
 
-    report_whole(1, ["goto IN json"])
-    report_whole(2, [])
+    expect report(1, complete, ["goto IN json"]) == "OK uses=1"
+    expect report(2, complete, []) == "OK uses=0"
     expect ask("BREAKS goto") == "OK broken=2 own=0 library_only=2 unsure=0 repeating=0"
     expect ask("FIXES goto")
       == "OK rows=1\nfix=json frees=2 may_free=0 still_waiting=0 features=goto"
@@ -792,18 +800,18 @@ test "a project with a skipped line still breaks, and no fix is said to free it"
 
 test "a skipped feature is only dropped by a build that would drop a use of it" {
   with_server(() => {
-    expect report_as("windows", ["with IN café"]) == "OK uses=0 skipped=1"
+    expect report(1, "{complete} windows", ["with IN café"]) == "OK uses=0 skipped=1"
     for build in [
       "2.1.0 partial manual windows",
       "1.0.0 complete manual windows",
-      "2.1.0 complete manual linux",
-      "2.1.0 complete manual",
+      "{complete} linux",
+      complete,
     ] {
       expect report(1, build, []) == "OK uses=0"
       expect ask("BREAKS with") == "OK broken=1 own=0 library_only=1 unsure=0 repeating=0"
     }
 
-    expect report_as("windows", []) == "OK uses=0"
+    expect report(1, "{complete} windows", []) == "OK uses=0"
     expect ask("BREAKS with") == "OK broken=0 own=0 library_only=0 unsure=0 repeating=0"
   })
 }
@@ -811,13 +819,13 @@ test "a skipped feature is only dropped by a build that would drop a use of it" 
 test "skipped lines take no configuration's place, and are kept for 17" {
   with_server(() => {
     for number in 1..=18 {
-      expect report_as("c{number}", ["goto IN a~b"]) == "OK uses=0 skipped=1"
+      expect report(1, "{complete} c{number}", ["goto IN a~b"]) == "OK uses=0 skipped=1"
     }
 
-    expect report_as("linux", ["octal"]) == "OK uses=1"
+    expect report(1, "{complete} linux", ["octal"]) == "OK uses=1"
     for number in 1..=17 {
       expect ask("BREAKS goto") == "OK broken=1 own=0 library_only=1 unsure=0 repeating=0"
-      expect report_as("c{number}", []) == "OK uses=1"
+      expect report(1, "{complete} c{number}", []) == "OK uses=1"
     }
 
     expect ask("BREAKS goto") == "OK broken=0 own=0 library_only=0 unsure=0 repeating=0"
@@ -828,8 +836,7 @@ test "a listed feature's skipped line is always kept, and an unlisted one's amon
   with_server(() => {
     uses = List.filled_by(17, i => "f{i + 1} IN a~b") + ["goto IN a~b"]
     for lines in uses.chunks(each(1, 18)) {
-      expect report(1, "2.1.0 partial manual", lines.map(use => use[..]))
-        == "OK uses=0 skipped={lines.size}"
+      expect report(1, "2.1.0 partial manual", lines) == "OK uses=0 skipped={lines.size}"
     }
 
     expect ask("UNLISTED") == "OK rows=0"
@@ -856,9 +863,9 @@ test "a remembered skipped feature outlasts a build that reports it after 16 oth
     others = List.filled_by(16, i => "f{i + 1}")
     start_listing(others + ["goto"])
     lines: List<Text> = ["macros IN café", "goto IN json"]
-    expect report_as("", lines.map(use => use[..])) == "OK uses=1 skipped=1"
+    expect report(1, complete, lines) == "OK uses=1 skipped=1"
     longer = others.map(feature => "{feature} IN café") + lines
-    expect report_as("", longer.map(use => use[..])) == "OK uses=1 skipped=17"
+    expect report(1, complete, longer) == "OK uses=1 skipped=17"
 
     start_listing(others + ["goto", "macros"])
     expect ask("BREAKS macros") == "OK broken=1 own=0 library_only=1 unsure=0 repeating=0"
@@ -880,11 +887,11 @@ test "however long a build is, it keeps just the remembered skipped features tha
     others = List.filled_by(crowd, i => "f{i}")
     start_listing(if is_crowd_listed { others } else { [] })
     lines = (others + reported.map(it => Text(it.name))).map(feature => "USE {feature} IN a~b\n")
-    unfinished = "BUILD {token(1)} 2.1.0 complete manual\n{lines.join("")}"
+    unfinished = "BUILD {token(1)} {complete}\n{lines.join("")}"
 
     if is_late { _ = write_bytes("last", unfinished, 1s) }
     remembered = Old.all.map(feature => "{feature.name} IN a~b")
-    expect report_as("", remembered.map(use => use[..])) == "OK uses=0 skipped=3"
+    expect report(1, complete, remembered) == "OK uses=0 skipped=3"
     if not is_late { _ = write_bytes("last", unfinished, 1s) }
     expect send("last", "END").starts_with("OK uses=0")
 
@@ -912,18 +919,13 @@ test "a feature that isn't listed is shown apart, and counts once it's listed" {
   })
 }
 
-// Sends a complete, manual build, and checks that the project then has just these uses.
-fn report_whole(project: Int, uses: [Str]) {
-  expect report(project, "2.1.0 complete manual", uses) == "OK uses={uses.size}"
-}
-
 test "VERSIONS counts a project once for each version of the library that it uses" {
   with_server(() => {
-    expect report_as("linux", ["goto IN json 1.2.0"]) == "OK uses=1"
-    expect report_as("windows", ["goto IN json 1.10.0"]) == "OK uses=2"
-    report_whole(2, ["goto IN json 1.2.0", "octal IN json 1.2.0"])
-    report_whole(3, ["octal IN json 1.9.0"])
-    report_whole(4, ["goto IN json"])
+    expect report(1, "{complete} linux", ["goto IN json 1.2.0"]) == "OK uses=1"
+    expect report(1, "{complete} windows", ["goto IN json 1.10.0"]) == "OK uses=2"
+    expect report(2, complete, ["goto IN json 1.2.0", "octal IN json 1.2.0"]) == "OK uses=2"
+    expect report(3, complete, ["octal IN json 1.9.0"]) == "OK uses=1"
+    expect report(4, complete, ["goto IN json"]) == "OK uses=1"
     expect ask("VERSIONS json") == """
       OK rows=4
       version=1.2.0 projects=2
@@ -942,13 +944,13 @@ test "VERSIONS counts a project once for each version of the library that it use
 
 test "a library's odd versions are all the unknown one, which no release covers" {
   with_server(() => {
-    uses: List<Str> = [
+    uses: List<Text> = [
       "goto IN json 1.3.0-rc1",
       "goto IN json 1.3",
       "goto IN json",
       "goto IN json 1.2.0",
     ]
-    expect report(1, "2.1.0 complete manual", uses) == "OK uses=2"
+    expect report(1, complete, uses) == "OK uses=2"
     expect ask("VERSIONS json") == "OK rows=2\nversion=1.2.0 projects=1\nversion=unknown projects=1"
     expect ask("FIXED json 1.4.0 goto") == "OK records=1"
     expect ask("UPGRADED BREAKS goto") == "OK broken=1 own=0 library_only=1 unsure=0 repeating=0"
@@ -986,7 +988,7 @@ test "there's one record for each library, series and feature" {
 test "UPGRADED only leaves out older versions in a fixed release's series" {
   with_server(() => {
     for project, version in ["1.9.0", "1.10.0", "0.3.0", ""] {
-      report_whole(project, ["goto IN json {version}"])
+      expect report(project, complete, ["goto IN json {version}"]) == "OK uses=1"
     }
 
     expect ask("FIXED json 1.10.0 goto") == "OK records=1"
@@ -1011,9 +1013,12 @@ test "UPGRADED only leaves out older versions in a fixed release's series" {
 
 test "UPGRADED plans around the fixes that have been released, and the plain questions don't" {
   with_server(() => {
-    for project in 1..=2 { report_whole(project, ["goto IN json 1.2.0"]) }
-    report_whole(3, ["goto IN json 1.3.0", "goto IN xml 2.0.0"])
-    report_whole(4, ["octal"])
+    for project in 1..=2 {
+      expect report(project, complete, ["goto IN json 1.2.0"]) == "OK uses=1"
+    }
+
+    expect report(3, complete, ["goto IN json 1.3.0", "goto IN xml 2.0.0"]) == "OK uses=2"
+    expect report(4, complete, ["octal"]) == "OK uses=1"
     expect ask("FIXED json 1.4.0 goto") == "OK records=1"
     expect ask("BEST 1 goto octal")
       == "OK remove=octal broken=1 own=1 library_only=0 unsure=0 repeating=0 search=exact"
@@ -1042,8 +1047,8 @@ test "UPGRADED plans around the fixes that have been released, and the plain que
 test "an upgrade doesn't vouch for a project's other uses, or for those it hasn't reported" {
   with_server(() => {
     expect report(1, "2.1.0 partial manual", ["goto IN json 1.2.0"]) == "OK uses=1"
-    report_whole(2, ["goto IN json 1.2.0", "octal IN json 1.2.0"])
-    report_whole(3, ["goto IN json 1.2.0", "goto"])
+    expect report(2, complete, ["goto IN json 1.2.0", "octal IN json 1.2.0"]) == "OK uses=2"
+    expect report(3, complete, ["goto IN json 1.2.0", "goto"]) == "OK uses=2"
     expect ask("FIXED json 1.4.0 goto") == "OK records=1"
     expect ask("UPGRADED BREAKS goto") == "OK broken=1 own=1 library_only=0 unsure=1 repeating=0"
     expect ask("UPGRADED BREAKS goto octal")
@@ -1063,16 +1068,16 @@ test "a use that was saved without a version isn't covered, until a complete bui
     expect ask("RELEASES")
       == "OK rows=1\nlibrary=json from=1.4.0 feature=goto behind=1 contradicted=0"
 
-    report_whole(1, ["goto IN json 1.3.0"])
+    expect report(1, complete, ["goto IN json 1.3.0"]) == "OK uses=1"
     expect ask("UPGRADED BREAKS goto") == "OK broken=0 own=0 library_only=0 unsure=0 repeating=0"
-    expect report(1, "2.1.0 complete manual", ["goto IN json 1.3"]) == "OK uses=1"
+    expect report(1, complete, ["goto IN json 1.3"]) == "OK uses=1"
     expect ask("UPGRADED BREAKS goto") == "OK broken=1 own=0 library_only=1 unsure=0 repeating=0"
   })
 }
 
 test "a repeating project isn't behind, and UPGRADED counts it until all its versions are covered" {
   with_server(() => {
-    report_whole(1, ["goto IN json"])
+    expect report(1, complete, ["goto IN json"]) == "OK uses=1"
     move_clock(day * 50)
     expect report(1, "2.1.0 complete automated", ["goto IN json 1.2.0", "goto IN json 2.0.0"])
       == "OK uses=2"
@@ -1111,7 +1116,8 @@ test "UPGRADED only goes before a question about removals" {
 
 test "a record outlasts its feature's place in the list, and can still be withdrawn" {
   with_server(() => {
-    report_whole(1, ["goto IN json 1.2.0", "goto IN json 1.3.0", "goto IN json 1.4.0"])
+    expect report(1, complete, ["goto IN json 1.2.0", "goto IN json 1.3.0", "goto IN json 1.4.0"])
+      == "OK uses=3"
     expect ask("FIXED json 1.4.0 goto") == "OK records=1"
 
     send_sigterm()
@@ -1141,16 +1147,17 @@ test "whatever fails, a release is saved whole or not at all, and an acknowledge
 test "releases and reports that arrive at once are all kept" {
   with_server(() => {
     for name in ["ann", "bo"] { expect send(name, "LOGIN {secret}") == "OK" }
-    (first, second, _) = simulate(
+    (first, second, reply) = simulate(
       only: [],
       () => tasks.all(
         () => send("ann", "FIXED json 1.4.0 goto octal"),
         () => send("bo", "FIXED json 1.5.0 goto tabs"),
-        () => report_whole(1, ["goto IN json 1.2.0"]),
+        () => report(1, complete, ["goto IN json 1.2.0"]),
       ),
     )
 
     expect [first, second].sorted() == ["OK records=2", "OK records=3"]
+    expect reply == "OK uses=1"
     expect ask("BREAKS") == "OK broken=1 own=0 library_only=1 unsure=0 repeating=0"
   })
 }
@@ -1158,10 +1165,8 @@ test "releases and reports that arrive at once are all kept" {
 test "an address that has added too much can only report what's known, until an hour has passed" {
   with_server(() => {
     build = "2.0.0 complete manual"
-    uses = List.filled_by(1_999, i => "goto IN lib{i}")
-    for project in 1..=10 {
-      expect report(project, build, uses.map(use => use[..])) == "OK uses=1999"
-    }
+    uses = goto_in_libraries(1_999)
+    for project in 1..=10 { expect report(project, build, uses) == "OK uses=1999" }
 
     expect report(11, build, []) == "ERR over_quota"
     expect report(1, build, ["octal"]) == "ERR over_quota"
@@ -1177,12 +1182,12 @@ test "an address that has added too much can only report what's known, until an 
 // but `left`.
 fn start_with_a_flood(left: Int) {
   start(["--listen", "0.0.0.0:8090", "--features", "features.json", "--hourly-quota", "2001"])
-  uses = List.filled_by(2_000 - left, i => "goto IN lib{i}")
-  expect report_from("flooder", 1, uses.map(use => use[..])) == "OK uses={uses.size}"
+  uses = goto_in_libraries(2_000 - left)
+  expect report_from("flooder", 1, uses) == "OK uses={uses.size}"
 }
 
 // Sends a report from the simulated machine with this name, which has an address of its own.
-fn report_from(machine: Str, project: Int, uses: [Str]) -> Text {
+fn report_from(machine: Str, project: Int, uses: [Text]) -> Text {
   scenarios.host(machine).run_function(() => {
     :ok(socket) = Net.connect("10.0.0.1", 8090) else panic("the server isn't listening")
     expect Net.write(socket, "{report_text(project, "2.0.0 partial manual", uses)}\n") is :sent
@@ -1236,11 +1241,11 @@ fn send_overlapping(reports: [Text]) -> List<Text> {
 }
 
 // Restarts the server, and spends all of the quota but `left`. Project 1 then has these uses.
-fn start_with_quota_left(left: Int, uses: [Str]) {
+fn start_with_quota_left(left: Int, uses: [Text]) {
   start(["--listen", "127.0.0.1:8090", "--features", "features.json", "--hourly-quota", "2001"])
   expect report(1, "2.0.0 complete manual", uses) == "OK uses={uses.size}"
-  rest = List.filled_by(1_999 - uses.size - left, i => "goto IN lib{i}")
-  expect report(2, "2.0.0 complete manual", rest.map(use => use[..])) == "OK uses={rest.size}"
+  rest = goto_in_libraries(1_999 - uses.size - left)
+  expect report(2, "2.0.0 complete manual", rest) == "OK uses={rest.size}"
 }
 
 test "a use can't be added for free while the report that drops it is being saved" {
@@ -1262,21 +1267,20 @@ test "a report that turns out to add a use pays for it, and is taken" {
   })
 }
 
-// Sends a complete, manual build that has goto in this many libraries, and then the other lines.
-fn report_many(project: Int, libraries: Size, others: [Text] = []) -> Text {
-  uses = List.filled_by(libraries, i => "goto IN lib{i}") + copy others
-  report(project, "2.1.0 complete manual", uses.map(use => use[..]))
-}
-
 test "a report that a full disk refuses spends no quota" {
   with_server(() => {
     set_disk_fault(:full)
-    for _ in 0..9 { expect report_many(1, 2_000) == "ERR try_later" }
+    for _ in 0..9 {
+      expect report(1, complete, goto_in_libraries(2_000)) == "ERR try_later"
+    }
 
     set_disk_fault(:ok)
-    for project in 1..=9 { expect report_many(project, 2_000) == "OK uses=2000" }
-    expect report_many(10, 1_990) == "OK uses=1990"
-    expect report_many(11, 0) == "ERR over_quota"
+    for project in 1..=9 {
+      expect report(project, complete, goto_in_libraries(2_000)) == "OK uses=2000"
+    }
+
+    expect report(10, complete, goto_in_libraries(1_990)) == "OK uses=1990"
+    expect report(11, complete, []) == "ERR over_quota"
   })
 }
 
@@ -1287,11 +1291,13 @@ test "whatever becomes of its reports, an address pays for just what they add" (
 ) {
   with_server(() => {
     start(["--listen", "127.0.0.1:8090", "--features", "features.json", "--hourly-quota", "2001"])
-    for number in 1..=16 { expect report_as("c{number}", ["with"]) == "OK uses=1" }
+    for number in 1..=16 {
+      expect report(1, "{complete} c{number}", ["with"]) == "OK uses=1"
+    }
 
     var added = Set<Old>()
     for at, (fate, used) in attempts {
-      uses = used.map(feature => feature.name)
+      uses = used.map(feature => Text(feature.name))
       build = "2.1.0 partial manual c1"
       match fate {
         :saved => {
@@ -1309,13 +1315,14 @@ test "whatever becomes of its reports, an address pays for just what they add" (
           set_disk_fault(:ok)
           wait(10s)
         }
-        :over_a_limit => expect report_as("c17", uses + ["with"]) == "ERR too_many_configurations"
+        :over_a_limit =>
+          expect report(1, "{complete} c17", uses + ["with"]) == "ERR too_many_configurations"
       }
     }
 
     left = 2_001 - 17 - added.size
-    expect report_many(2, left - 1) == "OK uses={left - 1}"
-    expect report_many(3, 0) == "ERR over_quota"
+    expect report(2, complete, goto_in_libraries(left - 1)) == "OK uses={left - 1}"
+    expect report(3, complete, []) == "ERR over_quota"
   })
 }
 
@@ -1369,14 +1376,17 @@ test "remembering an automated build is free on a project's first of the day, an
 test "a use costs quota once in each configuration" {
   with_server(() => {
     start_with_quota_left(3, ["goto"])
-    for _ in 0..2 { expect report_as("linux", ["goto", "octal"]) == "OK uses=2" }
-    expect report_as("windows", ["goto"]) == "OK uses=2"
-    expect report_as("mac", ["goto"]) == "ERR over_quota"
+    for _ in 0..2 {
+      expect report(1, "{complete} linux", ["goto", "octal"]) == "OK uses=2"
+    }
+
+    expect report(1, "{complete} windows", ["goto"]) == "OK uses=2"
+    expect report(1, "{complete} mac", ["goto"]) == "ERR over_quota"
     expect report(1, "2.1.0 partial manual", ["octal"]) == "ERR over_quota"
 
     expect report(1, "2.1.0 partial manual", ["goto"]) == "OK uses=2"
-    expect report_as("linux", []) == "OK uses=1"
-    expect report_as("linux", ["goto"]) == "ERR over_quota"
+    expect report(1, "{complete} linux", []) == "OK uses=1"
+    expect report(1, "{complete} linux", ["goto"]) == "ERR over_quota"
   })
 }
 
@@ -1395,20 +1405,20 @@ test "a skipped feature only costs quota if there's room to remember it" {
   with_server(() => {
     start_with_quota_left(1 + 16 + 16, [])
     lines = List.filled_by(20, i => "f{i} IN a~b")
-    expect report_many(3, 0, lines) == "OK uses=0 skipped=20"
+    expect report(3, complete, lines) == "OK uses=0 skipped=20"
     for number in 1..=18 {
       expect report(3, "2.1.0 partial manual c{number}", ["f0 IN a~b", "f19 IN a~b"])
         == "OK uses=0 skipped=2"
     }
 
-    expect report_many(4, 0) == "ERR over_quota"
+    expect report(4, complete, []) == "ERR over_quota"
   })
 }
 
 test "an address with no quota left can't keep the disk busy with a skipped line" {
   with_server(() => {
     start_with_quota_left(1, ["goto IN left-pad"])
-    skipping: List<Str> = ["goto IN left-pad", "with IN a~b"]
+    skipping: List<Text> = ["goto IN left-pad", "with IN a~b"]
     expect report(1, "2.0.0 complete manual", skipping) == "OK uses=1 skipped=1"
     expect report(1, "2.0.0 complete manual", skipping[..1]) == "OK uses=1"
 
@@ -1422,16 +1432,16 @@ test "an address with no quota left can't keep the disk busy with a skipped line
 test "a skipped feature costs as much as a use in each configuration, and is free to drop" {
   with_server(() => {
     start(["--listen", "127.0.0.1:8090", "--features", "features.json", "--hourly-quota", "2001"])
-    expect report_many(1, 1_997) == "OK uses=1997"
+    expect report(1, complete, goto_in_libraries(1_997)) == "OK uses=1997"
     (linux, mac) = ("2.1.0 partial manual linux", "2.1.0 partial manual mac")
-    lines: List<Str> = ["octal IN a~b", "octal IN c~d", "with IN a~b"]
+    lines: List<Text> = ["octal IN a~b", "octal IN c~d", "with IN a~b"]
     for _ in 0..2 { expect report(1, linux, lines) == "OK uses=1997 skipped=3" }
 
     expect report(1, mac, lines) == "ERR over_quota"
     expect report(1, mac, ["octal IN a~b"]) == "OK uses=1997 skipped=1"
     expect report(1, mac, ["with IN a~b"]) == "ERR over_quota"
 
-    expect report_as("linux", []) == "OK uses=0"
+    expect report(1, "{complete} linux", []) == "OK uses=0"
     expect ask("BREAKS with") == "OK broken=0 own=0 library_only=0 unsure=0 repeating=0"
     expect ask("BREAKS octal") == "OK broken=1 own=0 library_only=1 unsure=0 repeating=0"
   })
@@ -1440,7 +1450,8 @@ test "a skipped feature costs as much as a use in each configuration, and is fre
 test "the largest report fits the smallest quota, even with a skipped line" {
   with_server(() => {
     start(["--listen", "127.0.0.1:8090", "--features", "features.json", "--hourly-quota", "2001"])
-    expect report_many(1, 2_000, ["octal IN a~b"]) == "OK uses=2000 skipped=1"
+    expect report(1, complete, goto_in_libraries(2_000) + ["octal IN a~b"])
+      == "OK uses=2000 skipped=1"
 
     writes = count_writes_containing("lib1999")
     for name in ["", "linux", "mac"] {
@@ -1453,10 +1464,16 @@ test "the largest report fits the smallest quota, even with a skipped line" {
 
 test "configurations that take turns, or have no uses, write nothing" {
   with_server(() => {
-    for name in ["linux", "windows"] { expect report_as(name, ["goto IN left-pad"]) == "OK uses=1" }
+    for name in ["linux", "windows"] {
+      expect report(1, "{complete} {name}", ["goto IN left-pad"]) == "OK uses=1"
+    }
+
     writes = count_writes_containing("left-pad")
-    for name in ["linux", "windows"] { expect report_as(name, ["goto IN left-pad"]) == "OK uses=1" }
-    expect report_as("mac", []) == "OK uses=1"
+    for name in ["linux", "windows"] {
+      expect report(1, "{complete} {name}", ["goto IN left-pad"]) == "OK uses=1"
+    }
+
+    expect report(1, "{complete} mac", []) == "OK uses=1"
     expect writes > 0 and count_writes_containing("left-pad") == writes
   })
 }
@@ -1468,11 +1485,11 @@ test "overlapping reports get the replies that they would one at a time, with no
   overlaps: [Overlap; 4],
 ) {
   with_server(() => {
-    start_with_quota_left(0, Old.all.map(feature => feature.name))
+    start_with_quota_left(0, Old.all.map(feature => Text(feature.name)))
     var held = Set.of(Old.all), reports = List<Text>(), expected = List<Text>()
     for overlap in overlaps {
       build = if overlap.is_complete { "2.0.0 complete manual" } else { "2.0.0 partial manual" }
-      reports.push(report_text(1, build, overlap.uses.map(feature => feature.name)))
+      reports.push(report_text(1, build, overlap.uses.map(feature => Text(feature.name))))
       adds_nothing = held.has_all(overlap.uses)
       if adds_nothing and overlap.is_complete { held = overlap.uses }
       expected.push(if adds_nothing { "OK uses={held.size}" } else { "ERR over_quota" })
