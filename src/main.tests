@@ -29,6 +29,35 @@ fn with_server(scenario: fn()) {
   )
 }
 
+// Restarts the server with more flags than its address and its list.
+fn start_with_flags(flags: [Text], host: Str = "127.0.0.1") {
+  usual: List<Text> = ["--listen", "{host}:8090", "--features", "features.json"]
+  start(usual + flags)
+}
+
+// Restarts the server with a quota of 2,001, where other machines can reach it too.
+fn start_with_smallest_quota() {
+  start_with_flags(["--hourly-quota", "2001"], host: "0.0.0.0")
+}
+
+// Restarts the server on a data folder that holds these files.
+fn start_on_old_data(files: [(Str, [u8])]) {
+  for (name, contents) in files { scenarios.write_file("old/{name}", contents) }
+  start_with_flags(["--data", "old"])
+}
+
+// Restarts the server with this as its file of features.
+fn start_with_list(list: Str) {
+  scenarios.write_file("features.json", list)
+  start([])
+}
+
+// Restarts the server with these features listed from 1.0.0, and no others.
+fn start_with_features(listed: [Text]) {
+  entries = listed.map(feature => `"` + feature + `": "1.0.0"`)
+  start_with_list("\{{entries.join(", ")}}")
+}
+
 // Sends a request on the named connection, which stays open. Returns the reply, which is empty if
 // there wasn't one.
 fn send(connection: Str, request: Str) -> Text {
@@ -131,8 +160,7 @@ test "a nightly job that drops a newly listed feature is still repetition" {
       expect report(1, nightly, ["goto"]) == "OK uses=2"
     }
 
-    scenarios.write_file("features.json", `{"goto": "1.0.0", "octal": "1.0.0", "macros": "2.0.0"}`)
-    start([])
+    start_with_list(`{"goto": "1.0.0", "octal": "1.0.0", "macros": "2.0.0"}`)
     expect report(1, nightly, ["goto"]) == "OK uses=1"
     expect ask("SUMMARY") == "OK active=0 repeating=1 dormant=0"
 
@@ -278,8 +306,7 @@ const before_configurations = embed "before_configurations/"
 
 test "uses that were saved before there were configurations belong to the unnamed one" {
   with_server(() => {
-    for (name, contents) in before_configurations { scenarios.write_file("old/{name}", contents) }
-    start(["--listen", "127.0.0.1:8090", "--features", "features.json", "--data", "old"])
+    start_on_old_data(before_configurations)
     expect report(1, "2.1.0 partial manual", []) == "OK uses=2"
     expect report(1, "{complete} linux", ["goto"]) == "OK uses=1"
     expect report(1, complete, []) == "OK uses=1"
@@ -344,14 +371,9 @@ test "each version of a library is a use of its own, which a build adds or drops
 // goto in json, and project 2's `linux` configuration uses octal in xml.
 const before_versions = embed "before_versions/"
 
-fn start_on_data_without_versions() {
-  for (name, contents) in before_versions { scenarios.write_file("old/{name}", contents) }
-  start(["--listen", "127.0.0.1:8090", "--features", "features.json", "--data", "old"])
-}
-
 test "uses that were saved before there were versions have an unknown one, and keep their names" {
   with_server(() => {
-    start_on_data_without_versions()
+    start_on_old_data(before_versions)
     expect report(1, "2.1.0 partial manual", ["goto IN json"]) == "OK uses=1"
     expect report(2, complete, ["octal IN xml 1.0.0"]) == "OK uses=2"
     expect report(2, "{complete} linux", ["octal IN xml 1.0.0"]) == "OK uses=1"
@@ -466,7 +488,7 @@ test "reports are kept in the folder that --data names" {
   with_server(() => {
     expect report(1, "2.0.0 complete manual", []) == "OK uses=0"
     for (folder, active) in [("elsewhere", 0), ("data", 1)] {
-      start(["--listen", "127.0.0.1:8090", "--features", "features.json", "--data", folder])
+      start_with_flags(["--data", folder])
       expect ask("SUMMARY") == "OK active={active} repeating=0 dormant=0"
     }
   })
@@ -840,8 +862,7 @@ test "a listed feature's skipped line is always kept, and an unlisted one's amon
     }
 
     expect ask("UNLISTED") == "OK rows=0"
-    scenarios.write_file("features.json", `{"goto": "1.0.0", "f16": "1.0.0", "f17": "1.0.0"}`)
-    start([])
+    start_with_list(`{"goto": "1.0.0", "f16": "1.0.0", "f17": "1.0.0"}`)
     expect ask("FEATURES") == """
       OK rows=3
       feature=f16 broken=1 own=0 library_only=1 unsure=0 repeating=0
@@ -851,23 +872,16 @@ test "a listed feature's skipped line is always kept, and an unlisted one's amon
   })
 }
 
-// Restarts the server with these features listed from 1.0.0, and no others.
-fn start_listing(listed: [Text]) {
-  entries = listed.map(feature => `"` + feature + `": "1.0.0"`)
-  scenarios.write_file("features.json", "\{{entries.join(", ")}}")
-  start([])
-}
-
 test "a remembered skipped feature outlasts a build that reports it after 16 others" {
   with_server(() => {
     others = List.filled_by(16, i => "f{i + 1}")
-    start_listing(others + ["goto"])
+    start_with_features(others + ["goto"])
     lines: List<Text> = ["macros IN café", "goto IN json"]
     expect report(1, complete, lines) == "OK uses=1 skipped=1"
     longer = others.map(feature => "{feature} IN café") + lines
     expect report(1, complete, longer) == "OK uses=1 skipped=17"
 
-    start_listing(others + ["goto", "macros"])
+    start_with_features(others + ["goto", "macros"])
     expect ask("BREAKS macros") == "OK broken=1 own=0 library_only=1 unsure=0 repeating=0"
     expect ask("FIXES goto macros")
       == "OK rows=1\nfix=json frees=0 may_free=1 still_waiting=0 features=goto"
@@ -885,7 +899,7 @@ test "however long a build is, it keeps just the remembered skipped features tha
 ) {
   with_server(() => {
     others = List.filled_by(crowd, i => "f{i}")
-    start_listing(if is_crowd_listed { others } else { [] })
+    start_with_features(if is_crowd_listed { others } else { [] })
     lines = (others + reported.map(it => Text(it.name))).map(feature => "USE {feature} IN a~b\n")
     unfinished = "BUILD {token(1)} {complete}\n{lines.join("")}"
 
@@ -895,7 +909,7 @@ test "however long a build is, it keeps just the remembered skipped features tha
     if not is_late { _ = write_bytes("last", unfinished, 1s) }
     expect send("last", "END").starts_with("OK uses=0")
 
-    start_listing(Old.all.map(feature => Text(feature.name)))
+    start_with_features(Old.all.map(feature => Text(feature.name)))
     for feature in Old.all {
       // A build can't be asked to hold on to all of its lines, in case they come to matter.
       if is_late and lines.size > 16 and not reported.has(feature) { continue }
@@ -912,8 +926,7 @@ test "a feature that isn't listed is shown apart, and counts once it's listed" {
     expect ask("UNLISTED") == "OK rows=2\nfeature=macros projects=2\nfeature=eval projects=1"
 
     send_sigterm()
-    scenarios.write_file("features.json", `{"goto": "1.0.0", "macros": "1.0.0"}`)
-    start([])
+    start_with_list(`{"goto": "1.0.0", "macros": "1.0.0"}`)
     expect ask("UNLISTED") == "OK rows=1\nfeature=eval projects=1"
     expect ask("BREAKS macros") == "OK broken=2 own=1 library_only=1 unsure=0 repeating=0"
   })
@@ -1034,8 +1047,7 @@ test "UPGRADED plans around the fixes that have been released, and the plain que
     expect ask("UPGRADED BEST 1 goto octal")
       == "OK remove=goto broken=0 own=0 library_only=0 unsure=0 repeating=0 search=exact"
 
-    scenarios.write_file("features.json", `{"goto": "1.0.0", "octal": "1.0.0", "with": "2.0.0"}`)
-    start([])
+    start_with_list(`{"goto": "1.0.0", "octal": "1.0.0", "with": "2.0.0"}`)
     expect ask("UPGRADED ORDER") == """
       OK rows=2
       remove=goto,with broken=0 own=0 library_only=0 unsure=0 repeating=0
@@ -1060,7 +1072,7 @@ test "an upgrade doesn't vouch for a project's other uses, or for those it hasn'
 
 test "a use that was saved without a version isn't covered, until a complete build replaces it" {
   with_server(() => {
-    start_on_data_without_versions()
+    start_on_old_data(before_versions)
     expect ask("FIXED json 1.4.0 goto") == "OK records=1"
     expect report(1, "2.1.0 partial manual", ["goto IN json 1.2.0", "goto IN json 1.3.0"])
       == "OK uses=3"
@@ -1121,8 +1133,7 @@ test "a record outlasts its feature's place in the list, and can still be withdr
     expect ask("FIXED json 1.4.0 goto") == "OK records=1"
 
     send_sigterm()
-    scenarios.write_file("features.json", `{"octal": "1.0.0"}`)
-    start([])
+    start_with_list(`{"octal": "1.0.0"}`)
     expect ask("RELEASES")
       == "OK rows=1\nlibrary=json from=1.4.0 feature=goto behind=1 contradicted=1"
     expect ask("FIXED json 1.5.0 goto") == "ERR not_listed"
@@ -1178,10 +1189,9 @@ test "an address that has added too much can only report what's known, until an 
   })
 }
 
-// Restarts the server where other machines can reach it, and has "flooder" spend all of its quota
-// but `left`.
+// Restarts the server, and has the machine "flooder" spend all of its quota but `left`.
 fn start_with_a_flood(left: Int) {
-  start(["--listen", "0.0.0.0:8090", "--features", "features.json", "--hourly-quota", "2001"])
+  start_with_smallest_quota()
   uses = goto_in_libraries(2_000 - left)
   expect report_from("flooder", 1, uses) == "OK uses={uses.size}"
 }
@@ -1242,7 +1252,7 @@ fn send_overlapping(reports: [Text]) -> List<Text> {
 
 // Restarts the server, and spends all of the quota but `left`. Project 1 then has these uses.
 fn start_with_quota_left(left: Int, uses: [Text]) {
-  start(["--listen", "127.0.0.1:8090", "--features", "features.json", "--hourly-quota", "2001"])
+  start_with_smallest_quota()
   expect report(1, "2.0.0 complete manual", uses) == "OK uses={uses.size}"
   rest = goto_in_libraries(1_999 - uses.size - left)
   expect report(2, "2.0.0 complete manual", rest) == "OK uses={rest.size}"
@@ -1290,7 +1300,7 @@ test "whatever becomes of its reports, an address pays for just what they add" (
   attempts: [(Fate, Set<Old>); 3],
 ) {
   with_server(() => {
-    start(["--listen", "127.0.0.1:8090", "--features", "features.json", "--hourly-quota", "2001"])
+    start_with_smallest_quota()
     for number in 1..=16 {
       expect report(1, "{complete} c{number}", ["with"]) == "OK uses=1"
     }
@@ -1431,7 +1441,7 @@ test "an address with no quota left can't keep the disk busy with a skipped line
 
 test "a skipped feature costs as much as a use in each configuration, and is free to drop" {
   with_server(() => {
-    start(["--listen", "127.0.0.1:8090", "--features", "features.json", "--hourly-quota", "2001"])
+    start_with_smallest_quota()
     expect report(1, complete, goto_in_libraries(1_997)) == "OK uses=1997"
     (linux, mac) = ("2.1.0 partial manual linux", "2.1.0 partial manual mac")
     lines: List<Text> = ["octal IN a~b", "octal IN c~d", "with IN a~b"]
@@ -1449,7 +1459,7 @@ test "a skipped feature costs as much as a use in each configuration, and is fre
 
 test "the largest report fits the smallest quota, even with a skipped line" {
   with_server(() => {
-    start(["--listen", "127.0.0.1:8090", "--features", "features.json", "--hourly-quota", "2001"])
+    start_with_smallest_quota()
     expect report(1, complete, goto_in_libraries(2_000) + ["octal IN a~b"])
       == "OK uses=2000 skipped=1"
 
