@@ -2,19 +2,24 @@
 import codec
 import file_details
 import io
-import net
 import tasks
 import server/scenarios {
-  checkpoint, count_files_containing, count_writes_containing, set_disk_fault, close, day,
-  move_clock, power_loss, send_sigterm, start, wait, write_bytes,
+  checkpoint, close, count_files_containing, count_writes_containing, day, move_clock, power_loss,
+  send_sigterm, set_disk_fault, start, wait, write_bytes,
+}
+import ./scenes/helpers {
+  Old, ask, complete, goto_in_libraries, report, report_a_small_world, report_text, send,
+  send_overlapping, start_with_features, start_with_flags, start_with_list, token,
 }
 
 with scenarios
 
-const secret = "5d41402abc4b2a76b9719d911017c592"
+// The token of the one maintainer.
+pub const secret = "5d41402abc4b2a76b9719d911017c592"
 const features = `{"goto": "1.0.0", "octal": "1.0.0", "tabs": "1.0.0", "with": "2.0.0"}`
 
-fn with_server(scenario: fn()) {
+// Runs a scene against the real main, on a simulated network, disk and clock.
+pub fn with_server(scenario: fn()) {
   scenarios.run(
     main,
     settings: [
@@ -29,12 +34,6 @@ fn with_server(scenario: fn()) {
   )
 }
 
-// Restarts the server with more flags than its address and its list.
-fn start_with_flags(flags: [Text], host: Str = "127.0.0.1") {
-  usual: List<Text> = ["--listen", "{host}:8090", "--features", "features.json"]
-  start(usual + flags)
-}
-
 // Restarts the server with a quota of 2,001, where other machines can reach it too.
 fn start_with_smallest_quota() {
   start_with_flags(["--hourly-quota", "2001"], host: "0.0.0.0")
@@ -44,51 +43,6 @@ fn start_with_smallest_quota() {
 fn start_on_old_data(files: [(Str, [u8])]) {
   for (name, contents) in files { scenarios.write_file("old/{name}", contents) }
   start_with_flags(["--data", "old"])
-}
-
-// Restarts the server with this as its file of features.
-fn start_with_list(list: Str) {
-  scenarios.write_file("features.json", list)
-  start([])
-}
-
-// Restarts the server with these features listed from 1.0.0, and no others.
-fn start_with_features(listed: [Text]) {
-  entries = listed.map(feature => `"` + feature + `": "1.0.0"`)
-  start_with_list("\{{entries.join(", ")}}")
-}
-
-// Sends a request on the named connection, which stays open. Returns the reply, which is empty if
-// there wasn't one.
-fn send(connection: Str, request: Str) -> Text {
-  write_bytes(connection, "{request}\n", 10s).bytes().utf8_lossy().trim_end()
-}
-
-fn token(project: Int) -> Text { project.hex(32) }
-
-// The words after the token, for the build that most tests send. A configuration's name can follow.
-const complete = "2.1.0 complete manual"
-
-fn report_text(project: Int, build: Str, uses: [Text]) -> Text {
-  "BUILD {token(project)} {build}\n{uses.map(use => "USE {use}\n").join("")}END"
-}
-
-// Sends a report on a connection of its own, as a compiler would.
-fn report(project: Int, build: Str, uses: [Text]) -> Text {
-  reply = send("project-{project}", report_text(project, build, uses))
-  close("project-{project}")
-  reply
-}
-
-// Returns this many different uses.
-fn goto_in_libraries(count: Size) -> List<Text> { List.filled_by(count, i => "goto IN lib{i}") }
-
-// Logs in on a new connection, and returns the reply to a query.
-fn ask(query: Str) -> Text {
-  expect send("maintainer", "LOGIN {secret}") == "OK"
-  reply = send("maintainer", query)
-  close("maintainer")
-  reply
 }
 
 test "a project counts once, however often it builds" {
@@ -708,15 +662,6 @@ test "a project is unsure until a compiler that reports the features has built a
   })
 }
 
-// Two projects use both goto and octal, and one uses tabs through a library.
-fn report_a_small_world() {
-  for project in 1..=2 {
-    expect report(project, "2.0.0 complete manual", ["goto", "octal"]) == "OK uses=2"
-  }
-
-  expect report(3, "2.0.0 complete manual", ["tabs IN json"]) == "OK uses=1"
-}
-
 test "the removal order begins with what nobody uses, and keeps a running count" {
   with_server(() => {
     report_a_small_world()
@@ -1238,18 +1183,6 @@ test "reports that arrive at once can't overspend a quota" {
   })
 }
 
-// Sends each report while the ones before it are still waiting for the disk, and returns the
-// replies.
-fn send_overlapping(reports: [Text]) -> List<Text> {
-  set_disk_fault(:slow(2s))
-  for at, text in reports { _ = write_bytes("overlap-{at}", "{text}\n", 0s) }
-  wait(20s)
-  set_disk_fault(:ok)
-  List.filled_by(reports.size, at => {
-    Text(write_bytes("overlap-{at}", "", 1s).bytes().utf8_lossy().trim_end())
-  })
-}
-
 // Restarts the server, and spends all of the quota but `left`. Project 1 then has these uses.
 fn start_with_quota_left(left: Int, uses: [Text]) {
   start_with_smallest_quota()
@@ -1488,7 +1421,6 @@ test "configurations that take turns, or have no uses, write nothing" {
   })
 }
 
-type Old = goto | octal | tabs
 data Overlap { is_complete: Bool, uses: Set<Old> }
 
 test "overlapping reports get the replies that they would one at a time, with no quota left" (
