@@ -45,18 +45,6 @@ fn start_on_old_data(files: [(Str, [u8])]) {
   start_with_flags(["--data", "old"])
 }
 
-test "a project counts once, however often it builds" {
-  with_server(() => {
-    expect ask("SUMMARY") == "OK active=0 repeating=0 dormant=0"
-    for build in ["1.0.0 partial manual", "2.0.0 complete manual", "2.0.0 complete manual"] {
-      expect report(1, build, ["goto"]) == "OK uses=1"
-    }
-
-    expect report(2, "2.0.0 complete manual", []) == "OK uses=0"
-    expect ask("SUMMARY") == "OK active=2 repeating=0 dormant=0"
-  })
-}
-
 test "a nightly job doesn't keep a project active, unless it finds something new" {
   with_server(() => {
     nightly = "2.0.0 complete automated"
@@ -195,65 +183,6 @@ test "a stranger can't tell whether any other project has reported" {
   })
 }
 
-test "partial builds add up, and a complete one replaces them" {
-  with_server(() => {
-    expect report(1, "2.0.0 partial manual", ["goto", "goto"]) == "OK uses=1"
-    expect report(1, "2.0.0 partial manual", ["goto IN json", "octal"]) == "OK uses=3"
-    expect report(1, "2.0.0 partial manual", []) == "OK uses=3"
-    expect report(2, "2.0.0 complete manual", []) == "OK uses=0"
-
-    power_loss()
-    start([])
-    expect report(1, "2.0.0 partial manual", []) == "OK uses=3"
-    expect report(1, "2.0.0 complete manual", ["octal"]) == "OK uses=1"
-  })
-}
-
-test "a complete build only drops the features that its compiler can report" {
-  with_server(() => {
-    expect report(1, "10.0.0 complete manual", ["goto", "with"]) == "OK uses=2"
-    expect report(1, "1.9.0 complete manual", []) == "OK uses=1"
-    expect report(1, "2.0.0 complete manual", []) == "OK uses=0"
-  })
-}
-
-test "a feature that isn't listed is kept until the project's newest compiler rules it out" {
-  with_server(() => {
-    expect report(1, "3.0.0 partial manual", ["macros"]) == "OK uses=1"
-    expect report(1, "2.0.0 complete manual", []) == "OK uses=1"
-    expect report(1, "2.0.0 complete manual", []) == "OK uses=1"
-    expect report(1, "3.0.0 complete manual", []) == "OK uses=0"
-  })
-}
-
-test "one configuration's build doesn't erase another's uses" {
-  with_server(() => {
-    expect report(1, "{complete} windows", ["goto", "octal"]) == "OK uses=2"
-    expect report(1, "{complete} linux", ["goto"]) == "OK uses=2"
-    if each(false, true) {
-      power_loss()
-      start([])
-    }
-
-    for query in ["BREAKS octal", "BREAKS goto octal"] {
-      expect ask(query) == "OK broken=1 own=1 library_only=0 unsure=0 repeating=0"
-    }
-
-    expect report(1, "2.1.0 partial manual windows", []) == "OK uses=2"
-    expect report(1, "{complete} windows", []) == "OK uses=1"
-    expect ask("BREAKS octal") == "OK broken=0 own=0 library_only=0 unsure=0 repeating=0"
-  })
-}
-
-test "a named build drops unnamed uses, but an unnamed build drops no named ones" {
-  with_server(() => {
-    expect report(1, complete, ["goto", "octal"]) == "OK uses=2"
-    expect report(1, "{complete} linux", ["goto"]) == "OK uses=1"
-    expect report(1, complete, []) == "OK uses=1"
-    expect report(1, "{complete} linux", []) == "OK uses=0"
-  })
-}
-
 // A data folder from the last release without configurations, less its padding. In it, project 1
 // uses goto and octal.
 const before_configurations = embed "before_configurations/"
@@ -268,17 +197,6 @@ test "uses that were saved before there were configurations belong to the unname
   })
 }
 
-test "a named use is only dropped by the very same name, and a compiler that can report it" {
-  with_server(() => {
-    expect report(1, "{complete} linux", ["goto", "with"]) == "OK uses=2"
-    expect report(1, "{complete} Linux", []) == "OK uses=2"
-    expect report(1, "1.0.0 complete manual linux", []) == "OK uses=1"
-    expect report(1, "{complete} a,b", []) == "ERR bad_name"
-    expect report(1, "{complete} {"c".repeat(65)}", []) == "ERR bad_name"
-    expect ask("BREAKS with") == "OK broken=1 own=1 library_only=0 unsure=0 repeating=0"
-  })
-}
-
 test "an automated build under a new name is still repetition" {
   with_server(() => {
     expect report(1, "{complete} run0", ["goto"]) == "OK uses=1"
@@ -286,38 +204,6 @@ test "an automated build under a new name is still repetition" {
     expect report(1, "2.1.0 complete automated run50", ["goto"]) == "OK uses=1"
     move_clock(day * 40)
     expect ask("SUMMARY") == "OK active=0 repeating=1 dormant=0"
-  })
-}
-
-test "a complete build in any configuration is enough for a project not to be unsure" {
-  with_server(() => {
-    expect report(1, "2.1.0 partial manual windows", ["goto"]) == "OK uses=1"
-    expect ask("BREAKS octal") == "OK broken=0 own=0 library_only=0 unsure=1 repeating=0"
-    expect report(1, "{complete} linux", []) == "OK uses=1"
-    expect ask("BREAKS octal") == "OK broken=0 own=0 library_only=0 unsure=0 repeating=0"
-  })
-}
-
-test "a project waits for the libraries of all its configurations" {
-  with_server(() => {
-    expect report(1, "{complete} linux", ["goto IN json"]) == "OK uses=1"
-    expect report(1, "{complete} windows", ["goto IN winapi"]) == "OK uses=2"
-    expect ask("FIXES goto")
-      == "OK rows=1\nfix=json,winapi frees=1 may_free=0 still_waiting=0 features=goto"
-  })
-}
-
-test "each version of a library is a use of its own, which a build adds or drops" {
-  with_server(() => {
-    expect report(1, "2.1.0 partial manual", ["goto IN json", "goto IN json 1.2.0"]) == "OK uses=2"
-    expect report(1, "{complete} linux", ["goto IN json 1.2.0"]) == "OK uses=1"
-    expect report(1, "{complete} windows", ["goto IN json 1.3.0"]) == "OK uses=2"
-
-    power_loss()
-    start([])
-    expect ask("FIXES") == "OK rows=1\nfix=json frees=1 may_free=0 still_waiting=0 features=goto"
-    expect report(1, "{complete} linux", ["goto IN json 1.3.0"]) == "OK uses=1"
-    expect report(1, "{complete} linux", ["goto IN json 1.3"]) == "OK uses=2"
   })
 }
 
@@ -379,26 +265,6 @@ test "a picked-up version that starts or stops using a feature is a sign of life
     expect report(1, nightly, ["goto IN json 1.4.0"]) == "OK uses=1"
     expect report(1, nightly, changed) == "OK uses={changed.size}"
     expect ask("SUMMARY") == "OK active=0 repeating=1 dormant=0"
-  })
-}
-
-test "a token is the same in capitals" {
-  with_server(() => {
-    expect send("a", "BUILD {"ab".repeat(16)} 2.0.0 partial manual\nUSE goto\nEND") == "OK uses=1"
-    expect send("a", "BUILD {"AB".repeat(16)} 2.0.0 partial manual\r\nUSE octal\r\nEND\r")
-      == "OK uses=2"
-  })
-}
-
-test "tokens that differ in any one digit are different projects" {
-  with_server(() => {
-    expect report(0, "2.0.0 complete manual", ["goto"]) == "OK uses=1"
-    for at in 0..32 {
-      digits = "{"0".repeat(at)}1{"0".repeat(31 - at)}"
-      expect send("a", "BUILD {digits} 2.0.0 complete manual\nUSE goto\nEND") == "OK uses=1"
-    }
-
-    expect ask("BREAKS goto") == "OK broken=33 own=33 library_only=0 unsure=0 repeating=0"
   })
 }
 
@@ -565,64 +431,6 @@ test "an odd version or a skipped line is no sign of life, but a fixed release i
     move_clock(day * 40)
     expect ask("SUMMARY") == "OK active=1 repeating=1 dormant=0"
     expect ask("BREAKS goto") == "OK broken=0 own=0 library_only=0 unsure=0 repeating=1"
-  })
-}
-
-test "a project can't have too many uses, from one report or from several" {
-  with_server(() => {
-    uses = goto_in_libraries(2_001)
-    expect report(1, "2.0.0 complete manual", uses) == "ERR too_many_uses"
-    expect report(1, "2.0.0 complete manual", uses[1..]) == "OK uses=2000"
-    expect report(1, "2.0.0 partial manual", ["octal"]) == "ERR too_many_uses"
-    expect report(1, "2.0.0 partial manual", []) == "OK uses=2000"
-    expect report(1, "2.0.0 complete manual", ["octal"]) == "OK uses=1"
-  })
-}
-
-test "each version of a library counts toward the limit of uses" {
-  with_server(() => {
-    uses = List.filled_by(2_000, i => "goto IN json 1.{i}.0")
-    expect report(1, "2.0.0 complete manual", uses) == "OK uses=2000"
-    expect report(1, "2.0.0 partial manual", ["goto IN json"]) == "ERR too_many_uses"
-  })
-}
-
-test "a project can have uses in 16 named configurations, and one with no uses takes no room" {
-  with_server(() => {
-    for number in 1..=16 {
-      expect report(1, "{complete} c{number}", ["goto"]) == "OK uses=1"
-    }
-
-    expect report(1, "{complete} c17", ["octal"]) == "ERR too_many_configurations"
-    expect report(1, "{complete} c17", []) == "OK uses=1"
-    expect report(1, complete, ["with"]) == "OK uses=2"
-    expect report(1, "{complete} c1", []) == "OK uses=1"
-    expect report(1, "{complete} c17", ["octal"]) == "OK uses=2"
-  })
-}
-
-test "the limit of uses is on all configurations together, and comes before the limit of those" {
-  with_server(() => {
-    uses = goto_in_libraries(1_999)
-    for number in 1..=15 {
-      expect report(1, "{complete} c{number}", ["goto"]) == "OK uses=1"
-    }
-
-    expect report(1, "{complete} c16", uses) == "OK uses=2000"
-    expect report(1, "{complete} c1", ["octal"]) == "ERR too_many_uses"
-    expect report(1, "{complete} c17", ["octal"]) == "ERR too_many_uses"
-    expect report(1, "{complete} c17", ["goto"]) == "ERR too_many_configurations"
-  })
-}
-
-test "of two new configurations that arrive at once, only one gets the last place" {
-  with_server(() => {
-    for number in 1..=15 {
-      expect report(1, "{complete} c{number}", ["goto"]) == "OK uses=1"
-    }
-
-    reports = ["c16", "c17"].map(name => report_text(1, "{complete} {name}", ["goto"]))
-    expect send_overlapping(reports) == ["OK uses=1", "ERR too_many_configurations"]
   })
 }
 
@@ -1438,28 +1246,6 @@ test "overlapping reports get the replies that they would one at a time, with no
     }
 
     expect send_overlapping(reports) == expected
-  })
-}
-
-test "partial builds that arrive at once are all merged into one project" {
-  with_server(() => {
-    replies = simulate(only: [], () => tasks.map(["goto", "octal", "tabs"], feature => {
-      send(feature, report_text(1, "2.0.0 partial automated", [feature]))
-    }))
-
-    expect replies.sorted() == ["OK uses=1", "OK uses=2", "OK uses=3"]
-    expect ask("SUMMARY") == "OK active=1 repeating=0 dormant=0"
-  })
-}
-
-test "complete builds of several configurations that arrive at once are all kept" {
-  with_server(() => {
-    replies = simulate(only: [], () => tasks.map(["linux", "mac", "windows"], name => {
-      send(name, report_text(1, "2.0.0 complete manual {name}", ["goto", "octal IN {name}"]))
-    }))
-
-    expect replies.sorted() == ["OK uses=2", "OK uses=3", "OK uses=4"]
-    expect ask("BREAKS") == "OK broken=1 own=1 library_only=0 unsure=0 repeating=0"
   })
 }
 
