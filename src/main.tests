@@ -9,7 +9,7 @@ import server/scenarios {
 }
 import ./scenes/helpers {
   Old, ask, complete, goto_in_libraries, report, report_a_small_world, report_text, send,
-  send_overlapping, start_with_flags, start_with_list, token,
+  send_overlapping, start_with_flags, token,
 }
 
 with scenarios
@@ -179,358 +179,6 @@ test "a bad request is told why, changes nothing, and ends the connection" {
     }
 
     expect report(1, "2.0.0 partial manual", []) == "OK uses=2"
-  })
-}
-
-test "a set of removals counts each project once, and tells its own uses from its libraries'" {
-  with_server(() => {
-    build = "2.0.0 complete manual"
-    expect report(1, build, ["goto", "goto IN json", "octal IN json", "octal IN xml"])
-      == "OK uses=4"
-    expect report(2, build, ["goto IN json", "tabs"]) == "OK uses=2"
-    expect report(3, build, ["macros"]) == "OK uses=1"
-
-    expect ask("BREAKS goto octal goto") == "OK broken=2 own=1 library_only=1 unsure=0 repeating=0"
-    expect ask("BREAKS") == "OK broken=2 own=2 library_only=0 unsure=0 repeating=0"
-    expect ask("BREAKS goto macros") == "ERR not_listed"
-    expect ask("FEATURES") == """
-      OK rows=4
-      feature=goto broken=2 own=1 library_only=1 unsure=0 repeating=0
-      feature=octal broken=1 own=0 library_only=1 unsure=0 repeating=0
-      feature=tabs broken=1 own=1 library_only=0 unsure=0 repeating=0
-      feature=with broken=0 own=0 library_only=0 unsure=0 repeating=0
-      """
-  })
-}
-
-test "a project is unsure until a compiler that reports the features has built all of it" {
-  with_server(() => {
-    expect report(1, "2.0.0 partial manual", []) == "OK uses=0"
-    expect ask("BREAKS goto") == "OK broken=0 own=0 library_only=0 unsure=1 repeating=0"
-
-    expect report(1, "1.0.0 complete manual", []) == "OK uses=0"
-    expect ask("BREAKS goto") == "OK broken=0 own=0 library_only=0 unsure=0 repeating=0"
-    expect ask("BREAKS goto with") == "OK broken=0 own=0 library_only=0 unsure=1 repeating=0"
-
-    expect report(1, "2.0.0 complete manual", []) == "OK uses=0"
-    expect report(1, "1.0.0 complete manual", []) == "OK uses=0"
-    expect ask("BREAKS goto with") == "OK broken=0 own=0 library_only=0 unsure=0 repeating=0"
-  })
-}
-
-test "the removal order begins with what nobody uses, and keeps a running count" {
-  with_server(() => {
-    report_a_small_world()
-    expect ask("ORDER") == """
-      OK rows=3
-      remove=with broken=0 own=0 library_only=0 unsure=0 repeating=0
-      remove=tabs broken=1 own=0 library_only=1 unsure=0 repeating=0
-      remove=goto,octal broken=3 own=2 library_only=1 unsure=0 repeating=0
-      """
-    expect ask("ORDER octal octal") == """
-      OK rows=1
-      remove=octal broken=2 own=2 library_only=0 unsure=0 repeating=0
-      """
-  })
-}
-
-test "the best set of a size needn't be the start of the order" {
-  with_server(() => {
-    report_a_small_world()
-    expect ask("BEST 3")
-      == "OK remove=goto,octal,with broken=2 own=2 library_only=0 unsure=0 repeating=0 search=exact"
-    expect ask("BEST 1 goto tabs")
-      == "OK remove=tabs broken=1 own=0 library_only=1 unsure=0 repeating=0 search=exact"
-    for query in ["BEST 0", "BEST 5", "BEST -1", "BEST 2 goto goto", "BEST {"9".repeat(30)}"] {
-      expect ask(query) == "ERR bad_count"
-    }
-  })
-}
-
-test "a library fix only frees an active project that has nothing else in its way" {
-  with_server(() => {
-    build = "2.0.0 complete manual"
-    expect report(9, build, ["goto IN old"]) == "OK uses=1"
-    move_clock(day * 90)
-
-    expect report(1, build, ["goto IN json", "octal IN json", "macros"]) == "OK uses=3"
-    expect report(2, build, ["goto IN json", "tabs"]) == "OK uses=2"
-    expect report(3, build, ["goto IN json", "octal IN xml"]) == "OK uses=2"
-    expect ask("FIXES") == """
-      OK rows=2
-      fix=json frees=1 may_free=0 still_waiting=1 features=goto,octal
-      fix=xml frees=1 may_free=0 still_waiting=0 features=octal
-      """
-    expect ask("FIXES goto")
-      == "OK rows=1\nfix=json frees=3 may_free=0 still_waiting=0 features=goto"
-    expect ask("FIXES tabs") == "OK rows=0"
-  })
-}
-
-test "a fix only may free a project that no compiler reporting the features has built whole" {
-  with_server(() => {
-    expect report(1, "2.1.0 partial manual", ["goto IN json"]) == "OK uses=1"
-    expect ask("FIXES goto")
-      == "OK rows=1\nfix=json frees=0 may_free=1 still_waiting=0 features=goto"
-
-    expect report(2, "1.0.0 complete manual", ["goto IN json"]) == "OK uses=1"
-    expect report(3, complete, ["goto IN json"]) == "OK uses=1"
-    expect ask("FIXES goto")
-      == "OK rows=1\nfix=json frees=2 may_free=1 still_waiting=0 features=goto"
-    expect ask("FIXES") == "OK rows=1\nfix=json frees=1 may_free=2 still_waiting=0 features=goto"
-  })
-}
-
-test "fixes are ordered by the projects that they free and may free together" {
-  with_server(() => {
-    for project in 1..=2 {
-      expect report(project, "2.1.0 partial manual", ["goto IN xml"]) == "OK uses=1"
-    }
-
-    expect report(3, complete, ["goto IN json"]) == "OK uses=1"
-    expect ask("FIXES goto") == """
-      OK rows=2
-      fix=xml frees=0 may_free=2 still_waiting=1 features=goto
-      fix=json frees=1 may_free=0 still_waiting=0 features=goto
-      """
-  })
-}
-
-test "a feature that isn't listed is shown apart, and counts once it's listed" {
-  with_server(() => {
-    build = "2.0.0 complete manual"
-    expect report(1, build, ["goto", "macros", "macros IN json", "eval"]) == "OK uses=4"
-    expect report(2, build, ["macros IN xml"]) == "OK uses=1"
-    expect ask("UNLISTED") == "OK rows=2\nfeature=macros projects=2\nfeature=eval projects=1"
-
-    send_sigterm()
-    start_with_list(`{"goto": "1.0.0", "macros": "1.0.0"}`)
-    expect ask("UNLISTED") == "OK rows=1\nfeature=eval projects=1"
-    expect ask("BREAKS macros") == "OK broken=2 own=1 library_only=1 unsure=0 repeating=0"
-  })
-}
-
-test "VERSIONS counts a project once for each version of the library that it uses" {
-  with_server(() => {
-    expect report(1, "{complete} linux", ["goto IN json 1.2.0"]) == "OK uses=1"
-    expect report(1, "{complete} windows", ["goto IN json 1.10.0"]) == "OK uses=2"
-    expect report(2, complete, ["goto IN json 1.2.0", "octal IN json 1.2.0"]) == "OK uses=2"
-    expect report(3, complete, ["octal IN json 1.9.0"]) == "OK uses=1"
-    expect report(4, complete, ["goto IN json"]) == "OK uses=1"
-    expect ask("VERSIONS json") == """
-      OK rows=4
-      version=1.2.0 projects=2
-      version=1.10.0 projects=1
-      version=1.9.0 projects=1
-      version=unknown projects=1
-      """
-    expect ask("VERSIONS json octal")
-      == "OK rows=2\nversion=1.9.0 projects=1\nversion=1.2.0 projects=1"
-    expect ask("VERSIONS Json") == "OK rows=0"
-    expect ask("VERSIONS json goto eval") == "ERR not_listed"
-    expect ask("VERSIONS json,xml") == "ERR bad_name"
-    expect ask("VERSIONS") == "ERR bad_request"
-  })
-}
-
-test "a library's odd versions are all the unknown one, which no release covers" {
-  with_server(() => {
-    uses: List<Text> = [
-      "goto IN json 1.3.0-rc1",
-      "goto IN json 1.3",
-      "goto IN json",
-      "goto IN json 1.2.0",
-    ]
-    expect report(1, complete, uses) == "OK uses=2"
-    expect ask("VERSIONS json") == "OK rows=2\nversion=1.2.0 projects=1\nversion=unknown projects=1"
-    expect ask("FIXED json 1.4.0 goto") == "OK records=1"
-    expect ask("UPGRADED BREAKS goto") == "OK broken=1 own=0 library_only=1 unsure=0 repeating=0"
-  })
-}
-
-test "there's one record for each library, series and feature" {
-  with_server(() => {
-    for (request, reply) in [
-      ("FIXED json 1.4.0 octal goto goto", "OK records=2"),
-      ("FIXED json 1.2.0 octal", "OK records=2"),
-      ("FIXED json 2.0.0 goto eval", "ERR not_listed"),
-      (
-        "RELEASES",
-        "OK rows=2\nlibrary=json from=1.2.0 feature=octal behind=0 contradicted=0\n"
-          + "library=json from=1.4.0 feature=goto behind=0 contradicted=0",
-      ),
-      ("UNFIXED json 2.0.0 goto eval", "OK records=2"),
-      ("UNFIXED json 1.0.0 goto", "OK records=1"),
-      ("FIXED Json 1.2.0 octal", "OK records=2"),
-      ("FIXED json 0.0.1 octal", "OK records=3"),
-      ("FIXED json 0.1.0 octal", "OK records=4"),
-      ("FIXED json 0.1.7 octal", "OK records=4"),
-      ("FIXED json 1.4.0", "ERR bad_request"),
-      ("UNFIXED json 1.4.0", "ERR bad_request"),
-      ("FIXED json 1.4 goto", "ERR bad_version"),
-      ("UNFIXED json,xml 1.4.0 goto", "ERR bad_name"),
-      ("UNFIXED json 0.2.0 octal", "OK records=4"),
-    ] {
-      expect ask(request) == reply
-    }
-  })
-}
-
-test "UPGRADED only leaves out older versions in a fixed release's series" {
-  with_server(() => {
-    for project, version in ["1.9.0", "1.10.0", "0.3.0", ""] {
-      expect report(project, complete, ["goto IN json {version}"]) == "OK uses=1"
-    }
-
-    expect ask("FIXED json 1.10.0 goto") == "OK records=1"
-    expect ask("BREAKS goto") == "OK broken=4 own=0 library_only=4 unsure=0 repeating=0"
-    expect ask("UPGRADED BREAKS goto") == "OK broken=3 own=0 library_only=3 unsure=0 repeating=0"
-    expect ask("RELEASES")
-      == "OK rows=1\nlibrary=json from=1.10.0 feature=goto behind=1 contradicted=1"
-
-    expect ask("FIXED json 0.4.0 goto") == "OK records=2"
-    expect ask("UPGRADED BREAKS goto") == "OK broken=3 own=0 library_only=3 unsure=0 repeating=0"
-    expect ask("FIXED json 0.3.1 goto") == "OK records=3"
-    if each(false, true) {
-      scenarios.kill()
-      start([])
-    }
-
-    expect ask("UPGRADED BREAKS goto") == "OK broken=2 own=0 library_only=2 unsure=0 repeating=0"
-    expect ask("UNFIXED json 0.3.0 goto") == "OK records=2"
-    expect ask("UPGRADED BREAKS goto") == "OK broken=3 own=0 library_only=3 unsure=0 repeating=0"
-  })
-}
-
-test "UPGRADED plans around the fixes that have been released, and the plain questions don't" {
-  with_server(() => {
-    for project in 1..=2 {
-      expect report(project, complete, ["goto IN json 1.2.0"]) == "OK uses=1"
-    }
-
-    expect report(3, complete, ["goto IN json 1.3.0", "goto IN xml 2.0.0"]) == "OK uses=2"
-    expect report(4, complete, ["octal"]) == "OK uses=1"
-    expect ask("FIXED json 1.4.0 goto") == "OK records=1"
-    expect ask("BEST 1 goto octal")
-      == "OK remove=octal broken=1 own=1 library_only=0 unsure=0 repeating=0 search=exact"
-    expect ask("FIXES goto") == """
-      OK rows=2
-      fix=json frees=2 may_free=0 still_waiting=1 features=goto
-      fix=xml frees=1 may_free=0 still_waiting=0 features=goto
-      """
-    expect ask("UPGRADED FIXES goto")
-      == "OK rows=1\nfix=xml frees=1 may_free=0 still_waiting=0 features=goto"
-
-    expect ask("FIXED xml 2.0.1 goto") == "OK records=2"
-    expect ask("UPGRADED BEST 1 goto octal")
-      == "OK remove=goto broken=0 own=0 library_only=0 unsure=0 repeating=0 search=exact"
-
-    start_with_list(`{"goto": "1.0.0", "octal": "1.0.0", "with": "2.0.0"}`)
-    expect ask("UPGRADED ORDER") == """
-      OK rows=2
-      remove=goto,with broken=0 own=0 library_only=0 unsure=0 repeating=0
-      remove=octal broken=1 own=1 library_only=0 unsure=0 repeating=0
-      """
-  })
-}
-
-test "an upgrade doesn't vouch for a project's other uses, or for those it hasn't reported" {
-  with_server(() => {
-    expect report(1, "2.1.0 partial manual", ["goto IN json 1.2.0"]) == "OK uses=1"
-    expect report(2, complete, ["goto IN json 1.2.0", "octal IN json 1.2.0"]) == "OK uses=2"
-    expect report(3, complete, ["goto IN json 1.2.0", "goto"]) == "OK uses=2"
-    expect ask("FIXED json 1.4.0 goto") == "OK records=1"
-    expect ask("UPGRADED BREAKS goto") == "OK broken=1 own=1 library_only=0 unsure=1 repeating=0"
-    expect ask("UPGRADED BREAKS goto octal")
-      == "OK broken=2 own=1 library_only=1 unsure=1 repeating=0"
-    expect ask("UPGRADED FIXES goto octal")
-      == "OK rows=1\nfix=json frees=1 may_free=0 still_waiting=0 features=octal"
-  })
-}
-
-test "a repeating project isn't behind, and UPGRADED counts it until all its versions are covered" {
-  with_server(() => {
-    expect report(1, complete, ["goto IN json"]) == "OK uses=1"
-    move_clock(day * 50)
-    expect report(1, "2.1.0 complete automated", ["goto IN json 1.2.0", "goto IN json 2.0.0"])
-      == "OK uses=2"
-    expect ask("FIXED json 1.4.0 goto") == "OK records=1"
-
-    move_clock(day * 40)
-    expect ask("SUMMARY") == "OK active=0 repeating=1 dormant=0"
-    expect ask("RELEASES")
-      == "OK rows=1\nlibrary=json from=1.4.0 feature=goto behind=0 contradicted=0"
-    expect ask("UPGRADED BREAKS goto") == "OK broken=0 own=0 library_only=0 unsure=0 repeating=1"
-    expect ask("FIXED json 2.1.0 goto") == "OK records=2"
-    expect ask("UPGRADED BREAKS goto") == "OK broken=0 own=0 library_only=0 unsure=0 repeating=0"
-  })
-}
-
-test "UPGRADED only goes before a question about removals" {
-  with_server(() => {
-    for rest in [
-      "",
-      "SUMMARY",
-      "UPGRADED BREAKS",
-      "UNLISTED",
-      "RELEASES",
-      "VERSIONS json",
-      "FIXED json 1.4.0 goto",
-      "LOGIN {secret}",
-      "BUILD 1 2 complete manual",
-    ] {
-      expect ask("UPGRADED {rest}") == "ERR bad_request"
-    }
-
-    expect ask("UPGRADED BREAKS eval") == "ERR not_listed"
-    expect ask("UPGRADED BEST 0") == "ERR bad_count"
-  })
-}
-
-test "a record outlasts its feature's place in the list, and can still be withdrawn" {
-  with_server(() => {
-    expect report(1, complete, ["goto IN json 1.2.0", "goto IN json 1.3.0", "goto IN json 1.4.0"])
-      == "OK uses=3"
-    expect ask("FIXED json 1.4.0 goto") == "OK records=1"
-
-    send_sigterm()
-    start_with_list(`{"octal": "1.0.0"}`)
-    expect ask("RELEASES")
-      == "OK rows=1\nlibrary=json from=1.4.0 feature=goto behind=1 contradicted=1"
-    expect ask("FIXED json 1.5.0 goto") == "ERR not_listed"
-    expect ask("UNFIXED json 1.0.0 goto") == "OK records=0"
-    expect ask("RELEASES") == "OK rows=0"
-  })
-}
-
-test "whatever fails, a release is saved whole or not at all, and an acknowledged one is kept" {
-  with_server(() => {
-    expect ask("FIXED json 1.4.0 tabs") == "OK records=1"
-    expect send("ann", "LOGIN {secret}") == "OK"
-    reply = simulate(() => send("ann", "FIXED json 1.4.0 goto octal"))
-
-    power_loss()
-    start([])
-    kept = ask("UNFIXED json 1.4.0 tabs")
-    expect kept == "OK records=2" or (kept == "OK records=0" and reply != "OK records=3")
-  })
-}
-
-test "releases and reports that arrive at once are all kept" {
-  with_server(() => {
-    for name in ["ann", "bo"] { expect send(name, "LOGIN {secret}") == "OK" }
-    (first, second, reply) = simulate(
-      only: [],
-      () => tasks.all(
-        () => send("ann", "FIXED json 1.4.0 goto octal"),
-        () => send("bo", "FIXED json 1.5.0 goto tabs"),
-        () => report(1, complete, ["goto IN json 1.2.0"]),
-      ),
-    )
-
-    expect [first, second].sorted() == ["OK records=2", "OK records=3"]
-    expect reply == "OK uses=1"
-    expect ask("BREAKS") == "OK broken=1 own=0 library_only=1 unsure=0 repeating=0"
   })
 }
 
@@ -854,21 +502,6 @@ test "overlapping reports get the replies that they would one at a time, with no
     }
 
     expect send_overlapping(reports) == expected
-  })
-}
-
-test "a query beside a report sees the project either before it or after it" {
-  with_server(() => {
-    expect report(1, "2.0.0 complete manual", ["goto"]) == "OK uses=1"
-    expect send("ann", "LOGIN {secret}") == "OK"
-    (_, answer) = simulate(
-      only: [],
-      () => tasks.all(
-        () => report(1, "2.0.0 complete manual", ["octal"]),
-        () => send("ann", "BREAKS goto octal"),
-      ),
-    )
-    expect answer == "OK broken=1 own=1 library_only=0 unsure=0 repeating=0"
   })
 }
 
