@@ -165,3 +165,17 @@ test "an odd version or a skipped line is no sign of life, but a fixed release i
     expect ask("BREAKS goto") == "OK broken=0 own=0 library_only=0 unsure=0 repeating=1"
   })
 }
+
+// ## The server's clock
+
+test "a build made while the clock is far ahead keeps its project active after it's put right" {
+  with_server(() => {
+    move_clock(day * 3_650)
+    expect report(1, complete, ["goto"]) == "OK uses=1"
+    move_clock(day * -3_650)
+    expect report(1, complete, ["goto"]) == "OK uses=1"
+
+    move_clock(day * 1_000)
+    expect ask("SUMMARY") == "OK active=1 repeating=0 dormant=0"
+  })
+}

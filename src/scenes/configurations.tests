@@ -69,6 +69,21 @@ test "a complete build in any configuration is enough for a project not to be un
   })
 }
 
+test "the empty build that retires a configuration counts as a complete one" {
+  with_server(() => {
+    expect report(1, "1.0.0 complete manual linux", ["goto IN json"]) == "OK uses=1"
+    expect report(1, "2.1.0 partial manual old", ["goto IN json"]) == "OK uses=1"
+    expect ask("BREAKS with") == "OK broken=0 own=0 library_only=0 unsure=1 repeating=0"
+    expect ask("FIXES goto with")
+      == "OK rows=1\nfix=json frees=0 may_free=1 still_waiting=0 features=goto"
+
+    expect report(1, "{complete} old", []) == "OK uses=1"
+    expect ask("BREAKS with") == "OK broken=0 own=0 library_only=0 unsure=0 repeating=0"
+    expect ask("FIXES goto with")
+      == "OK rows=1\nfix=json frees=1 may_free=0 still_waiting=0 features=goto"
+  })
+}
+
 test "a project waits for the libraries of all its configurations" {
   with_server(() => {
     expect report(1, "{complete} linux", ["goto IN json"]) == "OK uses=1"

@@ -20,7 +20,7 @@ test "a project counts once, however often it builds" {
   })
 }
 
-test "a token is the same in capitals" {
+test "a project's token is the same in capitals" {
   with_server(() => {
     expect send("a", "BUILD {"ab".repeat(16)} 2.0.0 partial manual\nUSE goto\nEND") == "OK uses=1"
     expect send("a", "BUILD {"AB".repeat(16)} 2.0.0 partial manual\r\nUSE octal\r\nEND\r")

@@ -68,6 +68,12 @@ test "a stranger can't tell whether any other project has reported" {
 
 // ## Tokens
 
+test "a maintainer's token isn't the same in capitals" {
+  with_server(() => {
+    expect send("ann", "LOGIN {secret.upper_ascii()}") == "ERR denied"
+  })
+}
+
 test "a project's token is never written to disk" {
   with_server(() => {
     token_bytes = "sixteen letters!"

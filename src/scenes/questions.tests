@@ -2,7 +2,9 @@
 import tasks
 import server/scenarios { day, move_clock, send_sigterm }
 import ../main { secret, with_server }
-import ./helpers { ask, complete, report, report_a_small_world, send, start_with_list }
+import ./helpers {
+  ask, complete, report, report_a_small_world, send, start_with_features, start_with_list,
+}
 
 with scenarios
 
@@ -41,6 +43,15 @@ test "a project is unsure until a compiler that reports the features has built a
     expect report(1, "2.0.0 complete manual", []) == "OK uses=0"
     expect report(1, "1.0.0 complete manual", []) == "OK uses=0"
     expect ask("BREAKS goto with") == "OK broken=0 own=0 library_only=0 unsure=0 repeating=0"
+  })
+}
+
+test "a complete build never gets too old to keep a project from being unsure" {
+  with_server(() => {
+    expect report(1, complete, []) == "OK uses=0"
+    move_clock(day * 1_100)
+    expect report(1, "2.1.0 partial manual", []) == "OK uses=0"
+    expect ask("BREAKS goto") == "OK broken=0 own=0 library_only=0 unsure=0 repeating=0"
   })
 }
 
@@ -154,6 +165,17 @@ test "a feature that isn't listed is shown apart, and counts once it's listed" {
     start_with_list(`{"goto": "1.0.0", "macros": "1.0.0"}`)
     expect ask("UNLISTED") == "OK rows=1\nfeature=eval projects=1"
     expect ask("BREAKS macros") == "OK broken=2 own=1 library_only=1 unsure=0 repeating=0"
+  })
+}
+
+test "with an empty list, only UNLISTED shows a use" {
+  with_server(() => {
+    start_with_features([])
+    expect report(1, complete, ["goto"]) == "OK uses=1"
+    for query in ["FEATURES", "ORDER", "FIXES"] { expect ask(query) == "OK rows=0" }
+    expect ask("BREAKS") == "OK broken=0 own=0 library_only=0 unsure=0 repeating=0"
+    expect ask("BEST 1") == "ERR bad_count"
+    expect ask("UNLISTED") == "OK rows=1\nfeature=goto projects=1"
   })
 }
 

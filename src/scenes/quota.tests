@@ -233,6 +233,20 @@ test "overlapping reports get the replies that they would one at a time, with no
   })
 }
 
+test "the quota is checked before the limit of uses, and a report over that limit spends none" {
+  with_server(() => {
+    start_with_smallest_quota()
+    partial = "2.1.0 partial manual"
+    expect report(1, partial, goto_in_libraries(1_100).map(use => "{use} 1.0.0")) == "OK uses=1100"
+    upgraded = goto_in_libraries(901).map(use => "{use} 2.0.0")
+    expect report(1, partial, upgraded) == "ERR over_quota"
+
+    start_with_smallest_quota()
+    for _ in 0..3 { expect report(1, partial, upgraded) == "ERR too_many_uses" }
+    expect report(2, complete, goto_in_libraries(2_000)) == "OK uses=2000"
+  })
+}
+
 test "a report that a full disk refuses spends no quota" {
   with_server(() => {
     set_disk_fault(:full)

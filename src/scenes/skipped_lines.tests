@@ -42,6 +42,24 @@ test "a library whose name has spaces, or that isn't UTF-8, doesn't lose the rep
   })
 }
 
+test "exactly two words after IN are a name and a version, and aren't skipped" {
+  with_server(() => {
+    expect report(1, complete, ["goto IN Google Test"]) == "OK uses=1"
+    expect report(2, complete, ["goto IN Google Maps"]) == "OK uses=1"
+    expect ask("FIXES goto")
+      == "OK rows=1\nfix=Google frees=2 may_free=0 still_waiting=0 features=goto"
+    expect ask("VERSIONS Google") == "OK rows=1\nversion=unknown projects=2"
+  })
+}
+
+test "a line of 256 bytes can be skipped, but a longer one gets its report refused" {
+  with_server(() => {
+    expect report(1, complete, ["goto IN {"l".repeat(244)}"]) == "OK uses=0 skipped=1"
+    expect report(2, complete, ["goto IN {"l".repeat(245)}"]) == "ERR too_long"
+    expect ask("SUMMARY") == "OK active=1 repeating=0 dormant=0"
+  })
+}
+
 test "every skipped line is counted in the reply, and none toward the limit of uses" {
   with_server(() => {
     build = "2.1.0 partial manual"
@@ -165,6 +183,18 @@ test "a remembered skipped feature outlasts a build that reports it after 16 oth
     expect ask("BREAKS macros") == "OK broken=1 own=0 library_only=1 unsure=0 repeating=0"
     expect ask("FIXES goto macros")
       == "OK rows=1\nfix=json frees=0 may_free=1 still_waiting=0 features=goto"
+  })
+}
+
+test "a long complete build drops a skipped feature that it doesn't report, which makes room" {
+  with_server(() => {
+    expect report(1, complete, ["macros IN a~b"]) == "OK uses=0 skipped=1"
+    lines = List.filled_by(17, i => "f{i + 1} IN a~b")
+    expect report(1, complete, lines) == "OK uses=0 skipped=17"
+
+    start_with_features(["goto", "octal", "macros", "f16"])
+    expect ask("BREAKS macros") == "OK broken=0 own=0 library_only=0 unsure=0 repeating=0"
+    expect ask("BREAKS f16") == "OK broken=1 own=0 library_only=1 unsure=0 repeating=0"
   })
 }
 
