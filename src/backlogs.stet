@@ -1,9 +1,10 @@
 // Groups the active projects by the libraries that they wait for, before a set of removals.
 import ./catalog { FeatureId, Removals }
 import ./names { Library }
-import ./projects { Day, Project, Use }
+import ./projects { Day, Project }
 import ./scope { Scope }
 import ./state { ProjectId, Projects }
+import ./uses { Use }
 
 // Libraries that all have to be fixed before a project builds again, in the order of their names.
 pub type Group = List<Library>

@@ -2,14 +2,13 @@
 import sha256
 import server/store
 import ./catalog { Catalog, Removals }
-import ./names { ConfigurationName, Feature, Library, Version }
+import ./configurations { Configuration }
+import ./names { Feature, Version }
 import ./skipped_features { SkippedFeatures }
+import ./uses { are_alike, only_versions_differ, Use }
 
 // The most uses that a report may list, or a project may have.
 pub const max_uses = 2_000
-
-// The most named configurations that a project may have uses in.
-pub const max_configurations = 16
 
 // How long a project stays active after its last sign of life.
 const active_days = 90
@@ -24,54 +23,11 @@ pub fn day_of(moment: Moment) -> Day { Day(moment.seconds().floor_div(24 * 60 * 
 
 expect day_of(Moment.from_seconds(86_399)) == 0 and day_of(Moment.from_seconds(86_400)) == 1
 
-pub type Source = own | library(Library)
-
-// `version` is the library's, or none if that's unknown or the use is the project's own.
-pub data Use { feature: Feature, source: Source, version: Version? = none }
-
-// Signs of life go by these, since a nightly job can pick up other versions with nobody's help.
-fn without_versions(uses: Set<Use>) -> Set<(Feature, Source)> {
-  claim every use in uses { result.has((use.feature, use.source)) }
-  claim every pair in result { has_like(uses, pair.0, pair.1) }
-
-  var pairs = Set<(Feature, Source)>()
-  for use in uses { pairs.add((use.feature, use.source)) }
-  pairs
-}
-
-// Whether these have the same features in the same places, at whatever versions.
-pub spec fn are_alike(a: Set<Use>, b: Set<Use>) -> Bool {
-  (every use in a { has_like(b, use.feature, use.source) })
-    and (every use in b { has_like(a, use.feature, use.source) })
-}
-
-spec fn has_like(uses: Set<Use>, feature: Feature, source: Source) -> Bool {
-  any use in uses { use.feature == feature and use.source == source }
-}
-
-fn only_versions_differ(a: Set<Use>, b: Set<Use>) -> Bool {
-  claim result == are_alike(a, b)
-
-  a == b or without_versions(a) == without_versions(b)
-}
-
 // A complete build compiled the whole project and all of its libraries.
 pub type Extent = complete | partial
 
 // A manual build follows from something that a person did. An automated one would run anyway.
 pub type Trigger = manual | automated
-
-// One of the ways in which a project is built, such as for Windows.
-pub type Configuration = unnamed | named([u8; 16])
-
-// A configuration is saved beside each of its uses, and its name is never shown. So a short hash
-// stands for the name, which keeps rows small.
-pub fn configuration_named(name: ConfigurationName) -> Configuration {
-  hash = sha256.sha256(name)
-  var short = [u8(0); 16]
-  for at in 0..short.size { short[at] = hash[at] }
-  :named(short)
-}
 
 pub data Build {
   compiler: Version,

@@ -24,10 +24,6 @@ test "a build's digest depends on its uses, and not on their order or any versio
     == "23a6feaf01847ebe267526f03428b22df8699ecc13f2a913cdf4ec9886e182ee"
 }
 
-// These hashes are saved too. The value is from Python's hashlib.
-expect configuration_named("linux") is :named(hash)
-  and codec.hex(hash) == "caf90169eefa5f807d577486b9f795ab"
-
 test "a project's latest 512 jobs are remembered, and a new one is always a sign of life" {
   listed = catalog.parse(Map())
   var project = first_seen(nightly([goto_in("lib0")]), 0)

@@ -1,10 +1,12 @@
 // Parses the lines that clients send. README.md describes them.
 import codec
+import ./configurations { Configuration }
 import ./names { ConfigurationName, Feature, Library, Version }
-import ./projects { Build, Configuration, Extent, Trigger, Use }
+import ./projects { Build, Extent, Trigger }
 import ./refusal { Refusal }
 import ./releases { Change, Release }
 import ./state { ProjectId }
+import ./uses { Use }
 
 const token_bytes = 16
 
@@ -122,7 +124,7 @@ fn parse_token(word: Str) -> ProjectId {
 
 fn parse_configuration(word: Str?) -> Configuration {
   name = word else return :unnamed
-  projects.configuration_named(ConfigurationName.of(name) else fail Refusal.bad_name)
+  configurations.configuration_named(ConfigurationName.of(name) else fail Refusal.bad_name)
 }
 
 fn parse_release(library: Str, version: Str, features: [Str]) -> Release {

@@ -1,6 +1,8 @@
 // Compares the replies with a model that keeps every report, and works each answer out from them.
-import ./projects { Build, Configuration, Extent, Trigger, Use }
+import ./configurations { Configuration }
+import ./projects { Build, Extent, Trigger }
 import ./releases { Change, Release }
+import ./uses { Use }
 
 type Who = ann | bo | cy
 type Old = goto | octal | tabs
@@ -274,7 +276,7 @@ fn build_of(sample: Sample) -> Build {
   configuration: Configuration = if sample.target is :unnamed {
     :unnamed
   } else {
-    projects.configuration_named(sample.target.name)
+    configurations.configuration_named(sample.target.name)
   }
 
   Build {

@@ -2,8 +2,8 @@
 import server/store
 import ./catalog { Catalog }
 import ./names { Feature, Library, Version }
-import ./projects { Use }
 import ./refusal { Refusal }
+import ./uses { Use }
 
 const max_records = 10_000
 

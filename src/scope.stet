@@ -1,7 +1,7 @@
 // Which of the saved uses a forecast counts.
 import ./catalog { Catalog, FeatureId }
-import ./projects { Use }
 import ./releases { Releases }
+import ./uses { Use }
 
 // `upgrades` has the releases that projects are taken to have upgraded to, if any.
 pub data Scope { catalog: Catalog, upgrades: Releases? = none }

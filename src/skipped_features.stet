@@ -2,8 +2,8 @@
 // skipped, but a removal would break the project all the same.
 import server/store
 import ./catalog { Catalog }
+import ./configurations { Configuration, max_configurations }
 import ./names { Feature }
-import ./projects { Configuration }
 
 // No report is refused for its number of skipped lines, so what's kept of them has to stay small.
 // The catalog bounds the listed features, and an unlisted one is only added among the first few.
@@ -51,7 +51,7 @@ pub fn SkippedFeatures.add(edit self, feature: Feature, configuration: Configura
   edit held = @holders.get_or_insert(feature, [])
 
   // There's room for the named configurations that a project may have, and the unnamed one.
-  if held.size <= projects.max_configurations { held.push_unique(configuration) }
+  if held.size <= max_configurations { held.push_unique(configuration) }
 }
 
 // As with a use, a build speaks for its own configuration and the unnamed one.

@@ -3,11 +3,13 @@ import sha256
 import server/saved_state
 import server/store
 import ./catalog { Catalog }
+import ./configurations { Configuration, max_configurations }
 import ./names { Feature }
-import ./projects { Build, Configuration, Day, Project }
+import ./projects { Build, Day, Project }
 import ./quotas { max_cost, Quotas }
 import ./refusal { Refusal }
 import ./releases { Releases }
+import ./uses { are_alike }
 
 // The hash of a project's token. The token itself isn't kept, so a copy of the data doesn't let
 // anyone report as that project.
@@ -137,7 +139,7 @@ pub fn State.record(edit self, id: ProjectId, build: Build, today: Day, catalog:
   claim if succeeds and @projects.row(id) is some(saved) {
     if build.trigger is :automated
         and (old @projects).row(id) is some(earlier)
-        and (projects.are_alike(saved.uses, earlier.uses) or earlier.has_had(build.digest())) {
+        and (are_alike(saved.uses, earlier.uses) or earlier.has_had(build.digest())) {
       saved.last_active == earlier.last_active
     } else {
       saved.standing(today) is :active
@@ -152,7 +154,7 @@ pub fn State.record(edit self, id: ProjectId, build: Build, today: Day, catalog:
   }
 
   if project.uses.size > projects.max_uses { fail Refusal.too_many_uses }
-  if project.named_configurations().size > projects.max_configurations {
+  if project.named_configurations().size > max_configurations {
     fail Refusal.too_many_configurations
   }
 

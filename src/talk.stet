@@ -9,7 +9,7 @@ import server/rules
 import server/saved_state
 import ./catalog { Catalog }
 import ./names { Feature }
-import ./projects { Build, Day, Use }
+import ./projects { Build, Day }
 import ./protocol { Query }
 import ./queries
 import ./quotas { Quota }
@@ -17,6 +17,7 @@ import ./refusal { Refusal }
 import ./releases { Change }
 import ./skipped_features
 import ./state { database, ProjectId, State }
+import ./uses { Use }
 
 const max_report_line_size = 256
 const max_request_size = 32 << 10  // A query may name every feature in the catalog.
