@@ -1,8 +1,9 @@
 // What's known about one project, and how a build changes that.
-import sha256
 import server/store
+import ./builds { Build, Digest }
 import ./catalog { Catalog, Removals }
 import ./configurations { Configuration }
+import ./headers { Header }
 import ./names { Feature, Version }
 import ./skipped_features { SkippedFeatures }
 import ./uses { are_alike, only_versions_differ, Use }
@@ -22,47 +23,6 @@ pub type Day = i32
 pub fn day_of(moment: Moment) -> Day { Day(moment.seconds().floor_div(24 * 60 * 60)) }
 
 expect day_of(Moment.from_seconds(86_399)) == 0 and day_of(Moment.from_seconds(86_400)) == 1
-
-// A complete build compiled the whole project and all of its libraries.
-pub type Extent = complete | partial
-
-// A manual build follows from something that a person did. An automated one would run anyway.
-pub type Trigger = manual | automated
-
-pub data Build {
-  compiler: Version,
-  extent: Extent,
-  trigger: Trigger,
-  configuration: Configuration = :unnamed,
-  uses: Set<Use>,
-  skipped: Set<Feature> = Set(),  // The features of the lines that were skipped.
-
-  // None if `skipped` has them all. Otherwise it's only sure to have the listed ones, and these.
-  watched: Set<Feature>? = none,
-}
-
-// Returns false if none of its skipped lines had this feature.
-pub fn Build.may_have_skipped(self, feature: Feature, catalog: Catalog) -> Bool {
-  @skipped.has(feature)
-    or (catalog.first_compiler(feature) is none and @watched is some(all) and not all.has(feature))
-}
-
-fn Build.complete_compiler(self) -> Version? {
-  if @extent is :complete { @compiler } else { none }
-}
-
-// Stands for the uses that a build reported, in whatever order. It leaves out the compiler and the
-// libraries' versions, since a job that's moved to newer ones is still the same job.
-pub type Digest = [u8; 32]
-
-pub fn Build.digest(self) -> Digest {
-  lines = @uses.map(use => match use.source {
-    :own => "{use.feature}\n"
-    :library(library) => "{use.feature} {library}\n"
-  })
-
-  sha256.sha256(Set.of(lines).into_list().sorted().join(""))
-}
 
 pub type Project {
   pub readonly uses: Set<Use>,  // Those of all its configurations together.
@@ -143,33 +103,33 @@ pub fn first_seen(build: Build, today: Day) -> Project {
   claim result.uses == build.uses and result.standing(today) is :active
   claim result.last_active == today and result.last_built == today
   claim every digest: Digest {
-    result.has_had(digest) == (build.trigger is :automated and digest == build.digest())
+    result.has_had(digest) == (build.header.trigger is :automated and digest == build.digest())
   }
 
   claim not result.needs_to_remember(build)
 
-  claim every use in build.uses { result.holders_of(use) == [build.configuration] }
+  claim every use in build.uses { result.holders_of(use) == [build.header.configuration] }
   claim every feature: Feature { result.skipped.has(feature) == build.skipped.has(feature) }
   claim every removals: Removals {
     if not removals.are_reported_by(none) {  // This leaves out only the empty set.
       result.was_seen_whole(removals)
-        == (build.extent is :complete and removals.are_reported_by(build.compiler))
+        == (build.header.extent is :complete and removals.are_reported_by(build.header.compiler))
     }
   }
 
-  jobs: List<Digest> = if build.trigger is :automated { [build.digest()] } else { [] }
+  jobs: List<Digest> = if build.header.trigger is :automated { [build.digest()] } else { [] }
   var project = Project {
     uses: build.uses,
-    newest_compiler: build.compiler,
-    newest_complete: build.complete_compiler(),
+    newest_compiler: build.header.compiler,
+    newest_complete: build.header.complete_compiler(),
     last_built: today,
     last_active: today,
     counted_jobs: jobs,
     recent_jobs: jobs,
   }
 
-  for use in build.uses { project.set_holders(use, [build.configuration]) }
-  for feature in build.skipped { project.skipped.add(feature, build.configuration) }
+  for use in build.uses { project.set_holders(use, [build.header.configuration]) }
+  for feature in build.skipped { project.skipped.add(feature, build.header.configuration) }
   project
 }
 
@@ -183,35 +143,35 @@ pub fn Project.after(self, build: Build, today: Day, catalog: Catalog) -> Projec
     result.uses.has(use)
       == (build.uses.has(use)
         or (@uses.has(use) and not @would_report(build, use.feature, catalog))
-        or @has_under_another_name(use, build.configuration))
+        or @has_under_another_name(use, build.header.configuration))
   } by {
     uses_of_merge(result, self, build, catalog, use)
   }
 
   // Nothing is dropped by a partial build, or by a compiler that's too old to report it.
   claim every use in @uses {
-    if build.extent is :partial { result.uses.has(use) }
+    if build.header.extent is :partial { result.uses.has(use) }
   }
 
   claim every use in @uses {
-    if catalog.first_compiler(use.feature) is some(first) and build.compiler < first {
+    if catalog.first_compiler(use.feature) is some(first) and build.header.compiler < first {
       result.uses.has(use)
     }
   }
 
   // An up-to-date complete build leaves nothing stale in its configuration, or in the unnamed one.
   claim every use in result.uses {
-    if build.extent is :complete
+    if build.header.extent is :complete
         and catalog.first_compiler(use.feature) is some(first)
-        and build.compiler >= first
-        and (result.holders_of(use).has(build.configuration)
+        and build.header.compiler >= first
+        and (result.holders_of(use).has(build.header.configuration)
           or result.holders_of(use).has(:unnamed)) {
       build.uses.has(use)
     }
   }
 
   // A build that adds no use to its configuration can only change the saved uses by dropping one.
-  claim if every use in build.uses { @holders_of(use).has(build.configuration) } {
+  claim if every use in build.uses { @holders_of(use).has(build.header.configuration) } {
     (result.uses == @uses and result.holders == @holders) or not result.has_all_uses_of(self)
   }
 
@@ -219,11 +179,11 @@ pub fn Project.after(self, build: Build, today: Day, catalog: Catalog) -> Projec
   claim every removals: Removals {
     result.was_seen_whole(removals)
       == (@was_seen_whole(removals)
-        or (build.extent is :complete and removals.are_reported_by(build.compiler)))
+        or (build.header.extent is :complete and removals.are_reported_by(build.header.compiler)))
   }
 
   // Automated repetition never makes a project active, and any other build does.
-  claim if build.trigger is :automated
+  claim if build.header.trigger is :automated
       and (are_alike(result.uses, @uses) or @has_had(build.digest())) {
     result.last_active == @last_active and result.counted_jobs == @counted_jobs
   } else {
@@ -233,7 +193,7 @@ pub fn Project.after(self, build: Build, today: Day, catalog: Catalog) -> Projec
   // Only an automated build that it has really had can make a later one repetition.
   claim every digest: Digest {
     if result.has_had(digest) {
-      @has_had(digest) or (build.trigger is :automated and digest == build.digest())
+      @has_had(digest) or (build.header.trigger is :automated and digest == build.digest())
     }
   }
 
@@ -248,14 +208,14 @@ pub fn Project.after(self, build: Build, today: Day, catalog: Catalog) -> Projec
 
   var merged = Project {
     ..copy self,
-    newest_compiler: max(@newest_compiler, build.compiler),
-    newest_complete: newer(@newest_complete, build.complete_compiler()),
+    newest_compiler: max(@newest_compiler, build.header.compiler),
+    newest_complete: newer(@newest_complete, build.header.complete_compiler()),
     last_built: max(@last_built, today),
     skipped: @skipped_after(build, catalog),
   }
 
   merged.merge_uses(build, catalog)
-  if build.trigger is :automated {
+  if build.header.trigger is :automated {
     job = build.digest()
     if not @has_had_lately(job) {
       merged.recent_jobs.truncate(2 * max_jobs - 1)
@@ -282,7 +242,7 @@ fn Project.has_had_lately(self, job: Digest) -> Bool { @recent_jobs.first_items(
 
 // Returns whether a build would be added to `recent_jobs`.
 pub fn Project.needs_to_remember(self, build: Build) -> Bool {
-  build.trigger is :automated and not @has_had_lately(build.digest())
+  build.header.trigger is :automated and not @has_had_lately(build.digest())
 }
 
 // Whether each configuration has the uses that its own build reported, and those that the build
@@ -301,11 +261,11 @@ spec fn Project.is_merged_at(
   every holder: Configuration {
     @holders_of(use).has(holder)
       == if build.uses.has(use) {
-        holder == build.configuration or before.holders_of(use).has(holder)
+        holder == build.header.configuration or before.holders_of(use).has(holder)
       } else {
         before.holders_of(use).has(holder)
           and not (before.would_report(build, use.feature, catalog)
-            and (holder == build.configuration or holder is :unnamed))
+            and (holder == build.header.configuration or holder is :unnamed))
       }
   }
 }
@@ -316,14 +276,14 @@ proof fn uses_of_merge(merged: Project, before: Project, build: Build, catalog: 
   claim merged.uses.has(use)
     == (build.uses.has(use)
       or (before.uses.has(use) and not before.would_report(build, use.feature, catalog))
-      or before.has_under_another_name(use, build.configuration))
+      or before.has_under_another_name(use, build.header.configuration))
 
   if merged.holders_of(use).first() is some(holder) { prove merged.holders_of(use).has(holder) }
 }
 
 fn Project.merge_uses(edit self, build: Build, catalog: Catalog) {
   claim @is_merge_of(old self, build, catalog)
-  claim if every use in build.uses { (old self).holders_of(use).has(build.configuration) } {
+  claim if every use in build.uses { (old self).holders_of(use).has(build.header.configuration) } {
     identical(self, old self) or not @has_all_uses_of(old self)
   }
 
@@ -338,17 +298,19 @@ fn Project.merge_uses(edit self, build: Build, catalog: Catalog) {
     }
 
     invariant if every other in build.uses {
-      (old self).holders_of(other).has(build.configuration)
+      (old self).holders_of(other).has(build.header.configuration)
     } {
       identical(self, old self) or not @has_all_uses_of(old self)
     }
 
     held = @holders_of(use)
     if build.uses.has(use) {
-      if not held.has(build.configuration) { @set_holders(use, held + [build.configuration]) }
-    } else if held.has(build.configuration) or held.has(:unnamed) {
+      if not held.has(build.header.configuration) {
+        @set_holders(use, held + [build.header.configuration])
+      }
+    } else if held.has(build.header.configuration) or held.has(:unnamed) {
       // Unless the unnamed one loses it too, a project that starts to give names keeps stale uses.
-      @set_holders(use, held.filter(it => it != build.configuration and it is not :unnamed))
+      @set_holders(use, held.filter(it => it != build.header.configuration and it is not :unnamed))
     }
   }
 }
@@ -370,7 +332,7 @@ fn Project.skipped_after(self, build: Build, catalog: Catalog) -> SkippedFeature
         result.has_in(feature, holder)
           == (build.may_have_skipped(feature, catalog)
             or not @would_report(build, feature, catalog)
-            or (holder is :named(_) and holder != build.configuration))
+            or (holder is :named(_) and holder != build.header.configuration))
       }
     }
   }
@@ -379,7 +341,7 @@ fn Project.skipped_after(self, build: Build, catalog: Catalog) -> SkippedFeature
   claim every feature: Feature {
     every holder: Configuration {
       if result.has_in(feature, holder) and not @skipped.has_in(feature, holder) {
-        build.skipped.has(feature) and holder == build.configuration
+        build.skipped.has(feature) and holder == build.header.configuration
       }
     }
   }
@@ -396,11 +358,11 @@ fn Project.skipped_after(self, build: Build, catalog: Catalog) -> SkippedFeature
         skipped.has_in(other, holder)
           == (@skipped.has_in(other, holder)
             and not (dropped[..at].has(other)
-              and (holder == build.configuration or holder is :unnamed)))
+              and (holder == build.header.configuration or holder is :unnamed)))
       }
     }
 
-    skipped.drop(feature, build.configuration)
+    skipped.drop(feature, build.header.configuration)
   }
 
   spec kept = skipped
@@ -408,13 +370,14 @@ fn Project.skipped_after(self, build: Build, catalog: Catalog) -> SkippedFeature
     invariant every other: Feature {
       every holder: Configuration {
         if skipped.has_in(other, holder) {
-          kept.has_in(other, holder) or (build.skipped.has(other) and holder == build.configuration)
+          kept.has_in(other, holder)
+            or (build.skipped.has(other) and holder == build.header.configuration)
         }
       }
     }
 
     if skipped.has(feature) or skipped_features.has_room(feature, skipped.size(), catalog) {
-      skipped.add(feature, build.configuration)
+      skipped.add(feature, build.header.configuration)
     }
   }
 
@@ -427,7 +390,8 @@ pub fn Project.skipped_added_by(self, build: Build, catalog: Catalog) -> Size {
 
   after = @skipped_after(build, catalog)
   build.skipped.count(feature => {
-    after.has_in(feature, build.configuration) and not @skipped.has_in(feature, build.configuration)
+    after.has_in(feature, build.header.configuration)
+      and not @skipped.has_in(feature, build.header.configuration)
   })
 }
 
@@ -436,7 +400,7 @@ fn Project.skipped_dropped_by(self, build: Build, catalog: Catalog) -> List<Feat
   @skipped.list().filter(feature => {
     @would_report(build, feature, catalog)
       and not build.may_have_skipped(feature, catalog)
-      and @skipped.can_drop(feature, build.configuration)
+      and @skipped.can_drop(feature, build.header.configuration)
   })
 }
 
@@ -455,23 +419,26 @@ pub proof fn a_rerun_is_repetition(
     or identical(once, project.after(build, day, catalog))
   require identical(rerun, Build {
     ..build,
-    trigger: :automated,
-    configuration: rerun.configuration,
+    header: Header {
+      ..build.header,
+      trigger: :automated,
+      configuration: rerun.header.configuration,
+    },
     uses: rerun.uses,
   })
 
   require are_alike(rerun.uses, build.uses)
-  require rerun.configuration == build.configuration
-    or every use in once.uses { not once.holders_of(use).has(rerun.configuration) }
+  require rerun.header.configuration == build.header.configuration
+    or every use in once.uses { not once.holders_of(use).has(rerun.header.configuration) }
 
   claim once.after(rerun, later, catalog).last_active == once.last_active
 
   prove every use in once.uses {
     build.uses.has(use)
       or not once.would_report(rerun, use.feature, catalog)
-      or once.has_under_another_name(use, rerun.configuration)
+      or once.has_under_another_name(use, rerun.header.configuration)
   } by {
-    outlasts_rerun(project, build, day, once, rerun.configuration, catalog, use)
+    outlasts_rerun(project, build, day, once, rerun.header.configuration, catalog, use)
   }
 
   prove if once.after(rerun, later, catalog) returns twice { are_alike(twice.uses, once.uses) } by {
@@ -491,7 +458,7 @@ proof fn outlasts_rerun(
 ) {
   require identical(once, first_seen(build, day))
     or identical(once, project.after(build, day, catalog))
-  require name == build.configuration or not once.holders_of(use).has(name)
+  require name == build.header.configuration or not once.holders_of(use).has(name)
   require once.uses.has(use)
 
   claim build.uses.has(use)
@@ -522,8 +489,8 @@ pub proof fn a_job_never_counts_again(
   later: Day,
   later_catalog: Catalog,
 ) {
-  require job.trigger is :automated and between.size <= 256
-  require rerun.trigger is :automated and rerun.digest() == job.digest()
+  require job.header.trigger is :automated and between.size <= 256
+  require rerun.header.trigger is :automated and rerun.digest() == job.digest()
 
   claim if first_seen(job, day).after_all(between) returns since {
     since.after(rerun, later, later_catalog).last_active == since.last_active
@@ -542,8 +509,8 @@ pub proof fn a_named_use_stays(
   later: [(Build, Day, Catalog)],
   catalog: Catalog,
 ) {
-  require build.configuration is :named(_)
-  require not has_complete_build(build.configuration, later)
+  require build.header.configuration is :named(_)
+  require not has_complete_build(build.header.configuration, later)
 
   claim first_seen(build, day).after_all(later).uses.has_all(build.uses)
   claim project.after(build, day, catalog).after_all(later).uses.has_all(build.uses)
@@ -591,14 +558,14 @@ spec fn keeps_named_uses(before: Project, after: Project, builds: [(Build, Day, 
 
 spec fn has_complete_build(configuration: Configuration, builds: [(Build, Day, Catalog)]) -> Bool {
   any dated in builds {
-    dated.0.extent is :complete and dated.0.configuration == configuration
+    dated.0.header.extent is :complete and dated.0.header.configuration == configuration
   }
 }
 
 // Returns whether a build would raise `newest_compiler` or `newest_complete`.
 pub fn Project.has_older_compiler_than(self, build: Build) -> Bool {
-  @newest_compiler < build.compiler
-    or newer(@newest_complete, build.complete_compiler()) != @newest_complete
+  @newest_compiler < build.header.compiler
+    or newer(@newest_complete, build.header.complete_compiler()) != @newest_complete
 }
 
 // Returns whether it has had a complete build by a compiler that reports all of these features.
@@ -622,8 +589,8 @@ fn newer(a: Version?, b: Version?) -> Version? { max(a else return b, b else ret
 // Returns whether a build would have reported every use of a feature. One that isn't in the catalog
 // may be listed later, so it takes a compiler as new as any that could have reported it here.
 fn Project.would_report(self, build: Build, feature: Feature, catalog: Catalog) -> Bool {
-  build.extent is :complete
-    and build.compiler >= (catalog.first_compiler(feature) else @newest_compiler)
+  build.header.extent is :complete
+    and build.header.compiler >= (catalog.first_compiler(feature) else @newest_compiler)
 }
 
 pub type Standing =

@@ -1,8 +1,8 @@
 // Parses the lines that clients send. README.md describes them.
 import codec
 import ./configurations { Configuration }
+import ./headers { Extent, Header, Trigger }
 import ./names { ConfigurationName, Feature, Library, Version }
-import ./projects { Build, Extent, Trigger }
 import ./refusal { Refusal }
 import ./releases { Change, Release }
 import ./state { ProjectId }
@@ -10,8 +10,7 @@ import ./uses { Use }
 
 const token_bytes = 16
 
-// A report's build has no uses yet. They follow on lines of their own.
-pub type Request = report(ProjectId, Build) | login(token: Text) | query(Query) | change(Change)
+pub type Request = report(ProjectId, Header) | login(token: Text) | query(Query) | change(Change)
 
 pub type Query =
   | summary
@@ -36,12 +35,11 @@ pub fn parse_request(line: [u8]) -> Request {
   match words {
     ["BUILD", token, version, extent, trigger, ..] if words.size <= 6 => :report(
       parse_token(token),
-      Build {
+      Header {
         compiler: parse_version(version),
         extent: Extent.from_name(extent) else fail Refusal.bad_request,
         trigger: Trigger.from_name(trigger) else fail Refusal.bad_request,
         configuration: parse_configuration(words.get(5)),
-        uses: Set(),
       },
     )
     ["LOGIN", token] => :login(token)

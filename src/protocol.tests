@@ -26,8 +26,8 @@ test "a feature's name may have 64 bytes, and a library's 128" {
 
 fn configuration_of(name: Str) -> Configuration {
   request = parse_request("BUILD {"0".repeat(32)} 2.1.0 complete manual {name}")
-  :report(_, build) = request else panic("it's a report")
-  build.configuration
+  :report(_, header) = request else panic("it's a report")
+  header.configuration
 }
 
 test "a configuration's name is optional, and follows the rules for a feature's" {

@@ -1,6 +1,7 @@
 // Compares the replies with a model that keeps every report, and works each answer out from them.
+import ./builds { Build }
 import ./configurations { Configuration }
-import ./projects { Build, Extent, Trigger }
+import ./headers { Extent, Header, Trigger }
 import ./releases { Change, Release }
 import ./uses { Use }
 
@@ -280,10 +281,7 @@ fn build_of(sample: Sample) -> Build {
   }
 
   Build {
-    compiler,
-    extent: sample.extent,
-    trigger: sample.trigger,
-    configuration,
+    header: Header { compiler, extent: sample.extent, trigger: sample.trigger, configuration },
     uses: Set.of(uses),
     skipped: Set.of(sample.skipped.map(feature => Feature(feature.name))),
   }
@@ -459,7 +457,7 @@ test "no set of nightly jobs keeps a project active" (earlier: List<Sample>, job
   for sample in earlier { _ = saved.record(id, build_of(sample), 0, listed) }
   for night in [0, 1, 2, 3, 91] {
     for job in jobs {
-      _ = saved.record(id, Build { ..build_of(job), trigger: :automated }, Day(night), listed)
+      _ = saved.record(id, build_of(Sample { ..job, trigger: :automated }), Day(night), listed)
     }
   }
 
@@ -518,7 +516,8 @@ fn goto_in(library: Str) -> Use { Use { feature: "goto", source: :library(librar
 
 fn record_nightly(edit saved: State, project: Int, day: Day, uses: [Use]) {
   compiler = names.Version { major: 1, minor: 0, patch: 0 }
-  build = Build { compiler, extent: :complete, trigger: :automated, uses: Set.of(uses) }
+  header = Header { compiler, extent: :complete, trigger: :automated }
+  build = Build { header, uses: Set.of(uses) }
   _ = saved.record(state.project_id("{project}"), build, day, goto_and_octal())
 }
 

@@ -2,10 +2,11 @@
 import sha256
 import server/saved_state
 import server/store
+import ./builds { Build }
 import ./catalog { Catalog }
 import ./configurations { Configuration, max_configurations }
 import ./names { Feature }
-import ./projects { Build, Day, Project }
+import ./projects { Day, Project }
 import ./quotas { max_cost, Quotas }
 import ./refusal { Refusal }
 import ./releases { Releases }
@@ -58,7 +59,7 @@ pub fn State.cost(self, id: ProjectId, build: Build, today: Day, catalog: Catalo
   claim result <= 2_001
 
   known = @projects.get(id) else return min(1 + build.uses.size + build.skipped.size, max_cost)
-  new_uses = build.uses.count(use => not known.holders_of(use).has(build.configuration))
+  new_uses = build.uses.count(use => not known.holders_of(use).has(build.header.configuration))
   additions = new_uses + known.skipped_added_by(build, catalog)
   if additions > 0 or known.last_built < today { return min(additions, max_cost) }
 
@@ -98,7 +99,7 @@ pub fn State.record(edit self, id: ProjectId, build: Build, today: Day, catalog:
     @projects.row(id) is some(saved) and saved.uses.has_all(build.uses)
   }
 
-  claim if build.extent is :partial and (old @projects).row(id) is some(earlier) {
+  claim if build.header.extent is :partial and (old @projects).row(id) is some(earlier) {
     @projects.row(id) is some(saved) and saved.uses.has_all(earlier.uses)
   }
 
@@ -128,16 +129,17 @@ pub fn State.record(edit self, id: ProjectId, build: Build, today: Day, catalog:
     every use in earlier.uses {
       if not build.uses.has(use) and catalog.first_compiler(use.feature) is some(first) {
         saved.uses.has(use)
-          == (build.extent is :partial
-            or build.compiler < first
-            or earlier.holders_of(use).any(it => it is :named(_) and it != build.configuration))
+          == (build.header.extent is :partial
+            or build.header.compiler < first
+            or earlier.holders_of(use)
+              .any(it => it is :named(_) and it != build.header.configuration))
       }
     }
   }
 
   // Automated repetition doesn't keep a saved project active, and any other build does.
   claim if succeeds and @projects.row(id) is some(saved) {
-    if build.trigger is :automated
+    if build.header.trigger is :automated
         and (old @projects).row(id) is some(earlier)
         and (are_alike(saved.uses, earlier.uses) or earlier.has_had(build.digest())) {
       saved.last_active == earlier.last_active
@@ -206,10 +208,10 @@ pub proof fn only_changes_cost(
   }
 
   prove if project.after(build, today, catalog) returns merged and merged == project {
-    every use in build.uses { project.holders_of(use).has(build.configuration) }
+    every use in build.uses { project.holders_of(use).has(build.header.configuration) }
   } by {
     prove every use in build.uses {
-      project.after(build, today, catalog).holders_of(use).has(build.configuration)
+      project.after(build, today, catalog).holders_of(use).has(build.header.configuration)
     }
   }
 

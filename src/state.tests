@@ -1,4 +1,5 @@
 import codec
+import ./headers { Header }
 import ./names { Version }
 
 // Rows are saved under this hash. The value is from Python's hashlib.
@@ -9,7 +10,7 @@ expect codec.hex(project_id("sixteen letters!"))
 test "a change that forgets a project is refused" {
   id = project_id("a token")
   compiler = Version { major: 1, minor: 0, patch: 0 }
-  build = Build { compiler, extent: :complete, trigger: :manual, uses: Set() }
+  build = Build { header: Header { compiler, extent: :complete, trigger: :manual }, uses: Set() }
   var before = State {}
   _ = before.record(id, build, 0, catalog.parse(Map()))
 

@@ -7,9 +7,10 @@ import server/config { Tokens }
 import server/listener
 import server/rules
 import server/saved_state
+import ./builds { Build }
 import ./catalog { Catalog }
 import ./names { Feature }
-import ./projects { Build, Day }
+import ./projects { Day }
 import ./protocol { Query }
 import ./queries
 import ./quotas { Quota }
@@ -69,9 +70,7 @@ fn respond(
   // What's saved is the report that was sent, and only once all of it has been read.
   claim before save_report(id, build, _, _) {
     any protocol.parse_request(_) returned request {
-      request is :report(sender, header)
-        and id == sender
-        and Build { ..build, uses: header.uses, skipped: header.skipped, watched: none } == header
+      request is :report(sender, header) and id == sender and build.header == header
     }
   }
 
@@ -119,7 +118,7 @@ fn respond(
       remembered = database.state().skipped_features(id)
       Body { uses, skipped, watched, skipped_lines } =
         read_body(edit connection, remembered, config.catalog)
-      build = Build { ..header, uses, skipped, watched }
+      build = Build { header, uses, skipped, watched }
       reply = save_report(id, build, connection.source(), config)
       if skipped_lines == 0 { reply } else { "{reply} skipped={skipped_lines}" }
     }
