@@ -109,7 +109,10 @@ pub fn first_seen(build: Build, today: Day) -> Project {
   claim not result.needs_to_remember(build)
 
   claim every use in build.uses { result.holders_of(use) == [build.header.configuration] }
-  claim every feature: Feature { result.skipped.has(feature) == build.skipped.has(feature) }
+  claim every feature: Feature {
+    result.skipped.has(feature) == build.skipped.features.has(feature)
+  }
+
   claim every removals: Removals {
     if not removals.are_reported_by(none) {  // This leaves out only the empty set.
       result.was_seen_whole(removals)
@@ -129,7 +132,7 @@ pub fn first_seen(build: Build, today: Day) -> Project {
   }
 
   for use in build.uses { project.set_holders(use, [build.header.configuration]) }
-  for feature in build.skipped { project.skipped.add(feature, build.header.configuration) }
+  for feature in build.skipped.features { project.skipped.add(feature, build.header.configuration) }
   project
 }
 
@@ -317,12 +320,12 @@ fn Project.merge_uses(edit self, build: Build, catalog: Catalog) {
 
 fn Project.skipped_after(self, build: Build, catalog: Catalog) -> SkippedFeatures {
   // A listed feature's skipped line is always remembered, and no other feature is added.
-  claim every feature in build.skipped {
+  claim every feature in build.skipped.features {
     if catalog.first_compiler(feature) is not none { result.has(feature) }
   }
 
   claim every feature: Feature {
-    if result.has(feature) { @skipped.has(feature) or build.skipped.has(feature) }
+    if result.has(feature) { @skipped.has(feature) or build.skipped.features.has(feature) }
   }
 
   // Only a complete build by a new enough compiler drops one, and not from another's name.
@@ -330,7 +333,7 @@ fn Project.skipped_after(self, build: Build, catalog: Catalog) -> SkippedFeature
     every holder: Configuration {
       if @skipped.has_in(feature, holder) {
         result.has_in(feature, holder)
-          == (build.may_have_skipped(feature, catalog)
+          == (build.skipped.may_have(feature, catalog)
             or not @would_report(build, feature, catalog)
             or (holder is :named(_) and holder != build.header.configuration))
       }
@@ -341,7 +344,7 @@ fn Project.skipped_after(self, build: Build, catalog: Catalog) -> SkippedFeature
   claim every feature: Feature {
     every holder: Configuration {
       if result.has_in(feature, holder) and not @skipped.has_in(feature, holder) {
-        build.skipped.has(feature) and holder == build.header.configuration
+        build.skipped.features.has(feature) and holder == build.header.configuration
       }
     }
   }
@@ -366,12 +369,12 @@ fn Project.skipped_after(self, build: Build, catalog: Catalog) -> SkippedFeature
   }
 
   spec kept = skipped
-  for feature in build.skipped {
+  for feature in build.skipped.features {
     invariant every other: Feature {
       every holder: Configuration {
         if skipped.has_in(other, holder) {
           kept.has_in(other, holder)
-            or (build.skipped.has(other) and holder == build.header.configuration)
+            or (build.skipped.features.has(other) and holder == build.header.configuration)
         }
       }
     }
@@ -389,7 +392,7 @@ pub fn Project.skipped_added_by(self, build: Build, catalog: Catalog) -> Size {
   claim (result == 0) == @skipped.has_all_of(@skipped_after(build, catalog))
 
   after = @skipped_after(build, catalog)
-  build.skipped.count(feature => {
+  build.skipped.features.count(feature => {
     after.has_in(feature, build.header.configuration)
       and not @skipped.has_in(feature, build.header.configuration)
   })
@@ -399,7 +402,7 @@ pub fn Project.skipped_added_by(self, build: Build, catalog: Catalog) -> Size {
 fn Project.skipped_dropped_by(self, build: Build, catalog: Catalog) -> List<Feature> {
   @skipped.list().filter(feature => {
     @would_report(build, feature, catalog)
-      and not build.may_have_skipped(feature, catalog)
+      and not build.skipped.may_have(feature, catalog)
       and @skipped.can_drop(feature, build.header.configuration)
   })
 }

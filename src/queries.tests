@@ -3,6 +3,7 @@ import ./builds { Build }
 import ./configurations { Configuration }
 import ./headers { Extent, Header, Trigger }
 import ./releases { Change, Release }
+import ./skipped_features { SkippedLines }
 import ./uses { Use }
 
 type Who = ann | bo | cy
@@ -283,7 +284,9 @@ fn build_of(sample: Sample) -> Build {
   Build {
     header: Header { compiler, extent: sample.extent, trigger: sample.trigger, configuration },
     uses: Set.of(uses),
-    skipped: Set.of(sample.skipped.map(feature => Feature(feature.name))),
+    skipped: SkippedLines {
+      features: Set.of(sample.skipped.map(feature => Feature(feature.name))),
+    },
   }
 }
 

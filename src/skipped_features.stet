@@ -13,6 +13,39 @@ pub fn has_room(feature: Feature, kept: Size, catalog: Catalog) -> Bool {
   catalog.first_compiler(feature) is not none or kept < max_with_unlisted
 }
 
+// ## In a report
+
+// A report can have any number of skipped lines, so this only keeps the features that its project
+// already has, or could have room for.
+pub data SkippedLines {
+  count: Int = 0,
+  features: Set<Feature> = Set(),
+  has_left_some_out: Bool = false,
+
+  // The skipped features that the project had when the report began to arrive.
+  remembered: Set<Feature> = Set(),
+}
+
+pub fn SkippedLines.add(edit self, feature: Feature, catalog: Catalog) {
+  @count += 1
+  if @remembered.has(feature) or has_room(feature, @features.size, catalog) {
+    @features.add(feature)
+  } else {
+    @has_left_some_out = true
+  }
+}
+
+// Returns false if none of the lines had this feature. One that was left out can come to matter,
+// since another report may add it to the project before this one is saved.
+pub fn SkippedLines.may_have(self, feature: Feature, catalog: Catalog) -> Bool {
+  @features.has(feature)
+    or (@has_left_some_out
+      and catalog.first_compiler(feature) is none
+      and not @remembered.has(feature))
+}
+
+// ## In a project
+
 // The configurations that have each feature.
 pub type SkippedFeatures { holders: Map<Feature, List<Configuration>> = Map() }
 

@@ -58,7 +58,8 @@ pub fn State.cost(self, id: ProjectId, build: Build, today: Day, catalog: Catalo
   // The largest report fits any quota.
   claim result <= 2_001
 
-  known = @projects.get(id) else return min(1 + build.uses.size + build.skipped.size, max_cost)
+  known =
+    @projects.get(id) else return min(1 + build.uses.size + build.skipped.features.size, max_cost)
   new_uses = build.uses.count(use => not known.holders_of(use).has(build.header.configuration))
   additions = new_uses + known.skipped_added_by(build, catalog)
   if additions > 0 or known.last_built < today { return min(additions, max_cost) }
@@ -105,7 +106,7 @@ pub fn State.record(edit self, id: ProjectId, build: Build, today: Day, catalog:
 
   // It also has the listed features of the lines that were skipped.
   claim if succeeds and @projects.row(id) is some(saved) {
-    every feature in build.skipped {
+    every feature in build.skipped.features {
       if catalog.first_compiler(feature) is not none { saved.skipped.has(feature) }
     }
   }
@@ -114,7 +115,7 @@ pub fn State.record(edit self, id: ProjectId, build: Build, today: Day, catalog:
   claim if (old @projects).row(id) is some(earlier) and @projects.row(id) is some(saved) {
     every feature: Feature {
       every holder: Configuration {
-        if earlier.skipped.has_in(feature, holder) and build.may_have_skipped(feature, catalog) {
+        if earlier.skipped.has_in(feature, holder) and build.skipped.may_have(feature, catalog) {
           saved.skipped.has_in(feature, holder)
         }
       }

@@ -9,6 +9,7 @@ import server/rules
 import server/saved_state
 import ./builds { Build }
 import ./catalog { Catalog }
+import ./headers { Header }
 import ./names { Feature }
 import ./projects { Day }
 import ./protocol { Query }
@@ -16,7 +17,7 @@ import ./queries
 import ./quotas { Quota }
 import ./refusal { Refusal }
 import ./releases { Change }
-import ./skipped_features
+import ./skipped_features { SkippedLines }
 import ./state { database, ProjectId, State }
 import ./uses { Use }
 
@@ -75,15 +76,13 @@ fn respond(
   }
 
   claim before save_report(_, build, _, _) {
-    last read_body returned body
-      and identical(body.uses, build.uses)
-      and identical(body.skipped, build.skipped)
+    last read_build returned sent and identical(sent, build)
   }
 
   // The build that's saved rules out no feature that one of its skipped lines had.
   claim before save_report(_, build, _, _) {
     every protocol.parse_report_line(_) returned line {
-      if line is :skipped(feature) { build.may_have_skipped(feature, config.catalog) }
+      if line is :skipped(feature) { build.skipped.may_have(feature, config.catalog) }
     }
   }
 
@@ -105,10 +104,10 @@ fn respond(
 
   // The reply to a report gives the number of lines that were skipped, if there were any.
   claim if succeeds {
-    after read_body returned body {
+    after read_build returned build {
       any save_report returned saved {
         result
-          == if body.skipped_lines == 0 { saved } else { "{saved} skipped={body.skipped_lines}" }
+          == if build.skipped.count == 0 { saved } else { "{saved} skipped={build.skipped.count}" }
       }
     }
   }
@@ -116,11 +115,9 @@ fn respond(
   match protocol.parse_request(connection.read_line(max_request_size)) {
     :report(id, header) => {
       remembered = database.state().skipped_features(id)
-      Body { uses, skipped, watched, skipped_lines } =
-        read_body(edit connection, remembered, config.catalog)
-      build = Build { header, uses, skipped, watched }
+      build = read_build(edit connection, header, remembered, config.catalog)
       reply = save_report(id, build, connection.source(), config)
-      if skipped_lines == 0 { reply } else { "{reply} skipped={skipped_lines}" }
+      if build.skipped.count == 0 { reply } else { "{reply} skipped={build.skipped.count}" }
     }
     :login(token) => {
       maintainer = log_in(connection.socket, token, config)
@@ -165,25 +162,14 @@ fn save_change(_by: Maintainer, change: Change, catalog: Catalog) -> Text {
   "OK records={record_count}"
 }
 
-// What a report's USE lines said.
-data Body {
-  uses: Set<Use> = Set(),
-  skipped: Set<Feature> = Set(),
-  watched: Set<Feature>? = none,
-  skipped_lines: Int = 0,
-}
-
 // Reads up to the report's END. Without it, a complete build that was cut off would seem to have
-// stopped using the rest of its features.
-//
-// There can be any number of skipped lines, so this leaves out the features that the project
-// neither remembers nor has room for. Another report may add one of those before this one is saved,
-// so it then says which it watched for.
-fn read_body(
+// stopped using the rest of its features. `remembered` has the project's skipped features.
+fn read_build(
   edit connection: listener.Connection,
-  remembered: Set<Feature>,
+  header: Header,
+  take remembered: Set<Feature>,
   catalog: Catalog,
-) -> Body {
+) -> Build {
   claim if succeeds { last protocol.parse_report_line returned :end }
   claim if succeeds {
     every use: Use {
@@ -192,49 +178,41 @@ fn read_body(
   }
 
   claim if succeeds {
-    result.skipped_lines
+    result.skipped.count
       == protocol.parse_report_line.calls.count(call => call.result is :skipped(_))
   }
 
+  // Only an unlisted feature that the project doesn't have is left out, and never without a trace.
   claim if succeeds {
     every protocol.parse_report_line(_) returned line {
-      if line is :skipped(feature) and not result.skipped.has(feature) {
+      if line is :skipped(feature) and not result.skipped.features.has(feature) {
         catalog.first_compiler(feature) is none
-          and not remembered.has(feature)
-          and result.watched is some(watched)
-          and not watched.has(feature)
+          and not (old remembered).has(feature)
+          and result.skipped.may_have(feature, catalog)
       }
     }
   }
 
-  var body = Body {}
+  var uses = Set<Use>(), skipped = SkippedLines { remembered }
   loop {
-    invariant body.skipped_lines
+    invariant skipped.count
       == protocol.parse_report_line.calls.count(call => call.result is :skipped(_))
-    invariant body.watched is none or identical(body.watched, some(remembered))
+    invariant identical(skipped.remembered, old remembered)
     invariant every protocol.parse_report_line(_) returned line {
-      if line is :skipped(feature) and not body.skipped.has(feature) {
+      if line is :skipped(feature) and not skipped.features.has(feature) {
         catalog.first_compiler(feature) is none
-          and not remembered.has(feature)
-          and body.watched is not none
+          and not skipped.remembered.has(feature)
+          and skipped.has_left_some_out
       }
     }
 
     match protocol.parse_report_line(connection.read_line(max_report_line_size)) {
-      :use(use) => body.uses.add(use)
-      :skipped(feature) => {
-        body.skipped_lines += 1
-        if remembered.has(feature)
-            or skipped_features.has_room(feature, body.skipped.size, catalog) {
-          body.skipped.add(feature)
-        } else if body.watched is none {
-          body.watched = remembered
-        }
-      }
-      :end => return body
+      :use(use) => uses.add(use)
+      :skipped(feature) => skipped.add(feature, catalog)
+      :end => return Build { header, uses, skipped }
     }
 
-    if body.uses.size > projects.max_uses { fail Refusal.too_many_uses }
+    if uses.size > projects.max_uses { fail Refusal.too_many_uses }
   }
 }
 
