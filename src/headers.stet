@@ -1,6 +1,7 @@
 // What the first line of a report says about its build.
+import ./catalog { Catalog }
 import ./configurations { Configuration }
-import ./names { Version }
+import ./names { Feature, Version }
 
 // A complete build compiled the whole project and all of its libraries.
 pub type Extent = complete | partial
@@ -17,4 +18,10 @@ pub data Header {
 
 pub fn Header.complete_compiler(self) -> Version? {
   if @extent is :complete { @compiler } else { none }
+}
+
+// Returns whether the build would have reported every use of a feature. One that isn't in the
+// catalog may be listed later, so it takes a compiler as new as its project's `newest`.
+pub fn Header.would_report(self, feature: Feature, newest: Version, catalog: Catalog) -> Bool {
+  @extent is :complete and @compiler >= (catalog.first_compiler(feature) else newest)
 }

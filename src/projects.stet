@@ -129,10 +129,10 @@ pub fn first_seen(build: Build, today: Day) -> Project {
     last_active: today,
     counted_jobs: jobs,
     recent_jobs: jobs,
+    skipped: skipped_features.first_seen(build.header, build.skipped),
   }
 
   for use in build.uses { project.set_holders(use, [build.header.configuration]) }
-  for feature in build.skipped.features { project.skipped.add(feature, build.header.configuration) }
   project
 }
 
@@ -318,95 +318,6 @@ fn Project.merge_uses(edit self, build: Build, catalog: Catalog) {
   }
 }
 
-fn Project.skipped_after(self, build: Build, catalog: Catalog) -> SkippedFeatures {
-  // A listed feature's skipped line is always remembered, and no other feature is added.
-  claim every feature in build.skipped.features {
-    if catalog.first_compiler(feature) is not none { result.has(feature) }
-  }
-
-  claim every feature: Feature {
-    if result.has(feature) { @skipped.has(feature) or build.skipped.features.has(feature) }
-  }
-
-  // Only a complete build by a new enough compiler drops one, and not from another's name.
-  claim every feature: Feature {
-    every holder: Configuration {
-      if @skipped.has_in(feature, holder) {
-        result.has_in(feature, holder)
-          == (build.skipped.may_have(feature, catalog)
-            or not @would_report(build, feature, catalog)
-            or (holder is :named(_) and holder != build.header.configuration))
-      }
-    }
-  }
-
-  // Only the build's own configuration gains one.
-  claim every feature: Feature {
-    every holder: Configuration {
-      if result.has_in(feature, holder) and not @skipped.has_in(feature, holder) {
-        build.skipped.features.has(feature) and holder == build.header.configuration
-      }
-    }
-  }
-
-  claim if result.has_all_of(@skipped) and @skipped.has_all_of(result) {
-    identical(result, @skipped)
-  }
-
-  var skipped = copy @skipped
-  dropped = @skipped_dropped_by(build, catalog)
-  for at, feature in dropped {
-    invariant every other: Feature {
-      every holder: Configuration {
-        skipped.has_in(other, holder)
-          == (@skipped.has_in(other, holder)
-            and not (dropped[..at].has(other)
-              and (holder == build.header.configuration or holder is :unnamed)))
-      }
-    }
-
-    skipped.drop(feature, build.header.configuration)
-  }
-
-  spec kept = skipped
-  for feature in build.skipped.features {
-    invariant every other: Feature {
-      every holder: Configuration {
-        if skipped.has_in(other, holder) {
-          kept.has_in(other, holder)
-            or (build.skipped.features.has(other) and holder == build.header.configuration)
-        }
-      }
-    }
-
-    if skipped.has(feature) or skipped_features.has_room(feature, skipped.size(), catalog) {
-      skipped.add(feature, build.header.configuration)
-    }
-  }
-
-  skipped
-}
-
-// Returns how many skipped features a build gives its configuration, within the limits on them.
-pub fn Project.skipped_added_by(self, build: Build, catalog: Catalog) -> Size {
-  claim (result == 0) == @skipped.has_all_of(@skipped_after(build, catalog))
-
-  after = @skipped_after(build, catalog)
-  build.skipped.features.count(feature => {
-    after.has_in(feature, build.header.configuration)
-      and not @skipped.has_in(feature, build.header.configuration)
-  })
-}
-
-// Returns the skipped features that a build takes from some configuration.
-fn Project.skipped_dropped_by(self, build: Build, catalog: Catalog) -> List<Feature> {
-  @skipped.list().filter(feature => {
-    @would_report(build, feature, catalog)
-      and not build.skipped.may_have(feature, catalog)
-      and @skipped.can_drop(feature, build.header.configuration)
-  })
-}
-
 // Whatever was known before, an automated rerun of a build is no sign of life, whether it has the
 // same name or a new one, and whichever versions of its libraries it picks up.
 pub proof fn a_rerun_is_repetition(
@@ -583,17 +494,21 @@ pub fn Project.is_fully_known(self, removals: Removals, catalog: Catalog) -> Boo
       if @skipped.has(feature) and catalog.id_of(feature) is some(id) { not removals.has(id) }
     })
 
-  @was_seen_whole(removals)
-    and not @skipped.list().any(feature => catalog.id_of(feature) is some(id) and removals.has(id))
+  @was_seen_whole(removals) and not @skipped.has_any(removals, catalog)
 }
 
 fn newer(a: Version?, b: Version?) -> Version? { max(a else return b, b else return a) }
 
-// Returns whether a build would have reported every use of a feature. One that isn't in the catalog
-// may be listed later, so it takes a compiler as new as any that could have reported it here.
 fn Project.would_report(self, build: Build, feature: Feature, catalog: Catalog) -> Bool {
-  build.header.extent is :complete
-    and build.header.compiler >= (catalog.first_compiler(feature) else @newest_compiler)
+  build.header.would_report(feature, @newest_compiler, catalog)
+}
+
+fn Project.skipped_after(self, build: Build, catalog: Catalog) -> SkippedFeatures {
+  @skipped.after(build.header, build.skipped, @newest_compiler, catalog)
+}
+
+pub fn Project.skipped_added_by(self, build: Build, catalog: Catalog) -> Size {
+  @skipped.added_by(build.header, build.skipped, @newest_compiler, catalog)
 }
 
 pub type Standing =

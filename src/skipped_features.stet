@@ -1,15 +1,16 @@
 // The features that a project uses in libraries whose names couldn't be taken. Their lines are
 // skipped, but a removal would break the project all the same.
 import server/store
-import ./catalog { Catalog }
+import ./catalog { Catalog, Removals }
 import ./configurations { Configuration, max_configurations }
-import ./names { Feature }
+import ./headers { Header }
+import ./names { Feature, Version }
 
 // No report is refused for its number of skipped lines, so what's kept of them has to stay small.
 // The catalog bounds the listed features, and an unlisted one is only added among the first few.
 const max_with_unlisted = 16
 
-pub fn has_room(feature: Feature, kept: Size, catalog: Catalog) -> Bool {
+fn has_room(feature: Feature, kept: Size, catalog: Catalog) -> Bool {
   catalog.first_compiler(feature) is not none or kept < max_with_unlisted
 }
 
@@ -53,7 +54,6 @@ pub SkippedFeatures is store.Row
 
 pub fn SkippedFeatures.new() -> SkippedFeatures { SkippedFeatures {} }
 
-pub fn SkippedFeatures.size(self) -> Size { @holders.size }
 pub fn SkippedFeatures.has(self, feature: Feature) -> Bool { @holders.has(feature) }
 
 pub fn SkippedFeatures.list(self) -> List<Feature> {
@@ -66,6 +66,10 @@ pub fn SkippedFeatures.has_in(self, feature: Feature, configuration: Configurati
   @holders.get(feature) is some(held) and held.has(configuration)
 }
 
+pub fn SkippedFeatures.has_any(self, removals: Removals, catalog: Catalog) -> Bool {
+  @list().any(feature => catalog.id_of(feature) is some(id) and removals.has(id))
+}
+
 // Whether each configuration has all the features that it has in `other`.
 pub spec fn SkippedFeatures.has_all_of(self, other: SkippedFeatures) -> Bool {
   every feature: Feature {
@@ -75,7 +79,121 @@ pub spec fn SkippedFeatures.has_all_of(self, other: SkippedFeatures) -> Bool {
   }
 }
 
-pub fn SkippedFeatures.add(edit self, feature: Feature, configuration: Configuration) {
+// ## What a build changes
+
+// Returns what a project has after its first build.
+pub fn first_seen(header: Header, lines: SkippedLines) -> SkippedFeatures {
+  var skipped = SkippedFeatures {}
+  for feature in lines.features { skipped.add(feature, header.configuration) }
+  skipped
+}
+
+// Returns what a project has after a build. `newest` is the newest compiler that it has used.
+pub fn SkippedFeatures.after(
+  self,
+  header: Header,
+  lines: SkippedLines,
+  newest: Version,
+  catalog: Catalog,
+) -> SkippedFeatures {
+  // A listed feature's skipped line is always remembered, and no other feature is added.
+  claim every feature in lines.features {
+    if catalog.first_compiler(feature) is not none { result.has(feature) }
+  }
+
+  claim every feature: Feature {
+    if result.has(feature) { @has(feature) or lines.features.has(feature) }
+  }
+
+  // Only a complete build by a new enough compiler drops one, and not from another's name.
+  claim every feature: Feature {
+    every holder: Configuration {
+      if @has_in(feature, holder) {
+        result.has_in(feature, holder)
+          == (lines.may_have(feature, catalog)
+            or not header.would_report(feature, newest, catalog)
+            or (holder is :named(_) and holder != header.configuration))
+      }
+    }
+  }
+
+  // Only the build's own configuration gains one.
+  claim every feature: Feature {
+    every holder: Configuration {
+      if result.has_in(feature, holder) and not @has_in(feature, holder) {
+        lines.features.has(feature) and holder == header.configuration
+      }
+    }
+  }
+
+  claim if result.has_all_of(self) and @has_all_of(result) { identical(result, self) }
+
+  var skipped = copy self
+  dropped = @dropped_by(header, lines, newest, catalog)
+  for at, feature in dropped {
+    invariant every other: Feature {
+      every holder: Configuration {
+        skipped.has_in(other, holder)
+          == (@has_in(other, holder)
+            and not (dropped[..at].has(other)
+              and (holder == header.configuration or holder is :unnamed)))
+      }
+    }
+
+    skipped.drop(feature, header.configuration)
+  }
+
+  spec kept = skipped
+  for feature in lines.features {
+    invariant every other: Feature {
+      every holder: Configuration {
+        if skipped.has_in(other, holder) {
+          kept.has_in(other, holder)
+            or (lines.features.has(other) and holder == header.configuration)
+        }
+      }
+    }
+
+    if skipped.has(feature) or has_room(feature, skipped.holders.size, catalog) {
+      skipped.add(feature, header.configuration)
+    }
+  }
+
+  skipped
+}
+
+// Returns how many a build gives its configuration, within the limits on them.
+pub fn SkippedFeatures.added_by(
+  self,
+  header: Header,
+  lines: SkippedLines,
+  newest: Version,
+  catalog: Catalog,
+) -> Size {
+  claim (result == 0) == @has_all_of(@after(header, lines, newest, catalog))
+
+  after = @after(header, lines, newest, catalog)
+  lines.features.count(feature => {
+    after.has_in(feature, header.configuration) and not @has_in(feature, header.configuration)
+  })
+}
+
+// Returns the features that a build takes from some configuration.
+fn SkippedFeatures.dropped_by(
+  self,
+  header: Header,
+  lines: SkippedLines,
+  newest: Version,
+  catalog: Catalog,
+) -> List<Feature> {
+  @list().filter(feature => {
+    header.would_report(feature, newest, catalog)
+      and not lines.may_have(feature, catalog)
+      and @can_drop(feature, header.configuration)
+  })
+}
+
+fn SkippedFeatures.add(edit self, feature: Feature, configuration: Configuration) {
   claim every other: Feature { @has(other) == (other == feature or (old self).has(other)) }
   claim @has_all_of(old self)
   claim identical(self, old self)
@@ -88,11 +206,11 @@ pub fn SkippedFeatures.add(edit self, feature: Feature, configuration: Configura
 }
 
 // As with a use, a build speaks for its own configuration and the unnamed one.
-pub fn SkippedFeatures.can_drop(self, feature: Feature, configuration: Configuration) -> Bool {
+fn SkippedFeatures.can_drop(self, feature: Feature, configuration: Configuration) -> Bool {
   @holders.get(feature) is some(held) and (held.has(configuration) or held.has(:unnamed))
 }
 
-pub fn SkippedFeatures.drop(edit self, feature: Feature, configuration: Configuration) {
+fn SkippedFeatures.drop(edit self, feature: Feature, configuration: Configuration) {
   claim every other: Feature {
     every holder: Configuration {
       @has_in(other, holder)
