@@ -15,3 +15,12 @@ pub fn configuration_named(name: ConfigurationName) -> Configuration {
   for at in 0..short.size { short[at] = hash[at] }
   :named(short)
 }
+
+// The configurations that have a use, or a skipped feature.
+pub type Holders = List<Configuration>
+
+// Returns whether a build in this configuration can drop what `holder` has. That includes the
+// unnamed one, or a project that starts to give names would keep stale uses.
+pub fn Configuration.speaks_for(self, holder: Configuration) -> Bool {
+  holder == self or holder is :unnamed
+}

@@ -2,7 +2,7 @@
 import server/store
 import ./builds { Build, Digest }
 import ./catalog { Catalog, Removals }
-import ./configurations { Configuration }
+import ./configurations { Configuration, Holders }
 import ./headers { Header }
 import ./names { Feature, Version }
 import ./skipped_features { SkippedFeatures }
@@ -39,9 +39,10 @@ pub type Project {
   // under another compiler or list. A list of their own keeps them from pushing out counted ones.
   pub readonly recent_jobs: List<Digest> = [],
 
-  // The configurations that have each use. It leaves out the uses that only the unnamed one has, so
-  // it's empty for a project that gives no names.
-  holders: Map<Use, List<Configuration>> = Map(),
+  // This leaves out the uses that only the unnamed configuration has. Rows were saved with just
+  // `uses` before there were names, and a project that gives none needn't store each use twice.
+  // `holders_of` hides that, and gives the same shape as a skipped feature's holders have.
+  holders: Map<Use, Holders> = Map(),
 
   // These aren't among its uses, so they play no part in its limits or its signs of life.
   pub readonly skipped: SkippedFeatures = SkippedFeatures.new(),
@@ -53,7 +54,7 @@ pub type Project {
 pub Project is store.Row
 
 // Returns the configurations that have a use.
-pub fn Project.holders_of(self, use: Use) -> List<Configuration> {
+pub fn Project.holders_of(self, use: Use) -> Holders {
   // A project's uses are just those that some configuration has.
   claim result.is_empty() == not @uses.has(use)
 
@@ -74,7 +75,7 @@ pub fn Project.named_configurations(self) -> Set<Configuration> {
   found
 }
 
-fn Project.set_holders(edit self, use: Use, take held: List<Configuration>) {
+fn Project.set_holders(edit self, use: Use, take held: Holders) {
   claim every other: Use {
     @holders_of(other) == if other == use { old held } else { (old self).holders_of(other) }
   }
@@ -290,6 +291,7 @@ fn Project.merge_uses(edit self, build: Build, catalog: Catalog) {
     identical(self, old self) or not @has_all_uses_of(old self)
   }
 
+  configuration = build.header.configuration
   touched = @uses.filter(use => @would_report(build, use.feature, catalog)).union(build.uses)
   for use in touched {
     invariant every other: Use {
@@ -308,12 +310,9 @@ fn Project.merge_uses(edit self, build: Build, catalog: Catalog) {
 
     held = @holders_of(use)
     if build.uses.has(use) {
-      if not held.has(build.header.configuration) {
-        @set_holders(use, held + [build.header.configuration])
-      }
-    } else if held.has(build.header.configuration) or held.has(:unnamed) {
-      // Unless the unnamed one loses it too, a project that starts to give names keeps stale uses.
-      @set_holders(use, held.filter(it => it != build.header.configuration and it is not :unnamed))
+      if not held.has(configuration) { @set_holders(use, held + [configuration]) }
+    } else if held.any(it => configuration.speaks_for(it)) {
+      @set_holders(use, held.filter(it => not configuration.speaks_for(it)))
     }
   }
 }

@@ -2,7 +2,7 @@
 // skipped, but a removal would break the project all the same.
 import server/store
 import ./catalog { Catalog, Removals }
-import ./configurations { Configuration, max_configurations }
+import ./configurations { Configuration, Holders, max_configurations }
 import ./headers { Header }
 import ./names { Feature, Version }
 
@@ -47,8 +47,8 @@ pub fn SkippedLines.may_have(self, feature: Feature, catalog: Catalog) -> Bool {
 
 // ## In a project
 
-// The configurations that have each feature.
-pub type SkippedFeatures { holders: Map<Feature, List<Configuration>> = Map() }
+// Unlike `Project.holders`, this leaves nothing out, since it's the only list of the features.
+pub type SkippedFeatures { holders: Map<Feature, Holders> = Map() }
 
 pub SkippedFeatures is store.Row
 
@@ -205,9 +205,8 @@ fn SkippedFeatures.add(edit self, feature: Feature, configuration: Configuration
   if held.size <= max_configurations { held.push_unique(configuration) }
 }
 
-// As with a use, a build speaks for its own configuration and the unnamed one.
 fn SkippedFeatures.can_drop(self, feature: Feature, configuration: Configuration) -> Bool {
-  @holders.get(feature) is some(held) and (held.has(configuration) or held.has(:unnamed))
+  @holders.get(feature) is some(held) and held.any(it => configuration.speaks_for(it))
 }
 
 fn SkippedFeatures.drop(edit self, feature: Feature, configuration: Configuration) {
@@ -220,6 +219,6 @@ fn SkippedFeatures.drop(edit self, feature: Feature, configuration: Configuratio
   }
 
   edit held = @holders.get(feature) else return
-  held.retain(it => it != configuration and it is not :unnamed)
+  held.retain(it => not configuration.speaks_for(it))
   if held.is_empty() { @holders.swap_remove(feature) }
 }
