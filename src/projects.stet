@@ -1,5 +1,5 @@
 // What's known about one project, and how a build changes that.
-part projects/histories
+part projects/jobs, projects/histories
 
 import server/store
 import ./builds { Build, Digest }
@@ -15,9 +15,6 @@ pub const max_uses = 2_000
 // How long a project stays active after its last sign of life.
 const active_days = 90
 
-// A project may have this many automated jobs, and none of them is forgotten between its runs.
-const max_jobs = 256
-
 // Days since 1970 in UTC. Nothing finer is saved, since a build's time could identify its project.
 pub type Day = i32
 
@@ -32,12 +29,8 @@ pub type Project {
   pub readonly last_built: Day,
   pub readonly last_active: Day,  // The last day with a build that wasn't automated repetition.
 
-  // The automated builds that have been signs of life, latest first. Jobs that disagree within one
-  // configuration change the uses every night, so a change alone doesn't show life.
+  // The automated builds that it remembers, which projects/jobs.stet explains.
   pub readonly counted_jobs: List<Digest> = [],
-
-  // All its latest automated builds, latest first, since one that changed nothing can drop a use
-  // under another compiler or list. A list of their own keeps them from pushing out counted ones.
   pub readonly recent_jobs: List<Digest> = [],
 
   // This leaves out the uses that only the unnamed configuration has. Rows were saved with just
@@ -222,32 +215,13 @@ pub fn Project.after(self, build: Build, today: Day, catalog: Catalog) -> Projec
   merged.merge_uses(build, catalog)
   if build.header.trigger is :automated {
     job = build.digest()
-    if not @has_had_lately(job) {
-      merged.recent_jobs.truncate(2 * max_jobs - 1)
-      merged.recent_jobs.insert(0, job)
-    }
-
-    if @has_had(job) or only_versions_differ(merged.uses, @uses) { return merged }
-
-    merged.counted_jobs.truncate(max_jobs - 1)
-    merged.counted_jobs.insert(0, job)
+    is_repetition = @has_had(job) or only_versions_differ(merged.uses, @uses)
+    merged.remember(job, is_sign_of_life: not is_repetition)
+    if is_repetition { return merged }
   }
 
   merged.last_active = max(@last_active, today)
   merged
-}
-
-pub fn Project.has_had(self, job: Digest) -> Bool {
-  @recent_jobs.has(job) or @counted_jobs.has(job)
-}
-
-// Moving a job to the front on every run would rewrite the row. So it's only added again once it's
-// halfway to being forgotten.
-fn Project.has_had_lately(self, job: Digest) -> Bool { @recent_jobs.first_items(max_jobs).has(job) }
-
-// Returns whether a build would be added to `recent_jobs`.
-pub fn Project.needs_to_remember(self, build: Build) -> Bool {
-  build.header.trigger is :automated and not @has_had_lately(build.digest())
 }
 
 // Whether each configuration has the uses that its own build reported, and those that the build

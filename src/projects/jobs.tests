@@ -1,4 +1,4 @@
-import ./headers { Extent, Header, Trigger }
+import ../headers { Extent, Header, Trigger }
 
 fn build_of(uses: [Use], extent: Extent = :complete, trigger: Trigger = :automated) -> Build {
   compiler = Version { major: 1, minor: 0, patch: 0 }
