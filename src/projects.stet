@@ -1,5 +1,6 @@
-// What's known about one project, and how a build changes that.
-part projects/jobs, projects/histories
+// What's known about one project, and how a build changes that. The parts share the private fields
+// of the saved row.
+part projects/holders, projects/jobs, projects/standing, projects/histories
 
 import server/store
 import ./builds { Build, Digest }
@@ -11,16 +12,6 @@ import ./uses { are_alike, only_versions_differ, Use }
 
 // The most uses that a report may list, or a project may have.
 pub const max_uses = 2_000
-
-// How long a project stays active after its last sign of life.
-const active_days = 90
-
-// Days since 1970 in UTC. Nothing finer is saved, since a build's time could identify its project.
-pub type Day = i32
-
-pub fn day_of(moment: Moment) -> Day { Day(moment.seconds().floor_div(24 * 60 * 60)) }
-
-expect day_of(Moment.from_seconds(86_399)) == 0 and day_of(Moment.from_seconds(86_400)) == 1
 
 pub type Project {
   pub readonly uses: Set<Use>,  // Those of all its configurations together.
@@ -47,51 +38,7 @@ pub type Project {
 
 pub Project is store.Row
 
-// Returns the configurations that have a use.
-pub fn Project.holders_of(self, use: Use) -> Holders {
-  // A project's uses are just those that some configuration has.
-  claim result.is_empty() == not @uses.has(use)
-
-  if @holders.get(use) is some(held) { return held }
-  if @uses.has(use) { [:unnamed] } else { [] }
-}
-
-// Returns the named configurations that have any uses.
-pub fn Project.named_configurations(self) -> Set<Configuration> {
-  claim every configuration: Configuration {
-    result.has(configuration)
-      == (configuration is :named(_) and any use in @uses { @holders_of(use).has(configuration) })
-  }
-
-  var found = Set<Configuration>()
-  for _, held in @holders { found.extend(held) }
-  found.swap_remove(:unnamed)
-  found
-}
-
-fn Project.set_holders(edit self, use: Use, take held: Holders) {
-  claim every other: Use {
-    @holders_of(other) == if other == use { old held } else { (old self).holders_of(other) }
-  }
-
-  claim identical(self, Project { ..old self, uses: @uses, holders: @holders })
-
-  if held.is_empty() { @uses.swap_remove(use) } else { @uses.add(use) }
-  if held is [] | [:unnamed] { @holders.swap_remove(use) } else { @holders[use] = held }
-}
-
-pub spec fn Project.has_under_another_name(self, use: Use, configuration: Configuration) -> Bool {
-  any holder in @holders_of(use) { holder is :named(_) and holder != configuration }
-}
-
-// Whether each configuration has all the uses that it has in `other`.
-pub spec fn Project.has_all_uses_of(self, other: Project) -> Bool {
-  every use: Use {
-    every configuration: Configuration {
-      if other.holders_of(use).has(configuration) { @holders_of(use).has(configuration) }
-    }
-  }
-}
+// ## What a build changes
 
 // Returns what's known after the first build of a project.
 pub fn first_seen(build: Build, today: Day) -> Project {
@@ -131,6 +78,7 @@ pub fn first_seen(build: Build, today: Day) -> Project {
   project
 }
 
+// Returns what's known after any later build.
 pub fn Project.after(self, build: Build, today: Day, catalog: Catalog) -> Project {
   claim result.is_merge_of(self, build, catalog)
   claim identical(result.skipped, @skipped_after(build, catalog))
@@ -224,72 +172,16 @@ pub fn Project.after(self, build: Build, today: Day, catalog: Catalog) -> Projec
   merged
 }
 
-// Whether each configuration has the uses that its own build reported, and those that the build
-// couldn't rule out. A build only speaks for its own configuration and the unnamed one.
-pub spec fn Project.is_merge_of(self, before: Project, build: Build, catalog: Catalog) -> Bool {
-  every use: Use { @is_merged_at(use, before, build, catalog) }
+fn Project.would_report(self, build: Build, feature: Feature, catalog: Catalog) -> Bool {
+  build.header.would_report(feature, @newest_compiler, catalog)
 }
 
-spec fn Project.is_merged_at(
-  self,
-  use: Use,
-  before: Project,
-  build: Build,
-  catalog: Catalog,
-) -> Bool {
-  every holder: Configuration {
-    @holders_of(use).has(holder)
-      == if build.uses.has(use) {
-        holder == build.header.configuration or before.holders_of(use).has(holder)
-      } else {
-        before.holders_of(use).has(holder)
-          and not (before.would_report(build, use.feature, catalog)
-            and (holder == build.header.configuration or holder is :unnamed))
-      }
-  }
+fn Project.skipped_after(self, build: Build, catalog: Catalog) -> SkippedFeatures {
+  @skipped.after(build.header, build.skipped, @newest_compiler, catalog)
 }
 
-proof fn uses_of_merge(merged: Project, before: Project, build: Build, catalog: Catalog, use: Use) {
-  require merged.is_merged_at(use, before, build, catalog)
-
-  claim merged.uses.has(use)
-    == (build.uses.has(use)
-      or (before.uses.has(use) and not before.would_report(build, use.feature, catalog))
-      or before.has_under_another_name(use, build.header.configuration))
-
-  if merged.holders_of(use).first() is some(holder) { prove merged.holders_of(use).has(holder) }
-}
-
-fn Project.merge_uses(edit self, build: Build, catalog: Catalog) {
-  claim @is_merge_of(old self, build, catalog)
-  claim if every use in build.uses { (old self).holders_of(use).has(build.header.configuration) } {
-    identical(self, old self) or not @has_all_uses_of(old self)
-  }
-
-  configuration = build.header.configuration
-  touched = @uses.filter(use => @would_report(build, use.feature, catalog)).union(build.uses)
-  for use in touched {
-    invariant every other: Use {
-      if touched.has(other) and not _rest.has(other) {
-        @is_merged_at(other, old self, build, catalog)
-      } else {
-        @holders_of(other) == (old self).holders_of(other)
-      }
-    }
-
-    invariant if every other in build.uses {
-      (old self).holders_of(other).has(build.header.configuration)
-    } {
-      identical(self, old self) or not @has_all_uses_of(old self)
-    }
-
-    held = @holders_of(use)
-    if build.uses.has(use) {
-      if not held.has(configuration) { @set_holders(use, held + [configuration]) }
-    } else if held.any(it => configuration.speaks_for(it)) {
-      @set_holders(use, held.filter(it => not configuration.speaks_for(it)))
-    }
-  }
+pub fn Project.skipped_added_by(self, build: Build, catalog: Catalog) -> Size {
+  @skipped.added_by(build.header, build.skipped, @newest_compiler, catalog)
 }
 
 // Returns whether a build would raise `newest_compiler` or `newest_complete`.
@@ -297,6 +189,10 @@ pub fn Project.has_older_compiler_than(self, build: Build) -> Bool {
   @newest_compiler < build.header.compiler
     or newer(@newest_complete, build.header.complete_compiler()) != @newest_complete
 }
+
+fn newer(a: Version?, b: Version?) -> Version? { max(a else return b, b else return a) }
+
+// ## How much is known
 
 // Returns whether it has had a complete build by a compiler that reports all of these features.
 pub fn Project.was_seen_whole(self, removals: Removals) -> Bool {
@@ -312,33 +208,3 @@ pub fn Project.is_fully_known(self, removals: Removals, catalog: Catalog) -> Boo
 
   @was_seen_whole(removals) and not @skipped.has_any(removals, catalog)
 }
-
-fn newer(a: Version?, b: Version?) -> Version? { max(a else return b, b else return a) }
-
-fn Project.would_report(self, build: Build, feature: Feature, catalog: Catalog) -> Bool {
-  build.header.would_report(feature, @newest_compiler, catalog)
-}
-
-fn Project.skipped_after(self, build: Build, catalog: Catalog) -> SkippedFeatures {
-  @skipped.after(build.header, build.skipped, @newest_compiler, catalog)
-}
-
-pub fn Project.skipped_added_by(self, build: Build, catalog: Catalog) -> Size {
-  @skipped.added_by(build.header, build.skipped, @newest_compiler, catalog)
-}
-
-pub type Standing =
-  | active     // It has shown a sign of life lately.
-  | repeating  // Its only recent builds were automated repetition.
-  | dormant    // It has no recent builds.
-
-pub fn Project.standing(self, today: Day) -> Standing {
-  // A project is active on the day of its last sign of life, and the 89 after it.
-  claim (result is :active) == (today <= @last_active + 89)
-  claim (result is :dormant) == (today > max(@last_active, @last_built) + 89)
-
-  if is_recent(@last_active, today) { return :active }
-  if is_recent(@last_built, today) { :repeating } else { :dormant }
-}
-
-fn is_recent(day: Day, today: Day) -> Bool { Int(today) - day < active_days }
