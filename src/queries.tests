@@ -2,6 +2,7 @@
 import ./builds { Build }
 import ./configurations { Configuration }
 import ./headers { Extent, Header, Trigger }
+import ./quotas
 import ./releases { Change, Release }
 import ./skipped_features { SkippedLines }
 import ./uses { Use }
@@ -368,7 +369,7 @@ fn check_history(samples: [Sample], notices: [Notice]) {
   for sample in samples {
     today += Day(sample.gap.days)
     id = state.project_id(sample.who.name)
-    cost = saved.cost(id, build_of(sample), today, listed)
+    cost = quotas.cost_of(saved.projects.get(id), build_of(sample), today, listed)
     use_count = saved.record(id, build_of(sample), today, listed)
     edit history = histories[Int(sample.who)]
     history.push(Dated { day: today, sample })

@@ -7,7 +7,7 @@ import ./catalog { Catalog }
 import ./configurations { Configuration, max_configurations }
 import ./names { Feature }
 import ./projects { Day, Project }
-import ./quotas { max_cost, Quotas }
+import ./quotas { Quotas }
 import ./refusal { Refusal }
 import ./releases { Releases }
 import ./uses { are_alike }
@@ -49,22 +49,6 @@ pub State is saved_state.Stored {
 // Returns the skipped features that a project has, in any configuration.
 pub fn State.skipped_features(self, id: ProjectId) -> Set<Feature> {
   @projects.read(id, known => Set.of(known.skipped.list())) else Set()
-}
-
-// Returns a build's cost in quota, which is one for a new project, and one for each use or skipped
-// feature that it adds to its configuration. If it adds none, a newer compiler or an automated
-// build to remember costs one, except on the day's first build, which is written anyway.
-pub fn State.cost(self, id: ProjectId, build: Build, today: Day, catalog: Catalog) -> Size {
-  // The largest report fits any quota.
-  claim result <= 2_001
-
-  known =
-    @projects.get(id) else return min(1 + build.uses.size + build.skipped.features.size, max_cost)
-  new_uses = build.uses.count(use => not known.holders_of(use).has(build.header.configuration))
-  additions = new_uses + known.skipped_added_by(build, catalog)
-  if additions > 0 or known.last_built < today { return min(additions, max_cost) }
-
-  Int(known.has_older_compiler_than(build) or known.needs_to_remember(build))
 }
 
 // Merges a build into its project, and returns the number of uses that the project now has.
@@ -166,11 +150,13 @@ pub fn State.record(edit self, id: ProjectId, build: Build, today: Day, catalog:
   project.uses.size
 }
 
-// What the sender of a report can learn from the data.
+// ## A proof about privacy
+
+// What the sender of a report can learn from the data. This and `outcome` are only for the proof.
 type Outcome = saved(cost: Size, uses: Size) | refused(cost: Size, reason: Refusal)
 
 fn State.outcome(self, id: ProjectId, build: Build, today: Day, catalog: Catalog) -> Outcome {
-  cost = @cost(id, build, today, catalog)
+  cost = quotas.cost_of(@projects.get(id), build, today, catalog)
   var draft = copy self
 
   // allow(lost-edit): Only the reply matters here.
@@ -191,61 +177,4 @@ pub proof fn other_projects_are_hidden(
   require identical(a.projects.row(id), b.projects.row(id))
 
   claim a.outcome(id, build, today, catalog) == b.outcome(id, build, today, catalog)
-}
-
-// A report that would leave its project as it is costs nothing.
-pub proof fn only_changes_cost(
-  project: Project,
-  state: State,
-  id: ProjectId,
-  build: Build,
-  today: Day,
-  catalog: Catalog,
-) {
-  require identical(state.projects.row(id), some(project))
-
-  claim if project.after(build, today, catalog) == project {
-    state.cost(id, build, today, catalog) == 0
-  }
-
-  prove if project.after(build, today, catalog) returns merged and merged == project {
-    every use in build.uses { project.holders_of(use).has(build.header.configuration) }
-  } by {
-    prove every use in build.uses {
-      project.after(build, today, catalog).holders_of(use).has(build.header.configuration)
-    }
-  }
-
-  prove if project.after(build, today, catalog) == project { not project.needs_to_remember(build) }
-  prove if project.after(build, today, catalog) == project {
-    not project.has_older_compiler_than(build)
-  }
-
-  prove if project.after(build, today, catalog) == project {
-    project.skipped_added_by(build, catalog) == 0
-  }
-}
-
-// Any change rewrites a project's whole row, so a stranger mustn't be able to repeat one for free.
-// A free one moves a date forward, which it can do once a day, or drops something that was paid
-// for.
-pub proof fn free_writes_run_out(
-  project: Project,
-  state: State,
-  id: ProjectId,
-  build: Build,
-  today: Day,
-  catalog: Catalog,
-) {
-  require identical(state.projects.row(id), some(project))
-  require state.cost(id, build, today, catalog) == 0
-
-  claim if project.after(build, today, catalog) returns merged and merged != project {
-    project.has_all_uses_of(merged)
-      and project.skipped.has_all_of(merged.skipped)
-      and (not merged.has_all_uses_of(project)
-        or not merged.skipped.has_all_of(project.skipped)
-        or merged.last_built > project.last_built
-        or merged.last_active > project.last_active)
-  }
 }

@@ -244,10 +244,10 @@ fn pay_and_record(
   claim before State.record(saved, project, recorded, day, catalog) {
     last quotas.Quotas.charge(_, payer, paid, _, _) returned _
       and payer == address
-      and paid == saved.cost(project, recorded, day, catalog)
+      and paid == quotas.cost_of(saved.projects.get(project), recorded, day, catalog)
   }
 
-  cost = draft.cost(id, build, today, config.catalog)
+  cost = quotas.cost_of(draft.projects.get(id), build, today, config.catalog)
   draft.quotas.charge(address, cost, config.hourly_quota, Clock.monotonic())
   draft.record(id, build, today, config.catalog)
 }
