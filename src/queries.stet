@@ -1,13 +1,15 @@
-// Words the replies to maintainers' questions. Nothing here waits or changes the data.
+// Words the replies to maintainers' questions. Other modules do the counting, and nothing here
+// waits or changes the data.
 import ./backlogs { Backlog }
 import ./best_set
 import ./catalog { Catalog, FeatureId, Removals }
+import ./census
 import ./library_fixes
-import ./names { Feature, Library, Version }
+import ./names { Feature, Library }
 import ./projects { Day }
 import ./protocol { Forecast, Query }
 import ./refusal { Refusal }
-import ./releases { RecordKey, Releases }
+import ./releases { Releases }
 import ./removal_order
 import ./scope { Scope }
 import ./state { Projects, State }
@@ -57,29 +59,6 @@ fn forecast(projects: Projects, question: Forecast, scope: Scope, today: Day) ->
   }
 }
 
-type Outcome = answered(Text) | refused(Refusal)
-
-fn outcome(state: State, query: Query, catalog: Catalog, today: Day) -> Outcome {
-  :answered(answer(state, query, catalog, today) catch reason { return :refused(reason) })
-}
-
-// Whatever releases are recorded, only UPGRADED and RELEASES can tell.
-pub proof fn records_change_no_other_answer(
-  a: State,
-  b: State,
-  query: Query,
-  catalog: Catalog,
-  today: Day,
-) {
-  require identical(a.projects, b.projects)
-  require query is not :upgraded(_) and query is not :releases
-
-  claim if outcome(a, query, catalog, today) returns in_a
-      and outcome(b, query, catalog, today) returns in_b {
-    in_a == in_b
-  }
-}
-
 // A query that names no features is about all of them. An unlisted one is refused, since a
 // misspelled feature would seem safe to remove.
 fn chosen(features: [Feature], catalog: Catalog) -> List<FeatureId> {
@@ -103,16 +82,8 @@ fn chosen(features: [Feature], catalog: Catalog) -> List<FeatureId> {
 }
 
 fn summary(projects: Projects, today: Day) -> Text {
-  var active = 0, repeating = 0, dormant = 0
-  for row in projects.all() {
-    match row.value().standing(today) {
-      :active => active += 1
-      :repeating => repeating += 1
-      :dormant => dormant += 1
-    }
-  }
-
-  "OK active={active} repeating={repeating} dormant={dormant}"
+  count = census.by_standing(projects, today)
+  "OK active={count.active} repeating={count.repeating} dormant={count.dormant}"
 }
 
 fn each_feature(exposures: [Exposure], catalog: Catalog) -> Text {
@@ -123,40 +94,20 @@ fn each_feature(exposures: [Exposure], catalog: Catalog) -> Text {
 
 // A feature that's misspelled in the catalog looks unused. This is where its users show up.
 fn unlisted(projects: Projects, catalog: Catalog, today: Day) -> Text {
-  var users = Map<Feature, Int>()
-  for row in projects.all() {
-    project = row.value()
-    if project.standing(today) is not :active { continue }
-    for feature in Set.of(project.uses.map(use => use.feature)) {
-      if catalog.id_of(feature) is none { users.increment(feature) }
-    }
-  }
-
-  ranked = users.entry_list().sorted_by(entry => (-entry.value, entry.key[..]))
+  ranked = census.by_unlisted_feature(projects, catalog, today)
   listing(ranked.first_items(max_rows).map(entry => "feature={entry.key} projects={entry.value}"))
 }
 
 fn each_record(projects: Projects, recorded: Releases, today: Day) -> Text {
-  var behind = Map<RecordKey, Int>(), contradicted = Map<RecordKey, Int>()
-  for row in projects.all() {
-    project = row.value()
-    if project.standing(today) is not :active { continue }
-    for relation in Set.of(project.uses.map(use => recorded.relation_of(use))) {
-      match relation {
-        :covered_by(key) => behind.increment(key)
-        :contradicts(key) => contradicted.increment(key)
-        :unrelated => {}
-      }
-    }
-  }
-
+  users = census.by_relation(projects, recorded, today)
   records = recorded.records.all()
     .to_list()
     .sorted_by((((library, _, feature), from)) => (library[..], from, feature[..]))
   listing(records.map(((key, from)) => {
     (library, _, feature) = key
-    "library={library} from={from.text()} feature={feature} behind={behind.get(key) else 0} "
-      + "contradicted={contradicted.get(key) else 0}"
+    "library={library} from={from.text()} feature={feature} "
+      + "behind={users.get(:covered_by(key)) else 0} "
+      + "contradicted={users.get(:contradicts(key)) else 0}"
   }))
 }
 
@@ -167,38 +118,11 @@ fn versions(
   catalog: Catalog,
   today: Day,
 ) -> Text {
-  var users = Map<Version?, Int>()
-  for row in projects.all() {
-    project = row.value()
-    if project.standing(today) is not :active { continue }
-
-    var used = Set<Version?>()
-    for use in project.uses {
-      if use.source is :library(name)
-          and name == library
-          and catalog.id_of(use.feature) is some(id)
-          and removals.has(id) {
-        used.add(use.version)
-      }
-    }
-
-    for version in used { users.increment(version) }
-  }
-
-  var ranked = users.entry_list()
-  ranked.sort_with((a, b) => if a.value == b.value {
-    is_newer(a.key, b.key)
-  } else {
-    a.value > b.value
-  })
-
+  ranked = census.by_version(projects, library, removals, catalog, today)
   listing(ranked.first_items(max_rows).map(entry => {
     "version={entry.key?.text() else "unknown"} projects={entry.value}"
   }))
 }
-
-// An unknown version counts as the oldest.
-fn is_newer(a: Version?, b: Version?) -> Bool { (a else return false) > (b else return true) }
 
 // Each row counts the projects that are broken by its step and those before it.
 fn order(exposures: [Exposure], candidates: [FeatureId], catalog: Catalog) -> Text {
@@ -247,4 +171,30 @@ fn listing(rows: [Text]) -> Text {
   var reply = "OK rows={rows.size}"
   for row in rows { reply.add("\n{row}") }
   reply
+}
+
+// ## A proof about releases
+
+// This and `outcome` are only for the proof, which compares refusals as well as replies.
+type Outcome = answered(Text) | refused(Refusal)
+
+fn outcome(state: State, query: Query, catalog: Catalog, today: Day) -> Outcome {
+  :answered(answer(state, query, catalog, today) catch reason { return :refused(reason) })
+}
+
+// Whatever releases are recorded, only UPGRADED and RELEASES can tell.
+pub proof fn records_change_no_other_answer(
+  a: State,
+  b: State,
+  query: Query,
+  catalog: Catalog,
+  today: Day,
+) {
+  require identical(a.projects, b.projects)
+  require query is not :upgraded(_) and query is not :releases
+
+  claim if outcome(a, query, catalog, today) returns in_a
+      and outcome(b, query, catalog, today) returns in_b {
+    in_a == in_b
+  }
 }
