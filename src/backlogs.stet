@@ -9,18 +9,20 @@ import ./uses { Use }
 // Libraries that all have to be fixed before a project builds again, in the order of their names.
 pub type Group = List<Library>
 
-// A number of projects. The sure ones are fully known, and the rest may have other uses.
-pub data Tally { sure: Size = 0, unsure: Size = 0 }
+// A number of projects. A fix `frees` the fully known ones, and only `may_free` the rest, since
+// they may have other uses.
+pub data Tally { fully_known: Size = 0, partly_known: Size = 0 }
 
-pub fn Tally.total(self) -> Size { @sure + @unsure }
+pub fn Tally.total(self) -> Size { @fully_known + @partly_known }
 
 pub fn Tally.add(edit self, other: Tally) {
-  @sure += other.sure
-  @unsure += other.unsure
+  @fully_known += other.fully_known
+  @partly_known += other.partly_known
 }
 
-pub spec fn Tally.part(self, is_sure: Bool) -> Size {
-  if is_sure { @sure } else { @unsure }
+// Claims use `in_full` to say the same of each kind of project.
+pub spec fn Tally.part(self, in_full: Bool) -> Size {
+  if in_full { @fully_known } else { @partly_known }
 }
 
 // What stands in the way of the active projects that only their libraries would break.
@@ -59,27 +61,27 @@ pub spec fn waits(
     and not own_code_breaks(project, scope, removals)
 }
 
-// The same, for just the sure projects or just the unsure ones.
+// The same, for just the projects that are known in full, or just those that aren't.
 pub spec fn waits_as(
   project: Project,
   scope: Scope,
   removals: Removals,
   today: Day,
   fixed: SpecSet<Library>,
-  is_sure: Bool,
+  in_full: Bool,
 ) -> Bool {
   waits(project, scope, removals, today, fixed)
-    and project.is_fully_known(removals, scope.catalog) == is_sure
+    and project.is_fully_known(removals, scope.catalog) == in_full
 }
 
-// How many sure projects, or unsure ones, are in groups that still have a library to fix.
+// How many projects of one kind are in groups that still have a library to fix.
 pub spec fn left_waiting<L: Key>(
   waiting: Map<List<L>, Tally>,
   fixed: SpecSet<L>,
-  is_sure: Bool,
+  in_full: Bool,
 ) -> Int {
   waiting.entry_list()
-    .sum(entry => if is_done(entry.key, fixed) { 0 } else { entry.value.part(is_sure) })
+    .sum(entry => if is_done(entry.key, fixed) { 0 } else { entry.value.part(in_full) })
 }
 
 pub spec fn is_done<L: Key>(group: [L], fixed: SpecSet<L>) -> Bool {
@@ -88,10 +90,10 @@ pub spec fn is_done<L: Key>(group: [L], fixed: SpecSet<L>) -> Bool {
 
 pub fn of(projects: Projects, scope: Scope, removals: Removals, today: Day) -> Backlog {
   // Whichever libraries get fixed, the groups say how many projects still wait.
-  claim every is_sure: Bool {
+  claim every in_full: Bool {
     every fixed: SpecSet<Library> {
-      left_waiting(result.waiting, fixed, is_sure)
-        == projects.entries().count(row => waits_as(row.1, scope, removals, today, fixed, is_sure))
+      left_waiting(result.waiting, fixed, in_full)
+        == projects.entries().count(row => waits_as(row.1, scope, removals, today, fixed, in_full))
     }
   }
 
@@ -104,24 +106,24 @@ pub fn of(projects: Projects, scope: Scope, removals: Removals, today: Day) -> B
       _rest.rows_left().has(id) == (projects.row(id) is not none and not seen.has(id))
     }
 
-    invariant every is_sure: Bool {
+    invariant every in_full: Bool {
       every fixed: SpecSet<Library> {
-        left_waiting(found.waiting, fixed, is_sure) == projects.entries()
-          .count(row => seen.has(row.0) and waits_as(row.1, scope, removals, today, fixed, is_sure))
+        left_waiting(found.waiting, fixed, in_full) == projects.entries()
+          .count(row => seen.has(row.0) and waits_as(row.1, scope, removals, today, fixed, in_full))
       }
     }
 
     project = next.value()
     spec id = next.key()
     prove not seen.has(id) and identical(projects.row(id), some(project))
-    prove every is_sure: Bool {
+    prove every in_full: Bool {
       every fixed: SpecSet<Library> {
         projects.entries().count(
           row => seen.with_key(id).has(row.0)
-            and waits_as(row.1, scope, removals, today, fixed, is_sure)
+            and waits_as(row.1, scope, removals, today, fixed, in_full)
         )
-          == left_waiting(found.waiting, fixed, is_sure)
-            + Int(waits_as(project, scope, removals, today, fixed, is_sure))
+          == left_waiting(found.waiting, fixed, in_full)
+            + Int(waits_as(project, scope, removals, today, fixed, in_full))
       }
     } by {
       count_one_more(
@@ -129,7 +131,7 @@ pub fn of(projects: Projects, scope: Scope, removals: Removals, today: Day) -> B
         seen,
         id,
         project,
-        it => waits_as(it, scope, removals, today, fixed, is_sure),
+        it => waits_as(it, scope, removals, today, fixed, in_full),
       )
     }
 
@@ -160,11 +162,11 @@ proof fn count_one_more(
 }
 
 fn Backlog.add(edit self, project: Project, scope: Scope, removals: Removals, today: Day) {
-  claim every is_sure: Bool {
+  claim every in_full: Bool {
     every fixed: SpecSet<Library> {
-      left_waiting(@waiting, fixed, is_sure)
-        == left_waiting(old @waiting, fixed, is_sure)
-          + Int(waits_as(project, scope, removals, today, fixed, is_sure))
+      left_waiting(@waiting, fixed, in_full)
+        == left_waiting(old @waiting, fixed, in_full)
+          + Int(waits_as(project, scope, removals, today, fixed, in_full))
     }
   }
 
@@ -179,9 +181,9 @@ fn Backlog.add(edit self, project: Project, scope: Scope, removals: Removals, to
   prove every library: Library { group.has(library) == needed.has(library) }
 
   one = if project.is_fully_known(removals, scope.catalog) {
-    Tally { sure: 1 }
+    Tally { fully_known: 1 }
   } else {
-    Tally { unsure: 1 }
+    Tally { partly_known: 1 }
   }
 
   add_waiting(edit @waiting, group, one)
@@ -198,11 +200,11 @@ pub fn add_waiting<L: Key + Copy + Owned>(
   group: List<L>,
   count: Tally,
 ) {
-  claim every is_sure: Bool {
+  claim every in_full: Bool {
     every fixed: SpecSet<L> {
-      left_waiting(waiting, fixed, is_sure)
-        == left_waiting(old waiting, fixed, is_sure)
-          + (if is_done(group, fixed) { 0 } else { count.part(is_sure) })
+      left_waiting(waiting, fixed, in_full)
+        == left_waiting(old waiting, fixed, in_full)
+          + (if is_done(group, fixed) { 0 } else { count.part(in_full) })
     }
   }
 

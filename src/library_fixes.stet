@@ -30,14 +30,14 @@ pub proof fn fixes_free_what_they_say(
   require fixes == plan(backlogs.of(projects, scope, removals, today).waiting, max_steps)
   require at < fixes.size
 
-  claim fixes[at].freed.sure == projects.entries().count(row => {
+  claim fixes[at].freed.fully_known == projects.entries().count(row => {
     row.1.standing(today) is :active
       and row.1.is_fully_known(removals, scope.catalog)
       and breaks(row.1, scope, removals, fixed_by(fixes[..at]))
       and not breaks(row.1, scope, removals, fixed_by(fixes[..at + 1]))
   })
 
-  claim fixes[at].freed.unsure == projects.entries().count(row => {
+  claim fixes[at].freed.partly_known == projects.entries().count(row => {
     row.1.standing(today) is :active
       and not row.1.is_fully_known(removals, scope.catalog)
       and breaks(row.1, scope, removals, fixed_by(fixes[..at]))
@@ -63,16 +63,16 @@ proof fn count_freed(
   today: Day,
   before: SpecSet<Library>,
   after: SpecSet<Library>,
-  is_sure: Bool,
+  in_full: Bool,
 ) {
   require after.has_all(before)
 
   spec rows = projects.entries()
-  claim rows.count(row => waits_as(row.1, scope, removals, today, before, is_sure))
-      - rows.count(row => waits_as(row.1, scope, removals, today, after, is_sure))
+  claim rows.count(row => waits_as(row.1, scope, removals, today, before, in_full))
+      - rows.count(row => waits_as(row.1, scope, removals, today, after, in_full))
     == rows.count(row => {
       row.1.standing(today) is :active
-        and row.1.is_fully_known(removals, scope.catalog) == is_sure
+        and row.1.is_fully_known(removals, scope.catalog) == in_full
         and breaks(row.1, scope, removals, before)
         and not breaks(row.1, scope, removals, after)
     })
@@ -119,15 +119,15 @@ pub fn plan(waiting_by_name: Map<Group, Tally>, max_steps: Size) -> List<Fix> {
     invariant are_the_same(done, fixed_by(fixes), libraries)
 
     // `waiting` counts as the first groups would, with the libraries in `done` fixed.
-    invariant every is_sure: Bool {
+    invariant every in_full: Bool {
       every later: SpecSet<Size> {
-        left_waiting(waiting, later, is_sure) == left_waiting(at_first, later.union(done), is_sure)
+        left_waiting(waiting, later, in_full) == left_waiting(at_first, later.union(done), in_full)
       }
     }
 
-    invariant every is_sure: Bool {
-      left_waiting(waiting, SpecSet<Size>(), is_sure)
-        == left_waiting(waiting_by_name, fixed_by(fixes), is_sure)
+    invariant every in_full: Bool {
+      left_waiting(waiting, SpecSet<Size>(), in_full)
+        == left_waiting(waiting_by_name, fixed_by(fixes), in_full)
     }
 
     invariant still_waiting == all_left(waiting_by_name, fixed_by(fixes))
@@ -141,18 +141,18 @@ pub fn plan(waiting_by_name: Map<Group, Tally>, max_steps: Size) -> List<Fix> {
     spec before = done
     spec done = SpecSet.of(group).union(done)
     prove are_the_same(done, fixed_by(fixes), libraries)
-    prove every is_sure: Bool {
+    prove every in_full: Bool {
       every later: SpecSet<Size> {
-        left_waiting(waiting, later, is_sure) == left_waiting(at_first, later.union(done), is_sure)
+        left_waiting(waiting, later, in_full) == left_waiting(at_first, later.union(done), in_full)
       }
     } by {
       same_left(at_first, later.union(SpecSet.of(group)).union(before), later.union(done))
     }
 
     prove are_the_same(SpecSet<Size>().union(done), fixed_by(fixes), libraries)
-    prove every is_sure: Bool {
-      left_waiting(waiting, SpecSet<Size>(), is_sure)
-        == left_waiting(waiting_by_name, fixed_by(fixes), is_sure)
+    prove every in_full: Bool {
+      left_waiting(waiting, SpecSet<Size>(), in_full)
+        == left_waiting(waiting_by_name, fixed_by(fixes), in_full)
     }
   }
 
@@ -167,8 +167,9 @@ spec fn counts_right(
   after: SpecSet<Library>,
 ) -> Bool {
   fix.still_waiting == all_left(waiting, after)
-    and fix.freed.sure == left_waiting(waiting, before, true) - left_waiting(waiting, after, true)
-    and fix.freed.unsure
+    and fix.freed.fully_known
+      == left_waiting(waiting, before, true) - left_waiting(waiting, after, true)
+    and fix.freed.partly_known
       == left_waiting(waiting, before, false) - left_waiting(waiting, after, false)
 }
 
@@ -191,8 +192,8 @@ fn total(waiting: Map<Group, Tally>) -> Int {
 proof fn same_left<L: Key>(waiting: Map<List<L>, Tally>, a: SpecSet<L>, b: SpecSet<L>) {
   require every group, _ in waiting { is_done(group, a) == is_done(group, b) }
 
-  claim every is_sure: Bool {
-    left_waiting(waiting, a, is_sure) == left_waiting(waiting, b, is_sure)
+  claim every in_full: Bool {
+    left_waiting(waiting, a, in_full) == left_waiting(waiting, b, in_full)
   }
 }
 
@@ -214,11 +215,11 @@ spec fn are_the_same(
 }
 
 fn by_number(waiting: Map<Group, Tally>, libraries: Set<Library>) -> Map<Numbered, Tally> {
-  claim every is_sure: Bool {
+  claim every in_full: Bool {
     every numbers: SpecSet<Size> {
       every named: SpecSet<Library> {
         if are_the_same(numbers, named, libraries) {
-          left_waiting(result, numbers, is_sure) == left_waiting(waiting, named, is_sure)
+          left_waiting(result, numbers, in_full) == left_waiting(waiting, named, in_full)
         }
       }
     }
@@ -228,13 +229,13 @@ fn by_number(waiting: Map<Group, Tally>, libraries: Set<Library>) -> Map<Numbere
 
   var found = Map<Numbered, Tally>()
   for at in 0..waiting.size {
-    invariant every is_sure: Bool {
+    invariant every in_full: Bool {
       every numbers: SpecSet<Size> {
         every named: SpecSet<Library> {
           if are_the_same(numbers, named, libraries) {
-            left_waiting(found, numbers, is_sure)
+            left_waiting(found, numbers, in_full)
               == waiting.entry_list()[..at]
-                .sum(entry => if is_done(entry.key, named) { 0 } else { entry.value.part(is_sure) })
+                .sum(entry => if is_done(entry.key, named) { 0 } else { entry.value.part(in_full) })
           }
         }
       }
@@ -301,17 +302,17 @@ fn apply(edit waiting: Map<Numbered, Tally>, fixed: Numbered, library_count: Siz
   proved require is_numbered_below(waiting, library_count)
 
   claim is_numbered_below(waiting, library_count)
-  claim every is_sure: Bool {
+  claim every in_full: Bool {
     every later: SpecSet<Size> {
-      left_waiting(waiting, later, is_sure)
-        == left_waiting(old waiting, later.union(SpecSet.of(fixed)), is_sure)
+      left_waiting(waiting, later, in_full)
+        == left_waiting(old waiting, later.union(SpecSet.of(fixed)), in_full)
     }
   }
 
-  claim every is_sure: Bool {
-    result.part(is_sure)
-      == left_waiting(old waiting, SpecSet<Size>(), is_sure)
-        - left_waiting(waiting, SpecSet<Size>(), is_sure)
+  claim every in_full: Bool {
+    result.part(in_full)
+      == left_waiting(old waiting, SpecSet<Size>(), in_full)
+        - left_waiting(waiting, SpecSet<Size>(), in_full)
   }
 
   var is_fixed = List.filled(library_count, false)
@@ -333,18 +334,18 @@ fn apply(edit waiting: Map<Numbered, Tally>, fixed: Numbered, library_count: Siz
     }
 
     // Once these libraries are fixed, a group waits for the same things as the rest of it does.
-    invariant every is_sure: Bool {
+    invariant every in_full: Bool {
       every later: SpecSet<Size> {
         if is_done(fixed, later) {
-          left_waiting(waiting, later, is_sure) == left_waiting(old waiting, later, is_sure)
+          left_waiting(waiting, later, in_full) == left_waiting(old waiting, later, in_full)
         }
       }
     }
 
-    invariant every is_sure: Bool {
-      freed.part(is_sure)
-        == left_waiting(old waiting, SpecSet<Size>(), is_sure)
-          - left_waiting(waiting, SpecSet<Size>(), is_sure)
+    invariant every in_full: Bool {
+      freed.part(in_full)
+        == left_waiting(old waiting, SpecSet<Size>(), in_full)
+          - left_waiting(waiting, SpecSet<Size>(), in_full)
     }
 
     prove overlap(group, fixed) and waiting.get(group) == count
@@ -355,10 +356,10 @@ fn apply(edit waiting: Map<Numbered, Tally>, fixed: Numbered, library_count: Siz
     if rest.is_empty() { freed.add(count) } else { add_waiting(edit waiting, rest, count) }
   }
 
-  prove every is_sure: Bool {
+  prove every in_full: Bool {
     every later: SpecSet<Size> {
-      left_waiting(waiting, later, is_sure)
-        == left_waiting(waiting, later.union(SpecSet.of(fixed)), is_sure)
+      left_waiting(waiting, later, in_full)
+        == left_waiting(waiting, later.union(SpecSet.of(fixed)), in_full)
     }
   } by {
     same_left(waiting, later, later.union(SpecSet.of(fixed)))
@@ -372,11 +373,11 @@ spec fn overlap(a: Numbered, b: Numbered) -> Bool {
 }
 
 fn remove_waiting(edit waiting: Map<Numbered, Tally>, group: Numbered) {
-  claim every is_sure: Bool {
+  claim every in_full: Bool {
     every fixed: SpecSet<Size> {
-      left_waiting(waiting, fixed, is_sure)
-        == left_waiting(old waiting, fixed, is_sure)
-          - (if is_done(group, fixed) { 0 } else { (old waiting).get(group)?.part(is_sure) else 0 })
+      left_waiting(waiting, fixed, in_full)
+        == left_waiting(old waiting, fixed, in_full)
+          - (if is_done(group, fixed) { 0 } else { (old waiting).get(group)?.part(in_full) else 0 })
     }
   }
 

@@ -150,7 +150,8 @@ fn fixes(backlog: Backlog, catalog: Catalog) -> Text {
   for fix in library_fixes.plan(backlog.waiting, max_rows) {
     features = Set.of(fix.libraries.flat_map(library => backlog.features[library]))
     rows.push(
-      "fix={fix.libraries.join(",")} frees={fix.freed.sure} may_free={fix.freed.unsure} "
+      "fix={fix.libraries.join(",")} "
+        + "frees={fix.freed.fully_known} may_free={fix.freed.partly_known} "
         + "still_waiting={fix.still_waiting} features={names_of(features.keys(), catalog)}"
     )
   }
