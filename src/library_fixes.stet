@@ -2,7 +2,7 @@
 // version that uses none of the features that are being removed.
 import ./backlogs { add_waiting, breaks, is_done, left_waiting, waits, waits_as, Group, Tally }
 import ./catalog { Removals }
-import ./names { Feature, Library }
+import ./names { Library }
 import ./projects { Day }
 import ./scope { Scope }
 import ./state { Projects }

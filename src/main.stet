@@ -27,8 +27,9 @@ data Options is cli.Cli {
   listen: net.Address,  // where builds and maintainers connect
   // a JSON file of the outdated features, each with the first compiler to report it
   features: cli.File,
-  data: cli.File?,                      // the folder that holds the reports (data by default)
-  hourly_quota: quotas.Quota = 20_000,  // how many projects and uses one address may add in an hour
+  data: cli.File?,  // the folder that holds the reports (data by default)
+  // how many projects, uses and skipped features one address may add in an hour
+  hourly_quota: quotas.Quota = 20_000,
 }
 
 fn run_listener(address: net.Address, config: talk.Config) {

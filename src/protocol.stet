@@ -89,7 +89,8 @@ pub fn parse_report_line(line: [u8]) -> ReportLine {
     ["USE", feature, "IN", library] => library_use(parse_feature(text_of(feature)), library, none)
     ["USE", feature, "IN", library, version] =>
       library_use(parse_feature(text_of(feature)), library, known_version(version))
-    // There's no telling where a name with spaces ends.
+    // There's no telling where a name with spaces ends. This has more words than any form of USE,
+    // so without a feature to count it's just malformed, and gets bad_request and not bad_name.
     ["USE", feature, "IN", _, _, _, ..] =>
       :skipped(Feature.of(text_of(feature)) else fail Refusal.bad_request)
     ["END"] => :end
