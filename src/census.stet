@@ -56,11 +56,15 @@ pub fn by_unlisted_feature(
 
 // Counts the active projects with a use that each record covers, or that contradicts it.
 pub fn by_relation(projects: Projects, recorded: Releases, today: Day) -> Map<Relation, Int> {
-  count_active(
-    projects,
-    today,
-    project => Set.of(project.uses.map(use => recorded.relation_of(use))),
-  )
+  count_active(projects, today, project => {
+    var related = Set<Relation>()
+    for use in project.uses {
+      relation = recorded.relation_of(use)
+      if relation is not :unrelated { related.add(relation) }
+    }
+
+    related
+  })
 }
 
 // Counts the active projects that use any of the removed features in each version of a library. The
