@@ -16,21 +16,38 @@ None.
 10. My address only pays for what its reports change, and can't keep the disk busy for free.
 
 ## Other rules
+README.md gives the main ones.
+
+### Requests
+- A request has 30 seconds to arrive, and a connection that's silent for a minute is closed.
+- Names and a maintainer's token are case-sensitive. A project's token isn't.
+- A version is its three numbers, so `1.02.0` is `1.2.0`, and is shown that way.
+- Only a `USE` line's library may have an odd name or version, and bytes that aren't UTF-8 count as odd. A bad feature name there gets `bad_name`, or `bad_request` if it isn't UTF-8 or over two words follow `IN`.
+- A malformed request is refused as such even without a login. After that `denied` comes first, then `not_listed`, and then `too_many_records`.
+- A report that lists over 2,000 uses gets `too_many_uses`. For any other, `over_quota` comes first, then `too_many_uses`, and then `too_many_configurations`. A configuration with no uses takes no room.
+
+### Uses and skipped features
 - Reports take effect in the order that they're saved, and not the order that their builds began.
+- Uses of unlisted features are saved, and count as soon as the feature is listed. Until then, one is only dropped by a complete build whose compiler is as new as any that the project has used, in any configuration.
+- Skipped features don't count toward the limits of uses or configurations. They're no sign of life, and `UNLISTED` doesn't show them.
+- A skipped feature is remembered in up to 17 configurations, and an unlisted one is only added while the project has fewer than 16 in all. Past that, its line is still skipped, but costs nothing, and isn't counted until a later build reports it again. These limits never drop one that's remembered.
+- A report with over 16 skipped features may not drop an unlisted one that another report added while it was being sent. The next complete build does.
+
+### Signs of life
 - A day is a UTC day by the server's clock. A project is active on the day of its last sign of life and the 89 after it.
+- A dormant project that builds again still has its old uses.
 - A newer compiler isn't a sign of life by itself, but a use that it's the first to report is.
 - Two automated builds are the same if they report the same uses, whatever their compilers, their configurations, their skipped lines and their libraries' versions, and whether they're complete or partial.
-- A project is never deleted, even when memory is full. If a dormant one builds again, it still has its old uses.
-- Reports aren't refused early to keep memory free for questions, so only more memory helps a full server.
-- Uses of unlisted features are saved, and count as soon as the feature is listed. Until then, one is only dropped by a complete build whose compiler is as new as any that the project has used, in any configuration.
-- A question or a `FIXED` that names an unlisted feature is refused, and a feature that's named twice counts once.
-- A malformed request is refused as such even without a login. After that `denied` comes first, then `not_listed`, and then `too_many_records`.
-- A `USE` line's bad feature name gets `bad_name`, or `bad_request` if it isn't UTF-8 or over two words follow `IN`.
-- A version is its three numbers, so `1.02.0` is `1.2.0`, and is shown that way.
-- A report that would take a project past its limit of uses or of configurations is refused whole. If it's also over the quota, it gets `over_quota`.
-- A report that costs nothing is taken even from an address that's over its quota. A newer compiler is one that raises the project's newest, or its newest for a complete build. Neither that nor an automated build to remember costs extra in a report that adds something. A restart resets the quotas.
-- A skipped feature is no sign of life, and `UNLISTED` doesn't show it.
-- A report with over 16 skipped features may not drop an unlisted one that another report added while it was being sent. The next complete build does.
-- Names and a maintainer's token are case-sensitive. A project's token isn't.
-- In `ORDER`, a tie goes to the first feature by name. In `FIXES`, it goes to fewer libraries, and then by name.
-- A request has 30 seconds to arrive, and a connection that's silent for a minute is closed.
+- A project remembers an automated build for at least the next 256 different ones after each time that it runs, and keeps 512 at most. Apart from those, it remembers the last 256 that were signs of life. One that has been forgotten counts as new.
+
+### The quota
+- A report that adds nothing still costs one if it's an automated build to remember, or if it raises the project's newest compiler, or its newest for a complete build. That's free on the project's first build of the day.
+- A report that costs nothing is taken even from an address that's over its quota.
+
+### Questions and releases
+- A feature that's named twice counts once.
+- In `ORDER`, a tie goes to the first feature by name. In `FIXES`, whose steps go by `frees` plus `may_free`, it goes to fewer libraries, and then by name. In `VERSIONS`, it goes to the newest version, with unknown as the oldest.
+- `UPGRADED` doesn't change who is active, or who has had a complete build.
+- `FIXED` and `UNFIXED` need at least one feature, and reply with the number of records once the change is on disk. Nobody need have reported the library.
+- A record outlasts its feature's place in the list, so `RELEASES` still shows it and `UNFIXED` can withdraw it.
+- `RELEASES` goes by library, version and feature. A project can be both `behind` and `contradicted` for one record.
