@@ -25,7 +25,7 @@ head -n 7 <&3
 kill $!
 ```
 
-The server replies:
+The server says that it's listening, and logs a few notes about its new data folder. Its replies are:
 
 ```text
 OK uses=2
@@ -92,12 +92,12 @@ Send `LOGIN token`, and then ask any of these questions. If you name no features
 | `BEST n features…` | The n of these features that break the fewest projects together. Among 20 or fewer, it says `search=exact`. Among more, it says `search=approximate`, and is never worse than the start of `ORDER`. |
 | `FIXES features…` | Up to 100 steps, each with the libraries to fix next. Libraries that only help together share a step. No other library or pair would help more projects for each library fixed. |
 | `UNLISTED` | The 100 most used features that are reported but not listed. Look here for a misspelling. |
-| `VERSIONS library features…` | The 100 most used versions of the library in which active projects use these features. The other questions about removals go by a library's name alone. |
+| `VERSIONS library features…` | The 100 most used versions of the library in which active projects use these features. The questions above go by a library's name alone. |
 | `RELEASES` | Every release that you've recorded, with its counts. |
 | `UPGRADED question` | What `FEATURES`, `BREAKS`, `ORDER`, `BEST` or `FIXES` would say if every project took the recorded releases. |
 
 ### Which projects count
-A project is **active** for 90 days after a sign of life. That's its first build, a manual build, or an automated one that changes which features it uses, or where. An automated build that the project has had before is never a sign of life, and nor is one that only picks up other versions of its libraries.
+A project is **active** for 90 days after a sign of life. That's its first build, a manual build, or an automated one that changes which features it uses, or where. An automated build that the server remembers from before isn't a sign of life, and nor is one that only picks up other versions of its libraries.
 
 After that, a project is **repeating** if it has built in the last 90 days, and **dormant** if it hasn't.
 
@@ -135,7 +135,7 @@ They're all in 1.x, so one release will do. Once `json` has made it, record it, 
     OK rows=1
     library=json from=1.4.0 feature=goto behind=3 contradicted=0
 
-`FIXED library version features…` records that the library is free of those listed features from that version on, within its **series**. A series is the versions with the same first number, or the same first two if the first is 0. There's one record for each library, series and feature, so a later `FIXED` replaces it. `UNFIXED`, with the same words, withdraws it. Both are safe to send again. A `FIXED` that would leave over 10,000 records is refused whole.
+`FIXED library version features…` records that the library is free of those listed features from that version on, within its **series**. A series is the versions with the same first number, or the same first two if the first is 0. There's one record for each library, series and feature, so a later `FIXED` replaces it. `UNFIXED`, with the same words, withdraws it. Both need a login, and are safe to send again. A `FIXED` that would leave over 10,000 records is refused whole.
 
 A record **covers** a use at an older version of its series, but never one at an unknown version. `UPGRADED` leaves out the covered uses, and the plain questions still say what would break today.
 
@@ -164,7 +164,7 @@ There's no TLS. Behind a proxy that adds it, all clients share the proxy's quota
 Keep the server's clock right. A build made while it's far ahead keeps its project active until 90 days after that date.
 
 ### The quota
-A new project costs one, and so does each use or skipped feature that's new to its configuration. Dropping one is free. No report costs more than 2,001, and one that changes nothing or is refused spends nothing. A restart resets the quotas.
+A new project costs one, and so does each use or skipped feature that's new to its configuration. Dropping one is free. No report costs more than 2,001, and one that changes nothing spends nothing, whatever its reply. A restart resets the quotas.
 
 ### Memory
 All projects are held in memory, and none is ever deleted. Set `STET_MEMORY`, or the container's limit, to at least three times what the projects take. The log warns when they take half of the limit. At three quarters, reports that add data get `ERR try_later`, and most questions have their connection reset with no reply. Only more memory helps then.
@@ -189,23 +189,23 @@ Uses that were saved before there were configurations belong to the unnamed one,
 These are proved:
 - A project has one row, under the SHA-256 hash of its token, and its reports touch no other row.
 - A report is only saved once its `END` has been read, with just the uses that its lines gave. It's only acknowledged once the store has taken it.
-- No bytes after `IN` get a line refused, if it fits in 256 bytes. It's skipped exactly when this page says, and the reply counts the skipped lines.
+- No bytes after `IN` get a line refused, if it fits in 256 bytes. It's skipped exactly when its library's name isn't allowed or over two words follow `IN`, and the reply counts the skipped lines.
 - Merging a report fails exactly when its project would have too many uses or configurations, and no row changes then.
 - An address is charged once, for just what its report costs at that moment. That's at most 2,001, and nothing if the project would stay as it is.
 - A free report adds no use or skipped feature to a known project. It only changes that project if it drops something or moves a date forward.
 
-The rest of parsing, the timeouts, the settings and surviving crashes and races are only tested. So are the other costs, keeping each address's count, undoing a refused report's payment, and not rewriting an unchanged project.
+The rest of parsing, that a valid report gets as far as being merged, the timeouts, the settings, and surviving crashes and races are only tested. So are the other costs, keeping each address's count, undoing a refused report's payment, and not rewriting an unchanged project.
 
 ### Merging builds
 These are proved:
-- A project keeps every use that a build reports, and the feature of every skipped line if it's listed.
+- The saved project has every use that the build reported, and every listed feature of its skipped lines.
 - Only a complete build that doesn't report it drops a use or a skipped feature, and for a listed feature its compiler has to be new enough. If it was reported under a name, the build has to have that name.
 - Such a build does drop a listed feature's use from its own configuration and the unnamed one. A project's uses are just those that some configuration has.
 - A manual build makes a project active for 90 days. An automated one does so exactly if it's the first build, or if it changes which features are used, or where, and isn't remembered.
 - An automated build is remembered for at least 256 more builds, whatever happens to its compiler, its name or the list.
 - An automated rerun of the last build, even of a manual one, is no sign of life while the compiler and the list stay the same. It may have a new name, and other versions of its libraries.
 
-Which automated builds count as the same, reading the day from the clock, and hashing a configuration's name are only tested. So are when an unlisted feature is dropped, which configuration gets a skipped feature, that it stops counting once none has it, and the limits on skipped features.
+Which automated builds count as the same, reading the day from the clock, and turning a configuration's name into the 128-bit hash that stands for it are only tested. So are when an unlisted feature is dropped, that a build's own configuration gets a skipped feature, that it stops counting once none has it, and the limits on skipped features.
 
 ### Answers
 These are proved, and under `UPGRADED` they hold of the uses that aren't covered:
